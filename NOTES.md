@@ -1,0 +1,21 @@
+# Notes
+
+## Open questions about the spec
+- **When does a loop exist "only because of folding"?** A view can have exponentially many loops, so
+  they aren't listed, and each bundle is flagged instead. A loop is any round trip along bundles. It
+  counts as real if some round trip along real edges uses an edge of each of its bundles, even with
+  detours between them.
+- **Can the edges change later?** The spec has them supplied first, and then only groups change. So
+  the nodes and edges of a graph are fixed, and other ones need a new graph.
+- **Can an edge end at a group?** It's allowed, since a package can depend on another as a whole.
+  Such an edge belongs to the group itself, so a real loop doesn't pass from it to a member.
+
+## Rules that must always hold
+1. Every real edge is counted exactly once, in a visible bundle or inside a closed group.
+2. The view depends only on the current grouping and which groups are open, and not on how I got
+   there.
+3. No group is ever inside itself. A move that would put it there is refused, and changes nothing.
+4. If I apply the reported changes to my picture, I get the new view, and I'm told of nothing that
+   didn't change.
+5. Tracing a bundle gives me just the real edges that run between its two ends.
+6. A loop that only folding made is never shown as real, and a real one is never blamed on folding.
