@@ -72,6 +72,16 @@ pub fn Forest.move(edit self, node: Size, into: Size?) fails InsideItself {
   @parents[node] = into
 }
 
+// All the nodes, each before the groups that it's inside.
+pub fn Forest.deepest_first(self) -> List<Size> {
+  claim every node in 0..@parents.size { result.has(node) }
+
+  depths = depths_of(@parents, @children)
+  var nodes = List<Size>.filled_by(@parents.size, node => node)
+  nodes.sort_by_int(node => -(depths[node] else panic("a forest has no circle")))
+  nodes
+}
+
 fn Forest.holds(self, group: Size, node: Size) -> Bool {
   require node < @parents.size
   claim result == @is_within(node, group)

@@ -1,0 +1,105 @@
+// Which groups are closed, and so what each node is shown as.
+
+import ./forest { Forest, InsideItself }
+
+pub type Kind = leaf | open | closed
+
+pub type Folding {
+  pub readonly forest: Forest,
+  pub readonly kinds: List<Kind>,
+  // For each node, the outermost closed group that it's within, counting itself.
+  pub readonly covers: List<Size?>,
+}
+  claim @kinds.size == @forest.parents.size and @covers.size == @kinds.size
+  claim every node in 0..@covers.size { is_settled(@forest.parents, @kinds, @covers, node) }
+
+pub fn Folding.new(take forest: Forest, take kinds: List<Kind>) -> Folding {
+  require kinds.size == forest.parents.size
+  claim result.forest.parents == old forest.parents and result.kinds == old kinds
+
+  var covers = List<Size?>.filled(kinds.size, none)
+  _ = settle(forest, kinds, edit covers, forest.deepest_first())
+  Folding { forest, kinds, covers }
+}
+
+// The visible node that stands for this one, which is itself if it's visible.
+pub fn Folding.shown_as(self, node: Size) -> Size { @covers[node] else node }
+
+pub fn Folding.is_visible(self, node: Size) -> Bool { @shown_as(node) == node }
+
+// Opens or closes a group, and returns the nodes whose cover changed.
+pub fn Folding.set_kind(edit self, group: Size, kind: Kind) -> List<Size> {
+  require group < @kinds.size
+  claim @kinds == (old @kinds).with_item_at(group, kind) and @forest.parents == old @forest.parents
+  claim lists_changes(result, old @covers, @covers)
+
+  @kinds[group] = kind
+  settle(@forest, @kinds, edit @covers, [group])
+}
+
+// Moves a node, and returns the nodes whose cover changed.
+pub fn Folding.move(edit self, node: Size, into: Size?) -> List<Size> fails InsideItself {
+  require node < @kinds.size, into is not some(group) or group < @kinds.size
+  claim fails == (into is some(group) and (old @forest).is_within(group, node))
+  claim if fails { identical(self, old self) }
+  claim @kinds == old @kinds
+  claim if succeeds {
+    @forest.parents == (old @forest.parents).with_item_at(node, into)
+  }
+
+  claim if succeeds { lists_changes(result, old @covers, @covers) }
+
+  @forest.move(node, into)
+  settle(@forest, @kinds, edit @covers, [node])
+}
+
+// Brings the covers up to date, given every node whose cover may disagree with its parent's. It
+// goes no further down than covers change. So that none changes twice, give outer nodes last.
+fn settle(
+  forest: Forest,
+  kinds: [Kind],
+  edit covers: [Size?],
+  take pending: List<Size>,
+) -> List<Size> {
+  require kinds.size == forest.parents.size, covers.size == kinds.size
+  proved require every node in 0..covers.size {
+    pending.has(node) or is_settled(forest.parents, kinds, covers, node)
+  }
+
+  claim every node in 0..covers.size { is_settled(forest.parents, kinds, covers, node) }
+  claim lists_changes(result, old covers, covers)
+
+  var changed = List<Size>()
+  while pending.pop() is some(node) {
+    invariant every each in 0..covers.size {
+      pending.has(each) or is_settled(forest.parents, kinds, covers, each)
+    }
+
+    invariant lists_changes(changed, old covers, covers)
+
+    inherited = if forest.parents[node] is some(group) { covers[group] } else { none }
+    cover: Size? = if inherited is none and kinds[node] is :closed { node } else { inherited }
+    if cover == covers[node] { continue }
+    covers[node] = cover
+    changed.push(node)
+    pending.append(forest.children[node].keys())
+  }
+
+  changed
+}
+
+// A node has its parent's cover. If there's none, then a closed group covers itself.
+pub spec fn is_settled(parents: [Size?], kinds: [Kind], covers: [Size?], node: Int) -> Bool {
+  if parents[node] is some(group) and covers.get(group) is some(some(cover)) {
+    covers[node] == cover
+  } else if kinds[node] is :closed {
+    covers[node] is some(own) and own == node
+  } else {
+    covers[node] is none
+  }
+}
+
+pub spec fn lists_changes(changed: [Size], before: [Size?], after: [Size?]) -> Bool {
+  before.size == after.size
+    and every node in 0..after.size { after[node] == before[node] or changed.has(node) }
+}
