@@ -1,0 +1,53 @@
+// Files each edge in exactly one place. Edges are numbered from 0.
+
+pub type Place = bundle(Size, Size) | inside(Size)
+
+pub type Ledger { pub readonly places: List<Place>, pub readonly filed: Map<Place, Set<Size>> }
+  claim every edge, place in @places { @filed.get(place) is some(edges) and edges.has(edge) }
+  claim every place, edges in @filed {
+    edges.size > 0 and every edge in edges { edge < @places.size and @places[edge] == place }
+  }
+  claim @filed.values().sum(edges => edges.size) == @places.size
+
+pub fn Ledger.new() -> Ledger {
+  claim result.places.size == 0
+
+  Ledger { places: [], filed: Map() }
+}
+
+// Files the next edge.
+pub fn Ledger.push(edit self, place: Place) {
+  claim @places == old @places + [place]
+
+  @filed.get_or_insert(place, Set()).add(@places.size)
+  @places.push(place)
+}
+
+pub fn Ledger.refile(edit self, edge: Size, place: Place) {
+  require edge < @places.size
+  claim @places == (old @places).with_item_at(edge, place)
+
+  former = @places[edge]
+  @filed[former].swap_remove(edge)
+  if @filed[former].is_empty() { @filed.swap_remove(former) }
+  @filed.get_or_insert(place, Set()).add(edge)
+  @places[edge] = place
+}
+
+pub fn Ledger.count(self, place: Place) -> Size { @filed.get(place)?.size else 0 }
+
+// The edges that are filed in a place, in rising order.
+pub fn Ledger.edges_in(self, place: Place) -> List<Size> {
+  claim result.size == @count(place)
+  claim every edge in result { edge < @places.size and @places[edge] == place }
+  claim every edge, own in @places {
+    if own == place { result.has(edge) }
+  }
+
+  claim every i in 1..result.size { result[i - 1] < result[i] }
+
+  edges = @filed.get(place) else return []
+  var sorted = edges.keys()
+  sorted.sort()
+  sorted
+}

@@ -1,0 +1,138 @@
+// Lifts each real edge to its visible ends, and keeps it there as the folding changes.
+
+import ./folding { Folding, Kind, lists_changes }
+import ./forest { InsideItself }
+import ./ledger { Ledger, Place }
+
+pub data Ends { from: Size, to: Size }
+
+pub type Lifting {
+  pub readonly folding: Folding,
+  pub readonly edges: List<Ends>,
+  pub readonly ledger: Ledger,
+  // For each node, the edges that start or end there.
+  incident: List<List<Size>>,
+}
+  claim @incident.size == @folding.covers.size and lists_ends(@incident, @edges)
+  claim is_filed(@ledger.places, @edges, @folding.covers)
+
+// What an action may have changed: the nodes whose cover did, and the places that an edge left or
+// entered.
+pub data Touched { nodes: List<Size>, places: Set<Place> }
+
+pub fn Lifting.new(take folding: Folding, take edges: List<Ends>) -> Lifting {
+  require edges.all(ends => ends.from < folding.covers.size and ends.to < folding.covers.size)
+  claim identical(result.folding, old folding) and result.edges == old edges
+
+  var ledger = Ledger.new(), incident = List.filled(folding.covers.size, List<Size>())
+  for edge, ends in edges {
+    invariant incident.size == folding.covers.size and lists_ends(incident, edges[..edge])
+    invariant is_filed(ledger.places, edges[..edge], folding.covers)
+
+    ledger.push(place_of(ends, folding.covers))
+    incident[ends.from].push(edge)
+    incident[ends.to].push(edge)
+  }
+
+  Lifting { folding, edges, ledger, incident }
+}
+
+pub fn Lifting.set_kind(edit self, group: Size, kind: Kind) -> Touched {
+  require group < @folding.kinds.size
+  claim @folding.kinds == (old @folding.kinds).with_item_at(group, kind)
+  claim @folding.forest.parents == old @folding.forest.parents and @edges == old @edges
+
+  spec before = @folding.covers
+  nodes = @folding.set_kind(group, kind)
+  places = relift(edit @ledger, @edges, @incident, nodes, proof_only(before), @folding.covers)
+  Touched { nodes, places }
+}
+
+pub fn Lifting.move(edit self, node: Size, into: Size?) -> Touched fails InsideItself {
+  require node < @folding.kinds.size, into is not some(group) or group < @folding.kinds.size
+  claim fails == (into is some(group) and (old @folding.forest).is_within(group, node))
+  claim if fails { identical(self, old self) }
+  claim @folding.kinds == old @folding.kinds and @edges == old @edges
+  claim if succeeds {
+    @folding.forest.parents == (old @folding.forest.parents).with_item_at(node, into)
+  }
+
+  spec before = @folding.covers
+  nodes = @folding.move(node, into)
+  places = relift(edit @ledger, @edges, @incident, nodes, proof_only(before), @folding.covers)
+  Touched { nodes, places }
+}
+
+// Refiles the edges of the nodes whose cover changed, and returns the places that they left or
+// entered.
+fn relift(
+  edit ledger: Ledger,
+  edges: [Ends],
+  incident: [List<Size>],
+  changed: [Size],
+  before: ProofOnly<List<Size?>>,
+  covers: [Size?],
+) -> Set<Place> {
+  proved require incident.size == covers.size and lists_ends(incident, edges)
+  proved require lists_changes(changed, before, covers) and is_filed(ledger.places, edges, before)
+  claim is_filed(ledger.places, edges, covers)
+
+  var touched = Set<Place>()
+  for at, node in changed {
+    invariant ledger.places.size == edges.size
+    invariant every edge, ends in edges {
+      is_place(ledger.places[edge], ends, covers)
+        or changed[at..].has(ends.from)
+        or changed[at..].has(ends.to)
+    }
+
+    for next, edge in incident[node] {
+      invariant ledger.places.size == edges.size
+      invariant every each, ends in edges {
+        is_place(ledger.places[each], ends, covers)
+          or incident[node][next..].has(each)
+          or changed[at + 1..].has(ends.from)
+          or changed[at + 1..].has(ends.to)
+      }
+
+      place = place_of(edges[edge], covers)
+      if place == ledger.places[edge] { continue }
+      touched.add(ledger.places[edge])
+      touched.add(place)
+      ledger.refile(edge, place)
+    }
+  }
+
+  touched
+}
+
+fn place_of(ends: Ends, covers: [Size?]) -> Place {
+  claim is_place(result, ends, covers)
+
+  if covers[ends.from] is some(group) and covers[ends.to] == group { return :inside(group) }
+  :bundle(covers[ends.from] else ends.from, covers[ends.to] else ends.to)
+}
+
+// An edge is inside a closed group that covers both its ends, or else in the bundle between what
+// they're shown as.
+pub spec fn is_place(place: Place, ends: Ends, covers: [Size?]) -> Bool {
+  ends.from < covers.size and ends.to < covers.size and match place {
+    :inside(group) => covers[ends.from] == group and covers[ends.to] == group
+    :bundle(from, to) => from == (covers[ends.from] else ends.from)
+      and to == (covers[ends.to] else ends.to)
+      and (covers[ends.from] is none or covers[ends.from] != covers[ends.to])
+  }
+}
+
+spec fn is_filed(places: [Place], edges: [Ends], covers: [Size?]) -> Bool {
+  places.size == edges.size and every edge, ends in edges { is_place(places[edge], ends, covers) }
+}
+
+spec fn lists_ends(incident: [List<Size>], edges: [Ends]) -> Bool {
+  every edge, ends in edges {
+    ends.from < incident.size
+      and incident[ends.from].has(edge)
+      and ends.to < incident.size
+      and incident[ends.to].has(edge)
+  }
+}
