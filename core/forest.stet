@@ -82,6 +82,25 @@ pub fn Forest.deepest_first(self) -> List<Size> {
   nodes
 }
 
+// Reorders some nodes, by bringing each one's parent forward if it's later among them.
+pub fn Forest.parents_first(self, nodes: [Size]) -> List<Size> {
+  var waiting = Set.of(nodes), ordered = List<Size>()
+  for node in nodes {
+    start = ordered.size
+    var next: Size? = node
+    while next is some(at) and waiting.swap_remove(at) {
+      decreases waiting.size
+
+      ordered.push(at)
+      next = @parents[at]
+    }
+
+    ordered[start..].reverse()
+  }
+
+  ordered
+}
+
 fn Forest.holds(self, group: Size, node: Size) -> Bool {
   require node < @parents.size
   claim result == @is_within(node, group)

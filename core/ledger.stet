@@ -36,6 +36,11 @@ pub fn Ledger.refile(edit self, edge: Size, place: Place) {
 
 pub fn Ledger.count(self, place: Place) -> Size { @filed.get(place)?.size else 0 }
 
+// The ends of every bundle that has an edge, in no particular order.
+pub fn Ledger.bundles(self) -> List<(Size, Size)> {
+  @filed.filter_map((place, _) => if place is :bundle(from, to) { (from, to) } else { none })
+}
+
 // The edges that are filed in a place, in rising order.
 pub fn Ledger.edges_in(self, place: Place) -> List<Size> {
   claim result.size == @count(place)

@@ -1,0 +1,38 @@
+// A small architecture for the examples, and a short way to write its views.
+
+import foldgraph { Bundle, Edge, Graph, Node, VisibleNode }
+
+pub fn edges(pairs: [(Str, Str)]) -> List<Edge<Text>> {
+  pairs.map(((from, to)) => Edge<Text> { from, to })
+}
+
+// ui { page, menu } and core { logic, store { disk } }, with every group closed.
+pub fn sample() -> Graph<Text> {
+  nodes: List<Node<Text>> = [
+    Node { id: "ui", kind: :closed },
+    Node { id: "page", parent: "ui" },
+    Node { id: "menu", parent: "ui" },
+    Node { id: "core", kind: :closed },
+    Node { id: "logic", parent: "core" },
+    Node { id: "store", parent: "core", kind: :closed },
+    Node { id: "disk", parent: "store" },
+  ]
+
+  Graph.new(nodes, edges([
+    ("page", "logic"),
+    ("menu", "disk"),
+    ("logic", "disk"),
+    ("page", "menu"),
+  ]))
+}
+
+pub fn node_text(node: VisibleNode<Text>) -> Text {
+  if node.kind is :closed { "{node.id}[{node.inner_edge_count}]" } else { node.id }
+}
+
+pub fn bundle_text(bundle: Bundle<Text>) -> Text { "{bundle.from}>{bundle.to}:{bundle.edge_count}" }
+
+pub fn picture(graph: Graph<Text>) -> Text {
+  view = graph.view()
+  (view.nodes.map(node_text) + view.bundles.map(bundle_text)).join(" ")
+}
