@@ -1,0 +1,72 @@
+// A slow, plain version of the package, written from the spec's words. It keeps nothing but the
+// nodes and edges, and works out everything else again whenever it's asked.
+
+import foldgraph { Bundle, Edge, Node, VisibleNode }
+
+pub data Model { nodes: List<Node<Int>>, edges: List<Edge<Int>> }
+
+pub fn Model.node(self, id: Int) -> edit Node<Int> {
+  @nodes.first_where(node => node.id == id) else panic("no node {id}")
+}
+
+// A node and the groups around it, from the inside out.
+pub fn Model.lineage(self, id: Int) -> List<Int> {
+  var lineage: List<Int> = [id], at = id
+  while @node(at).parent is some(parent) {
+    lineage.push(parent)
+    at = parent
+  }
+
+  lineage
+}
+
+pub fn Model.is_visible(self, id: Int) -> Bool {
+  @lineage(id)[1..].all(group => @node(group).kind == :open)
+}
+
+pub fn Model.shown_as(self, id: Int) -> Int {
+  @lineage(id).first_where(each => @is_visible(each)) else panic("the top is visible")
+}
+
+// The closed group that swallows an edge, if there is one.
+fn Model.swallower(self, edge: Edge<Int>) -> Int? {
+  shown = @shown_as(edge.from)
+  if shown == @shown_as(edge.to) and @node(shown).kind == :closed { shown } else { none }
+}
+
+// The edges in each bundle, by its ends.
+pub fn Model.traces(self) -> Map<(Int, Int), List<Size>> {
+  var traces = Map<(Int, Int), List<Size>>()
+  for at, edge in @edges {
+    if @swallower(edge) is none {
+      traces.get_or_insert((@shown_as(edge.from), @shown_as(edge.to)), []).push(at)
+    }
+  }
+
+  traces
+}
+
+pub fn Model.inner_edges(self, id: Int) -> List<Size> {
+  List<Size>.filled_by(@edges.size, at => at).filter(at => @swallower(@edges[at]) == id)
+}
+
+pub fn Model.visible_nodes(self) -> Map<Int, VisibleNode<Int>> {
+  Map.of(
+    @nodes.filter(node => @is_visible(node.id)),
+    node => (
+      node.id,
+      VisibleNode {
+        id: node.id,
+        parent: node.parent,
+        kind: node.kind,
+        inner_edge_count: @inner_edges(node.id).size,
+      },
+    ),
+  )
+}
+
+pub fn Model.bundles(self) -> Map<(Int, Int), Bundle<Int>> {
+  Map.of_pairs(
+    @traces().map(((from, to), edges) => ((from, to), Bundle { from, to, edge_count: edges.size }))
+  )
+}

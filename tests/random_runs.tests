@@ -1,0 +1,104 @@
+// Takes the package and the model through the same random actions, on random graphs.
+
+import foldgraph { Edge, Graph, Kind, Node, Problem }
+import random
+import ./model { Model }
+
+type Action = open(Int) | close(Int) | move(Int, Int?)
+
+// Up to 12 nodes, in any order, whose ids aren't their positions.
+fn random_model(edit rng: random.Rng) -> Model {
+  var nodes = List<Node<Int>>()
+  for id in 100..101 + rng.below(12) {
+    groups = nodes.filter(node => node.kind != :leaf)
+    parent = if rng.chance(0.75) { rng.choice(groups)?.id } else { none }
+    nodes.push(Node { id, parent, kind: Kind.all[rng.below(3)] })
+  }
+
+  rng.shuffle(edit nodes)
+  edges = List.filled_by(rng.below(2 * nodes.size + 1), _ => Edge {
+    from: random_id(edit rng, nodes),
+    to: random_id(edit rng, nodes),
+  })
+
+  Model { nodes, edges }
+}
+
+fn random_id(edit rng: random.Rng, nodes: [Node<Int>]) -> Int { nodes[rng.below(nodes.size)].id }
+
+fn random_action(edit rng: random.Rng, model: Model) -> Action {
+  id = random_id(edit rng, model.nodes)
+  match rng.below(6) {
+    0 | 1 => :open(id)
+    2 => :close(id)
+    3 => :move(id, none)
+    else => :move(id, random_id(edit rng, model.nodes))
+  }
+}
+
+fn refusal(model: Model, action: Action) -> Problem<Int>? {
+  match action {
+    :open(id) | :close(id) | :move(_, some(id)) if model.node(id).kind == :leaf => :not_a_group(id)
+    :move(id, some(into)) if model.lineage(into).has(id) => :inside_itself(id)
+    else => none
+  }
+}
+
+fn act_on_model(edit model: Model, action: Action) {
+  match action {
+    :open(id) => model.node(id).kind = :open
+    :close(id) => model.node(id).kind = :closed
+    :move(id, into) => model.node(id).parent = into
+  }
+}
+
+fn act(edit graph: Graph<Int>, action: Action) {
+  match action {
+    :open(id) => graph.open(id)
+    :close(id) => graph.close(id)
+    :move(id, into) => graph.move(id, into)
+  }
+}
+
+fn expect_agreement(graph: Graph<Int>, model: Model) {
+  view = graph.view()
+  expect graph.nodes() == model.nodes
+  expect Map.of(view.nodes, node => (node.id, node)) == model.visible_nodes()
+  expect Map.of(view.bundles, bundle => ((bundle.from, bundle.to), bundle)) == model.bundles()
+  expect view.nodes.size == model.visible_nodes().size
+  for at, node in view.nodes {
+    expect node.parent is none or view.nodes[..at].any(earlier => earlier.id == node.parent)
+  }
+
+  for (from, to), edges in model.traces() { expect graph.trace(from, to) == edges }
+  for node in model.nodes {
+    expect graph.trace_inside(node.id) == model.inner_edges(node.id)
+    expect graph.shown_as(node.id) == model.shown_as(node.id)
+  }
+
+  // Every edge is counted once.
+  expect view.bundles.sum(bundle => bundle.edge_count)
+      + view.nodes.sum(node => node.inner_edge_count)
+    == model.edges.size
+
+  // Not even the order of the view depends on how the graph got here.
+  expect view == Graph.new(model.nodes, model.edges).view()
+}
+
+test "the package agrees with the model after every action" (seed: Int) {
+  var rng = random.new(seed)
+  var model = random_model(edit rng)
+  var graph = Graph.new(model.nodes, model.edges)
+  expect_agreement(graph, model)
+  for _ in 0..20 {
+    action = random_action(edit rng, model)
+    if refusal(model, action) is some(expected) {
+      expect act(edit graph, action) fails problem and problem == expected
+    } else {
+      act(edit graph, action)
+      act_on_model(edit model, action)
+    }
+
+    expect_agreement(graph, model)
+  }
+}
