@@ -2,13 +2,14 @@
 //
 // Give `Graph.new` your nodes, groups and edges, and draw its `view`. Then open, close or move
 // groups. Each real edge is lifted to the visible nodes that stand for its ends, and edges that
-// coincide there are one bundle.
+// coincide there are one bundle. Each action returns just what it changed in the view.
 
 pub module
 
+import ./core/delta { catch_up }
 import ./core/folding { Folding }
 import ./core/forest { Forest }
-import ./core/lifting { Ends, Lifting }
+import ./core/lifting { Ends, Lifting, Touched }
 
 // A node is a `:leaf`, or else a group that's `:open` or `:closed`.
 pub type Kind = folding.Kind
@@ -30,6 +31,19 @@ pub data Bundle<Id> { from: Id, to: Id, edge_count: Size }
 // before its members. Bundles are in the order that their ends were given.
 pub data View<Id> { nodes: List<VisibleNode<Id>>, bundles: List<Bundle<Id>> }
 
+// One difference between the views before and after an action. An action's changes come in the
+// order of these cases, with members removed before their group and added after it. So if you apply
+// them in turn, nothing ever refers to a node that isn't there.
+//
+// An update is also reported if other real edges are now behind it, even if there are as many.
+pub type Change<Id> =
+  | bundle_removed(Id, Id)
+  | node_removed(Id)
+  | node_updated(VisibleNode<Id>)
+  | node_added(VisibleNode<Id>)
+  | bundle_updated(Bundle<Id>)
+  | bundle_added(Bundle<Id>)
+
 // Why a call was refused. A refused call changes nothing.
 pub type Problem<Id> = unknown(Id) | duplicate(Id) | not_a_group(Id) | inside_itself(Id)
 
@@ -45,7 +59,14 @@ Problem<Id: Shown> is Shown {
 }
 
 // Inside, a node is known by its number, which is its position in `ids`.
-pub type Graph<Id: Key + Copy + Owned> { ids: List<Id>, numbers: Map<Id, Size>, lifting: Lifting }
+pub type Graph<Id: Key + Copy + Owned> {
+  ids: List<Id>,
+  numbers: Map<Id, Size>,
+  lifting: Lifting,
+  // What the view had when the last action ended.
+  reported_nodes: Set<Size>,
+  reported_bundles: Set<(Size, Size)>,
+}
 
 // The nodes can be in any order. Edges may repeat, and may end at groups.
 pub fn Graph.new(nodes: [Node<Id>], edges: [Edge<Id>]) -> Graph<Id> fails Problem<Id> {
@@ -60,37 +81,76 @@ pub fn Graph.new(nodes: [Node<Id>], edges: [Edge<Id>]) -> Graph<Id> fails Proble
   ends =
     edges.map(edge => Ends { from: number_of(numbers, edge.from), to: number_of(numbers, edge.to) })
 
+  lifted = Lifting.new(Folding.new(grouping, kinds), ends)
   Graph {
     ids: nodes.map(node => node.id),
     numbers,
-    lifting: Lifting.new(Folding.new(grouping, kinds), ends),
+    reported_nodes: Set.of(lifted.folding.visible()),
+    reported_bundles: Set.of(lifted.ledger.bundles()),
+    lifting: lifted,
   }
 }
 
 // All that's visible now.
 pub fn Graph.view(self) -> View<Id> {
-  visible =
-    List<Size>.filled_by(@ids.size, node => node).filter(node => @lifting.folding.is_visible(node))
   View {
-    nodes: @lifting.folding.forest.parents_first(visible).map(node => @visible_node(node)),
+    nodes: @lifting.folding.forest.parents_first(@lifting.folding.visible())
+      .map(node => @visible_node(node)),
     bundles: @lifting.ledger.bundles().sorted().map(((from, to)) => @bundle(from, to)),
   }
 }
 
 // Opens a group. Its members are open or closed as they were left.
-pub fn Graph.open(edit self, group: read Id) fails Problem<Id> { @set_kind(group, :open) }
-
-pub fn Graph.close(edit self, group: read Id) fails Problem<Id> { @set_kind(group, :closed) }
-
-// Puts a leaf or a group directly inside another group, or at the top if `into` is none.
-pub fn Graph.move(edit self, node: read Id, into: Id?) fails Problem<Id> {
-  number = number_of(@numbers, node)
-  parent = parent_number(@numbers, @lifting.folding.kinds, into)
-  _ = @lifting.move(number, parent) catch _ { fail :inside_itself(node) }
+pub fn Graph.open(edit self, group: read Id) -> ignorable List<Change<Id>> fails Problem<Id> {
+  @set_kind(group, :open)
 }
 
-fn Graph.set_kind(edit self, group: read Id, kind: Kind) fails Problem<Id> {
-  _ = @lifting.set_kind(group_number(@numbers, @lifting.folding.kinds, group), kind)
+pub fn Graph.close(edit self, group: read Id) -> ignorable List<Change<Id>> fails Problem<Id> {
+  @set_kind(group, :closed)
+}
+
+// Puts a leaf or a group directly inside another group, or at the top if `into` is none.
+pub fn Graph.move(edit self, node: read Id, into: Id?) -> ignorable List<Change<Id>>
+    fails Problem<Id> {
+  number = number_of(@numbers, node)
+  parent = parent_number(@numbers, @lifting.folding.kinds, into)
+  touched = @lifting.move(number, parent) catch _ { fail :inside_itself(node) }
+  @report(touched)
+}
+
+fn Graph.set_kind(edit self, group: read Id, kind: Kind) -> List<Change<Id>> fails Problem<Id> {
+  touched = @lifting.set_kind(group_number(@numbers, @lifting.folding.kinds, group), kind)
+  @report(touched)
+}
+
+fn Graph.report(edit self, touched: Touched) -> List<Change<Id>> {
+  var touched_nodes = copy touched.nodes, touched_bundles = List<(Size, Size)>()
+  for place in touched.places {
+    match place {
+      :inside(group) => touched_nodes.push(group)
+      :bundle(from, to) => touched_bundles.push((from, to))
+    }
+  }
+
+  nodes = catch_up(edit @reported_nodes, touched_nodes, node => @lifting.folding.is_visible(node))
+  bundles = catch_up(
+    edit @reported_bundles,
+    touched_bundles,
+    ((from, to)) => @lifting.ledger.count(:bundle(from, to)) > 0,
+  )
+
+  grouping = @lifting.folding.forest
+  var changes = List<Change<Id>>()
+  for (from, to) in bundles.removed { changes.push(:bundle_removed(@ids[from], @ids[to])) }
+  for node in reverse grouping.parents_first(nodes.removed) {
+    changes.push(:node_removed(@ids[node]))
+  }
+
+  for node in nodes.updated { changes.push(:node_updated(@visible_node(node))) }
+  for node in grouping.parents_first(nodes.added) { changes.push(:node_added(@visible_node(node))) }
+  for (from, to) in bundles.updated { changes.push(:bundle_updated(@bundle(from, to))) }
+  for (from, to) in bundles.added { changes.push(:bundle_added(@bundle(from, to))) }
+  changes
 }
 
 // The positions of a bundle's real edges, in rising order. It's empty if there's no such bundle.

@@ -27,6 +27,11 @@ pub fn Folding.shown_as(self, node: Size) -> Size { @covers[node] else node }
 
 pub fn Folding.is_visible(self, node: Size) -> Bool { @shown_as(node) == node }
 
+// The visible nodes, in rising order.
+pub fn Folding.visible(self) -> List<Size> {
+  List<Size>.filled_by(@covers.size, node => node).filter(node => @is_visible(node))
+}
+
 // Opens or closes a group, and returns the nodes whose cover changed.
 pub fn Folding.set_kind(edit self, group: Size, kind: Kind) -> List<Size> {
   require group < @kinds.size

@@ -16,8 +16,8 @@ pub type Lifting {
   claim @incident.size == @folding.covers.size and lists_ends(@incident, @edges)
   claim is_filed(@ledger.places, @edges, @folding.covers)
 
-// What an action may have changed: the nodes whose cover did, and the places that an edge left or
-// entered.
+// What an action changed: the nodes that have another cover or parent, and the places that an edge
+// left or entered.
 pub data Touched { nodes: List<Size>, places: Set<Place> }
 
 pub fn Lifting.new(take folding: Folding, take edges: List<Ends>) -> Lifting {
@@ -58,7 +58,9 @@ pub fn Lifting.move(edit self, node: Size, into: Size?) -> Touched fails InsideI
   }
 
   spec before = @folding.covers
-  nodes = @folding.move(node, into)
+  has_new_parent = @folding.forest.parents[node] != into
+  var nodes = @folding.move(node, into)
+  if has_new_parent { nodes.push(node) }
   places = relift(edit @ledger, @edges, @incident, nodes, proof_only(before), @folding.covers)
   Touched { nodes, places }
 }

@@ -1,7 +1,8 @@
 // Takes the package and the model through the same random actions, on random graphs.
 
-import foldgraph { Edge, Graph, Kind, Node, Problem }
+import foldgraph { Bundle, Change, Edge, Graph, Kind, Node, Problem, VisibleNode }
 import random
+import ./canvas { Canvas }
 import ./model { Model }
 
 type Action = open(Int) | close(Int) | move(Int, Int?)
@@ -52,7 +53,7 @@ fn act_on_model(edit model: Model, action: Action) {
   }
 }
 
-fn act(edit graph: Graph<Int>, action: Action) {
+fn act(edit graph: Graph<Int>, action: Action) -> List<Change<Int>> {
   match action {
     :open(id) => graph.open(id)
     :close(id) => graph.close(id)
@@ -85,6 +86,41 @@ fn expect_agreement(graph: Graph<Int>, model: Model) {
   expect view == Graph.new(model.nodes, model.edges).view()
 }
 
+fn expect_exact_changes(changes: [Change<Int>], before: Model, after: Model) {
+  var canvas = Canvas { nodes: before.visible_nodes(), bundles: before.bundles() }
+  for change in changes { canvas.apply(change) }
+  expect canvas.nodes == after.visible_nodes() and canvas.bundles == after.bundles()
+
+  // There's one change for each node or bundle that differs in looks or in its real edges.
+  var nodes = Set<Int>(), bundles = Set<(Int, Int)>()
+  for change in changes {
+    is_first = match change {
+      :node_removed(id) => nodes.add(id)
+      :node_updated(node) | :node_added(node) => nodes.add(node.id)
+      :bundle_removed(from, to) => bundles.add((from, to))
+      :bundle_updated(bundle) | :bundle_added(bundle) => bundles.add((bundle.from, bundle.to))
+    }
+
+    expect is_first
+  }
+
+  expect nodes == differing_keys(node_facts(before), node_facts(after))
+  expect bundles == differing_keys(bundle_facts(before), bundle_facts(after))
+}
+
+fn node_facts(model: Model) -> Map<Int, (VisibleNode<Int>, List<Size>)> {
+  Map.of_pairs(model.visible_nodes().map((id, node) => (id, (node, model.inner_edges(id)))))
+}
+
+fn bundle_facts(model: Model) -> Map<(Int, Int), (Bundle<Int>, List<Size>)> {
+  traces = model.traces()
+  Map.of_pairs(model.bundles().map((ends, bundle) => (ends, (bundle, traces[ends]))))
+}
+
+fn differing_keys<K: Key + Copy + Owned, V: Equal>(a: Map<K, V>, b: Map<K, V>) -> Set<K> {
+  Set.of((a.keys() + b.keys()).filter(key => a.get(key) != b.get(key)))
+}
+
 test "the package agrees with the model after every action" (seed: Int) {
   var rng = random.new(seed)
   var model = random_model(edit rng)
@@ -95,8 +131,12 @@ test "the package agrees with the model after every action" (seed: Int) {
     if refusal(model, action) is some(expected) {
       expect act(edit graph, action) fails problem and problem == expected
     } else {
-      act(edit graph, action)
+      before = copy model
+      var fresh = Graph.new(model.nodes, model.edges)
+      changes = act(edit graph, action)
       act_on_model(edit model, action)
+      expect changes == act(edit fresh, action)
+      expect_exact_changes(changes, before, model)
     }
 
     expect_agreement(graph, model)

@@ -1,6 +1,6 @@
 // A small architecture for the examples, and a short way to write its views.
 
-import foldgraph { Bundle, Edge, Graph, Node, VisibleNode }
+import foldgraph { Bundle, Change, Edge, Graph, Node, VisibleNode }
 
 pub fn edges(pairs: [(Str, Str)]) -> List<Edge<Text>> {
   pairs.map(((from, to)) => Edge<Text> { from, to })
@@ -35,4 +35,17 @@ pub fn bundle_text(bundle: Bundle<Text>) -> Text { "{bundle.from}>{bundle.to}:{b
 pub fn picture(graph: Graph<Text>) -> Text {
   view = graph.view()
   (view.nodes.map(node_text) + view.bundles.map(bundle_text)).join(" ")
+}
+
+pub fn summary(changes: [Change<Text>]) -> Text {
+  changes
+    .map(change => match change {
+      :bundle_removed(from, to) => "-{from}>{to}"
+      :node_removed(id) => "-{id}"
+      :node_updated(node) => "~{node_text(node)}"
+      :node_added(node) => "+{node_text(node)}"
+      :bundle_updated(bundle) => "~{bundle_text(bundle)}"
+      :bundle_added(bundle) => "+{bundle_text(bundle)}"
+    })
+    .join(" ")
 }

@@ -1,0 +1,20 @@
+// A caller's picture, which is kept up only by applying changes. It objects to any change that
+// doesn't fit what it has, or that would leave something dangling even for a moment.
+
+import foldgraph { Bundle, Change, VisibleNode }
+
+pub data Canvas { nodes: Map<Int, VisibleNode<Int>>, bundles: Map<(Int, Int), Bundle<Int>> }
+
+pub fn Canvas.apply(edit self, change: Change<Int>) {
+  match change {
+    :bundle_removed(from, to) => expect @bundles.swap_remove((from, to)) is not none
+    :node_removed(id) => expect @nodes.swap_remove(id) is not none
+    :node_updated(node) => expect @nodes.put(node.id, node) is not none
+    :node_added(node) => expect @nodes.put(node.id, node) is none
+    :bundle_updated(bundle) => expect @bundles.put((bundle.from, bundle.to), bundle) is not none
+    :bundle_added(bundle) => expect @bundles.put((bundle.from, bundle.to), bundle) is none
+  }
+
+  expect @nodes.all((_, node) => node.parent is not some(group) or @nodes.get(group)?.kind == :open)
+  expect @bundles.all((_, bundle) => @nodes.has(bundle.from) and @nodes.has(bundle.to))
+}
