@@ -10,6 +10,7 @@ import ./core/delta { catch_up }
 import ./core/folding { Folding }
 import ./core/forest { Forest }
 import ./core/lifting { Ends, Lifting, Touched }
+import ./core/loops { Loops }
 
 // A node is a `:leaf`, or else a group that's `:open` or `:closed`.
 pub type Kind = folding.Kind
@@ -24,8 +25,16 @@ pub data Edge<Id> { from: Id, to: Id }
 // with both ends in it.
 pub data VisibleNode<Id> { id: Id, parent: Id?, kind: Kind, inner_edge_count: Size }
 
+// What the loops through a bundle are. A loop is a round trip along bundles, and is real if a round
+// trip along real edges uses an edge of each of them.
+// - `:no_loop`: there are none.
+// - `:real`: all are real.
+// - `:mixed`: some are real, and some exist only because of folding.
+// - `:folding_only`: all exist only because of folding.
+pub type LoopFlag = loops.LoopFlag
+
 // The real edges that are shown as running from one visible node to another.
-pub data Bundle<Id> { from: Id, to: Id, edge_count: Size }
+pub data Bundle<Id> { from: Id, to: Id, edge_count: Size, loops: LoopFlag }
 
 // Nodes are in the order that they were given, except that a group is brought forward to come
 // before its members. Bundles are in the order that their ends were given.
@@ -63,6 +72,7 @@ pub type Graph<Id: Key + Copy + Owned> {
   ids: List<Id>,
   numbers: Map<Id, Size>,
   lifting: Lifting,
+  loops: Loops,
   // What the view had when the last action ended.
   reported_nodes: Set<Size>,
   reported_bundles: Set<(Size, Size)>,
@@ -87,6 +97,7 @@ pub fn Graph.new(nodes: [Node<Id>], edges: [Edge<Id>]) -> Graph<Id> fails Proble
     numbers,
     reported_nodes: Set.of(lifted.folding.visible()),
     reported_bundles: Set.of(lifted.ledger.bundles()),
+    loops: Loops.new(lifted),
     lifting: lifted,
   }
 }
@@ -132,6 +143,8 @@ fn Graph.report(edit self, touched: Touched) -> List<Change<Id>> {
     }
   }
 
+  reflagged = @loops.update(@lifting.ledger, touched_bundles)
+  touched_bundles.append(reflagged)
   nodes = catch_up(edit @reported_nodes, touched_nodes, node => @lifting.folding.is_visible(node))
   bundles = catch_up(
     edit @reported_bundles,
@@ -191,7 +204,12 @@ fn Graph.visible_node(self, node: Size) -> VisibleNode<Id> {
 }
 
 fn Graph.bundle(self, from: Size, to: Size) -> Bundle<Id> {
-  Bundle { from: @ids[from], to: @ids[to], edge_count: @lifting.ledger.count(:bundle(from, to)) }
+  Bundle {
+    from: @ids[from],
+    to: @ids[to],
+    edge_count: @lifting.ledger.count(:bundle(from, to)),
+    loops: @loops.flag(from, to),
+  }
 }
 
 fn number_of<Id: Key + Copy + Owned>(numbers: Map<Id, Size>, id: read Id) -> Size

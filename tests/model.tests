@@ -1,7 +1,7 @@
 // A slow, plain version of the package, written from the spec's words. It keeps nothing but the
 // nodes and edges, and works out everything else again whenever it's asked.
 
-import foldgraph { Bundle, Edge, Node, VisibleNode }
+import foldgraph { Bundle, Edge, LoopFlag, Node, VisibleNode }
 
 pub data Model { nodes: List<Node<Int>>, edges: List<Edge<Int>> }
 
@@ -66,7 +66,58 @@ pub fn Model.visible_nodes(self) -> Map<Int, VisibleNode<Int>> {
 }
 
 pub fn Model.bundles(self) -> Map<(Int, Int), Bundle<Int>> {
-  Map.of_pairs(
-    @traces().map(((from, to), edges) => ((from, to), Bundle { from, to, edge_count: edges.size }))
+  traces = @traces()
+  visible_paths = paths(traces.keys())
+  real_paths = @real_paths()
+  var bundles = Map<(Int, Int), Bundle<Int>>()
+  for (from, to), edges in traces {
+    // The longest loop through this bundle takes in every bundle that it can get to and back from.
+    // If that loop is real, so are all the others.
+    longest = traces
+      .filter((other, _) => visible_paths.has((to, other.0)) and visible_paths.has((other.1, from)))
+      .values()
+    loops: LoopFlag = if not visible_paths.has((to, from)) {
+      :no_loop
+    } else if not @has_round_trip(real_paths, [edges]) {
+      :folding_only
+    } else if @has_round_trip(real_paths, longest) {
+      :real
+    } else {
+      :mixed
+    }
+
+    bundles[(from, to)] = Bundle { from, to, edge_count: edges.size, loops }
+  }
+
+  bundles
+}
+
+// Whether you can set out from some node, take one of each list of edges, and come back.
+pub fn Model.has_round_trip(self, real_paths: Set<(Int, Int)>, legs: [List<Size>]) -> Bool {
+  @nodes.any(
+    home => legs.all(
+      edges => edges.any(
+        at => real_paths.has((home.id, @edges[at].from))
+          and real_paths.has((@edges[at].to, home.id))
+      )
+    )
   )
+}
+
+pub fn Model.real_paths(self) -> Set<(Int, Int)> { paths(@edges.map(edge => (edge.from, edge.to))) }
+
+// The ends of every path along some steps, including the paths that take none.
+fn paths(steps: [(Int, Int)]) -> Set<(Int, Int)> {
+  var found = Set<(Int, Int)>(), at = 0
+  for (from, to) in steps { found.extend([(from, from), (to, to)]) }
+  while at < found.size {
+    (start, end) = found.key_at(at)
+    for (from, to) in steps {
+      if from == end { found.add((start, to)) }
+    }
+
+    at += 1
+  }
+
+  found
 }

@@ -30,7 +30,10 @@ pub fn node_text(node: VisibleNode<Text>) -> Text {
   if node.kind is :closed { "{node.id}[{node.inner_edge_count}]" } else { node.id }
 }
 
-pub fn bundle_text(bundle: Bundle<Text>) -> Text { "{bundle.from}>{bundle.to}:{bundle.edge_count}" }
+pub fn bundle_text(bundle: Bundle<Text>) -> Text {
+  flag = if bundle.loops is :no_loop { "" } else { "({bundle.loops})" }
+  "{bundle.from}>{bundle.to}:{bundle.edge_count}{flag}"
+}
 
 pub fn picture(graph: Graph<Text>) -> Text {
   view = graph.view()

@@ -28,7 +28,7 @@ test "a hidden group remembers that it was opened" {
 test "a group takes its edges with it when it moves" {
   var graph = sample()
   graph.move("store", "ui")
-  expect picture(graph) == "ui[2] core[0] ui>core:1 core>ui:1"
+  expect picture(graph) == "ui[2] core[0] ui>core:1(folding_only) core>ui:1(folding_only)"
   graph.move("store", none)
   expect picture(graph) == "ui[1] core[0] store[0] ui>core:1 ui>store:1 core>store:1"
 }

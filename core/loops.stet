@@ -1,0 +1,99 @@
+// Tells the view's real loops from those that only folding made.
+//
+// A loop is a round trip along bundles. It's real if a round trip along real edges uses an edge of
+// each of its bundles, which is to say that one strongly connected component of the real graph has
+// an edge in each.
+
+import graph
+import ./ledger { Ledger }
+import ./lifting { Ends, Lifting }
+
+// What the loops through a bundle are: there are none, all are real, some are, or none is.
+pub type LoopFlag = no_loop | real | mixed | folding_only
+
+pub type Loops {
+  // For each real edge that's on a real loop, its strongly connected component.
+  real_components: List<u32?>,
+  marks: Map<(Size, Size), Mark>,
+}
+
+type Mark { real_components: Set<u32>, flag: LoopFlag }
+
+pub fn Loops.new(lifted: Lifting) -> Loops {
+  real_components = components_of(lifted.folding.kinds.size, lifted.edges)
+  var loops = Loops { real_components, marks: Map() }
+  _ = loops.update(lifted.ledger, lifted.ledger.bundles())
+  loops
+}
+
+pub fn Loops.flag(self, from: Size, to: Size) -> LoopFlag {
+  @marks.get((from, to))?.flag else :no_loop
+}
+
+// Takes in the bundles that have gained or lost edges, and returns those whose flag has changed,
+// which may be anywhere in the view.
+pub fn Loops.update(edit self, filing: Ledger, touched: [(Size, Size)]) -> List<(Size, Size)> {
+  if touched.is_empty() { return [] }
+  for (from, to) in touched {
+    edges = filing.filed.get(:bundle(from, to)) else {
+      @marks.swap_remove((from, to))
+      continue
+    }
+
+    var real_components = Set<u32>()
+    for edge in edges {
+      if @real_components[edge] is some(component) { real_components.add(component) }
+    }
+
+    @marks[(from, to)] = Mark { real_components, flag: @flag(from, to) }
+  }
+
+  @reflag()
+}
+
+// A tangle is a strongly connected component of the view. One loop can take in all its bundles, so
+// its loops are all real just if those bundles have a real component in common.
+fn Loops.reflag(edit self) -> List<(Size, Size)> {
+  tangles = @tangles()
+  var in_common = Map<u32, List<u32>>()
+  for at, tangle in tangles {
+    if tangle is some(number) {
+      own = @marks.value_at(at).real_components
+      in_common.get_or_insert_by(number, () => own.keys()).retain(component => own.has(component))
+    }
+  }
+
+  var reflagged = List<(Size, Size)>()
+  for at, tangle in tangles {
+    edit mark = @marks.value_at(at)
+    flag: LoopFlag = match tangle {
+      none => :no_loop
+      some(_) if mark.real_components.is_empty() => :folding_only
+      some(number) => if in_common[number].is_empty() { :mixed } else { :real }
+    }
+
+    if replace(edit mark.flag, flag) != flag { reflagged.push(@marks.key_at(at)) }
+  }
+
+  reflagged
+}
+
+// For each mark in turn, the tangle that its bundle is in. The ends are numbered afresh, so that
+// hidden nodes cost nothing.
+fn Loops.tangles(self) -> List<u32?> {
+  var numbering = Map<Size, ()>()
+  bundles = @marks.map(((from, to), _) => Ends {
+    from: numbering.position_or_insert(from, ()),
+    to: numbering.position_or_insert(to, ()),
+  })
+
+  components_of(numbering.size, bundles)
+}
+
+// For each edge, the strongly connected component that has both its ends, if it's on a loop.
+fn components_of(node_count: Size, edges: [Ends]) -> List<u32?> {
+  pairs: List<(Int, Int)> = edges.map(ends => (Int(ends.from), Int(ends.to)))
+  whole = graph.Graph.from_edges(node_count, pairs) else panic("more than 2^30 nodes or edges")
+  labels = whole.strongly_connected_components().labels
+  edges.map(ends => if labels[ends.from] == labels[ends.to] { labels[ends.from] } else { none })
+}

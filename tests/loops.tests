@@ -1,0 +1,57 @@
+import foldgraph { Graph, Node }
+import ./sample { edges, picture, summary }
+
+// The closed groups A, B and C, which hold a1 and a2, b1 and b2, and c1 and c2.
+fn three_groups(pairs: [(Str, Str)]) -> Graph<Text> {
+  var nodes = List<Node<Text>>()
+  for group in ["A", "B", "C"] {
+    nodes.push(Node { id: group, kind: :closed })
+    for n in [1, 2] {
+      nodes.push(Node { id: "{group.lower_ascii()}{n}", parent: group })
+    }
+  }
+
+  Graph.new(nodes, edges(pairs))
+}
+
+test "a loop that only folding made is flagged, and goes when a group on it opens" {
+  var graph = three_groups([("a1", "b1"), ("b2", "a2"), ("b1", "c1")])
+  expect picture(graph) == "A[0] B[0] C[0] A>B:1(folding_only) B>A:1(folding_only) B>C:1"
+  graph.open("B")
+  expect graph.view().bundles.all(bundle => bundle.loops == :no_loop)
+}
+
+test "a real loop is real however it's folded" {
+  var graph = three_groups([("a1", "b1"), ("b1", "b2"), ("b2", "a1")])
+  expect picture(graph) == "A[0] B[1] C[0] A>B:1(real) B>A:1(real)"
+  graph.open(each("A", "B"))
+  expect graph.view().bundles.all(bundle => bundle.loops == :real)
+}
+
+test "a real loop inside a group doesn't make a loop through the group real" {
+  graph = three_groups([("a1", "a2"), ("a2", "a1"), ("a1", "b1"), ("b2", "a2")])
+  expect picture(graph) == "A[2] B[0] C[0] A>B:1(folding_only) B>A:1(folding_only)"
+}
+
+test "real loops that folding joins into a false one are mixed" {
+  graph = three_groups([
+    ("a1", "b1"),
+    ("b1", "a1"),
+    ("b2", "c1"),
+    ("c1", "b2"),
+    ("c2", "a2"),
+    ("a2", "c2"),
+  ])
+  expect graph.view().bundles.map(bundle => bundle.loops) == List.filled(6, :mixed)
+}
+
+test "a flag that changes far from the action is reported" {
+  var graph = three_groups([("a1", "b1"), ("b1", "c1"), ("c2", "a1")])
+  expect summary(graph.open("C")) == "-B>C -C>A ~C +c1 +c2 ~A>B:1 +B>c1:1 +c2>A:1"
+  expect summary(graph.close("C")).contains("~A>B:1(folding_only)")
+}
+
+test "an edge from a visible node to itself is a real loop" {
+  var graph = three_groups([("a1", "a1")])
+  expect summary(graph.open("A")) == "~A +a1 +a2 +a1>a1:1(real)"
+}
