@@ -177,6 +177,12 @@ pub fn Graph.trace_inside(self, group: read Id) -> List<Size> fails Problem<Id> 
   @lifting.ledger.edges_in(:inside(number_of(@numbers, group)))
 }
 
+// Says whether the loop through these visible nodes, and back to the first, is `:real` or
+// `:folding_only`, which `:mixed` bundles leave open. It's `:no_loop` if any step has no bundle.
+pub fn Graph.judge_loop(self, stops: [Id]) -> LoopFlag fails Problem<Id> {
+  @loops.judge(stops.map(stop => number_of(@numbers, stop)))
+}
+
 // The visible node that stands for this one: the outermost closed group around it, or else itself.
 pub fn Graph.shown_as(self, node: read Id) -> Id fails Problem<Id> {
   @ids[@lifting.folding.shown_as(number_of(@numbers, node))]

@@ -30,6 +30,22 @@ pub fn Loops.flag(self, from: Size, to: Size) -> LoopFlag {
   @marks.get((from, to))?.flag else :no_loop
 }
 
+// Judges the one loop that goes through some stops in turn, and then back to the first.
+pub fn Loops.judge(self, stops: [Size]) -> LoopFlag {
+  var in_common: List<u32>? = none
+  for at, from in stops {
+    mark = @marks.get((from, stops[(at + 1) % stops.size])) else return :no_loop
+    in_common = if in_common is some(so_far) {
+      so_far.filter(component => mark.real_components.has(component))
+    } else {
+      mark.real_components.keys()
+    }
+  }
+
+  components = in_common else return :no_loop
+  if components.is_empty() { :folding_only } else { :real }
+}
+
 // Takes in the bundles that have gained or lost edges, and returns those whose flag has changed,
 // which may be anywhere in the view.
 pub fn Loops.update(edit self, filing: Ledger, touched: [(Size, Size)]) -> List<(Size, Size)> {

@@ -43,6 +43,17 @@ test "real loops that folding joins into a false one are mixed" {
     ("a2", "c2"),
   ])
   expect graph.view().bundles.map(bundle => bundle.loops) == List.filled(6, :mixed)
+  expect graph.judge_loop(["A", "B"]) == :real
+  expect graph.judge_loop(["A", "B", "C"]) == :folding_only
+  expect graph.judge_loop(["A", "B", "C", "B"]) == :folding_only
+}
+
+test "stops that bundles don't join are no loop" {
+  graph = three_groups([("a1", "b1"), ("b1", "a1")])
+  expect graph.judge_loop([]) == :no_loop and graph.judge_loop(["A"]) == :no_loop
+  expect graph.judge_loop(["A", "B", "C"]) == :no_loop
+  expect graph.judge_loop(["a1", "b1"]) == :no_loop
+  expect graph.judge_loop(["A", "typo"]) fails :unknown("typo")
 }
 
 test "a flag that changes far from the action is reported" {

@@ -142,3 +142,38 @@ test "the package agrees with the model after every action" (seed: Int) {
     expect_agreement(graph, model)
   }
 }
+
+// Every loop of up to four bundles, as its stops.
+fn short_loops(bundles: [(Int, Int)]) -> List<List<Int>> {
+  var walks = bundles.map(((from, _)) => List.filled(1, from)), found = List<List<Int>>()
+  for _ in 0..4 {
+    walks = Set.of(walks).keys()
+    found.append(walks.filter(walk => bundles.has((walk[walk.size - 1], walk[0]))))
+    walks = walks.flat_map(
+      walk => bundles.filter(ends => ends.0 == walk.last()).map(ends => walk + [ends.1])
+    )
+  }
+
+  found
+}
+
+test "no false loop is shown as real, and no real one is blamed on folding" (seed: Int) {
+  var rng = random.new(seed)
+  for _ in 0..10 {
+    model = random_model(edit rng)
+    graph = Graph.new(model.nodes, model.edges)
+    flags = Map.of(graph.view().bundles, bundle => ((bundle.from, bundle.to), bundle.loops))
+    traces = model.traces()
+    real_paths = model.real_paths()
+    for stops in short_loops(traces.keys()) {
+      steps = List.filled_by(stops.size, at => (stops[at], stops[(at + 1) % stops.size]))
+      if model.has_round_trip(real_paths, steps.map(ends => traces[ends])) {
+        expect graph.judge_loop(stops) == :real
+        expect steps.all(ends => flags[ends] is :real | :mixed)
+      } else {
+        expect graph.judge_loop(stops) == :folding_only
+        expect steps.all(ends => flags[ends] is :folding_only | :mixed)
+      }
+    }
+  }
+}
