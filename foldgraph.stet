@@ -120,6 +120,17 @@ pub fn Graph.close(edit self, group: read Id) -> ignorable List<Change<Id>> fail
   @set_kind(group, :closed)
 }
 
+// Opens these groups and closes all the others, as one action.
+pub fn Graph.open_only(edit self, groups: [Id]) -> ignorable List<Change<Id>> fails Problem<Id> {
+  var kinds = @lifting.folding.kinds.map(kind => if kind is :open { Kind.closed } else { kind })
+  for group in groups {
+    kinds[group_number(@numbers, @lifting.folding.kinds, group)] = :open
+  }
+
+  touched = @lifting.set_kinds(kinds)
+  @report(touched)
+}
+
 // Puts a leaf or a group directly inside another group, or at the top if `into` is none.
 pub fn Graph.move(edit self, node: read Id, into: Id?) -> ignorable List<Change<Id>>
     fails Problem<Id> {

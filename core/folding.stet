@@ -42,6 +42,16 @@ pub fn Folding.set_kind(edit self, group: Size, kind: Kind) -> List<Size> {
   settle(@forest, @kinds, edit @covers, [group])
 }
 
+// Opens and closes any groups at once, and returns the nodes whose cover changed.
+pub fn Folding.set_kinds(edit self, take kinds: List<Kind>) -> List<Size> {
+  require kinds.size == @kinds.size
+  claim @kinds == old kinds and @forest.parents == old @forest.parents
+  claim lists_changes(result, old @covers, @covers)
+
+  @kinds = kinds
+  settle(@forest, @kinds, edit @covers, @forest.deepest_first())
+}
+
 // Moves a node, and returns the nodes whose cover changed.
 pub fn Folding.move(edit self, node: Size, into: Size?) -> List<Size> fails InsideItself {
   require node < @kinds.size, into is not some(group) or group < @kinds.size

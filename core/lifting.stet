@@ -48,6 +48,17 @@ pub fn Lifting.set_kind(edit self, group: Size, kind: Kind) -> Touched {
   Touched { nodes, places }
 }
 
+pub fn Lifting.set_kinds(edit self, take kinds: List<Kind>) -> Touched {
+  require kinds.size == @folding.kinds.size
+  claim @folding.kinds == old kinds
+  claim @folding.forest.parents == old @folding.forest.parents and @edges == old @edges
+
+  spec before = @folding.covers
+  nodes = @folding.set_kinds(kinds)
+  places = relift(edit @ledger, @edges, @incident, nodes, proof_only(before), @folding.covers)
+  Touched { nodes, places }
+}
+
 pub fn Lifting.move(edit self, node: Size, into: Size?) -> Touched fails InsideItself {
   require node < @folding.kinds.size, into is not some(group) or group < @folding.kinds.size
   claim fails == (into is some(group) and (old @folding.forest).is_within(group, node))

@@ -11,6 +11,15 @@ test "opening and closing report just what came and went" {
     == "-ui>logic -ui>disk -logic>disk -disk -store -logic ~core[1] +ui>core:2"
 }
 
+test "groups that open together report nothing that was only there in between" {
+  var graph = sample()
+  expect summary(graph.open_only(["core", "store"]))
+    == "-ui>core ~core +logic +store +disk +ui>logic:1 +ui>disk:1 +logic>disk:1"
+  expect graph.open_only(["store", "core", "core"]) == []
+  graph.open_only([])
+  expect graph.nodes() == sample().nodes()
+}
+
 test "an action that can't be seen reports nothing" {
   var graph = sample()
   expect graph.close("ui") == []

@@ -5,7 +5,7 @@ import random
 import ./canvas { Canvas }
 import ./model { Model }
 
-type Action = open(Int) | close(Int) | move(Int, Int?)
+type Action = open(Int) | close(Int) | open_only(List<Int>) | move(Int, Int?)
 
 // Up to 12 nodes, in any order, whose ids aren't their positions.
 fn random_model(edit rng: random.Rng) -> Model {
@@ -29,10 +29,13 @@ fn random_id(edit rng: random.Rng, nodes: [Node<Int>]) -> Int { nodes[rng.below(
 
 fn random_action(edit rng: random.Rng, model: Model) -> Action {
   id = random_id(edit rng, model.nodes)
-  match rng.below(6) {
+  match rng.below(7) {
     0 | 1 => :open(id)
     2 => :close(id)
     3 => :move(id, none)
+    4 => :open_only(
+      model.nodes.filter(node => node.kind != :leaf and rng.chance(0.6)).map(node => node.id)
+    )
     else => :move(id, random_id(edit rng, model.nodes))
   }
 }
@@ -49,6 +52,11 @@ fn act_on_model(edit model: Model, action: Action) {
   match action {
     :open(id) => model.node(id).kind = :open
     :close(id) => model.node(id).kind = :closed
+    :open_only(ids) => for edit node in model.nodes {
+      if node.kind != :leaf {
+        node.kind = if ids.has(node.id) { :open } else { :closed }
+      }
+    }
     :move(id, into) => model.node(id).parent = into
   }
 }
@@ -57,6 +65,7 @@ fn act(edit graph: Graph<Int>, action: Action) -> List<Change<Int>> {
   match action {
     :open(id) => graph.open(id)
     :close(id) => graph.close(id)
+    :open_only(ids) => graph.open_only(ids)
     :move(id, into) => graph.move(id, into)
   }
 }

@@ -40,6 +40,7 @@ test "a refused call says why, and changes nothing" {
   expect graph.move("ui", "typo") fails :unknown("typo")
   expect graph.move("typo", none) fails :unknown("typo")
   expect graph.open("page") fails :not_a_group("page")
+  expect graph.open_only(["ui", "page"]) fails :not_a_group("page")
   expect graph.close("typo") fails :unknown("typo")
   expect graph.trace("ui", "typo") fails :unknown("typo")
   expect graph.nodes() == sample().nodes() and graph.view() == sample().view()
