@@ -23,9 +23,22 @@ pub fn Folding.new(take forest: Forest, take kinds: List<Kind>) -> Folding {
 }
 
 // The visible node that stands for this one, which is itself if it's visible.
-pub fn Folding.shown_as(self, node: Size) -> Size { @covers[node] else node }
+pub fn Folding.shown_as(self, node: Size) -> Size {
+  require node < @covers.size
+  claim result < @covers.size and @forest.is_within(node, result) and not @is_hidden(result)
+  claim result == node or @kinds[result] is :closed
 
-pub fn Folding.is_visible(self, node: Size) -> Bool { @shown_as(node) == node }
+  proof cover_is_outermost(self, node)
+  @covers[node] else node
+}
+
+pub fn Folding.is_visible(self, node: Size) -> Bool {
+  require node < @covers.size
+  claim result == not @is_hidden(node)
+
+  proof cover_is_outermost(self, node)
+  @shown_as(node) == node
+}
 
 // The visible nodes, in rising order.
 pub fn Folding.visible(self) -> List<Size> {
@@ -103,6 +116,13 @@ fn settle(
   changed
 }
 
+// Whether a closed group is around a node. This doesn't rely on the covers.
+pub spec fn Folding.is_hidden(self, node: Int) -> Bool {
+  decreases @forest.rank(node)
+
+  @forest.parents.get(node) is some(some(group)) and (@kinds[group] is :closed or @is_hidden(group))
+}
+
 // A node has its parent's cover. If there's none, then a closed group covers itself.
 pub spec fn is_settled(parents: [Size?], kinds: [Kind], covers: [Size?], node: Int) -> Bool {
   if parents[node] is some(group) and covers.get(group) is some(some(cover)) {
@@ -117,4 +137,27 @@ pub spec fn is_settled(parents: [Size?], kinds: [Kind], covers: [Size?], node: I
 pub spec fn lists_changes(changed: [Size], before: [Size?], after: [Size?]) -> Bool {
   before.size == after.size
     and every node in 0..after.size { after[node] == before[node] or changed.has(node) }
+}
+
+pub proof fn cover_is_outermost(folding: Folding, node: Size) {
+  require node < folding.covers.size
+  decreases folding.forest.rank(node)
+  claim folding.is_hidden(node) == (folding.covers[node] is some(cover) and cover != node)
+  claim if folding.covers[node] is some(cover) {
+    cover < folding.covers.size
+      and folding.covers[cover] == cover
+      and folding.kinds[cover] is :closed
+      and folding.forest.is_within(node, cover)
+      and not folding.is_hidden(cover)
+  }
+
+  if folding.forest.parents[node] is some(group) { cover_is_outermost(folding, group) }
+}
+
+pub proof fn cover_ignores_history(a: Folding, b: Folding, node: Size) {
+  require a.forest.parents == b.forest.parents, a.kinds == b.kinds, node < a.covers.size
+  decreases a.forest.rank(node)
+  claim a.covers[node] == b.covers[node]
+
+  if a.forest.parents[node] is some(group) { cover_ignores_history(a, b, group) }
 }

@@ -1,6 +1,6 @@
 // Lifts each real edge to its visible ends, and keeps it there as the folding changes.
 
-import ./folding { Folding, Kind, lists_changes }
+import ./folding { Folding, Kind, cover_ignores_history, lists_changes }
 import ./forest { InsideItself }
 import ./ledger { Ledger, Place }
 
@@ -147,5 +147,18 @@ spec fn lists_ends(incident: [List<Size>], edges: [Ends]) -> Bool {
       and incident[ends.from].has(edge)
       and ends.to < incident.size
       and incident[ends.to].has(edge)
+  }
+}
+
+// With the same grouping and the same groups open, every edge is in the same place.
+pub proof fn places_ignore_history(a: Lifting, b: Lifting) {
+  require a.folding.forest.parents == b.folding.forest.parents, a.folding.kinds == b.folding.kinds
+  require a.edges == b.edges
+  claim a.folding.covers == b.folding.covers and a.ledger.places == b.ledger.places
+
+  prove every node in 0..a.folding.covers.size {
+    a.folding.covers[node] == b.folding.covers[node]
+  } by {
+    cover_ignores_history(a.folding, b.folding, node)
   }
 }
