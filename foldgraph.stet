@@ -7,7 +7,7 @@
 pub module
 
 import ./core/delta { catch_up }
-import ./core/folding { Folding }
+import ./core/folding { Folding, cover_is_outermost, visible_group_covers }
 import ./core/forest { Forest }
 import ./core/lifting { Ends, Lifting, Touched }
 import ./core/loops { Loops }
@@ -77,11 +77,21 @@ pub type Graph<Id: Key + Copy + Owned> {
   reported_nodes: Set<Size>,
   reported_bundles: Set<(Size, Size)>,
 }
+  claim @ids.size == @lifting.folding.kinds.size
+  claim every number, id in @ids { @numbers.get(id) == number }
+  claim every id, number in @numbers { number < @ids.size and @ids[number] == id }
+  // No action changes which nodes and real edges there are.
+  claim every method { @ids == old @ids and @lifting.edges == old @lifting.edges }
 
 // The nodes can be in any order. Edges may repeat, and may end at groups.
 pub fn Graph.new(nodes: [Node<Id>], edges: [Edge<Id>]) -> Graph<Id> fails Problem<Id> {
+  claim if succeeds { result.nodes() == nodes and result.real_edges() == edges }
+
   var numbers = Map<Id, Size>()
   for number, node in nodes {
+    invariant every earlier in 0..number { numbers.get(nodes[earlier].id) == earlier }
+    invariant every id, earlier in numbers { earlier < number and nodes[earlier].id == id }
+
     if numbers.put(node.id, number) is not none { fail :duplicate(node.id) }
   }
 
@@ -113,17 +123,52 @@ pub fn Graph.view(self) -> View<Id> {
 
 // Opens a group. Its members are open or closed as they were left.
 pub fn Graph.open(edit self, group: read Id) -> ignorable List<Change<Id>> fails Problem<Id> {
+  claim fails == not (old self).is_group(group)
+  claim if succeeds {
+    @nodes() == (old self).nodes_with_kind(group, :open)
+  } else {
+    identical(self, old self)
+  }
+
   @set_kind(group, :open)
 }
 
 pub fn Graph.close(edit self, group: read Id) -> ignorable List<Change<Id>> fails Problem<Id> {
+  claim fails == not (old self).is_group(group)
+  claim if succeeds {
+    @nodes() == (old self).nodes_with_kind(group, :closed)
+  } else {
+    identical(self, old self)
+  }
+
   @set_kind(group, :closed)
 }
 
 // Opens these groups and closes all the others, as one action.
 pub fn Graph.open_only(edit self, groups: [Id]) -> ignorable List<Change<Id>> fails Problem<Id> {
+  claim fails == any group in groups { not (old self).is_group(group) }
+  claim if fails { identical(self, old self) }
+  claim if succeeds {
+    @nodes() == (old self).nodes().map(node => Node {
+      ..node,
+      kind: if groups.has(node.id) { :open } else if node.kind is :leaf { :leaf } else { :closed },
+    })
+  }
+
   var kinds = @lifting.folding.kinds.map(kind => if kind is :open { Kind.closed } else { kind })
-  for group in groups {
+  for at, group in groups {
+    invariant kinds.size == @ids.size and every done in groups[..at] { @is_group(done) }
+    invariant every node, kind in @lifting.folding.kinds {
+      kinds[node]
+        == if groups[..at].has(@ids[node]) {
+          Kind.open
+        } else if kind is :leaf {
+          Kind.leaf
+        } else {
+          Kind.closed
+        }
+    }
+
     kinds[group_number(@numbers, @lifting.folding.kinds, group)] = :open
   }
 
@@ -134,6 +179,16 @@ pub fn Graph.open_only(edit self, groups: [Id]) -> ignorable List<Change<Id>> fa
 // Puts a leaf or a group directly inside another group, or at the top if `into` is none.
 pub fn Graph.move(edit self, node: read Id, into: Id?) -> ignorable List<Change<Id>>
     fails Problem<Id> {
+  claim succeeds
+    == (old @numbers.has(node)
+      and (into is not some(group)
+        or ((old self).is_group(group) and not (old self).is_within(group, node))))
+  claim if fails { identical(self, old self) }
+  claim if succeeds {
+    @nodes() == (old self).nodes()
+      .map(each => if each.id == node { Node { ..each, parent: into } } else { each })
+  }
+
   number = number_of(@numbers, node)
   parent = parent_number(@numbers, @lifting.folding.kinds, into)
   touched = @lifting.move(number, parent) catch _ { fail :inside_itself(node) }
@@ -146,6 +201,8 @@ fn Graph.set_kind(edit self, group: read Id, kind: Kind) -> List<Change<Id>> fai
 }
 
 fn Graph.report(edit self, touched: Touched) -> List<Change<Id>> {
+  claim identical(@lifting, old @lifting)
+
   var touched_nodes = copy touched.nodes, touched_bundles = List<(Size, Size)>()
   for place in touched.places {
     match place {
@@ -179,12 +236,24 @@ fn Graph.report(edit self, touched: Touched) -> List<Change<Id>> {
 
 // The positions of a bundle's real edges, in rising order. It's empty if there's no such bundle.
 pub fn Graph.trace(self, from: read Id, to: read Id) -> List<Size> fails Problem<Id> {
+  claim succeeds == (@numbers.has(from) and @numbers.has(to))
+  claim if succeeds {
+    lists_in_order(result, @real_edges(), edge => @is_in_bundle(edge, from, to))
+  }
+
+  proof @covers_are_right()
   @lifting.ledger.edges_in(:bundle(number_of(@numbers, from), number_of(@numbers, to)))
 }
 
 // The positions of a visible closed group's inner edges, in rising order. It's empty for any other
 // node.
 pub fn Graph.trace_inside(self, group: read Id) -> List<Size> fails Problem<Id> {
+  claim succeeds == @numbers.has(group)
+  claim if succeeds {
+    lists_in_order(result, @real_edges(), edge => @is_inside(edge, group))
+  }
+
+  proof @covers_are_right()
   @lifting.ledger.edges_in(:inside(number_of(@numbers, group)))
 }
 
@@ -196,6 +265,9 @@ pub fn Graph.judge_loop(self, stops: [Id]) -> LoopFlag fails Problem<Id> {
 
 // The visible node that stands for this one: the outermost closed group around it, or else itself.
 pub fn Graph.shown_as(self, node: read Id) -> Id fails Problem<Id> {
+  claim succeeds == @numbers.has(node)
+  claim if succeeds { @is_shown_as(node, result) }
+
   @ids[@lifting.folding.shown_as(number_of(@numbers, node))]
 }
 
@@ -247,4 +319,92 @@ fn parent_number<Id: Key + Copy + Owned>(
   parent: Id?,
 ) -> Size? fails Problem<Id> {
   group_number(numbers, kinds, try parent)
+}
+
+// The claims are written in terms of these definitions, which are never compiled.
+
+pub spec fn Graph.real_edges(self) -> [Edge<Id>] {
+  @lifting.edges.map(ends => Edge { from: @ids[ends.from], to: @ids[ends.to] })
+}
+
+pub spec fn Graph.is_group(self, id: Id) -> Bool {
+  @numbers.get(id) is some(node) and @lifting.folding.kinds[node] is not :leaf
+}
+
+pub spec fn Graph.is_closed(self, id: Id) -> Bool {
+  @numbers.get(id) is some(node) and @lifting.folding.kinds[node] is :closed
+}
+
+// Whether a node is the group, or is inside it at any depth.
+pub spec fn Graph.is_within(self, id: Id, group: Id) -> Bool {
+  @numbers.get(id) is some(inner)
+    and @numbers.get(group) is some(outer)
+    and @lifting.folding.forest.is_within(inner, outer)
+}
+
+pub spec fn Graph.is_visible(self, id: Id) -> Bool {
+  @numbers.get(id) is some(node) and not @lifting.folding.is_hidden(node)
+}
+
+pub spec fn Graph.is_shown_as(self, id: Id, shown: Id) -> Bool {
+  @is_visible(shown) and (id == shown or (@is_closed(shown) and @is_within(id, shown)))
+}
+
+pub spec fn Graph.is_inside(self, edge: Edge<Id>, group: Id) -> Bool {
+  @is_closed(group) and @is_shown_as(edge.from, group) and @is_shown_as(edge.to, group)
+}
+
+pub spec fn Graph.is_in_bundle(self, edge: Edge<Id>, from: Id, to: Id) -> Bool {
+  @is_shown_as(edge.from, from) and @is_shown_as(edge.to, to) and not @is_inside(edge, from)
+}
+
+// Whether these are the positions of just the items that match, in rising order.
+pub spec fn lists_in_order<T: Exact>(
+  positions: [Size],
+  items: [T],
+  matches: fn(T) -> Bool,
+) -> Bool {
+  (every at in positions { at < items.size })
+    and (every i in 1..positions.size { positions[i - 1] < positions[i] })
+    and every at, item in items { positions.has(at) == matches(item) }
+}
+
+pub spec fn Graph.nodes_with_kind(self, group: Id, kind: Kind) -> [Node<Id>] {
+  @nodes().map(node => if node.id == group { Node { ..node, kind } } else { node })
+}
+
+// The covers agree with the definitions above.
+proof fn Graph.covers_are_right(self) {
+  claim every node in 0..@ids.size {
+    every shown in 0..@ids.size {
+      @is_shown_as(@ids[node], @ids[shown]) == ((@lifting.folding.covers[node] else node) == shown)
+    }
+  }
+
+  claim every node, cover in @lifting.folding.covers {
+    if cover is some(group) {
+      group < @ids.size and @lifting.folding.kinds[group] is :closed
+    } else {
+      @lifting.folding.kinds[node] is not :closed
+    }
+  }
+
+  prove every node in 0..@ids.size {
+    every shown in 0..@ids.size {
+      @is_shown_as(@ids[node], @ids[shown]) == ((@lifting.folding.covers[node] else node) == shown)
+    }
+  } by {
+    cover_is_outermost(@lifting.folding, node)
+    visible_group_covers(@lifting.folding, node, shown)
+  }
+
+  prove every node, cover in @lifting.folding.covers {
+    if cover is some(group) {
+      group < @ids.size and @lifting.folding.kinds[group] is :closed
+    } else {
+      @lifting.folding.kinds[node] is not :closed
+    }
+  } by {
+    cover_is_outermost(@lifting.folding, node)
+  }
 }

@@ -154,6 +154,19 @@ pub proof fn cover_is_outermost(folding: Folding, node: Size) {
   if folding.forest.parents[node] is some(group) { cover_is_outermost(folding, group) }
 }
 
+// A visible closed group covers all that's within it, so only one node fits what `shown_as` claims.
+pub proof fn visible_group_covers(folding: Folding, node: Size, group: Size) {
+  require node < folding.covers.size, group < folding.covers.size
+  decreases folding.forest.rank(node)
+  claim (folding.covers[node] == group)
+    == (folding.kinds[group] is :closed
+      and not folding.is_hidden(group)
+      and folding.forest.is_within(node, group))
+
+  cover_is_outermost(folding, node)
+  if folding.forest.parents[node] is some(parent) { visible_group_covers(folding, parent, group) }
+}
+
 pub proof fn cover_ignores_history(a: Folding, b: Folding, node: Size) {
   require a.forest.parents == b.forest.parents, a.kinds == b.kinds, node < a.covers.size
   decreases a.forest.rank(node)
