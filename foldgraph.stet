@@ -6,6 +6,8 @@
 
 pub module
 
+part proofs/foldgraph
+
 import ./core/delta { catch_up }
 import ./core/folding { Folding, cover_is_outermost, visible_group_covers }
 import ./core/forest { Forest }
@@ -114,11 +116,40 @@ pub fn Graph.new(nodes: [Node<Id>], edges: [Edge<Id>]) -> Graph<Id> fails Proble
 
 // All that's visible now.
 pub fn Graph.view(self) -> View<Id> {
-  View {
-    nodes: @lifting.folding.forest.parents_first(@lifting.folding.visible())
-      .map(node => @visible_node(node)),
-    bundles: @lifting.ledger.bundles().sorted().map(((from, to)) => @bundle(from, to)),
+  // Every real edge is in exactly one of the bundles and nodes,
+  claim every edge in @real_edges() {
+    result.bundles.count(bundle => @is_in_bundle(edge, bundle.from, bundle.to))
+        + result.nodes.count(node => @is_inside(edge, node.id))
+      == 1
   }
+
+  // and each of those counts just the edges that are in it.
+  claim every bundle in result.bundles {
+    0 < bundle.edge_count
+      and bundle.edge_count
+        == @real_edges().count(edge => @is_in_bundle(edge, bundle.from, bundle.to))
+  }
+
+  claim every node in result.nodes {
+    node.inner_edge_count == @real_edges().count(edge => @is_inside(edge, node.id))
+  }
+
+  // The nodes are just the visible ones, as they are now.
+  claim every id in @ids {
+    result.nodes.count(node => node.id == id) == Int(@is_visible(id))
+  }
+
+  claim every node in result.nodes {
+    @nodes().has(Node { id: node.id, parent: node.parent, kind: node.kind })
+  }
+
+  numbers = @lifting.folding.forest.parents_first(@lifting.folding.visible())
+  pairs = @lifting.ledger.bundles().sorted()
+  nodes = numbers.map(node => @visible_node(node))
+  bundles = pairs.map(((from, to)) => @bundle(from, to))
+  proof @nodes_are_right(numbers, nodes)
+  proof @bundles_are_right(pairs, bundles)
+  View { nodes, bundles }
 }
 
 // Opens a group. Its members are open or closed as they were left.
@@ -371,40 +402,4 @@ pub spec fn lists_in_order<T: Exact>(
 
 pub spec fn Graph.nodes_with_kind(self, group: Id, kind: Kind) -> [Node<Id>] {
   @nodes().map(node => if node.id == group { Node { ..node, kind } } else { node })
-}
-
-// The covers agree with the definitions above.
-proof fn Graph.covers_are_right(self) {
-  claim every node in 0..@ids.size {
-    every shown in 0..@ids.size {
-      @is_shown_as(@ids[node], @ids[shown]) == ((@lifting.folding.covers[node] else node) == shown)
-    }
-  }
-
-  claim every node, cover in @lifting.folding.covers {
-    if cover is some(group) {
-      group < @ids.size and @lifting.folding.kinds[group] is :closed
-    } else {
-      @lifting.folding.kinds[node] is not :closed
-    }
-  }
-
-  prove every node in 0..@ids.size {
-    every shown in 0..@ids.size {
-      @is_shown_as(@ids[node], @ids[shown]) == ((@lifting.folding.covers[node] else node) == shown)
-    }
-  } by {
-    cover_is_outermost(@lifting.folding, node)
-    visible_group_covers(@lifting.folding, node, shown)
-  }
-
-  prove every node, cover in @lifting.folding.covers {
-    if cover is some(group) {
-      group < @ids.size and @lifting.folding.kinds[group] is :closed
-    } else {
-      @lifting.folding.kinds[node] is not :closed
-    }
-  } by {
-    cover_is_outermost(@lifting.folding, node)
-  }
 }

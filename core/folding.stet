@@ -42,6 +42,10 @@ pub fn Folding.is_visible(self, node: Size) -> Bool {
 
 // The visible nodes, in rising order.
 pub fn Folding.visible(self) -> List<Size> {
+  claim every node: Size {
+    result.count_of(node) == Int(node < @covers.size and not @is_hidden(node))
+  }
+
   List<Size>.filled_by(@covers.size, node => node).filter(node => @is_visible(node))
 }
 

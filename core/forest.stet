@@ -84,11 +84,25 @@ pub fn Forest.deepest_first(self) -> List<Size> {
 
 // Reorders some nodes, by bringing each one's parent forward if it's later among them.
 pub fn Forest.parents_first(self, nodes: [Size]) -> List<Size> {
+  claim every node: Size { result.count_of(node) == Int(nodes.has(node)) }
+
   var waiting = Set.of(nodes), ordered = List<Size>()
-  for node in nodes {
+  for done, node in nodes {
+    invariant every each: Size {
+      ordered.count_of(each) + Int(waiting.has(each)) == Int(nodes.has(each))
+    }
+
+    invariant every each in nodes[..done] { not waiting.has(each) }
+
     start = ordered.size
     var next: Size? = node
     while next is some(at) and waiting.swap_remove(at) {
+      invariant every each: Size {
+        ordered.count_of(each) + Int(waiting.has(each)) == Int(nodes.has(each))
+      }
+
+      invariant every each in nodes[..done] { not waiting.has(each) }
+      invariant next == node or not waiting.has(node)
       decreases waiting.size
 
       ordered.push(at)

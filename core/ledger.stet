@@ -7,7 +7,7 @@ pub type Ledger { pub readonly places: List<Place>, pub readonly filed: Map<Plac
   claim every place, edges in @filed {
     edges.size > 0 and every edge in edges { edge < @places.size and @places[edge] == place }
   }
-  claim @filed.values().sum(edges => edges.size) == @places.size
+  claim every place: Place { (@filed.get(place)?.size else 0) == @places.count_of(place) }
 
 pub fn Ledger.new() -> Ledger {
   claim result.places.size == 0
@@ -38,6 +38,12 @@ pub fn Ledger.count(self, place: Place) -> Size { @filed.get(place)?.size else 0
 
 // The ends of every bundle that has an edge, in no particular order.
 pub fn Ledger.bundles(self) -> List<(Size, Size)> {
+  claim every from: Size {
+    every to: Size {
+      result.count_of((from, to)) == Int(@places.has(:bundle(from, to)))
+    }
+  }
+
   @filed.filter_map((place, _) => if place is :bundle(from, to) { (from, to) } else { none })
 }
 
