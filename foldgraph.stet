@@ -10,8 +10,9 @@ part proofs/foldgraph
 
 import ./core/delta { catch_up }
 import ./core/folding { Folding, cover_is_outermost, visible_group_covers }
-import ./core/forest { Forest }
-import ./core/lifting { Ends, Lifting, Touched }
+import ./core/forest { Forest, ranks_fall_outward }
+import ./core/ledger { Place }
+import ./core/lifting { Ends, Lifting, Touched, places_ignore_history }
 import ./core/loops { Loops }
 
 // A node is a `:leaf`, or else a group that's `:open` or `:closed`.
@@ -142,6 +143,9 @@ pub fn Graph.view(self) -> View<Id> {
   claim every node in result.nodes {
     @nodes().has(Node { id: node.id, parent: node.parent, kind: node.kind })
   }
+
+  // This says the same in terms of what's stored, for `view_ignores_history`.
+  claim @lists_nodes(result.nodes) and @lists_bundles(result.bundles)
 
   numbers = @lifting.folding.forest.parents_first(@lifting.folding.visible())
   pairs = @lifting.ledger.bundles().sorted()
@@ -352,6 +356,60 @@ fn parent_number<Id: Key + Copy + Owned>(
   group_number(numbers, kinds, try parent)
 }
 
+// No group is ever inside itself, at any depth.
+pub proof fn Graph.nothing_is_inside_itself(self) {
+  claim every node in @nodes() {
+    node.parent is not some(group) or not @is_within(group, node.id)
+  }
+
+  prove every node, parent in @lifting.folding.forest.parents {
+    if parent is some(group) { not @lifting.folding.forest.is_within(group, node) }
+  } by {
+    if parent is some(group) { ranks_fall_outward(@lifting.folding.forest, group, node) }
+  }
+}
+
+// Two graphs with the same grouping, open groups and edges show the same nodes and bundles, however
+// each got there.
+pub proof fn Graph.view_ignores_history(self, other: Graph<Id>) {
+  require @nodes() == other.nodes(), @real_edges() == other.real_edges()
+  claim if @view() returns mine {
+    if other.view() returns theirs {
+      (every node in mine.nodes { theirs.nodes.has(node) }) and every bundle in mine.bundles {
+        any twin in theirs.bundles { is_twin(twin, bundle) }
+      }
+    }
+  }
+
+  if @view() returns mine {
+    if other.view() returns theirs {
+      @shows_the_same_nodes(other, mine.nodes, theirs.nodes)
+      @shows_the_same_bundles(other, mine.bundles, theirs.bundles)
+    }
+  }
+}
+
+// The same nodes and real edges are behind those, too.
+pub proof fn Graph.traces_ignore_history(self, other: Graph<Id>) {
+  require @nodes() == other.nodes(), @real_edges() == other.real_edges()
+  claim every id in @ids { @shown_as(id) == other.shown_as(id) }
+  claim every id in @ids {
+    every edge: Size {
+      @trace_inside(id).has(edge) == other.trace_inside(id).has(edge)
+    }
+  }
+
+  claim every from in @ids {
+    every to in @ids {
+      every edge: Size {
+        @trace(from, to).has(edge) == other.trace(from, to).has(edge)
+      }
+    }
+  }
+
+  @stores_the_same(other)
+}
+
 // The claims are written in terms of these definitions, which are never compiled.
 
 pub spec fn Graph.real_edges(self) -> [Edge<Id>] {
@@ -402,4 +460,9 @@ pub spec fn lists_in_order<T: Exact>(
 
 pub spec fn Graph.nodes_with_kind(self, group: Id, kind: Kind) -> [Node<Id>] {
   @nodes().map(node => if node.id == group { Node { ..node, kind } } else { node })
+}
+
+// Whether two bundles are the same, apart from their loop flags, which no proof covers.
+pub spec fn is_twin<Id: Equal>(a: Bundle<Id>, b: Bundle<Id>) -> Bool {
+  a.from == b.from and a.to == b.to and a.edge_count == b.edge_count
 }

@@ -187,3 +187,10 @@ fn circle_above(parents: [Size?], stray: Size) -> Size {
 
   at
 }
+
+pub proof fn ranks_fall_outward(forest: Forest, node: Size, group: Size) {
+  decreases forest.rank(node)
+  claim if forest.is_within(node, group) { forest.rank(group) <= forest.rank(node) }
+
+  if forest.parents.get(node) is some(some(parent)) { ranks_fall_outward(forest, parent, group) }
+}

@@ -140,7 +140,22 @@ proof fn Graph.bundles_are_right(self, pairs: [(Size, Size)], bundles: [Bundle<I
       == Int(@lifting.ledger.places[at] is not :inside(_))
   }
 
+  claim @lists_bundles(bundles)
+
   @ledger_is_right()
+  prove every place in @lifting.ledger.places {
+    if place is :bundle(from, to) {
+      any bundle in bundles {
+        @numbers.get(bundle.from) == from and @numbers.get(bundle.to) == to
+      }
+    }
+  } by {
+    if place is :bundle(from, to) {
+      count_of_positive(pairs, (from, to))
+      if pairs.find((from, to)) is some(i) { prove @numbers.get(bundles[i].from) == from }
+    }
+  }
+
   prove every i, bundle in bundles {
     0 < bundle.edge_count
       and bundle.edge_count
@@ -172,6 +187,115 @@ proof fn Graph.bundles_are_right(self, pairs: [(Size, Size)], bundles: [Bundle<I
       prove every bundle in bundles { not @is_in_bundle(edge, bundle.from, bundle.to) }
     }
   }
+}
+
+proof fn Graph.stores_the_same(self, other: Graph<Id>) {
+  require @nodes() == other.nodes(), @real_edges() == other.real_edges()
+  claim @ids == other.ids and @numbers == other.numbers
+  claim @lifting.folding.kinds == other.lifting.folding.kinds
+  claim @lifting.folding.forest.parents == other.lifting.folding.forest.parents
+  claim @lifting.folding.covers == other.lifting.folding.covers
+  claim @lifting.ledger.places == other.lifting.ledger.places
+
+  prove @ids.size == other.ids.size
+  prove every node in 0..@ids.size {
+    @nodes()[node] == other.nodes()[node] and @ids[node] == other.ids[node]
+  }
+
+  prove @ids == other.ids
+  prove every node in 0..@ids.size {
+    @nodes()[node].kind == other.nodes()[node].kind
+      and @lifting.folding.kinds[node] == other.lifting.folding.kinds[node]
+  }
+
+  prove every node in 0..@ids.size {
+    @nodes()[node].parent == other.nodes()[node].parent
+      and @lifting.folding.forest.parents[node] == other.lifting.folding.forest.parents[node]
+  }
+
+  prove every at in 0..@lifting.edges.size {
+    @real_edges()[at] == other.real_edges()[at] and @lifting.edges[at] == other.lifting.edges[at]
+  }
+
+  places_ignore_history(@lifting, other.lifting)
+}
+
+// These two take what `view` claims of each graph's view.
+proof fn Graph.shows_the_same_nodes(
+  self,
+  other: Graph<Id>,
+  mine: [VisibleNode<Id>],
+  theirs: [VisibleNode<Id>],
+) {
+  require @nodes() == other.nodes(), @real_edges() == other.real_edges()
+  require @lists_nodes(mine), other.lists_nodes(theirs)
+  claim every node in mine { theirs.has(node) }
+
+  @stores_the_same(other)
+  @ledger_is_right()
+  other.ledger_is_right()
+  prove every node in mine { theirs.has(node) } by {
+    number = @numbers[node.id]
+    count_range(mine, each => each.id == node.id)
+    count_range(theirs, each => each.id == node.id)
+    cover_is_outermost(@lifting.folding, number)
+    cover_is_outermost(other.lifting.folding, number)
+    count_same(
+      @real_edges(),
+      edge => @is_inside(edge, node.id),
+      edge => other.is_inside(edge, node.id),
+    )
+    if theirs.first_where(each => each.id == node.id) is some(twin) { prove twin == node }
+  }
+}
+
+spec fn Graph.lists_nodes(self, nodes: [VisibleNode<Id>]) -> Bool {
+  (every id in @ids { nodes.count(node => node.id == id) == Int(@is_visible(id)) })
+    and every node in nodes {
+      @numbers.get(node.id) is some(number)
+        and node.kind == @lifting.folding.kinds[number]
+        and node.parent == @lifting.folding.forest.parents[number].map(group => @ids[group])
+        and node.inner_edge_count == @real_edges().count(edge => @is_inside(edge, node.id))
+    }
+}
+
+proof fn Graph.shows_the_same_bundles(
+  self,
+  other: Graph<Id>,
+  mine: [Bundle<Id>],
+  theirs: [Bundle<Id>],
+) {
+  require @nodes() == other.nodes(), @real_edges() == other.real_edges()
+  require @lists_bundles(mine), other.lists_bundles(theirs)
+  claim every bundle in mine {
+    any twin in theirs { is_twin(twin, bundle) }
+  }
+
+  @stores_the_same(other)
+  prove every bundle in mine {
+    any twin in theirs { is_twin(twin, bundle) }
+  } by {
+    place: Place = :bundle(@numbers[bundle.from], @numbers[bundle.to])
+    if @lifting.ledger.places.find(place) is some(at) {
+      prove other.lifting.ledger.places[at] == place
+    }
+  }
+}
+
+spec fn Graph.lists_bundles(self, bundles: [Bundle<Id>]) -> Bool {
+  (every bundle in bundles {
+    @numbers.get(bundle.from) is some(from)
+      and @numbers.get(bundle.to) is some(to)
+      and @lifting.ledger.places.has(:bundle(from, to))
+      and bundle.edge_count == @lifting.ledger.places.count_of(:bundle(from, to))
+  })
+    and every place in @lifting.ledger.places {
+      if place is :bundle(from, to) {
+        any bundle in bundles {
+          @numbers.get(bundle.from) == from and @numbers.get(bundle.to) == to
+        }
+      }
+    }
 }
 
 // If the items that match are just where another list has some key, there are as many of them.
