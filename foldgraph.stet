@@ -11,7 +11,6 @@ part proofs/foldgraph
 import ./core/delta { catch_up }
 import ./core/folding { Folding, cover_is_outermost, visible_group_covers }
 import ./core/forest { Forest, ranks_fall_outward }
-import ./core/ledger { Place }
 import ./core/lifting { Ends, Lifting, Touched, places_ignore_history }
 import ./core/loops { Loops }
 

@@ -36,7 +36,6 @@ pub fn Folding.is_visible(self, node: Size) -> Bool {
   require node < @covers.size
   claim result == not @is_hidden(node)
 
-  proof cover_is_outermost(self, node)
   @shown_as(node) == node
 }
 

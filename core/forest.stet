@@ -88,12 +88,6 @@ pub fn Forest.parents_first(self, nodes: [Size]) -> List<Size> {
 
   var waiting = Set.of(nodes), ordered = List<Size>()
   for done, node in nodes {
-    invariant every each: Size {
-      ordered.count_of(each) + Int(waiting.has(each)) == Int(nodes.has(each))
-    }
-
-    invariant every each in nodes[..done] { not waiting.has(each) }
-
     start = ordered.size
     var next: Size? = node
     while next is some(at) and waiting.swap_remove(at) {
@@ -121,6 +115,7 @@ fn Forest.holds(self, group: Size, node: Size) -> Bool {
 
   var at = node
   while at != group {
+    // A step up doesn't change the answer.
     invariant at < @parents.size and @is_within(at, group) == @is_within(node, group)
     decreases @rank(at)
 

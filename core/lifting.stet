@@ -26,9 +26,6 @@ pub fn Lifting.new(take folding: Folding, take edges: List<Ends>) -> Lifting {
 
   var ledger = Ledger.new(), incident = List.filled(folding.covers.size, List<Size>())
   for edge, ends in edges {
-    invariant incident.size == folding.covers.size and lists_ends(incident, edges[..edge])
-    invariant is_filed(ledger.places, edges[..edge], folding.covers)
-
     ledger.push(place_of(ends, folding.covers))
     incident[ends.from].push(edge)
     incident[ends.to].push(edge)
@@ -100,7 +97,6 @@ fn relift(
     }
 
     for next, edge in incident[node] {
-      invariant ledger.places.size == edges.size
       invariant every each, ends in edges {
         is_place(ledger.places[each], ends, covers)
           or incident[node][next..].has(each)

@@ -104,12 +104,6 @@ proof fn Graph.nodes_are_right(self, numbers: [Size], nodes: [VisibleNode<Id>]) 
 
   prove every at, edge in @real_edges() {
     nodes.count(node => @is_inside(edge, node.id)) == Int(@lifting.ledger.places[at] is :inside(_))
-  } by {
-    if @lifting.ledger.places[at] is :inside(group) {
-      counts_match(nodes, node => @is_inside(edge, node.id), numbers, group)
-    } else {
-      prove every node in nodes { not @is_inside(edge, node.id) }
-    }
   }
 }
 
@@ -150,10 +144,7 @@ proof fn Graph.bundles_are_right(self, pairs: [(Size, Size)], bundles: [Bundle<I
       }
     }
   } by {
-    if place is :bundle(from, to) {
-      count_of_positive(pairs, (from, to))
-      if pairs.find((from, to)) is some(i) { prove @numbers.get(bundles[i].from) == from }
-    }
+    if place is :bundle(from, to) { count_of_positive(pairs, (from, to)) }
   }
 
   prove every i, bundle in bundles {
@@ -163,13 +154,6 @@ proof fn Graph.bundles_are_right(self, pairs: [(Size, Size)], bundles: [Bundle<I
   } by {
     (from, to) = pairs[i]
     count_of_positive(pairs, (from, to))
-    count_of_positive(@lifting.ledger.places, :bundle(from, to))
-    counts_match(
-      @real_edges(),
-      edge => @is_in_bundle(edge, bundle.from, bundle.to),
-      @lifting.ledger.places,
-      :bundle(from, to),
-    )
   }
 
   prove every at, edge in @real_edges() {
@@ -183,8 +167,6 @@ proof fn Graph.bundles_are_right(self, pairs: [(Size, Size)], bundles: [Bundle<I
         pairs,
         (from, to),
       )
-    } else {
-      prove every bundle in bundles { not @is_in_bundle(edge, bundle.from, bundle.to) }
     }
   }
 }
@@ -197,24 +179,8 @@ proof fn Graph.stores_the_same(self, other: Graph<Id>) {
   claim @lifting.folding.covers == other.lifting.folding.covers
   claim @lifting.ledger.places == other.lifting.ledger.places
 
-  prove @ids.size == other.ids.size
   prove every node in 0..@ids.size {
     @nodes()[node] == other.nodes()[node] and @ids[node] == other.ids[node]
-  }
-
-  prove @ids == other.ids
-  prove every node in 0..@ids.size {
-    @nodes()[node].kind == other.nodes()[node].kind
-      and @lifting.folding.kinds[node] == other.lifting.folding.kinds[node]
-  }
-
-  prove every node in 0..@ids.size {
-    @nodes()[node].parent == other.nodes()[node].parent
-      and @lifting.folding.forest.parents[node] == other.lifting.folding.forest.parents[node]
-  }
-
-  prove every at in 0..@lifting.edges.size {
-    @real_edges()[at] == other.real_edges()[at] and @lifting.edges[at] == other.lifting.edges[at]
   }
 
   places_ignore_history(@lifting, other.lifting)
@@ -232,8 +198,6 @@ proof fn Graph.shows_the_same_nodes(
   claim every node in mine { theirs.has(node) }
 
   @stores_the_same(other)
-  @ledger_is_right()
-  other.ledger_is_right()
   prove every node in mine { theirs.has(node) } by {
     number = @numbers[node.id]
     count_range(mine, each => each.id == node.id)
@@ -274,11 +238,6 @@ proof fn Graph.shows_the_same_bundles(
   @stores_the_same(other)
   prove every bundle in mine {
     any twin in theirs { is_twin(twin, bundle) }
-  } by {
-    place: Place = :bundle(@numbers[bundle.from], @numbers[bundle.to])
-    if @lifting.ledger.places.find(place) is some(at) {
-      prove other.lifting.ledger.places[at] == place
-    }
   }
 }
 
