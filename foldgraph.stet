@@ -314,6 +314,10 @@ pub fn Graph.node(self, id: read Id) -> Node<Id> fails Problem<Id> {
 pub fn Graph.nodes(self) -> List<Node<Id>> { List.filled_by(@ids.size, node => @node_at(node)) }
 
 fn Graph.node_at(self, node: Size) -> Node<Id> {
+  // Most claims read the graph through this function, so it can't be taken on trust.
+  claim @numbers.get(result.id) == node and result.kind == @lifting.folding.kinds[node]
+  claim result.parent.map(group => @numbers[group]) == @lifting.folding.forest.parents[node]
+
   Node {
     id: @ids[node],
     parent: @lifting.folding.forest.parents[node].map(group => @ids[group]),
