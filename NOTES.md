@@ -19,3 +19,16 @@
    didn't change.
 5. Tracing a bundle gives me just the real edges that run between its two ends.
 6. A loop that only folding made is never shown as real, and a real one is never blamed on folding.
+
+## Other rules
+- A group that's hidden can be opened, closed or moved, and shows as it was left when it reappears.
+- Opening an open group, closing a closed one, or moving a node to where it is reports no changes.
+- An open group is a visible node, and is the parent of its members. A group may be empty.
+- Edges have a direction, so opposite edges are in different bundles. Repeated edges each count.
+- An edge from a visible leaf or open group to itself is a bundle. One from a closed group to itself
+  or to its own member is inside that group.
+- A bundle or closed group is reported as updated when other real edges are behind it, even if there
+  are as many as before.
+- Tracing known nodes that have no bundle gives an empty list, and isn't refused.
+- Nodes and bundles are listed in the order that the nodes were given, apart from groups coming before
+  their members.
