@@ -3,15 +3,15 @@
 
 import foldgraph { Bundle, Edge, LoopFlag, Node, VisibleNode }
 
-pub data Model { nodes: List<Node<Int>>, edges: List<Edge<Int>> }
+pub data Model<Id: Key + Copy + Owned> { nodes: List<Node<Id>>, edges: List<Edge<Id>> }
 
-pub fn Model.node(self, id: Int) -> edit Node<Int> {
+pub fn Model.node(self, id: Id) -> edit Node<Id> {
   @nodes.first_where(node => node.id == id) else panic("no node {id}")
 }
 
 // A node and the groups around it, from the inside out.
-pub fn Model.lineage(self, id: Int) -> List<Int> {
-  var lineage: List<Int> = [id], at = id
+pub fn Model.lineage(self, id: Id) -> List<Id> {
+  var lineage: List<Id> = [id], at = id
   while @node(at).parent is some(parent) {
     lineage.push(parent)
     at = parent
@@ -20,23 +20,23 @@ pub fn Model.lineage(self, id: Int) -> List<Int> {
   lineage
 }
 
-pub fn Model.is_visible(self, id: Int) -> Bool {
+pub fn Model.is_visible(self, id: Id) -> Bool {
   @lineage(id)[1..].all(group => @node(group).kind == :open)
 }
 
-pub fn Model.shown_as(self, id: Int) -> Int {
+pub fn Model.shown_as(self, id: Id) -> Id {
   @lineage(id).first_where(each => @is_visible(each)) else panic("the top is visible")
 }
 
 // The closed group that swallows an edge, if there is one.
-fn Model.swallower(self, edge: Edge<Int>) -> Int? {
+fn Model.swallower(self, edge: Edge<Id>) -> Id? {
   shown = @shown_as(edge.from)
   if shown == @shown_as(edge.to) and @node(shown).kind == :closed { shown } else { none }
 }
 
 // The edges in each bundle, by its ends.
-pub fn Model.traces(self) -> Map<(Int, Int), List<Size>> {
-  var traces = Map<(Int, Int), List<Size>>()
+pub fn Model.traces(self) -> Map<(Id, Id), List<Size>> {
+  var traces = Map<(Id, Id), List<Size>>()
   for at, edge in @edges {
     if @swallower(edge) is none {
       traces.get_or_insert((@shown_as(edge.from), @shown_as(edge.to)), []).push(at)
@@ -46,11 +46,11 @@ pub fn Model.traces(self) -> Map<(Int, Int), List<Size>> {
   traces
 }
 
-pub fn Model.inner_edges(self, id: Int) -> List<Size> {
+pub fn Model.inner_edges(self, id: Id) -> List<Size> {
   List<Size>.filled_by(@edges.size, at => at).filter(at => @swallower(@edges[at]) == id)
 }
 
-pub fn Model.visible_nodes(self) -> Map<Int, VisibleNode<Int>> {
+pub fn Model.visible_nodes(self) -> Map<Id, VisibleNode<Id>> {
   Map.of(
     @nodes.filter(node => @is_visible(node.id)),
     node => (
@@ -65,11 +65,11 @@ pub fn Model.visible_nodes(self) -> Map<Int, VisibleNode<Int>> {
   )
 }
 
-pub fn Model.bundles(self) -> Map<(Int, Int), Bundle<Int>> {
+pub fn Model.bundles(self) -> Map<(Id, Id), Bundle<Id>> {
   traces = @traces()
   visible_paths = paths(traces.keys())
   real_paths = @real_paths()
-  var bundles = Map<(Int, Int), Bundle<Int>>()
+  var bundles = Map<(Id, Id), Bundle<Id>>()
   for (from, to), edges in traces {
     // The longest loop through this bundle takes in every bundle that it can get to and back from.
     // If that loop is real, so are all the others.
@@ -93,7 +93,7 @@ pub fn Model.bundles(self) -> Map<(Int, Int), Bundle<Int>> {
 }
 
 // Whether you can set out from some node, take one of each list of edges, and come back.
-pub fn Model.has_round_trip(self, real_paths: Set<(Int, Int)>, legs: [List<Size>]) -> Bool {
+pub fn Model.has_round_trip(self, real_paths: Set<(Id, Id)>, legs: [List<Size>]) -> Bool {
   @nodes.any(
     home => legs.all(
       edges => edges.any(
@@ -104,14 +104,14 @@ pub fn Model.has_round_trip(self, real_paths: Set<(Int, Int)>, legs: [List<Size>
   )
 }
 
-pub fn Model.real_paths(self) -> Set<(Int, Int)> { paths(@edges.map(edge => (edge.from, edge.to))) }
+pub fn Model.real_paths(self) -> Set<(Id, Id)> { paths(@edges.map(edge => (edge.from, edge.to))) }
 
 // The ends of every path along some steps, including the paths that take none.
-fn paths(steps: [(Int, Int)]) -> Set<(Int, Int)> {
-  var found = Set<(Int, Int)>(), at = 0
+fn paths<Id: Key + Copy + Owned>(steps: [(Id, Id)]) -> Set<(Id, Id)> {
+  var found = Set<(Id, Id)>(), at = 0
   for (from, to) in steps { found.extend([(from, from), (to, to)]) }
   while at < found.size {
-    (start, end) = found.key_at(at)
+    (start, end) = copy found.key_at(at)
     for (from, to) in steps {
       if from == end { found.add((start, to)) }
     }

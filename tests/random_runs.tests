@@ -5,12 +5,27 @@ import random
 import ./canvas { Canvas }
 import ./model { Model }
 
-type Action = open(Int) | close(Int) | open_only(List<Int>) | move(Int, Int?)
+type Action<Id> = open(Id) | close(Id) | open_only(List<Id>) | move(Id, Id?)
 
-// Up to 12 nodes, in any order, whose ids aren't their positions.
-fn random_model(edit rng: random.Rng) -> Model {
-  var nodes = List<Node<Int>>()
-  for id in 100..101 + rng.below(12) {
+// Ids that aren't positions.
+fn int_ids(count: Size) -> List<Int> { List.filled_by(count, n => 100 + n) }
+
+// Ids that a careless comparison would mix up.
+const text_ids: List<Text> = ["", " ", "a", "A", "a ", "a/b", "\u{e9}", "e\u{301}", "0", "00", "\n"]
+
+data Symbol { path: List<Text>, line: Int? }
+
+fn record_ids() -> List<Symbol> {
+  List.filled_by(12, n => Symbol {
+    path: List.filled(n % 3, "lib"),
+    line: if n < 3 { none } else { n / 3 },
+  })
+}
+
+// A graph with some of these ids, whose nodes are in any order.
+fn random_model<Id: Key + Copy + Owned>(edit rng: random.Rng, ids: [Id]) -> Model<Id> {
+  var nodes = List<Node<Id>>()
+  for id in ids[..1 + rng.below(ids.size)] {
     groups = nodes.filter(node => node.kind != :leaf)
     parent = if rng.chance(0.75) { rng.choice(groups)?.id } else { none }
     nodes.push(Node { id, parent, kind: Kind.all[rng.below(3)] })
@@ -25,9 +40,11 @@ fn random_model(edit rng: random.Rng) -> Model {
   Model { nodes, edges }
 }
 
-fn random_id(edit rng: random.Rng, nodes: [Node<Int>]) -> Int { nodes[rng.below(nodes.size)].id }
+fn random_id<Id: Key + Copy + Owned>(edit rng: random.Rng, nodes: [Node<Id>]) -> Id {
+  nodes[rng.below(nodes.size)].id
+}
 
-fn random_action(edit rng: random.Rng, model: Model) -> Action {
+fn random_action<Id: Key + Copy + Owned>(edit rng: random.Rng, model: Model<Id>) -> Action<Id> {
   id = random_id(edit rng, model.nodes)
   match rng.below(7) {
     0 | 1 => :open(id)
@@ -40,7 +57,7 @@ fn random_action(edit rng: random.Rng, model: Model) -> Action {
   }
 }
 
-fn refusal(model: Model, action: Action) -> Problem<Int>? {
+fn refusal<Id: Key + Copy + Owned>(model: Model<Id>, action: Action<Id>) -> Problem<Id>? {
   match action {
     :open(id) | :close(id) | :move(_, some(id)) if model.node(id).kind == :leaf => :not_a_group(id)
     :move(id, some(into)) if model.lineage(into).has(id) => :inside_itself(id)
@@ -48,7 +65,7 @@ fn refusal(model: Model, action: Action) -> Problem<Int>? {
   }
 }
 
-fn act_on_model(edit model: Model, action: Action) {
+fn act_on_model<Id: Key + Copy + Owned>(edit model: Model<Id>, action: Action<Id>) {
   match action {
     :open(id) => model.node(id).kind = :open
     :close(id) => model.node(id).kind = :closed
@@ -61,7 +78,7 @@ fn act_on_model(edit model: Model, action: Action) {
   }
 }
 
-fn act(edit graph: Graph<Int>, action: Action) -> List<Change<Int>> {
+fn act<Id: Key + Copy + Owned>(edit graph: Graph<Id>, action: Action<Id>) -> List<Change<Id>> {
   match action {
     :open(id) => graph.open(id)
     :close(id) => graph.close(id)
@@ -70,7 +87,7 @@ fn act(edit graph: Graph<Int>, action: Action) -> List<Change<Int>> {
   }
 }
 
-fn expect_agreement(graph: Graph<Int>, model: Model) {
+fn expect_agreement<Id: Key + Copy + Owned>(graph: Graph<Id>, model: Model<Id>) {
   view = graph.view()
   expect graph.nodes() == model.nodes
   expect Map.of(view.nodes, node => (node.id, node)) == model.visible_nodes()
@@ -95,13 +112,17 @@ fn expect_agreement(graph: Graph<Int>, model: Model) {
   expect view == Graph.new(model.nodes, model.edges).view()
 }
 
-fn expect_exact_changes(changes: [Change<Int>], before: Model, after: Model) {
+fn expect_exact_changes<Id: Key + Copy + Owned>(
+  changes: [Change<Id>],
+  before: Model<Id>,
+  after: Model<Id>,
+) {
   var canvas = Canvas { nodes: before.visible_nodes(), bundles: before.bundles() }
   for change in changes { canvas.apply(change) }
   expect canvas.nodes == after.visible_nodes() and canvas.bundles == after.bundles()
 
   // There's one change for each node or bundle that differs in looks or in its real edges.
-  var nodes = Set<Int>(), bundles = Set<(Int, Int)>()
+  var nodes = Set<Id>(), bundles = Set<(Id, Id)>()
   for change in changes {
     is_first = match change {
       :node_removed(id) => nodes.add(id)
@@ -117,11 +138,13 @@ fn expect_exact_changes(changes: [Change<Int>], before: Model, after: Model) {
   expect bundles == differing_keys(bundle_facts(before), bundle_facts(after))
 }
 
-fn node_facts(model: Model) -> Map<Int, (VisibleNode<Int>, List<Size>)> {
+fn node_facts<Id: Key + Copy + Owned>(model: Model<Id>) -> Map<Id, (VisibleNode<Id>, List<Size>)> {
   Map.of_pairs(model.visible_nodes().map((id, node) => (id, (node, model.inner_edges(id)))))
 }
 
-fn bundle_facts(model: Model) -> Map<(Int, Int), (Bundle<Int>, List<Size>)> {
+fn bundle_facts<Id: Key + Copy + Owned>(
+  model: Model<Id>,
+) -> Map<(Id, Id), (Bundle<Id>, List<Size>)> {
   traces = model.traces()
   Map.of_pairs(model.bundles().map((ends, bundle) => (ends, (bundle, traces[ends]))))
 }
@@ -130,9 +153,9 @@ fn differing_keys<K: Key + Copy + Owned, V: Equal>(a: Map<K, V>, b: Map<K, V>) -
   Set.of((a.keys() + b.keys()).filter(key => a.get(key) != b.get(key)))
 }
 
-test "the package agrees with the model after every action" (seed: Int) {
+fn expect_run_to_agree<Id: Key + Copy + Owned>(seed: Int, ids: [Id]) {
   var rng = random.new(seed)
-  var model = random_model(edit rng)
+  var model = random_model(edit rng, ids)
   var graph = Graph.new(model.nodes, model.edges)
   expect_agreement(graph, model)
   for _ in 0..20 {
@@ -152,9 +175,17 @@ test "the package agrees with the model after every action" (seed: Int) {
   }
 }
 
+test "the package agrees with the model after every action" (seed: Int) {
+  expect_run_to_agree(seed, int_ids(12))
+}
+
+test "it agrees when the ids are texts" (seed: Int) { expect_run_to_agree(seed, text_ids) }
+
+test "it agrees when the ids are records" (seed: Int) { expect_run_to_agree(seed, record_ids()) }
+
 // Every loop of up to four bundles, as its stops.
-fn short_loops(bundles: [(Int, Int)]) -> List<List<Int>> {
-  var walks = bundles.map(((from, _)) => List.filled(1, from)), found = List<List<Int>>()
+fn short_loops<Id: Key + Copy + Owned>(bundles: [(Id, Id)]) -> List<List<Id>> {
+  var walks = bundles.map(((from, _)) => List.filled(1, from)), found = List<List<Id>>()
   for _ in 0..4 {
     walks = Set.of(walks).keys()
     found.append(walks.filter(walk => bundles.has((walk[walk.size - 1], walk[0]))))
@@ -169,7 +200,7 @@ fn short_loops(bundles: [(Int, Int)]) -> List<List<Int>> {
 test "no false loop is shown as real, and no real one is blamed on folding" (seed: Int) {
   var rng = random.new(seed)
   for _ in 0..10 {
-    model = random_model(edit rng)
+    model = random_model(edit rng, int_ids(12))
     graph = Graph.new(model.nodes, model.edges)
     flags = Map.of(graph.view().bundles, bundle => ((bundle.from, bundle.to), bundle.loops))
     traces = model.traces()
