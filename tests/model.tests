@@ -1,12 +1,40 @@
 // A slow, plain version of the package, written from the spec's words. It keeps nothing but the
 // nodes and edges, and works out everything else again whenever it's asked.
 
-import foldgraph { Bundle, Edge, LoopFlag, Node, VisibleNode }
+import foldgraph { Bundle, Edge, LoopFlag, Node, Problem, VisibleNode }
 
 pub data Model<Id: Key + Copy + Owned> { nodes: List<Node<Id>>, edges: List<Edge<Id>> }
 
 pub fn Model.node(self, id: Id) -> edit Node<Id> {
   @nodes.first_where(node => node.id == id) else panic("no node {id}")
+}
+
+pub fn Model.has(self, id: Id) -> Bool { @nodes.any(node => node.id == id) }
+
+// Why an id can't be used as a group, if it can't.
+pub fn Model.group_problem(self, id: Id) -> Problem<Id>? {
+  if not @has(id) { return :unknown(id) }
+  if @node(id).kind == :leaf { :not_a_group(id) } else { none }
+}
+
+// All that's wrong with the nodes and edges. The methods below need there to be nothing.
+pub fn Model.problems(self) -> List<Problem<Id>> {
+  var problems = List<Problem<Id>>()
+  memberships = paths(@nodes.filter_map(node => (node.id, try node.parent)))
+  for node in @nodes {
+    if @nodes.count(other => other.id == node.id) > 1 { problems.push(:duplicate(node.id)) }
+    parent = node.parent else continue
+    if @group_problem(parent) is some(problem) { problems.push(problem) }
+    if memberships.has((parent, node.id)) { problems.push(:inside_itself(node.id)) }
+  }
+
+  for edge in @edges {
+    for end in [edge.from, edge.to] {
+      if not @has(end) { problems.push(:unknown(end)) }
+    }
+  }
+
+  problems
 }
 
 // A node and the groups around it, from the inside out.

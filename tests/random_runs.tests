@@ -44,24 +44,38 @@ fn random_id<Id: Key + Copy + Owned>(edit rng: random.Rng, nodes: [Node<Id>]) ->
   nodes[rng.below(nodes.size)].id
 }
 
-fn random_action<Id: Key + Copy + Owned>(edit rng: random.Rng, model: Model<Id>) -> Action<Id> {
-  id = random_id(edit rng, model.nodes)
+// An action that mostly names the model's nodes, and now and then any of the ids.
+fn random_action<Id: Key + Copy + Owned>(
+  edit rng: random.Rng,
+  model: Model<Id>,
+  ids: [Id],
+) -> Action<Id> {
+  choices = if rng.chance(0.2) { copy ids } else { model.nodes.map(node => node.id) }
+  id = choices[rng.below(choices.size)]
   match rng.below(7) {
     0 | 1 => :open(id)
     2 => :close(id)
     3 => :move(id, none)
-    4 => :open_only(
-      model.nodes.filter(node => node.kind != :leaf and rng.chance(0.6)).map(node => node.id)
-    )
-    else => :move(id, random_id(edit rng, model.nodes))
+    4 => {
+      var groups =
+        model.nodes.filter(node => node.kind != :leaf and rng.chance(0.6)).map(node => node.id)
+      if rng.chance(0.3) { groups.insert(rng.below(groups.size + 1), id) }
+      :open_only(groups)
+    }
+    else => :move(id, choices[rng.below(choices.size)])
   }
 }
 
 fn refusal<Id: Key + Copy + Owned>(model: Model<Id>, action: Action<Id>) -> Problem<Id>? {
   match action {
-    :open(id) | :close(id) | :move(_, some(id)) if model.node(id).kind == :leaf => :not_a_group(id)
-    :move(id, some(into)) if model.lineage(into).has(id) => :inside_itself(id)
-    else => none
+    :open(id) | :close(id) => model.group_problem(id)
+    :open_only(ids) => ids.filter_map(id => model.group_problem(id)).first()
+    :move(id, _) if not model.has(id) => :unknown(id)
+    :move(_, none) => none
+    :move(id, some(into)) => {
+      if model.group_problem(into) is some(problem) { return problem }
+      if model.lineage(into).has(id) { :inside_itself(id) } else { none }
+    }
   }
 }
 
@@ -101,6 +115,7 @@ fn expect_agreement<Id: Key + Copy + Owned>(graph: Graph<Id>, model: Model<Id>) 
   for node in model.nodes {
     expect graph.trace_inside(node.id) == model.inner_edges(node.id)
     expect graph.shown_as(node.id) == model.shown_as(node.id)
+    expect graph.node(node.id) == node
   }
 
   // Every edge is counted once.
@@ -153,13 +168,26 @@ fn differing_keys<K: Key + Copy + Owned, V: Equal>(a: Map<K, V>, b: Map<K, V>) -
   Set.of((a.keys() + b.keys()).filter(key => a.get(key) != b.get(key)))
 }
 
+fn expect_reads_to_refuse<Id: Key + Copy + Owned>(graph: Graph<Id>, stranger: Id, known: Id) {
+  expect graph.node(stranger) fails :unknown(id) and id == stranger
+  expect graph.shown_as(stranger) fails :unknown(id) and id == stranger
+  expect graph.trace(stranger, known) fails :unknown(id) and id == stranger
+  expect graph.trace(known, stranger) fails :unknown(id) and id == stranger
+  expect graph.trace_inside(stranger) fails :unknown(id) and id == stranger
+  expect graph.judge_loop([known, known, stranger]) fails :unknown(id) and id == stranger
+}
+
 fn expect_run_to_agree<Id: Key + Copy + Owned>(seed: Int, ids: [Id]) {
   var rng = random.new(seed)
   var model = random_model(edit rng, ids)
   var graph = Graph.new(model.nodes, model.edges)
   expect_agreement(graph, model)
+  for stranger in ids.filter(id => not model.has(id)) {
+    expect_reads_to_refuse(graph, stranger, random_id(edit rng, model.nodes))
+  }
+
   for _ in 0..20 {
-    action = random_action(edit rng, model)
+    action = random_action(edit rng, model, ids)
     if refusal(model, action) is some(expected) {
       expect act(edit graph, action) fails problem and problem == expected
     } else {
@@ -182,6 +210,35 @@ test "the package agrees with the model after every action" (seed: Int) {
 test "it agrees when the ids are texts" (seed: Int) { expect_run_to_agree(seed, text_ids) }
 
 test "it agrees when the ids are records" (seed: Int) { expect_run_to_agree(seed, record_ids()) }
+
+// Changes one id or kind at random, which may or may not leave the input valid.
+fn damage(edit rng: random.Rng, edit model: Model<Int>, ids: [Int]) {
+  id = ids[rng.below(ids.size)]
+  other = random_id(edit rng, model.nodes)
+  at = rng.below(model.nodes.size)
+  match rng.below(7) {
+    0 => model.nodes[at].id = id
+    1 => model.nodes[at].kind = :leaf
+    2 => model.nodes[at].parent = id
+    3 => model.edges.push(Edge { from: id, to: other })
+    4 => model.edges.insert(0, Edge { from: other, to: id })
+    else => model.nodes[at].parent = rng.choice(model.nodes.filter(node => node.kind != :leaf))?.id
+  }
+}
+
+test "a graph is made from all valid input, and a refusal names a real problem" (seed: Int) {
+  var rng = random.new(seed)
+  for _ in 0..20 {
+    var model = random_model(edit rng, int_ids(12))
+    for _ in 0..=rng.below(3) { damage(edit rng, edit model, int_ids(13)) }
+    problems = model.problems()
+    if problems.is_empty() {
+      expect_agreement(Graph.new(model.nodes, model.edges), model)
+    } else {
+      expect Graph.new(model.nodes, model.edges) fails problem and problems.has(problem)
+    }
+  }
+}
 
 // Every loop of up to four bundles, as its stops.
 fn short_loops<Id: Key + Copy + Owned>(bundles: [(Id, Id)]) -> List<List<Id>> {
