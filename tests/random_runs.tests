@@ -40,6 +40,34 @@ fn random_model<Id: Key + Copy + Owned>(edit rng: random.Rng, ids: [Id]) -> Mode
   Model { nodes, edges }
 }
 
+// Up to 80 nodes in nested groups, with small rings of edges and a few that join the rings. Edges
+// that are all random would make one big tangle, in which `:mixed` is rare.
+fn larger_model(edit rng: random.Rng) -> Model<Int> {
+  var nodes = List<Node<Int>>(), edges = List<Edge<Int>>()
+  for id in int_ids(40 + rng.below(41)) {
+    groups = nodes.filter(node => node.kind != :leaf)
+    parent = if rng.chance(0.85) { rng.choice(groups.last_items(5))?.id } else { none }
+    kind: Kind = if rng.chance(0.65) { :leaf } else if rng.chance(0.6) { :open } else { :closed }
+    nodes.push(Node { id, parent, kind })
+  }
+
+  rng.shuffle(edit nodes)
+  for ring in nodes.chunks(2 + rng.below(5)) {
+    for at, node in ring {
+      if rng.chance(0.9) {
+        edges.push(Edge { from: node.id, to: ring[(at + 1) % ring.size].id })
+      }
+    }
+  }
+
+  for _ in 0..rng.below(12) {
+    edges.push(Edge { from: random_id(edit rng, nodes), to: random_id(edit rng, nodes) })
+  }
+
+  rng.shuffle(edit nodes)
+  Model { nodes, edges }
+}
+
 fn random_id<Id: Key + Copy + Owned>(edit rng: random.Rng, nodes: [Node<Id>]) -> Id {
   nodes[rng.below(nodes.size)].id
 }
@@ -177,16 +205,19 @@ fn expect_reads_to_refuse<Id: Key + Copy + Owned>(graph: Graph<Id>, stranger: Id
   expect graph.judge_loop([known, known, stranger]) fails :unknown(id) and id == stranger
 }
 
-fn expect_run_to_agree<Id: Key + Copy + Owned>(seed: Int, ids: [Id]) {
-  var rng = random.new(seed)
-  var model = random_model(edit rng, ids)
+fn expect_run_to_agree<Id: Key + Copy + Owned>(
+  edit rng: random.Rng,
+  take model: Model<Id>,
+  ids: [Id],
+  action_count: Size,
+) {
   var graph = Graph.new(model.nodes, model.edges)
   expect_agreement(graph, model)
   for stranger in ids.filter(id => not model.has(id)) {
     expect_reads_to_refuse(graph, stranger, random_id(edit rng, model.nodes))
   }
 
-  for _ in 0..20 {
+  for _ in 0..action_count {
     action = random_action(edit rng, model, ids)
     if refusal(model, action) is some(expected) {
       expect act(edit graph, action) fails problem and problem == expected
@@ -203,13 +234,28 @@ fn expect_run_to_agree<Id: Key + Copy + Owned>(seed: Int, ids: [Id]) {
   }
 }
 
-test "the package agrees with the model after every action" (seed: Int) {
-  expect_run_to_agree(seed, int_ids(12))
+fn expect_small_run_to_agree<Id: Key + Copy + Owned>(seed: Int, ids: [Id]) {
+  var rng = random.new(seed)
+  model = random_model(edit rng, ids)
+  expect_run_to_agree(edit rng, model, ids, action_count: 20)
 }
 
-test "it agrees when the ids are texts" (seed: Int) { expect_run_to_agree(seed, text_ids) }
+test "the package agrees with the model after every action" (seed: Int) {
+  expect_small_run_to_agree(seed, int_ids(12))
+}
 
-test "it agrees when the ids are records" (seed: Int) { expect_run_to_agree(seed, record_ids()) }
+test "it agrees on larger graphs with many separate loops" (seed: Int) {
+  set_time_limit(120s)
+  var rng = random.new(seed)
+  model = larger_model(edit rng)
+  expect_run_to_agree(edit rng, model, int_ids(81), action_count: 6)
+}
+
+test "it agrees when the ids are texts" (seed: Int) { expect_small_run_to_agree(seed, text_ids) }
+
+test "it agrees when the ids are records" (seed: Int) {
+  expect_small_run_to_agree(seed, record_ids())
+}
 
 // Changes one id or kind at random, which may or may not leave the input valid.
 fn damage(edit rng: random.Rng, edit model: Model<Int>, ids: [Int]) {
