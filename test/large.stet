@@ -1,18 +1,37 @@
 // Runs every call on graphs that are far larger than a screen could show, and prints the times.
+// After each action it checks the changes and the loop flags.
 
-import foldgraph { Edge, Graph, Node }
+import foldgraph { Bundle, Change, Edge, Graph, LoopFlag, Node, VisibleNode }
+import graph as reference
 import random
 
 fn main() {
-  exercise("bushy", node_count: 5_000, edge_count: 25_000, fan_out: 10)
-  exercise("bushy", node_count: 100_000, edge_count: 500_000, fan_out: 10)
-  exercise("one chain", node_count: 100_000, edge_count: 100_000, fan_out: 1)
-  exercise("one group", node_count: 100_000, edge_count: 100_000, fan_out: 100_000)
+  exercise("bushy", node_count: 5_000, fan_out: 10, edges: random_edges(5_000, 25_000))
+  exercise("bushy", node_count: 100_000, fan_out: 10, edges: random_edges(100_000, 500_000))
+  exercise("one chain", node_count: 100_000, fan_out: 1, edges: random_edges(100_000, 100_000))
+  exercise(
+    "one group",
+    node_count: 100_000,
+    fan_out: 100_000,
+    edges: random_edges(100_000, 100_000),
+  )
+  exercise("short rings", node_count: 100_000, fan_out: 10, edges: rings(100_000, 4))
+  exercise("one ring", node_count: 100_000, fan_out: 10, edges: rings(100_000, 100_000))
+}
+
+fn random_edges(node_count: Size, edge_count: Size) -> List<Edge<Int>> {
+  var rng = random.new(1)
+  List.filled_by(edge_count, _ => Edge { from: rng.below(node_count), to: rng.below(node_count) })
+}
+
+// Puts each node on a real loop of this length.
+fn rings(node_count: Size, length: Size) -> List<Edge<Int>> {
+  List.filled_by(node_count, id => Edge { from: id, to: id - id % length + (id + 1) % length })
 }
 
 // Node 0 holds everything, and each group has `fan_out` members. Members are given before groups.
-fn exercise(title: Str, node_count: Size, edge_count: Size, fan_out: Size) {
-  Console.print("{title}: {node_count} nodes and {edge_count} edges")
+fn exercise(title: Str, node_count: Size, fan_out: Size, edges: [Edge<Int>]) {
+  Console.print("{title}: {node_count} nodes and {edges.size} edges")
   group_count = (node_count - 1).ceil_div(fan_out)
   nodes = List
     .filled_by(node_count, id => Node<Int> {
@@ -21,48 +40,129 @@ fn exercise(title: Str, node_count: Size, edge_count: Size, fan_out: Size) {
       kind: if id < group_count { :closed } else { :leaf },
     })
     .reversed()
-  var rng = random.new(1)
-  edges =
-    List.filled_by(edge_count, _ => Edge { from: rng.below(node_count), to: rng.below(node_count) })
+  real_components = components(node_count, edges.map(edge => (edge.from, edge.to)))
 
-  var start = Clock.monotonic()
-  var graph = Graph.new(nodes, edges)
-  lap("new", edit start)
-  graph.open(0)
-  lap("open the top", edit start)
-  graph.move(node_count - 1, none)
-  lap("move a leaf out", edit start)
-  graph.open_only(List.filled_by(group_count, id => id))
-  lap("open all", edit start)
-  view = graph.view()
-  lap("view all", edit start)
+  var graph = timed("new", () => Graph.new(nodes, edges))
+  var picture = Picture.of(graph)
+  act("open the top", edit graph, edit picture, (edit it) => it.open(0))
+  picture.check_flags(node_count, real_components)
+  act("move a leaf out", edit graph, edit picture, (edit it) => it.move(node_count - 1, none))
+  picture.check_flags(node_count, real_components)
+  upper_groups = List.filled_by(group_count / 10 + 1, id => id)
+  act("open the upper groups", edit graph, edit picture, (edit it) => it.open_only(upper_groups))
+  picture.check_flags(node_count, real_components)
+  act("close all", edit graph, edit picture, (edit it) => it.open_only([]))
+  groups = List.filled_by(group_count, id => id)
+  act("open all", edit graph, edit picture, (edit it) => it.open_only(groups))
+  picture.check_flags(node_count, real_components)
+
+  view = timed("view all", () => graph.view())
   check(view.nodes.size == node_count, "all nodes are visible")
-  check(
-    view.bundles.sum(bundle => graph.trace(bundle.from, bundle.to).size) == edge_count,
-    "all edges are traced",
-  )
-  lap("trace all", edit start)
-  graph.close(group_count - 1)
-  lap("close the last group", edit start)
+  traced =
+    timed("trace all", () => view.bundles.sum(bundle => graph.trace(bundle.from, bundle.to).size))
+  check(traced == edges.size, "all edges are traced")
+
+  last_group = group_count - 1
+  act("close the last group", edit graph, edit picture, (edit it) => it.close(last_group))
+  picture.check_flags(node_count, real_components)
   is_refused = {
-    graph.move(0, group_count - 1)
+    graph.move(0, last_group)
     false
   } catch _ {
     true
   }
 
   check(is_refused, "the top can't move to the bottom")
-  lap("refuse a move", edit start)
-  graph.move(node_count - 1, group_count - 1)
-  lap("move the leaf back", edit start)
-  graph.open_only([])
-  lap("close all", edit start)
-  check(graph.nodes() == nodes and graph.trace_inside(0).size == edge_count, "all is as it began")
+  act(
+    "move the leaf back",
+    edit graph,
+    edit picture,
+    (edit it) => it.move(node_count - 1, last_group),
+  )
+  picture.check_flags(node_count, real_components)
+  act("close all", edit graph, edit picture, (edit it) => it.open_only([]))
+  check(graph.nodes() == nodes and graph.trace_inside(0).size == edges.size, "all is as it began")
 }
 
-fn lap(label: Str, edit start: MonotonicTime) {
-  Console.print("  {label}: {Clock.monotonic() - start}")
+fn act<E>(
+  label: Str,
+  edit graph: Graph<Int>,
+  edit picture: Picture,
+  action: fn(edit Graph<Int>) -> List<Change<Int>> fails E,
+) {
+  for change in timed(label, () => action(edit graph)) { picture.apply(change, graph) }
+  check(picture == Picture.of(graph), "the changes lead to the new view")
+}
+
+// A caller's picture, with the real edges behind each thing in it.
+data Picture {
+  nodes: Map<Int, (VisibleNode<Int>, List<Size>)>,
+  bundles: Map<(Int, Int), (Bundle<Int>, List<Size>)>,
+}
+
+fn Picture.of(graph: Graph<Int>) -> Picture {
+  view = graph.view()
+  var picture = Picture { nodes: Map(), bundles: Map() }
+  for node in view.nodes { picture.apply(:node_added(node), graph) }
+  for bundle in view.bundles { picture.apply(:bundle_added(bundle), graph) }
+  picture
+}
+
+fn Picture.apply(edit self, change: Change<Int>, graph: Graph<Int>) {
+  match change {
+    :bundle_removed(from, to) => check(@bundles.swap_remove((from, to)) is not none, "it was there")
+    :node_removed(id) => check(@nodes.swap_remove(id) is not none, "it was there")
+    :node_updated(node) | :node_added(node) => {
+      check(node.parent is not some(group) or @nodes.has(group), "a node's group is there")
+      now = (node, graph.trace_inside(node.id))
+      was = @nodes.put(node.id, now)
+      check(was != now and (was is none) == (change is :node_added(_)), "the node changed so")
+    }
+    :bundle_updated(bundle) | :bundle_added(bundle) => {
+      check(@nodes.has(bundle.from) and @nodes.has(bundle.to), "a bundle's ends are there")
+      now = (bundle, graph.trace(bundle.from, bundle.to))
+      was = @bundles.put((bundle.from, bundle.to), now)
+      check(was != now and (was is none) == (change is :bundle_added(_)), "the bundle changed so")
+    }
+  }
+}
+
+// Works the flags out again, by counting how many of each tangle's bundles have each real
+// component.
+fn Picture.check_flags(self, node_count: Size, real_components: [u32?]) {
+  tangles = components(node_count, @bundles.keys())
+  owned = @bundles.map((_, (_, edges)) => Set.of(edges.filter_map(edge => real_components[edge])))
+  var sizes = Map<u32, Int>(), shares = Map<(u32, u32), Int>()
+  for at, own in owned {
+    tangle = tangles[at] else continue
+    sizes.increment(tangle)
+    for component in own { shares.increment((tangle, component)) }
+  }
+
+  for at, own in owned {
+    expected: LoopFlag = match tangles[at] {
+      none => :no_loop
+      some(_) if own.is_empty() => :folding_only
+      some(tangle) if own.any(component => shares[(tangle, component)] == sizes[tangle]) => :real
+      else => :mixed
+    }
+
+    check(@bundles.value_at(at).0.loops == expected, "a bundle is flagged {expected}")
+  }
+}
+
+// For each edge that's on a loop, its strongly connected component.
+fn components(node_count: Size, edges: [(Int, Int)]) -> List<u32?> {
+  whole = reference.Graph.from_edges(node_count, edges) else panic("the ids are positions")
+  labels = whole.strongly_connected_components().labels
+  edges.map(((from, to)) => if labels[from] == labels[to] { labels[from] } else { none })
+}
+
+fn timed<T, E>(label: Str, work: fn() -> T fails E) -> T {
   start = Clock.monotonic()
+  result = work()
+  Console.print("  {label}: {Clock.monotonic() - start}")
+  result
 }
 
 fn check(holds: Bool, expectation: Str) {
