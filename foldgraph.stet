@@ -6,11 +6,11 @@
 
 pub module
 
-part proofs/foldgraph
+part proofs/foldgraph, proofs/input
 
 import ./core/delta { catch_up }
 import ./core/folding { Folding, cover_is_outermost, visible_group_covers }
-import ./core/forest { Forest, ranks_fall_outward }
+import ./core/forest { Forest, above, is_on_circle, nothing_is_on_a_circle, ranks_fall_outward }
 import ./core/lifting { Ends, Lifting, Touched, places_ignore_history }
 import ./core/loops { Loops }
 
@@ -88,6 +88,10 @@ pub type Graph<Id: Key + Copy + Owned> {
 // The nodes can be in any order. Edges may repeat, and may end at groups.
 pub fn Graph.new(nodes: [Node<Id>], edges: [Edge<Id>]) -> Graph<Id> fails Problem<Id> {
   claim if succeeds { result.nodes() == nodes and result.real_edges() == edges }
+  claim if fails problem { has_problem(nodes, edges, problem) }
+  claim if succeeds {
+    every problem: Problem<Id> { not has_problem(nodes, edges, problem) }
+  }
 
   var numbers = Map<Id, Size>()
   for number, node in nodes {
@@ -99,7 +103,14 @@ pub fn Graph.new(nodes: [Node<Id>], edges: [Edge<Id>]) -> Graph<Id> fails Proble
 
   kinds = nodes.map(node => node.kind)
   parents = nodes.map(node => parent_number(numbers, kinds, node.parent))
-  grouping = Forest.new(parents) catch e { fail :inside_itself(nodes[e.group].id) }
+  spec given = parents
+  prove numbers_the_parents(nodes, given)
+  grouping = Forest.new(parents) catch e {
+    proof circles_match(nodes, given, e.group)
+    fail :inside_itself(nodes[e.group].id)
+  }
+
+  proof has_no_circle(nodes, grouping)
   ends =
     edges.map(edge => Ends { from: number_of(numbers, edge.from), to: number_of(numbers, edge.to) })
 
@@ -158,6 +169,7 @@ pub fn Graph.view(self) -> View<Id> {
 // Opens a group. Its members are open or closed as they were left.
 pub fn Graph.open(edit self, group: read Id) -> ignorable List<Change<Id>> fails Problem<Id> {
   claim fails == not (old self).is_group(group)
+  claim if fails problem { @is_group_problem(group, problem) }
   claim if succeeds {
     @nodes() == (old self).nodes_with_kind(group, :open)
   } else {
@@ -169,6 +181,7 @@ pub fn Graph.open(edit self, group: read Id) -> ignorable List<Change<Id>> fails
 
 pub fn Graph.close(edit self, group: read Id) -> ignorable List<Change<Id>> fails Problem<Id> {
   claim fails == not (old self).is_group(group)
+  claim if fails problem { @is_group_problem(group, problem) }
   claim if succeeds {
     @nodes() == (old self).nodes_with_kind(group, :closed)
   } else {
@@ -181,6 +194,10 @@ pub fn Graph.close(edit self, group: read Id) -> ignorable List<Change<Id>> fail
 // Opens these groups and closes all the others, as one action.
 pub fn Graph.open_only(edit self, groups: [Id]) -> ignorable List<Change<Id>> fails Problem<Id> {
   claim fails == any group in groups { not (old self).is_group(group) }
+  claim if fails problem {
+    any group in groups { @is_group_problem(group, problem) }
+  }
+
   claim if fails { identical(self, old self) }
   claim if succeeds {
     @nodes() == (old self).nodes().map(node => Node {
@@ -217,6 +234,16 @@ pub fn Graph.move(edit self, node: read Id, into: Id?) -> ignorable List<Change<
     == (old @numbers.has(node)
       and (into is not some(group)
         or ((old self).is_group(group) and not (old self).is_within(group, node))))
+  claim if fails problem {
+    if not @numbers.has(node) {
+      problem == :unknown(node)
+    } else if into is some(group) and not @is_group(group) {
+      @is_group_problem(group, problem)
+    } else {
+      problem == :inside_itself(node)
+    }
+  }
+
   claim if fails { identical(self, old self) }
   claim if succeeds {
     @nodes() == (old self).nodes()
@@ -307,6 +334,9 @@ pub fn Graph.shown_as(self, node: read Id) -> Id fails Problem<Id> {
 
 // A node as it is now, whether or not it's visible.
 pub fn Graph.node(self, id: read Id) -> Node<Id> fails Problem<Id> {
+  claim succeeds == @numbers.has(id)
+  claim if succeeds { result.id == id and @nodes().has(result) }
+
   @node_at(number_of(@numbers, id))
 }
 
@@ -415,12 +445,44 @@ pub proof fn Graph.traces_ignore_history(self, other: Graph<Id>) {
 
 // The claims are written in terms of these definitions, which are never compiled.
 
+// Whether the input to `Graph.new` has this problem. Input that has none is valid.
+pub spec fn has_problem<Id: Equal>(
+  nodes: [Node<Id>],
+  edges: [Edge<Id>],
+  problem: Problem<Id>,
+) -> Bool {
+  match problem {
+    :duplicate(id) => any j in 0..nodes.size {
+      any i in 0..j { nodes[i].id == id and nodes[j].id == id }
+    }
+    :unknown(id) => (every node in nodes { node.id != id })
+      and ((any node in nodes { node.parent == id })
+        or any edge in edges { edge.from == id or edge.to == id })
+    :not_a_group(id) => (any node in nodes { node.id == id and node.kind is :leaf })
+      and any node in nodes { node.parent == id }
+    :inside_itself(id) => any steps in 1..nodes.size + 1 { group_above(nodes, id, steps) == id }
+  }
+}
+
+// The group that's some steps up from a node, unless the top comes first.
+pub spec fn group_above<Id: Equal>(nodes: [Node<Id>], id: Id, steps: Int) -> Id? {
+  if steps <= 0 { return id }
+  below = try group_above(nodes, id, steps - 1)
+  nodes[try nodes.find_where(node => node.id == below)].parent
+}
+
 pub spec fn Graph.real_edges(self) -> [Edge<Id>] {
   @lifting.edges.map(ends => Edge { from: @ids[ends.from], to: @ids[ends.to] })
 }
 
 pub spec fn Graph.is_group(self, id: Id) -> Bool {
   @numbers.get(id) is some(node) and @lifting.folding.kinds[node] is not :leaf
+}
+
+// Whether this is why an id can't be used as a group.
+pub spec fn Graph.is_group_problem(self, id: Id, problem: Problem<Id>) -> Bool {
+  not @is_group(id)
+    and problem == if @numbers.has(id) { Problem.not_a_group(id) } else { Problem.unknown(id) }
 }
 
 pub spec fn Graph.is_closed(self, id: Id) -> Bool {

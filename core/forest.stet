@@ -1,5 +1,7 @@
 // Which group holds which node. Nodes are numbered from 0, and no group is ever inside itself.
 
+part proofs/forest
+
 pub type Forest {
   pub readonly parents: List<Size?>,
   pub readonly children: List<Set<Size>>,
@@ -29,11 +31,30 @@ pub data InsideItself { group: Size }
 pub fn Forest.new(take parents: List<Size?>) -> Forest fails InsideItself {
   require parents.all(parent => parent is not some(group) or group < parents.size)
   claim if succeeds { result.parents == old parents }
+  claim if fails e {
+    e.group < (old parents).size and is_on_circle(old parents, e.group)
+  }
+
+  claim never panics
+  claim terminates
 
   children = children_of(parents)
   depths = depths_of(parents, children)
-  if depths.find(none) is some(stray) { fail InsideItself { group: circle_above(parents, stray) } }
+  if depths.find(none) is some(stray) {
+    fail InsideItself { group: circle_above(parents, proof_only(depths), stray) }
+  }
+
   Forest { parents, children, ranks: proof_only(depths.map(depth => Rank { value: depth else 0 })) }
+}
+
+// The group that's some steps up from a node, unless the top comes first.
+pub spec fn above(parents: [Size?], node: Size, steps: Int) -> Size? {
+  if steps <= 0 { return node }
+  parents.get(try above(parents, node, steps - 1)) else none
+}
+
+pub spec fn is_on_circle(parents: [Size?], node: Size) -> Bool {
+  any steps in 1..parents.size + 1 { above(parents, node, steps) == node }
 }
 
 // Whether node is group, or is inside it at any depth.
@@ -41,6 +62,11 @@ pub spec fn Forest.is_within(self, node: Int, group: Int) -> Bool {
   decreases @rank(node)
 
   node == group or (@parents.get(node) is some(some(parent)) and @is_within(parent, group))
+}
+
+// Whether a node is inside a group, at any depth. No node is inside itself.
+pub spec fn Forest.is_inside(self, node: Int, group: Int) -> Bool {
+  @parents.get(node) is some(some(parent)) and @is_within(parent, group)
 }
 
 // A number that's larger for a node than for its parent, for proofs by induction.
@@ -74,11 +100,26 @@ pub fn Forest.move(edit self, node: Size, into: Size?) fails InsideItself {
 
 // All the nodes, each before the groups that it's inside.
 pub fn Forest.deepest_first(self) -> List<Size> {
-  claim every node in 0..@parents.size { result.has(node) }
+  claim every node: Size { result.has(node) == (node < @parents.size) }
+  claim every j in 0..result.size {
+    every i in 0..j { not @is_inside(result[j], result[i]) }
+  }
+
+  claim never panics
 
   depths = depths_of(@parents, @children)
+  prove every node in 0..depths.size { depths[node] is not none } by {
+    has_depth(self, depths, node)
+  }
+
   var nodes = List<Size>.filled_by(@parents.size, node => node)
-  nodes.sort_by_int(node => -(depths[node] else panic("a forest has no circle")))
+  nodes.sort_by_int(node => -(depths[node] else never))
+  prove every j in 0..nodes.size {
+    every i in 0..j { not @is_inside(nodes[j], nodes[i]) }
+  } by {
+    depths_fall_outward(self, depths, nodes[j], nodes[i])
+  }
+
   nodes
 }
 
@@ -146,39 +187,83 @@ fn children_of(parents: [Size?]) -> List<Set<Size>> {
 
 // How many groups are around each node. It's none for a node that's on or under a circle.
 fn depths_of(parents: [Size?], children: [Set<Size>]) -> List<Size?> {
-  claim result.size == parents.size
-  claim every node, depth in result {
-    if depth is some(own) and parents[node] is some(group) {
-      result.get(group) is some(some(above)) and above < own
-    }
+  proved require children.size == parents.size
+  proved require every node, parent in parents {
+    if parent is some(group) { group < parents.size and children[group].has(node) }
   }
+
+  proved require every group, members in children {
+    every node in members { node < parents.size and parents[node] == group }
+  }
+
+  claim are_depths(result, parents)
+  claim never panics
+  claim terminates
 
   var depths = List<Size?>.filled(parents.size, none), pending = List<Size>()
   for node, parent in parents {
+    invariant every each: Size { pending.has(each) == (each < node and parents[each] is none) }
+
     if parent is none { pending.push(node) }
   }
 
   while pending.pop() is some(node) {
-    if depths[node] is not none { continue }
-    depths[node] = if parents[node] is some(group) {
-      1 + (depths[group] else panic("a node is queued after its parent"))
-    } else {
-      0
+    spec missing = depths.count(depth => depth is none)
+
+    invariant depths.size == parents.size
+    invariant every each in pending {
+      each < parents.size and (parents[each] is not some(group) or depths[group] is not none)
     }
 
-    for child in children[node] { pending.push(child) }
+    invariant every each, depth in depths {
+      if depth is some(own) {
+        own + missing < parents.size
+          and (parents[each] is not some(group) or (depths[group] is some(outer) and outer < own))
+      } else {
+        pending.has(each) or (parents[each] is some(group) and depths[group] is none)
+      }
+    }
+
+    decreases (depths.count(depth => depth is none), pending.size)
+
+    if depths[node] is not none { continue }
+    depths[node] = if parents[node] is some(group) { 1 + (depths[group] else never) } else { 0 }
+
+    pending.append(children[node].keys())
   }
 
   depths
 }
 
+// A node is deeper than its parent, and lacks a depth only if its parent does.
+spec fn are_depths(depths: [Size?], parents: [Size?]) -> Bool {
+  depths.size == parents.size and every node, depth in depths {
+    if depth is some(own) {
+      parents[node] is not some(group) or (depths.get(group) is some(some(outer)) and outer < own)
+    } else {
+      parents[node] is some(group) and depths.get(group) is some(none)
+    }
+  }
+}
+
 // A walk up from a node that's on or under a circle is on it after as many steps as there are
 // nodes.
-fn circle_above(parents: [Size?], stray: Size) -> Size {
+fn circle_above(parents: [Size?], depths: ProofOnly<List<Size?>>, stray: Size) -> Size {
+  proved require are_depths(depths, parents) and depths.get(stray) is some(none)
+  claim result < parents.size and is_on_circle(parents, result)
+  claim never panics
+
   var at = stray
-  for _ in 0..parents.size {
-    at = parents[at] else panic("no top is above a node without a depth")
+  for steps in 0..parents.size {
+    invariant at < parents.size and depths[at] is none and above(parents, stray, steps) == at
+    invariant every earlier in 0..steps + 1 {
+      above(parents, stray, earlier) is some(node) and node < parents.size
+    }
+
+    at = parents[at] else never
   }
+
+  proof long_walk_ends_on_circle(parents, stray, at)
 
   at
 }
@@ -188,4 +273,14 @@ pub proof fn ranks_fall_outward(forest: Forest, node: Size, group: Size) {
   claim if forest.is_within(node, group) { forest.rank(group) <= forest.rank(node) }
 
   if forest.parents.get(node) is some(some(parent)) { ranks_fall_outward(forest, parent, group) }
+}
+
+pub proof fn nothing_is_on_a_circle(forest: Forest, node: Size) {
+  claim not is_on_circle(forest.parents, node)
+
+  prove every steps in 1..forest.parents.size + 1 {
+    above(forest.parents, node, steps) != node
+  } by {
+    ranks_fall_with_each_step(forest, node, steps)
+  }
 }

@@ -19,7 +19,7 @@ test "a group can move into one that has left it" {
 }
 
 // Whether the walk up from a node comes back to it.
-fn is_on_circle(parents: [Size?], node: Size) -> Bool {
+fn comes_back(parents: [Size?], node: Size) -> Bool {
   var at = node
   for _ in parents {
     at = parents[at] else return false
@@ -34,10 +34,10 @@ test "of all groupings of four nodes, just those with a circle are refused" {
   for code in 0..625 {
     parents = [1, 5, 25, 125].map(unit => choices[code / unit % 5])
     _ = Forest.new(parents) catch e {
-      expect is_on_circle(parents, e.group)
+      expect comes_back(parents, e.group)
       continue
     }
 
-    expect not [0, 1, 2, 3].any(node => is_on_circle(parents, node))
+    expect not [0, 1, 2, 3].any(node => comes_back(parents, node))
   }
 }

@@ -1,0 +1,66 @@
+// Lemmas about walks up through a forest's parents.
+
+part of forest
+
+proof fn has_depth(forest: Forest, depths: [Size?], node: Size) {
+  require are_depths(depths, forest.parents), node < depths.size
+  decreases forest.rank(node)
+  claim depths[node] is not none
+
+  if forest.parents[node] is some(group) { has_depth(forest, depths, group) }
+}
+
+proof fn depths_fall_outward(forest: Forest, depths: [Size?], node: Size, group: Size) {
+  require are_depths(depths, forest.parents), node < depths.size, group < depths.size
+  decreases forest.rank(node)
+  claim if forest.is_inside(node, group) {
+    depths[group] is some(outer) and depths[node] is some(inner) and outer < inner
+  }
+
+  has_depth(forest, depths, node)
+  if forest.parents[node] is some(parent) { depths_fall_outward(forest, depths, parent, group) }
+}
+
+proof fn steps_add_up(parents: [Size?], node: Size, first: Int, middle: Size, more: Int) {
+  require first >= 0, more >= 0, above(parents, node, first) == middle
+  decreases more
+  claim above(parents, node, first + more) == above(parents, middle, more)
+
+  if more > 0 { steps_add_up(parents, node, first, middle, more - 1) }
+}
+
+// The walk has more stops than there are nodes, so it repeats one, and then goes round and round.
+proof fn long_walk_ends_on_circle(parents: [Size?], start: Size, end: Size) {
+  spec n = parents.size
+
+  require above(parents, start, n) == end
+  require every steps in 0..n + 1 { above(parents, start, steps) is some(node) and node < n }
+
+  claim is_on_circle(parents, end)
+
+  prove every j in 0..n + 1 {
+    every i in 0..j {
+      if above(parents, start, i) == above(parents, start, j) { is_on_circle(parents, end) }
+    }
+  } by {
+    if above(parents, start, i) is some(twice) {
+      steps_add_up(parents, start, i, twice, n - i)
+      steps_add_up(parents, start, j, twice, n - i)
+      steps_add_up(parents, start, n, end, j - i)
+      prove above(parents, end, j - i) == end
+    }
+  }
+
+  stops = range_list(0, n + 1).map(steps => Int(above(parents, start, steps) else 0))
+  if not is_on_circle(parents, end) { pigeonhole_in_range(stops, node => node, 0, n) }
+}
+
+proof fn ranks_fall_with_each_step(forest: Forest, node: Size, steps: Int) {
+  require steps >= 0
+  decreases steps
+  claim if above(forest.parents, node, steps) is some(group) {
+    forest.rank(group) + steps <= forest.rank(node)
+  }
+
+  if steps > 0 { ranks_fall_with_each_step(forest, node, steps - 1) }
+}
