@@ -1,6 +1,8 @@
 // Which groups are closed, and so what each node is shown as.
 
-import ./forest { Forest, InsideItself }
+part proofs/folding
+
+import ./forest { Forest, InsideItself, ranks_fall_outward }
 
 pub type Kind = leaf | open | closed
 
@@ -55,6 +57,7 @@ pub fn Folding.set_kind(edit self, group: Size, kind: Kind) -> List<Size> {
   claim lists_changes(result, old @covers, @covers)
 
   @kinds[group] = kind
+  proof is_not_inside_itself(@forest, group)
   settle(@forest, @kinds, edit @covers, [group])
 }
 
@@ -81,6 +84,7 @@ pub fn Folding.move(edit self, node: Size, into: Size?) -> List<Size> fails Insi
   claim if succeeds { lists_changes(result, old @covers, @covers) }
 
   @forest.move(node, into)
+  proof is_not_inside_itself(@forest, node)
   settle(@forest, @kinds, edit @covers, [node])
 }
 
@@ -97,8 +101,13 @@ fn settle(
     pending.has(node) or is_settled(forest.parents, kinds, covers, node)
   }
 
+  proved require (every node in pending { node < covers.size })
+    and goes_outside_in(forest, kinds, covers, pending)
+
   claim every node in 0..covers.size { is_settled(forest.parents, kinds, covers, node) }
   claim lists_changes(result, old covers, covers)
+  claim never panics
+  claim terminates
 
   var changed = List<Size>()
   while pending.pop() is some(node) {
@@ -106,14 +115,31 @@ fn settle(
       pending.has(each) or is_settled(forest.parents, kinds, covers, each)
     }
 
+    invariant every each in pending { each < covers.size }
+    invariant goes_outside_in(forest, kinds, covers, pending)
     invariant lists_changes(changed, old covers, covers)
+    invariant every each in changed { covers[each] == true_cover(forest, kinds, each) }
+    decreases (wrong_count(forest, kinds, covers), pending.size)
 
     inherited = if forest.parents[node] is some(group) { covers[group] } else { none }
     cover: Size? = if inherited is none and kinds[node] is :closed { node } else { inherited }
+    prove every outer in 0..covers.size {
+      if forest.is_inside(node, outer) { is_settled(forest.parents, kinds, covers, outer) }
+    }
+
+    prove cover == true_cover(forest, kinds, node) by {
+      if forest.parents[node] is some(group) { settled_cover_is_true(forest, kinds, covers, group) }
+    }
+
+    proof is_not_inside_itself(forest, node)
     if cover == covers[node] { continue }
+    spec before = covers
+    spec waiting = pending
     covers[node] = cover
     changed.push(node)
     pending.append(forest.children[node].keys())
+    proof one_fewer_is_wrong(forest, kinds, before, covers, node)
+    proof still_goes_outside_in(forest, kinds, before, covers, waiting, pending, node)
   }
 
   changed
@@ -137,9 +163,11 @@ pub spec fn is_settled(parents: [Size?], kinds: [Kind], covers: [Size?], node: I
   }
 }
 
+// Whether these are just the nodes that have another cover.
 pub spec fn lists_changes(changed: [Size], before: [Size?], after: [Size?]) -> Bool {
   before.size == after.size
-    and every node in 0..after.size { after[node] == before[node] or changed.has(node) }
+    and (every node in changed { node < after.size })
+    and every node in 0..after.size { changed.has(node) == (after[node] != before[node]) }
 }
 
 pub proof fn cover_is_outermost(folding: Folding, node: Size) {

@@ -15,6 +15,9 @@ pub type Lifting {
 }
   claim @incident.size == @folding.covers.size and lists_ends(@incident, @edges)
   claim is_filed(@ledger.places, @edges, @folding.covers)
+  claim every own in @incident {
+    every edge in own { edge < @edges.size }
+  }
 
 // What an action changed: the nodes that have another cover or parent, and the places that an edge
 // left or entered.
@@ -38,6 +41,7 @@ pub fn Lifting.set_kind(edit self, group: Size, kind: Kind) -> Touched {
   require group < @folding.kinds.size
   claim @folding.kinds == (old @folding.kinds).with_item_at(group, kind)
   claim @folding.forest.parents == old @folding.forest.parents and @edges == old @edges
+  claim result.is_between(old self, self)
 
   spec before = @folding.covers
   nodes = @folding.set_kind(group, kind)
@@ -49,6 +53,7 @@ pub fn Lifting.set_kinds(edit self, take kinds: List<Kind>) -> Touched {
   require kinds.size == @folding.kinds.size
   claim @folding.kinds == old kinds
   claim @folding.forest.parents == old @folding.forest.parents and @edges == old @edges
+  claim result.is_between(old self, self)
 
   spec before = @folding.covers
   nodes = @folding.set_kinds(kinds)
@@ -65,11 +70,13 @@ pub fn Lifting.move(edit self, node: Size, into: Size?) -> Touched fails InsideI
     @folding.forest.parents == (old @folding.forest.parents).with_item_at(node, into)
   }
 
+  claim if succeeds { result.is_between(old self, self) }
+
   spec before = @folding.covers
   has_new_parent = @folding.forest.parents[node] != into
   var nodes = @folding.move(node, into)
-  if has_new_parent { nodes.push(node) }
   places = relift(edit @ledger, @edges, @incident, nodes, proof_only(before), @folding.covers)
+  if has_new_parent { nodes.push(node) }
   Touched { nodes, places }
 }
 
@@ -85,11 +92,23 @@ fn relift(
 ) -> Set<Place> {
   proved require incident.size == covers.size and lists_ends(incident, edges)
   proved require lists_changes(changed, before, covers) and is_filed(ledger.places, edges, before)
+  proved require every own in incident {
+    every edge in own { edge < edges.size }
+  }
+
   claim is_filed(ledger.places, edges, covers)
+  claim lists_refiled(result, (old ledger).places, ledger.places)
+  claim never panics
 
   var touched = Set<Place>()
   for at, node in changed {
     invariant ledger.places.size == edges.size
+    invariant every edge, ends in edges {
+      ledger.places[edge] == (old ledger).places[edge]
+        or is_place(ledger.places[edge], ends, covers)
+    }
+
+    invariant lists_refiled(touched, (old ledger).places, ledger.places)
     invariant every edge, ends in edges {
       is_place(ledger.places[edge], ends, covers)
         or changed[at..].has(ends.from)
@@ -97,6 +116,13 @@ fn relift(
     }
 
     for next, edge in incident[node] {
+      invariant ledger.places.size == edges.size
+      invariant every each, ends in edges {
+        ledger.places[each] == (old ledger).places[each]
+          or is_place(ledger.places[each], ends, covers)
+      }
+
+      invariant lists_refiled(touched, (old ledger).places, ledger.places)
       invariant every each, ends in edges {
         is_place(ledger.places[each], ends, covers)
           or incident[node][next..].has(each)
@@ -131,6 +157,31 @@ pub spec fn is_place(place: Place, ends: Ends, covers: [Size?]) -> Bool {
       and to == (covers[ends.to] else ends.to)
       and (covers[ends.from] is none or covers[ends.from] != covers[ends.to])
   }
+}
+
+// Whether this is just what changed from one lifting to the other.
+pub spec fn Touched.is_between(self, before: Lifting, after: Lifting) -> Bool {
+  before.folding.covers.size == after.folding.covers.size
+    and (every node in @nodes { node < after.folding.covers.size })
+    and (every node in 0..after.folding.covers.size {
+      @nodes.has(node)
+        == (after.folding.covers[node] != before.folding.covers[node]
+          or after.folding.forest.parents[node] != before.folding.forest.parents[node])
+    })
+    and lists_refiled(@places, before.ledger.places, after.ledger.places)
+}
+
+// Whether these are just the places that an edge left or entered.
+pub spec fn lists_refiled(touched: Set<Place>, before: [Place], after: [Place]) -> Bool {
+  before.size == after.size
+    and (every edge, place in after {
+      place == before[edge] or (touched.has(place) and touched.has(before[edge]))
+    })
+    and every place in touched { has_other_edges(before, after, place) }
+}
+
+pub spec fn has_other_edges(before: [Place], after: [Place], place: Place) -> Bool {
+  any edge in 0..min(before.size, after.size) { (before[edge] == place) != (after[edge] == place) }
 }
 
 spec fn is_filed(places: [Place], edges: [Ends], covers: [Size?]) -> Bool {
