@@ -4,7 +4,7 @@
 // each of its bundles, which is to say that one strongly connected component of the real graph has
 // an edge in each.
 
-import graph
+import ./components { components_of, sparse_components_of }
 import ./ledger { Ledger }
 import ./lifting { Ends, Lifting }
 
@@ -13,11 +13,11 @@ pub type LoopFlag = no_loop | real | mixed | folding_only
 
 pub type Loops {
   // For each real edge that's on a real loop, its strongly connected component.
-  real_components: List<u32?>,
+  real_components: List<Size?>,
   marks: Map<(Size, Size), Mark>,
 }
 
-type Mark { real_components: Set<u32>, flag: LoopFlag }
+type Mark { real_components: Set<Size>, flag: LoopFlag }
 
 pub fn Loops.new(lifted: Lifting) -> Loops {
   real_components = components_of(lifted.folding.kinds.size, lifted.edges)
@@ -32,7 +32,7 @@ pub fn Loops.flag(self, from: Size, to: Size) -> LoopFlag {
 
 // Judges the one loop that goes through some stops in turn, and then back to the first.
 pub fn Loops.judge(self, stops: [Size]) -> LoopFlag {
-  var in_common: List<u32>? = none
+  var in_common: List<Size>? = none
   for at, from in stops {
     mark = @marks.get((from, stops[(at + 1) % stops.size])) else return :no_loop
     in_common = if in_common is some(so_far) {
@@ -56,7 +56,7 @@ pub fn Loops.update(edit self, filing: Ledger, touched: [(Size, Size)]) -> List<
       continue
     }
 
-    var real_components = Set<u32>()
+    var real_components = Set<Size>()
     for edge in edges {
       if @real_components[edge] is some(component) { real_components.add(component) }
     }
@@ -70,8 +70,8 @@ pub fn Loops.update(edit self, filing: Ledger, touched: [(Size, Size)]) -> List<
 // A tangle is a strongly connected component of the view. One loop can take in all its bundles, so
 // its loops are all real just if those bundles have a real component in common.
 fn Loops.reflag(edit self) -> List<(Size, Size)> {
-  tangles = @tangles()
-  var in_common = Map<u32, List<u32>>()
+  tangles = sparse_components_of(@marks.map(((from, to), _) => Ends { from, to }))
+  var in_common = Map<Size, List<Size>>()
   for at, tangle in tangles {
     if tangle is some(number) {
       own = @marks.value_at(at).real_components
@@ -92,24 +92,4 @@ fn Loops.reflag(edit self) -> List<(Size, Size)> {
   }
 
   reflagged
-}
-
-// For each mark in turn, the tangle that its bundle is in. The ends are numbered afresh, so that
-// hidden nodes cost nothing.
-fn Loops.tangles(self) -> List<u32?> {
-  var numbering = Map<Size, ()>()
-  bundles = @marks.map(((from, to), _) => Ends {
-    from: numbering.position_or_insert(from, ()),
-    to: numbering.position_or_insert(to, ()),
-  })
-
-  components_of(numbering.size, bundles)
-}
-
-// For each edge, the strongly connected component that has both its ends, if it's on a loop.
-fn components_of(node_count: Size, edges: [Ends]) -> List<u32?> {
-  pairs: List<(Int, Int)> = edges.map(ends => (Int(ends.from), Int(ends.to)))
-  whole = graph.Graph.from_edges(node_count, pairs) else panic("more than 2^30 nodes or edges")
-  labels = whole.strongly_connected_components().labels
-  edges.map(ends => if labels[ends.from] == labels[ends.to] { labels[ends.from] } else { none })
 }
