@@ -8,11 +8,11 @@ pub module
 
 part proofs/foldgraph, proofs/input
 
-import ./core/delta { catch_up }
 import ./core/folding { Folding, cover_is_outermost, visible_group_covers }
 import ./core/forest { Forest, above, is_on_circle, nothing_is_on_a_circle, ranks_fall_outward }
-import ./core/lifting { Ends, Lifting, Touched, places_ignore_history }
-import ./core/loops { Loops }
+import ./core/lifting { Ends, Lifting, places_ignore_history }
+import ./core/loops
+import ./core/reporter { Report, Reporter }
 
 // A node is a `:leaf`, or else a group that's `:open` or `:closed`.
 pub type Kind = folding.Kind
@@ -74,11 +74,9 @@ pub type Graph<Id: Key + Copy + Owned> {
   ids: List<Id>,
   numbers: Map<Id, Size>,
   lifting: Lifting,
-  loops: Loops,
-  // What the view had when the last action ended.
-  reported_nodes: Set<Size>,
-  reported_bundles: Set<(Size, Size)>,
+  reporter: Reporter,
 }
+  claim identical(@reporter.seen, @lifting)
   claim @ids.size == @lifting.folding.kinds.size
   claim every number, id in @ids { @numbers.get(id) == number }
   claim every id, number in @numbers { number < @ids.size and @ids[number] == id }
@@ -118,9 +116,7 @@ pub fn Graph.new(nodes: [Node<Id>], edges: [Edge<Id>]) -> Graph<Id> fails Proble
   Graph {
     ids: nodes.map(node => node.id),
     numbers,
-    reported_nodes: Set.of(lifted.folding.visible()),
-    reported_bundles: Set.of(lifted.ledger.bundles()),
-    loops: Loops.new(lifted),
+    reporter: Reporter.new(lifted),
     lifting: lifted,
   }
 }
@@ -224,7 +220,8 @@ pub fn Graph.open_only(edit self, groups: [Id]) -> ignorable List<Change<Id>> fa
   }
 
   touched = @lifting.set_kinds(kinds)
-  @report(touched)
+  report = @reporter.report(@lifting, touched)
+  @changes(report)
 }
 
 // Puts a leaf or a group directly inside another group, or at the top if `into` is none.
@@ -253,34 +250,18 @@ pub fn Graph.move(edit self, node: read Id, into: Id?) -> ignorable List<Change<
   number = number_of(@numbers, node)
   parent = parent_number(@numbers, @lifting.folding.kinds, into)
   touched = @lifting.move(number, parent) catch _ { fail :inside_itself(node) }
-  @report(touched)
+  report = @reporter.report(@lifting, touched)
+  @changes(report)
 }
 
 fn Graph.set_kind(edit self, group: read Id, kind: Kind) -> List<Change<Id>> fails Problem<Id> {
   touched = @lifting.set_kind(group_number(@numbers, @lifting.folding.kinds, group), kind)
-  @report(touched)
+  report = @reporter.report(@lifting, touched)
+  @changes(report)
 }
 
-fn Graph.report(edit self, touched: Touched) -> List<Change<Id>> {
-  claim identical(@lifting, old @lifting)
-
-  var touched_nodes = copy touched.nodes, touched_bundles = List<(Size, Size)>()
-  for place in touched.places {
-    match place {
-      :inside(group) => touched_nodes.push(group)
-      :bundle(from, to) => touched_bundles.push((from, to))
-    }
-  }
-
-  reflagged = @loops.update(@lifting.ledger, touched_bundles)
-  touched_bundles.append(reflagged)
-  nodes = catch_up(edit @reported_nodes, touched_nodes, node => @lifting.folding.is_visible(node))
-  bundles = catch_up(
-    edit @reported_bundles,
-    touched_bundles,
-    ((from, to)) => @lifting.ledger.count(:bundle(from, to)) > 0,
-  )
-
+fn Graph.changes(self, report: Report) -> List<Change<Id>> {
+  Report { nodes, bundles } = report
   grouping = @lifting.folding.forest
   var changes = List<Change<Id>>()
   for (from, to) in bundles.removed { changes.push(:bundle_removed(@ids[from], @ids[to])) }
@@ -321,7 +302,7 @@ pub fn Graph.trace_inside(self, group: read Id) -> List<Size> fails Problem<Id> 
 // Says whether the loop through these visible nodes, and back to the first, is `:real` or
 // `:folding_only`, which `:mixed` bundles leave open. It's `:no_loop` if any step has no bundle.
 pub fn Graph.judge_loop(self, stops: [Id]) -> LoopFlag fails Problem<Id> {
-  @loops.judge(stops.map(stop => number_of(@numbers, stop)))
+  @reporter.loops.judge(stops.map(stop => number_of(@numbers, stop)))
 }
 
 // The visible node that stands for this one: the outermost closed group around it, or else itself.
@@ -365,7 +346,7 @@ fn Graph.bundle(self, from: Size, to: Size) -> Bundle<Id> {
     from: @ids[from],
     to: @ids[to],
     edge_count: @lifting.ledger.count(:bundle(from, to)),
-    loops: @loops.flag(from, to),
+    loops: @reporter.loops.flag(from, to),
   }
 }
 

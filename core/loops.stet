@@ -4,37 +4,85 @@
 // each of its bundles, which is to say that one strongly connected component of the real graph has
 // an edge in each.
 
-import ./components { components_of, sparse_components_of }
+part proofs/loops
+
+import ./components { are_components, components_of, sparse_components_of }
 import ./ledger { Ledger }
 import ./lifting { Ends, Lifting }
+import ./paths { reaches, more_edges_reach, share_a_trip }
+import ./round_trips {
+  bundles_in, is_all_real, is_loop, is_on_trip, is_real, legs_of, lifted_ends, true_flag,
+}
 
 // What the loops through a bundle are: there are none, all are real, some are, or none is.
 pub type LoopFlag = no_loop | real | mixed | folding_only
 
 pub type Loops {
+  // The real edges, and the bundle that each was in at the last update.
+  pub readonly edges: ProofOnly<List<Ends>>,
+  pub readonly lifted: ProofOnly<List<Ends?>>,
   // For each real edge that's on a real loop, its strongly connected component.
   real_components: List<Size?>,
-  marks: Map<(Size, Size), Mark>,
+  marks: Map<Ends, Mark>,
 }
+  claim @lifted.size == @edges.size and are_components(@real_components, @edges)
+  claim every bundle: Ends { is_marked(@marks, bundle, @lifted, @real_components) }
+  claim every bundle, mark in @marks { mark.flag == true_flag(@edges, @lifted, bundle) }
 
 type Mark { real_components: Set<Size>, flag: LoopFlag }
 
-pub fn Loops.new(lifted: Lifting) -> Loops {
-  real_components = components_of(lifted.folding.kinds.size, lifted.edges)
-  var loops = Loops { real_components, marks: Map() }
-  _ = loops.update(lifted.ledger, lifted.ledger.bundles())
+pub fn Loops.new(lifting: Lifting) -> Loops {
+  claim result.edges == lifting.edges and result.lifted == lifted_ends(lifting.ledger.places)
+  claim never panics
+  claim terminates
+
+  var loops = Loops {
+    edges: proof_only(lifting.edges),
+    lifted: proof_only(lifting.edges.map(_ => none)),
+    real_components: components_of(lifting.folding.kinds.size, lifting.edges),
+    marks: Map(),
+  }
+
+  _ = loops.update(lifting.ledger, lifting.ledger.bundles())
   loops
 }
 
 pub fn Loops.flag(self, from: Size, to: Size) -> LoopFlag {
-  @marks.get((from, to))?.flag else :no_loop
+  claim if @lifted.has(Ends { from, to }) {
+    result == true_flag(@edges, @lifted, Ends { from, to })
+  }
+
+  @marks.get(Ends { from, to })?.flag else :no_loop
 }
 
 // Judges the one loop that goes through some stops in turn, and then back to the first.
 pub fn Loops.judge(self, stops: [Size]) -> LoopFlag {
+  claim result
+    == if not is_loop(@lifted, stops) {
+      LoopFlag.no_loop
+    } else if is_real(@edges, @lifted, stops) {
+      LoopFlag.real
+    } else {
+      LoopFlag.folding_only
+    }
+
+  claim never panics
+  claim terminates
+
+  spec legs = legs_of(stops)
   var in_common: List<Size>? = none
   for at, from in stops {
-    mark = @marks.get((from, stops[(at + 1) % stops.size])) else return :no_loop
+    invariant (in_common is none) == (at == 0)
+    invariant every i in 0..at { @marks.has(legs[i]) }
+    invariant if in_common is some(so_far) {
+      every component: Size {
+        so_far.has(component) == every i in 0..at { has_component(@marks, legs[i], component) }
+      }
+    }
+
+    leg = Ends { from, to: stops.get(at + 1) else stops[0] }
+    prove leg == legs[at]
+    mark = @marks.get(leg) else return :no_loop
     in_common = if in_common is some(so_far) {
       so_far.filter(component => mark.real_components.has(component))
     } else {
@@ -43,52 +91,176 @@ pub fn Loops.judge(self, stops: [Size]) -> LoopFlag {
   }
 
   components = in_common else return :no_loop
+  proof common_component_is_a_trip(@marks, @edges, @lifted, @real_components, legs, components)
   if components.is_empty() { :folding_only } else { :real }
 }
 
 // Takes in the bundles that have gained or lost edges, and returns those whose flag has changed,
 // which may be anywhere in the view.
 pub fn Loops.update(edit self, filing: Ledger, touched: [(Size, Size)]) -> List<(Size, Size)> {
+  proved require filing.places.size == @lifted.size
+  proved require every at, now in lifted_ends(filing.places) {
+    if now != @lifted[at] {
+      (now is not some(bundle) or touched.has((bundle.from, bundle.to)))
+        and (@lifted[at] is not some(former) or touched.has((former.from, former.to)))
+    }
+  }
+
+  claim @edges == old @edges and @lifted == lifted_ends(filing.places)
+  claim every (from, to) in result { @lifted.has(Ends { from, to }) }
+  claim every bundle: Ends {
+    if @lifted.has(bundle) and (old @lifted).has(bundle) {
+      result.has((bundle.from, bundle.to))
+        == (true_flag(@edges, @lifted, bundle) != true_flag(@edges, old @lifted, bundle))
+    }
+  }
+
+  claim never panics
+  claim terminates
+
+  spec before = @lifted
+  @lifted = proof_only(lifted_ends(filing.places))
+  prove if touched.is_empty() { @lifted == before }
   if touched.is_empty() { return [] }
-  for (from, to) in touched {
+  for at, (from, to) in touched {
+    invariant every bundle: Ends {
+      is_marked(@marks, bundle, @lifted, @real_components)
+        or touched[at..].has((bundle.from, bundle.to))
+    }
+
+    invariant every bundle: Ends {
+      if @lifted.has(bundle) and before.has(bundle) {
+        @marks.get(bundle)?.flag == true_flag(@edges, before, bundle)
+      }
+    }
+
+    bundle = Ends { from, to }
     edges = filing.filed.get(:bundle(from, to)) else {
-      @marks.swap_remove((from, to))
+      @marks.swap_remove(bundle)
       continue
     }
 
-    var real_components = Set<Size>()
-    for edge in edges {
-      if @real_components[edge] is some(component) { real_components.add(component) }
-    }
-
-    @marks[(from, to)] = Mark { real_components, flag: @flag(from, to) }
+    flag = @marks.get(bundle)?.flag else :no_loop
+    @marks[bundle] = Mark { real_components: components_among(edges, @real_components), flag }
   }
 
-  @reflag()
+  flags = flags_of(@marks, @edges, @lifted, proof_only(@real_components))
+  reflag(edit @marks, flags)
+}
+
+fn components_among(edges: Set<Size>, real_components: [Size?]) -> Set<Size> {
+  proved require every edge in edges { edge < real_components.size }
+  claim every component: Size {
+    result.has(component) == any edge in edges { real_components[edge] == component }
+  }
+
+  claim never panics
+
+  var found = Set<Size>()
+  for edge in edges {
+    invariant every component: Size {
+      found.has(component)
+        == any done in edges { not _rest.has(done) and real_components[done] == component }
+    }
+
+    if real_components[edge] is some(component) { found.add(component) }
+  }
+
+  found
 }
 
 // A tangle is a strongly connected component of the view. One loop can take in all its bundles, so
 // its loops are all real just if those bundles have a real component in common.
-fn Loops.reflag(edit self) -> List<(Size, Size)> {
-  tangles = sparse_components_of(@marks.map(((from, to), _) => Ends { from, to }))
+fn flags_of(
+  marks: Map<Ends, Mark>,
+  edges: ProofOnly<List<Ends>>,
+  lifted: ProofOnly<List<Ends?>>,
+  real_components: ProofOnly<List<Size?>>,
+) -> List<LoopFlag> {
+  proved require lifted.size == edges.size and are_components(real_components, edges)
+  proved require every bundle: Ends { is_marked(marks, bundle, lifted, real_components) }
+  claim result.size == marks.size
+  claim every at, entry in marks.entry_list() { result[at] == true_flag(edges, lifted, entry.key) }
+  claim never panics
+  claim terminates
+
+  bundles = marks.keys()
+  tangles = sparse_components_of(bundles)
+  in_common = common_components(marks, tangles)
+  proof tangles_are_the_views(marks, lifted, real_components, bundles, tangles)
+
+  var flags = List<LoopFlag>()
+  for at, tangle in tangles {
+    invariant flags.size == at
+      and every i, flag in flags { flag == true_flag(edges, lifted, bundles[i]) }
+
+    proof flag_is_true(marks, edges, lifted, real_components, bundles, tangles, in_common, at)
+    flags.push(match tangle {
+      none => :no_loop
+      some(_) if marks.value_at(at).real_components.is_empty() => :folding_only
+      some(number) => if in_common[number].is_empty() { :mixed } else { :real }
+    })
+  }
+
+  flags
+}
+
+// For each tangle, the real components that all its bundles have.
+fn common_components(marks: Map<Ends, Mark>, tangles: [Size?]) -> Map<Size, List<Size>> {
+  proved require tangles.size == marks.size
+  claim are_in_common(result, marks, tangles)
+  claim never panics
+
   var in_common = Map<Size, List<Size>>()
   for at, tangle in tangles {
+    invariant are_in_common(in_common, marks, tangles[..at])
+
     if tangle is some(number) {
-      own = @marks.value_at(at).real_components
+      own = marks.value_at(at).real_components
       in_common.get_or_insert_by(number, () => own.keys()).retain(component => own.has(component))
     }
   }
 
+  in_common
+}
+
+// Gives each mark in turn its flag, and returns the bundles that had another.
+fn reflag(edit marks: Map<Ends, Mark>, flags: [LoopFlag]) -> List<(Size, Size)> {
+  spec before = (old marks).entry_list()
+  proved require flags.size == marks.size
+  claim marks.size == flags.size
+  claim every at, entry in marks.entry_list() {
+    entry.key == before[at].key
+      and identical(entry.value, Mark { ..before[at].value, flag: flags[at] })
+  }
+
+  claim every (from, to) in result { marks.has(Ends { from, to }) }
+  claim every at, entry in before {
+    result.has((entry.key.from, entry.key.to)) == (entry.value.flag != flags[at])
+  }
+
+  claim never panics
+
   var reflagged = List<(Size, Size)>()
-  for at, tangle in tangles {
-    edit mark = @marks.value_at(at)
-    flag: LoopFlag = match tangle {
-      none => :no_loop
-      some(_) if mark.real_components.is_empty() => :folding_only
-      some(number) => if in_common[number].is_empty() { :mixed } else { :real }
+  for at, flag in flags {
+    invariant marks.size == flags.size
+    invariant every i, entry in marks.entry_list() {
+      entry.key == before[i].key
+        and identical(
+          entry.value,
+          if i < at { Mark { ..before[i].value, flag: flags[i] } } else { before[i].value },
+        )
     }
 
-    if replace(edit mark.flag, flag) != flag { reflagged.push(@marks.key_at(at)) }
+    invariant every (from, to) in reflagged { (old marks).has(Ends { from, to }) }
+    invariant every i, entry in before {
+      reflagged.has((entry.key.from, entry.key.to)) == (i < at and entry.value.flag != flags[i])
+    }
+
+    if replace(edit marks.value_at(at).flag, flag) != flag {
+      bundle = marks.key_at(at)
+      reflagged.push((bundle.from, bundle.to))
+    }
   }
 
   reflagged

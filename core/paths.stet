@@ -81,6 +81,20 @@ pub proof fn reaches_by_way_of(edges: [Ends], from: Size, via: Size, to: Size) {
   spreads(edges, node => reaches(edges, from, node), via, to)
 }
 
+pub proof fn more_edges_reach(few: [Ends], all: [Ends], from: Size, to: Size) {
+  require every edge in few { all.has(edge) }
+  claim if reaches(few, from, to) { reaches(all, from, to) }
+
+  reaches_itself(all, from)
+  prove every edge in all {
+    if reaches(all, from, edge.from) { reaches(all, from, edge.to) }
+  } by {
+    reaches_further(all, from, edge)
+  }
+
+  spreads(few, node => reaches(all, from, node), from, to)
+}
+
 // Whether these are the same edges, with each end replaced by its position in `nodes`.
 pub spec fn is_renumbering(renumbered: [Ends], edges: [Ends], nodes: [Size]) -> Bool {
   renumbered.size == edges.size and every at, edge in renumbered {

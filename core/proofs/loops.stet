@@ -1,0 +1,142 @@
+// Lemmas that tie the marks' components to round trips.
+
+part of loops
+
+spec fn has_component(marks: Map<Ends, Mark>, bundle: Ends, component: Size) -> Bool {
+  marks.get(bundle) is some(mark) and mark.real_components.has(component)
+}
+
+// A bundle has a mark just if it has edges, and the mark has just their components.
+spec fn is_marked(
+  marks: Map<Ends, Mark>,
+  bundle: Ends,
+  lifted: [Ends?],
+  real_components: [Size?],
+) -> Bool {
+  lifted.size == real_components.size
+    and marks.has(bundle) == lifted.has(bundle)
+    and every component: Size {
+      has_component(marks, bundle, component)
+        == any at, own in lifted { own == bundle and real_components[at] == component }
+    }
+}
+
+spec fn are_in_common(
+  in_common: Map<Size, List<Size>>,
+  marks: Map<Ends, Mark>,
+  tangles: [Size?],
+) -> Bool {
+  tangles.size <= marks.size
+    and (every tangle in tangles { tangle is not some(number) or in_common.has(number) })
+    and every number, components in in_common {
+      every component: Size {
+        components.has(component) == every at, tangle in tangles {
+          if tangle == number { marks.entry_list()[at].value.real_components.has(component) }
+        }
+      }
+    }
+}
+
+// Some bundles have a component in common just if one real round trip can use them all.
+proof fn common_component_is_a_trip(
+  marks: Map<Ends, Mark>,
+  edges: [Ends],
+  lifted: [Ends?],
+  real_components: [Size?],
+  legs: [Ends],
+  in_common: [Size],
+) {
+  require lifted.size == edges.size, are_components(real_components, edges), legs.size > 0
+  require every bundle: Ends { is_marked(marks, bundle, lifted, real_components) }
+  require every component: Size {
+    in_common.has(component) == every leg in legs { has_component(marks, leg, component) }
+  }
+
+  claim (in_common.size > 0) == any home in edges {
+    every leg in legs { is_on_trip(edges, lifted, home, leg) }
+  }
+
+  prove every at, home in edges {
+    every leg in legs {
+      is_on_trip(edges, lifted, home, leg)
+        == (real_components[at] is some(component) and has_component(marks, leg, component))
+    }
+  } by {
+    prove is_marked(marks, leg, lifted, real_components)
+  }
+
+  prove is_marked(marks, legs[0], lifted, real_components)
+
+  if in_common.size > 0 {
+    prove has_component(marks, legs[0], in_common[0])
+    prove any own in real_components { own == in_common[0] }
+  }
+}
+
+proof fn tangles_are_the_views(
+  marks: Map<Ends, Mark>,
+  lifted: [Ends?],
+  real_components: [Size?],
+  bundles: [Ends],
+  tangles: [Size?],
+) {
+  require every bundle: Ends { is_marked(marks, bundle, lifted, real_components) }
+  require bundles == marks.entry_list().map(entry => entry.key), are_components(tangles, bundles)
+  claim every bundle: Ends { bundles.has(bundle) == bundles_in(lifted).has(bundle) }
+  claim every i, a in bundles {
+    every j, b in bundles {
+      (tangles[i] is not none and tangles[i] == tangles[j])
+        == share_a_trip(bundles_in(lifted), a, b)
+    }
+  }
+
+  prove every bundle: Ends { bundles.has(bundle) == bundles_in(lifted).has(bundle) } by {
+    prove is_marked(marks, bundle, lifted, real_components)
+  }
+
+  prove every from: Size {
+    every to: Size {
+      reaches(bundles, from, to) == reaches(bundles_in(lifted), from, to)
+    }
+  } by {
+    more_edges_reach(bundles, bundles_in(lifted), from, to)
+    more_edges_reach(bundles_in(lifted), bundles, from, to)
+  }
+}
+
+proof fn flag_is_true(
+  marks: Map<Ends, Mark>,
+  edges: [Ends],
+  lifted: [Ends?],
+  real_components: [Size?],
+  bundles: [Ends],
+  tangles: [Size?],
+  in_common: Map<Size, List<Size>>,
+  at: Size,
+) {
+  require lifted.size == edges.size, are_components(real_components, edges)
+  require every bundle: Ends { is_marked(marks, bundle, lifted, real_components) }
+  require bundles == marks.entry_list().map(entry => entry.key), are_components(tangles, bundles)
+  require are_in_common(in_common, marks, tangles), at < bundles.size
+  claim true_flag(edges, lifted, bundles[at]) == match tangles[at] {
+    none => LoopFlag.no_loop
+    some(_) if marks.entry_list()[at].value.real_components.is_empty() => LoopFlag.folding_only
+    some(number) => if in_common[number].is_empty() { LoopFlag.mixed } else { LoopFlag.real }
+  }
+
+  bundle = bundles[at]
+  tangles_are_the_views(marks, lifted, real_components, bundles, tangles)
+  unfold true_flag(edges, lifted, bundle)
+  if tangles[at] is some(number) {
+    own = marks.entry_list()[at].value.real_components.keys()
+    common_component_is_a_trip(marks, edges, lifted, real_components, [bundle], own)
+    prove (own.size > 0) == any home in edges { is_on_trip(edges, lifted, home, bundle) }
+
+    tangle = bundles_in(lifted).filter(other => share_a_trip(bundles_in(lifted), bundle, other))
+    prove every i, other in bundles { tangle.has(other) == (tangles[i] == number) }
+    prove every other in tangle { bundles.has(other) }
+    prove tangle.has(bundle)
+    common_component_is_a_trip(marks, edges, lifted, real_components, tangle, in_common[number])
+    prove (in_common[number].size > 0) == is_all_real(edges, lifted, bundle)
+  }
+}
