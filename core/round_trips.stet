@@ -2,10 +2,14 @@
 //
 // Here `edges` are the real edges, and `lifted` has the bundle that each of them is in, if any.
 
+part proofs/round_trips
+
 import ./ledger { Place }
 import ./lifting { Ends }
 import ./loops { LoopFlag }
-import ./paths { share_a_trip }
+import ./paths {
+  edge_reaches, reaches, reaches_by_way_of, reaches_further, reaches_itself, share_a_trip, spreads,
+}
 
 pub spec fn lifted_ends(places: [Place]) -> [Ends?] {
   places.map(place => if place is :bundle(from, to) { Ends { from, to } } else { none })
@@ -61,5 +65,63 @@ pub spec fn true_flag(edges: [Ends], lifted: [Ends?], bundle: Ends) -> LoopFlag 
     :real
   } else {
     :mixed
+  }
+}
+
+// A list of stops, of any length.
+pub spec data Route { stops: List<Size> }
+
+// Whether a real loop goes through a bundle, or if `is_wanted_real` is false, one that isn't real.
+pub spec fn has_loop(edges: [Ends], lifted: [Ends?], bundle: Ends, is_wanted_real: Bool) -> Bool {
+  opaque
+  any route: Route {
+    is_loop_through(edges, lifted, route.stops, bundle, is_wanted_real)
+  }
+}
+
+pub spec fn is_loop_through(
+  edges: [Ends],
+  lifted: [Ends?],
+  stops: [Size],
+  bundle: Ends,
+  is_wanted_real: Bool,
+) -> Bool {
+  is_loop(lifted, stops)
+    and legs_of(stops).has(bundle)
+    and is_real(edges, lifted, stops) == is_wanted_real
+}
+
+// Whether each edge's bundle runs between what its ends are shown as, unless those are the same.
+pub spec fn is_lifted_by(edges: [Ends], lifted: [Ends?], shown_as: [Size]) -> Bool {
+  lifted.size == edges.size and every at, edge in edges {
+    edge.from < shown_as.size
+      and edge.to < shown_as.size
+      and if lifted[at] is some(bundle) {
+        bundle.from == shown_as[edge.from] and bundle.to == shown_as[edge.to]
+      } else {
+        shown_as[edge.from] == shown_as[edge.to]
+      }
+  }
+}
+
+// A flag is worked out from components, but says just which kinds of loop go through its bundle.
+pub proof fn flag_tells_the_loops(edges: [Ends], lifted: [Ends?], shown_as: [Size], bundle: Ends) {
+  require is_lifted_by(edges, lifted, shown_as), lifted.has(bundle)
+  claim has_loop(edges, lifted, bundle, true)
+    == (true_flag(edges, lifted, bundle) is :real | :mixed)
+  claim has_loop(edges, lifted, bundle, false)
+    == (true_flag(edges, lifted, bundle) is :folding_only | :mixed)
+
+  unfold true_flag(edges, lifted, bundle)
+  loops_are_flagged(edges, lifted, bundle, true)
+  loops_are_flagged(edges, lifted, bundle, false)
+  prove every home in edges {
+    if is_on_trip(edges, lifted, home, bundle) { has_loop(edges, lifted, bundle, true) }
+  } by {
+    real_loop_exists(edges, lifted, shown_as, home, bundle)
+  }
+
+  if true_flag(edges, lifted, bundle) is :folding_only | :mixed {
+    false_loop_exists(edges, lifted, bundle)
   }
 }
