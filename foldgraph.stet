@@ -6,13 +6,17 @@
 
 pub module
 
-part proofs/foldgraph, proofs/input
+part proofs/foldgraph, proofs/input, proofs/flags
 
 import ./core/folding { Folding, cover_is_outermost, visible_group_covers }
 import ./core/forest { Forest, above, is_on_circle, nothing_is_on_a_circle, ranks_fall_outward }
 import ./core/lifting { Ends, Lifting, places_ignore_history }
 import ./core/loops
+import ./core/paths
 import ./core/reporter { Report, Reporter }
+import ./core/round_trips {
+  flag_tells_the_loops, has_loop, is_loop_through, legs_of, lifted_ends, true_flag,
+}
 
 // A node is a `:leaf`, or else a group that's `:open` or `:closed`.
 pub type Kind = folding.Kind
@@ -149,6 +153,9 @@ pub fn Graph.view(self) -> View<Id> {
   claim every node in result.nodes {
     @nodes().has(Node { id: node.id, parent: node.parent, kind: node.kind })
   }
+
+  // Each flag says just which kinds of loop go through its bundle.
+  claim every bundle in result.bundles { bundle.loops == @loops_through(bundle.from, bundle.to) }
 
   // This says the same in terms of what's stored, for `view_ignores_history`.
   claim @lists_nodes(result.nodes) and @lists_bundles(result.bundles)
@@ -302,7 +309,21 @@ pub fn Graph.trace_inside(self, group: read Id) -> List<Size> fails Problem<Id> 
 // Says whether the loop through these visible nodes, and back to the first, is `:real` or
 // `:folding_only`, which `:mixed` bundles leave open. It's `:no_loop` if any step has no bundle.
 pub fn Graph.judge_loop(self, stops: [Id]) -> LoopFlag fails Problem<Id> {
-  @reporter.loops.judge(stops.map(stop => number_of(@numbers, stop)))
+  claim succeeds == every stop in stops { @numbers.has(stop) }
+  claim if succeeds {
+    result
+      == if not @is_loop(stops) {
+        LoopFlag.no_loop
+      } else if @is_real(stops) {
+        LoopFlag.real
+      } else {
+        LoopFlag.folding_only
+      }
+  }
+
+  numbers = stops.map(stop => number_of(@numbers, stop))
+  proof @loops_match(stops, numbers)
+  @reporter.loops.judge(numbers)
 }
 
 // The visible node that stands for this one: the outermost closed group around it, or else itself.
@@ -342,6 +363,12 @@ fn Graph.visible_node(self, node: Size) -> VisibleNode<Id> {
 }
 
 fn Graph.bundle(self, from: Size, to: Size) -> Bundle<Id> {
+  require from < @ids.size, to < @ids.size
+  claim if @lifting.ledger.places.has(:bundle(from, to)) {
+    result.loops == @loops_through(result.from, result.to)
+  }
+
+  proof if @lifting.ledger.places.has(:bundle(from, to)) { @flag_is_right(from, to) }
   Bundle {
     from: @ids[from],
     to: @ids[to],
@@ -368,6 +395,26 @@ fn parent_number<Id: Key + Copy + Owned>(
   parent: Id?,
 ) -> Size? fails Problem<Id> {
   group_number(numbers, kinds, try parent)
+}
+
+// A loop that only folding made is never shown as real, and a real one is never blamed on folding.
+pub proof fn Graph.no_loop_is_mistaken(self, stops: [Id]) {
+  require @is_loop(stops)
+  claim if @view() returns view {
+    every bundle in view.bundles {
+      if steps_of(stops).has(Edge { from: bundle.from, to: bundle.to }) {
+        if @is_real(stops) {
+          bundle.loops is :real | :mixed
+        } else {
+          bundle.loops is :folding_only | :mixed
+        }
+      }
+    }
+  }
+
+  prove every step in steps_of(stops) { @has_loop(step.from, step.to, @is_real(stops)) } by {
+    @loop_is_found(Route { stops }, step)
+  }
 }
 
 // No group is ever inside itself, at any depth.
@@ -491,6 +538,62 @@ pub spec fn Graph.is_inside(self, edge: Edge<Id>, group: Id) -> Bool {
 
 pub spec fn Graph.is_in_bundle(self, edge: Edge<Id>, from: Id, to: Id) -> Bool {
   @is_shown_as(edge.from, from) and @is_shown_as(edge.to, to) and not @is_inside(edge, from)
+}
+
+pub spec fn Graph.has_bundle(self, from: Id, to: Id) -> Bool {
+  any edge in @real_edges() { @is_in_bundle(edge, from, to) }
+}
+
+// Whether real edges lead from one node to another. A node reaches itself.
+pub spec fn Graph.reaches(self, from: Id, to: Id) -> Bool {
+  @numbers.get(from) is some(start)
+    and @numbers.get(to) is some(end)
+    and paths.reaches(@lifting.edges, start, end)
+}
+
+// A list of stops, of any length.
+pub spec data Route<Id> { stops: List<Id> }
+
+// The steps from each stop to the next, and from the last to the first.
+pub spec fn steps_of<Id: Copy + Owned>(stops: [Id]) -> [Edge<Id>] {
+  range_list(0, stops.size)
+    .map(at => Edge { from: stops[at], to: stops[if at + 1 < stops.size { at + 1 } else { 0 }] })
+}
+
+pub spec fn Graph.is_loop(self, stops: [Id]) -> Bool {
+  stops.size > 0 and every step in steps_of(stops) { @has_bundle(step.from, step.to) }
+}
+
+// Whether you can set out along some real edge, take an edge of each step's bundle, and come back.
+pub spec fn Graph.is_real(self, stops: [Id]) -> Bool {
+  any home in @real_edges() {
+    every step in steps_of(stops) {
+      any edge in @real_edges() {
+        @is_in_bundle(edge, step.from, step.to)
+          and @reaches(home.to, edge.from)
+          and @reaches(edge.to, home.from)
+      }
+    }
+  }
+}
+
+// Whether a real loop goes through a bundle, or if `is_wanted_real` is false, one that isn't real.
+pub spec fn Graph.has_loop(self, from: Id, to: Id, is_wanted_real: Bool) -> Bool {
+  opaque
+  any route: Route<Id> {
+    @is_loop(route.stops)
+      and steps_of(route.stops).has(Edge { from, to })
+      and @is_real(route.stops) == is_wanted_real
+  }
+}
+
+pub spec fn Graph.loops_through(self, from: Id, to: Id) -> LoopFlag {
+  match (@has_loop(from, to, true), @has_loop(from, to, false)) {
+    (false, false) => :no_loop
+    (true, false) => :real
+    (true, true) => :mixed
+    (false, true) => :folding_only
+  }
 }
 
 // Whether these are the positions of just the items that match, in rising order.

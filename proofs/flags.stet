@@ -1,0 +1,131 @@
+// Lemmas that tie the loops among the caller's ids to those among the nodes' numbers.
+
+part of foldgraph
+
+spec fn Graph.lifted(self) -> [Ends?] { lifted_ends(@lifting.ledger.places) }
+
+spec fn Graph.are_numbers_of(self, numbers: [Size], ids: [Id]) -> Bool {
+  numbers.size == ids.size
+    and every at, number in numbers { number < @ids.size and @ids[number] == ids[at] }
+}
+
+proof fn Graph.loops_match(self, stops: [Id], numbers: [Size]) {
+  require @are_numbers_of(numbers, stops)
+  claim @is_loop(stops) == round_trips.is_loop(@lifted(), numbers)
+  claim @is_real(stops) == round_trips.is_real(@lifting.edges, @lifted(), numbers)
+
+  @ledger_is_right()
+  steps = steps_of(stops)
+  legs = legs_of(numbers)
+  prove every i, leg in legs {
+    leg.from < @ids.size
+      and leg.to < @ids.size
+      and steps[i].from == @ids[leg.from]
+      and steps[i].to == @ids[leg.to]
+  }
+
+  prove every i, step in steps {
+    every at, edge in @real_edges() {
+      @is_in_bundle(edge, step.from, step.to) == (@lifted()[at] == legs[i])
+    }
+  }
+
+  prove every i, step in steps { @has_bundle(step.from, step.to) == @lifted().has(legs[i]) }
+  prove every h, home in @real_edges() {
+    every i, step in steps {
+      round_trips.is_on_trip(@lifting.edges, @lifted(), @lifting.edges[h], legs[i])
+        == any edge in @real_edges() {
+          @is_in_bundle(edge, step.from, step.to)
+            and @reaches(home.to, edge.from)
+            and @reaches(edge.to, home.from)
+        }
+    }
+  }
+}
+
+proof fn Graph.loop_is_found(self, route: Route<Id>, step: Edge<Id>) {
+  require @is_loop(route.stops), steps_of(route.stops).has(step)
+  claim @has_loop(step.from, step.to, @is_real(route.stops))
+
+  unfold @has_loop(step.from, step.to, @is_real(route.stops))
+}
+
+proof fn Graph.loop_has_ids(self, numbers: [Size], bundle: Ends, is_wanted_real: Bool) {
+  require bundle.from < @ids.size, bundle.to < @ids.size
+  require is_loop_through(@lifting.edges, @lifted(), numbers, bundle, is_wanted_real)
+  claim @has_loop(@ids[bundle.from], @ids[bundle.to], is_wanted_real)
+
+  @ledger_is_right()
+  prove every at, number in numbers { number < @ids.size } by {
+    prove @lifted().has(legs_of(numbers)[at])
+  }
+
+  stops = numbers.map(number => @ids[number])
+  @loops_match(stops, numbers)
+  prove every i, leg in legs_of(numbers) {
+    steps_of(stops)[i] == Edge { from: @ids[leg.from], to: @ids[leg.to] }
+  }
+
+  @loop_is_found(Route { stops }, Edge { from: @ids[bundle.from], to: @ids[bundle.to] })
+}
+
+proof fn Graph.loop_has_numbers(self, stops: [Id], bundle: Ends) {
+  require bundle.from < @ids.size, bundle.to < @ids.size
+  require @is_loop(stops),
+    steps_of(stops).has(Edge { from: @ids[bundle.from], to: @ids[bundle.to] })
+  claim has_loop(@lifting.edges, @lifted(), bundle, @is_real(stops))
+
+  prove every at, stop in stops { @numbers.has(stop) } by {
+    prove @has_bundle(stop, steps_of(stops)[at].to)
+  }
+
+  route = round_trips.Route { stops: stops.map(stop => @numbers[stop]) }
+  @loops_match(stops, route.stops)
+  prove every i, step in steps_of(stops) {
+    @numbers.get(step.from) == legs_of(route.stops)[i].from
+      and @numbers.get(step.to) == legs_of(route.stops)[i].to
+  }
+
+  prove is_loop_through(@lifting.edges, @lifted(), route.stops, bundle, @is_real(stops))
+  unfold has_loop(@lifting.edges, @lifted(), bundle, @is_real(stops))
+}
+
+proof fn Graph.kinds_of_loop_match(self, bundle: Ends, is_wanted_real: Bool) {
+  require bundle.from < @ids.size, bundle.to < @ids.size
+
+  spec step = Edge { from: @ids[bundle.from], to: @ids[bundle.to] }
+  claim @has_loop(step.from, step.to, is_wanted_real)
+    == has_loop(@lifting.edges, @lifted(), bundle, is_wanted_real)
+
+  prove every route: round_trips.Route {
+    if is_loop_through(@lifting.edges, @lifted(), route.stops, bundle, is_wanted_real) {
+      @has_loop(step.from, step.to, is_wanted_real)
+    }
+  } by {
+    @loop_has_ids(route.stops, bundle, is_wanted_real)
+  }
+
+  prove every route: Route<Id> {
+    if @is_loop(route.stops) and steps_of(route.stops).has(step) {
+      has_loop(@lifting.edges, @lifted(), bundle, @is_real(route.stops))
+    }
+  } by {
+    @loop_has_numbers(route.stops, bundle)
+  }
+
+  unfold @has_loop(step.from, step.to, is_wanted_real)
+  unfold has_loop(@lifting.edges, @lifted(), bundle, is_wanted_real)
+}
+
+proof fn Graph.flag_is_right(self, from: Size, to: Size) {
+  require from < @ids.size, to < @ids.size, @lifting.ledger.places.has(:bundle(from, to))
+  claim @lifted().has(Ends { from, to })
+  claim @loops_through(@ids[from], @ids[to])
+    == true_flag(@lifting.edges, @lifted(), Ends { from, to })
+
+  covers = @lifting.folding.covers
+  shown_as = range_list(0, covers.size).map(node => covers[node] else Size(node))
+  flag_tells_the_loops(@lifting.edges, @lifted(), shown_as, Ends { from, to })
+  @kinds_of_loop_match(Ends { from, to }, true)
+  @kinds_of_loop_match(Ends { from, to }, false)
+}
