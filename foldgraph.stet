@@ -262,6 +262,8 @@ pub fn Graph.move(edit self, node: read Id, into: Id?) -> ignorable List<Change<
 }
 
 fn Graph.set_kind(edit self, group: read Id, kind: Kind) -> List<Change<Id>> fails Problem<Id> {
+  proved require kind is not :leaf
+
   touched = @lifting.set_kind(group_number(@numbers, @lifting.folding.kinds, group), kind)
   report = @reporter.report(@lifting, touched)
   @changes(report)

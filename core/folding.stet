@@ -34,11 +34,11 @@ pub fn Folding.shown_as(self, node: Size) -> Size {
   @covers[node] else node
 }
 
+// Whether there's such a node, and no closed group hides it.
 pub fn Folding.is_visible(self, node: Size) -> Bool {
-  require node < @covers.size
-  claim result == not @is_hidden(node)
+  claim result == (node < @covers.size and not @is_hidden(node))
 
-  @shown_as(node) == node
+  node < @covers.size and @shown_as(node) == node
 }
 
 // The visible nodes, in rising order.
