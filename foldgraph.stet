@@ -6,14 +6,15 @@
 
 pub module
 
-part proofs/foldgraph, proofs/input, proofs/flags
+part proofs/foldgraph, proofs/input, proofs/flags, proofs/changes
 
 import ./core/folding { Folding, cover_is_outermost, visible_group_covers }
 import ./core/forest { Forest, above, is_on_circle, nothing_is_on_a_circle, ranks_fall_outward }
-import ./core/lifting { Ends, Lifting, places_ignore_history }
+import ./core/ledger
+import ./core/lifting { Ends, Lifting, has_other_edges, places_ignore_history }
 import ./core/loops
 import ./core/paths
-import ./core/reporter { Report, Reporter }
+import ./core/reporter { Report, Reporter, bundle_differs, node_differs, shows }
 import ./core/round_trips {
   flag_tells_the_loops, has_loop, is_loop_through, legs_of, lifted_ends, true_flag,
 }
@@ -173,6 +174,7 @@ pub fn Graph.view(self) -> View<Id> {
 pub fn Graph.open(edit self, group: read Id) -> ignorable List<Change<Id>> fails Problem<Id> {
   claim fails == not (old self).is_group(group)
   claim if fails problem { @is_group_problem(group, problem) }
+  claim if succeeds { @are_changes_since(result, old self) }
   claim if succeeds {
     @nodes() == (old self).nodes_with_kind(group, :open)
   } else {
@@ -185,6 +187,7 @@ pub fn Graph.open(edit self, group: read Id) -> ignorable List<Change<Id>> fails
 pub fn Graph.close(edit self, group: read Id) -> ignorable List<Change<Id>> fails Problem<Id> {
   claim fails == not (old self).is_group(group)
   claim if fails problem { @is_group_problem(group, problem) }
+  claim if succeeds { @are_changes_since(result, old self) }
   claim if succeeds {
     @nodes() == (old self).nodes_with_kind(group, :closed)
   } else {
@@ -200,6 +203,8 @@ pub fn Graph.open_only(edit self, groups: [Id]) -> ignorable List<Change<Id>> fa
   claim if fails problem {
     any group in groups { @is_group_problem(group, problem) }
   }
+
+  claim if succeeds { @are_changes_since(result, old self) }
 
   claim if fails { identical(self, old self) }
   claim if succeeds {
@@ -228,6 +233,7 @@ pub fn Graph.open_only(edit self, groups: [Id]) -> ignorable List<Change<Id>> fa
 
   touched = @lifting.set_kinds(kinds)
   report = @reporter.report(@lifting, touched)
+  proof @report_is_due(report, old self)
   @changes(report)
 }
 
@@ -249,6 +255,7 @@ pub fn Graph.move(edit self, node: read Id, into: Id?) -> ignorable List<Change<
   }
 
   claim if fails { identical(self, old self) }
+  claim if succeeds { @are_changes_since(result, old self) }
   claim if succeeds {
     @nodes() == (old self).nodes()
       .map(each => if each.id == node { Node { ..each, parent: into } } else { each })
@@ -258,31 +265,44 @@ pub fn Graph.move(edit self, node: read Id, into: Id?) -> ignorable List<Change<
   parent = parent_number(@numbers, @lifting.folding.kinds, into)
   touched = @lifting.move(number, parent) catch _ { fail :inside_itself(node) }
   report = @reporter.report(@lifting, touched)
+  proof @report_is_due(report, old self)
   @changes(report)
 }
 
 fn Graph.set_kind(edit self, group: read Id, kind: Kind) -> List<Change<Id>> fails Problem<Id> {
   proved require kind is not :leaf
+  claim if succeeds { @are_changes_since(result, old self) }
 
   touched = @lifting.set_kind(group_number(@numbers, @lifting.folding.kinds, group), kind)
   report = @reporter.report(@lifting, touched)
+  proof @report_is_due(report, old self)
   @changes(report)
 }
 
+// Puts a report in the caller's terms, in an order that's safe to apply.
 fn Graph.changes(self, report: Report) -> List<Change<Id>> {
+  proved require @is_in_range(report)
+  claim every change: Change<Id> { result.count_of(change) == @times_reported(report, change) }
+
   Report { nodes, bundles } = report
-  grouping = @lifting.folding.forest
-  var changes = List<Change<Id>>()
-  for (from, to) in bundles.removed { changes.push(:bundle_removed(@ids[from], @ids[to])) }
-  for node in reverse grouping.parents_first(nodes.removed) {
-    changes.push(:node_removed(@ids[node]))
+  gone = @lifting.folding.forest.parents_first(nodes.removed).reversed()
+  come = @lifting.folding.forest.parents_first(nodes.added)
+  bundles_removed = bundles.removed.map(((from, to)) => Change.bundle_removed(@ids[from], @ids[to]))
+  nodes_removed = gone.map(node => Change.node_removed(@ids[node]))
+  nodes_updated = nodes.updated.map(node => Change.node_updated(@visible_node(node)))
+  nodes_added = come.map(node => Change.node_added(@visible_node(node)))
+  bundles_updated = bundles.updated.map(((from, to)) => Change.bundle_updated(@bundle(from, to)))
+  bundles_added = bundles.added.map(((from, to)) => Change.bundle_added(@bundle(from, to)))
+  proof {
+    @bundle_changes_count(bundles_removed, bundles.removed, :removed)
+    @node_changes_count(nodes_removed, gone, :removed)
+    @node_changes_count(nodes_updated, nodes.updated, :updated)
+    @node_changes_count(nodes_added, come, :added)
+    @bundle_changes_count(bundles_updated, bundles.updated, :updated)
+    @bundle_changes_count(bundles_added, bundles.added, :added)
   }
 
-  for node in nodes.updated { changes.push(:node_updated(@visible_node(node))) }
-  for node in grouping.parents_first(nodes.added) { changes.push(:node_added(@visible_node(node))) }
-  for (from, to) in bundles.updated { changes.push(:bundle_updated(@bundle(from, to))) }
-  for (from, to) in bundles.added { changes.push(:bundle_added(@bundle(from, to))) }
-  changes
+  bundles_removed + nodes_removed + nodes_updated + nodes_added + bundles_updated + bundles_added
 }
 
 // The positions of a bundle's real edges, in rising order. It's empty if there's no such bundle.
@@ -360,12 +380,16 @@ fn Graph.node_at(self, node: Size) -> Node<Id> {
 }
 
 fn Graph.visible_node(self, node: Size) -> VisibleNode<Id> {
+  require node < @ids.size
+  claim @is_stored_node(result, node)
+
   Node { id, parent, kind } = take @node_at(node)
   VisibleNode { id, parent, kind, inner_edge_count: @lifting.ledger.count(:inside(node)) }
 }
 
 fn Graph.bundle(self, from: Size, to: Size) -> Bundle<Id> {
   require from < @ids.size, to < @ids.size
+  claim @is_stored_bundle(result, from, to)
   claim if @lifting.ledger.places.has(:bundle(from, to)) {
     result.loops == @loops_through(result.from, result.to)
   }
@@ -595,6 +619,49 @@ pub spec fn Graph.loops_through(self, from: Id, to: Id) -> LoopFlag {
     (true, false) => :real
     (true, true) => :mixed
     (false, true) => :folding_only
+  }
+}
+
+pub spec fn Graph.shows_node(self, node: VisibleNode<Id>) -> Bool {
+  @is_visible(node.id)
+    and @numbers.get(node.id) is some(number)
+    and node.kind == @lifting.folding.kinds[number]
+    and node.parent == @lifting.folding.forest.parents[number].map(group => @ids[group])
+    and node.inner_edge_count == @real_edges().count(edge => @is_inside(edge, node.id))
+}
+
+pub spec fn Graph.shows_bundle(self, bundle: Bundle<Id>) -> Bool {
+  @has_bundle(bundle.from, bundle.to)
+    and bundle.edge_count
+      == @real_edges().count(edge => @is_in_bundle(edge, bundle.from, bundle.to))
+    and bundle.loops == @loops_through(bundle.from, bundle.to)
+}
+
+// Whether this is a real difference between an earlier graph's view and this one's.
+pub spec fn Graph.is_change_since(self, change: Change<Id>, before: Graph<Id>) -> Bool {
+  match change {
+    :bundle_removed(from, to) => before.has_bundle(from, to) and not @has_bundle(from, to)
+    :node_removed(id) => before.is_visible(id) and not @is_visible(id)
+    :node_updated(node) => before.is_visible(node.id)
+      and @shows_node(node)
+      and (not before.shows_node(node) or any edge in @real_edges() {
+        before.is_inside(edge, node.id) != @is_inside(edge, node.id)
+      })
+    :node_added(node) => not before.is_visible(node.id) and @shows_node(node)
+    :bundle_updated(bundle) => before.has_bundle(bundle.from, bundle.to)
+      and @shows_bundle(bundle)
+      and (not before.shows_bundle(bundle) or any edge in @real_edges() {
+        before.is_in_bundle(edge, bundle.from, bundle.to)
+          != @is_in_bundle(edge, bundle.from, bundle.to)
+      })
+    :bundle_added(bundle) => not before.has_bundle(bundle.from, bundle.to) and @shows_bundle(bundle)
+  }
+}
+
+// Whether a list has each of those differences once, and nothing else.
+pub spec fn Graph.are_changes_since(self, changes: [Change<Id>], before: Graph<Id>) -> Bool {
+  every change: Change<Id> {
+    changes.count_of(change) == Int(@is_change_since(change, before))
   }
 }
 

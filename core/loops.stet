@@ -50,6 +50,8 @@ pub fn Loops.new(lifting: Lifting) -> Loops {
 pub fn Loops.flag(self, from: Size, to: Size) -> LoopFlag {
   claim if @lifted.has(Ends { from, to }) {
     result == true_flag(@edges, @lifted, Ends { from, to })
+  } else {
+    result is :no_loop
   }
 
   @marks.get(Ends { from, to })?.flag else :no_loop

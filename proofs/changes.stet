@@ -1,0 +1,290 @@
+// Lemmas that tie a report, which has the nodes' numbers, to the changes that the caller gets.
+
+part of foldgraph
+
+spec type Fate = removed | updated | added
+
+spec fn Graph.is_stored_node(self, node: VisibleNode<Id>, number: Size) -> Bool {
+  number < @ids.size
+    and node.id == @ids[number]
+    and node.kind == @lifting.folding.kinds[number]
+    and node.parent == @lifting.folding.forest.parents[number].map(group => @ids[group])
+    and node.inner_edge_count == @lifting.ledger.places.count_of(:inside(number))
+}
+
+spec fn Graph.is_stored_bundle(self, bundle: Bundle<Id>, from: Size, to: Size) -> Bool {
+  from < @ids.size
+    and to < @ids.size
+    and bundle.from == @ids[from]
+    and bundle.to == @ids[to]
+    and bundle.edge_count == @lifting.ledger.places.count_of(:bundle(from, to))
+    and bundle.loops
+      == if @lifting.ledger.places.has(:bundle(from, to)) {
+        true_flag(@lifting.edges, @lifted(), Ends { from, to })
+      } else {
+        LoopFlag.no_loop
+      }
+}
+
+// The number of the node that a change tells this fate of, if it tells of the node as it is now.
+spec fn Graph.node_told(self, change: Change<Id>, fate: Fate) -> Size? {
+  match (change, fate) {
+    (:node_removed(id), :removed) => @numbers.get(id)
+    (:node_updated(node), :updated) | (:node_added(node), :added) => {
+      if @numbers.get(node.id) is some(number) and @is_stored_node(node, number) {
+        number
+      } else {
+        none
+      }
+    }
+    else => none
+  }
+}
+
+spec fn Graph.bundle_told(self, change: Change<Id>, fate: Fate) -> (Size, Size)? {
+  match (change, fate) {
+    (:bundle_removed(from, to), :removed) => (try @numbers.get(from), try @numbers.get(to))
+    (:bundle_updated(bundle), :updated) | (:bundle_added(bundle), :added) => {
+      from = try @numbers.get(bundle.from)
+      to = try @numbers.get(bundle.to)
+      if @is_stored_bundle(bundle, from, to) { (from, to) } else { none }
+    }
+    else => none
+  }
+}
+
+spec fn times<K: Exact + Equal>(keys: [K], key: K?) -> Int {
+  if key is some(own) { keys.count_of(own) } else { 0 }
+}
+
+spec fn Graph.times_reported(self, report: Report, change: Change<Id>) -> Int {
+  times(report.bundles.removed, @bundle_told(change, :removed))
+    + times(report.nodes.removed, @node_told(change, :removed))
+    + times(report.nodes.updated, @node_told(change, :updated))
+    + times(report.nodes.added, @node_told(change, :added))
+    + times(report.bundles.updated, @bundle_told(change, :updated))
+    + times(report.bundles.added, @bundle_told(change, :added))
+}
+
+// Whether a report names only nodes that there are, and removes and adds none twice.
+spec fn Graph.is_in_range(self, report: Report) -> Bool {
+  Report { nodes, bundles } = report
+  (every node: Size {
+    nodes.removed.count_of(node) <= 1 and nodes.added.count_of(node) <= 1
+  })
+    and (every node in nodes.removed { node < @ids.size })
+    and (every node in nodes.updated { node < @ids.size })
+    and (every node in nodes.added { node < @ids.size })
+    and every from: Size {
+      every to: Size {
+        (from < @ids.size and to < @ids.size) or bundles.sorts((from, to), false, false, false)
+      }
+    }
+}
+
+proof fn same_count<T: Exact + Equal, K: Exact + Equal>(items: [T], item: T, keys: [K], key: K?) {
+  require items.size == keys.size, every i, each in items { (each == item) == (key == keys[i]) }
+  claim items.count_of(item) == times(keys, key)
+
+  if items.size > 0 {
+    same_count(items[..items.size - 1], item, keys[..keys.size - 1], key)
+  }
+}
+
+proof fn Graph.node_changes_count(self, changes: [Change<Id>], nodes: [Size], fate: Fate) {
+  require changes.size == nodes.size,
+    every i, change in changes { @node_told(change, fate) == nodes[i] }
+  claim every change: Change<Id> {
+    changes.count_of(change) == times(nodes, @node_told(change, fate))
+  }
+
+  prove every change: Change<Id> {
+    changes.count_of(change) == times(nodes, @node_told(change, fate))
+  } by {
+    same_count(changes, change, nodes, @node_told(change, fate))
+  }
+}
+
+proof fn Graph.bundle_changes_count(
+  self,
+  changes: [Change<Id>],
+  pairs: [(Size, Size)],
+  fate: Fate,
+) {
+  require changes.size == pairs.size,
+    every i, change in changes { @bundle_told(change, fate) == pairs[i] }
+  claim every change: Change<Id> {
+    changes.count_of(change) == times(pairs, @bundle_told(change, fate))
+  }
+
+  prove every change: Change<Id> {
+    changes.count_of(change) == times(pairs, @bundle_told(change, fate))
+  } by {
+    same_count(changes, change, pairs, @bundle_told(change, fate))
+  }
+}
+
+proof fn Graph.shown_node_is_stored(self, node: VisibleNode<Id>) {
+  claim @shows_node(node)
+    == (@numbers.get(node.id) is some(number)
+      and shows(@lifting, number)
+      and @is_stored_node(node, number))
+
+  @ledger_is_right()
+  if @numbers.get(node.id) is some(number) {
+    counts_match(
+      @real_edges(),
+      edge => @is_inside(edge, node.id),
+      @lifting.ledger.places,
+      :inside(number),
+    )
+  }
+}
+
+proof fn Graph.bundle_is_filed(self, from: Id, to: Id) {
+  claim @has_bundle(from, to)
+    == (@numbers.get(from) is some(start)
+      and @numbers.get(to) is some(end)
+      and @lifting.ledger.places.has(:bundle(start, end)))
+
+  @ledger_is_right()
+  if @numbers.get(from) is some(start) and @numbers.get(to) is some(end) {
+    prove every at, place in @lifting.ledger.places {
+      @is_in_bundle(@real_edges()[at], from, to) == (place == :bundle(start, end))
+    }
+  }
+}
+
+proof fn Graph.shown_bundle_is_stored(self, bundle: Bundle<Id>) {
+  claim @shows_bundle(bundle)
+    == (@numbers.get(bundle.from) is some(from)
+      and @numbers.get(bundle.to) is some(to)
+      and @lifting.ledger.places.has(:bundle(from, to))
+      and @is_stored_bundle(bundle, from, to))
+
+  @bundle_is_filed(bundle.from, bundle.to)
+  if @numbers.get(bundle.from) is some(from)
+      and @numbers.get(bundle.to) is some(to)
+      and @lifting.ledger.places.has(:bundle(from, to)) {
+    @ledger_is_right()
+    @flag_is_right(from, to)
+    counts_match(
+      @real_edges(),
+      edge => @is_in_bundle(edge, bundle.from, bundle.to),
+      @lifting.ledger.places,
+      :bundle(from, to),
+    )
+  }
+}
+
+spec fn Graph.follows(self, before: Graph<Id>) -> Bool {
+  @ids == before.ids
+    and identical(@numbers, before.numbers)
+    and @lifting.edges == before.lifting.edges
+}
+
+proof fn Graph.other_inner_edges_match(self, before: Graph<Id>, number: Size) {
+  require @follows(before), number < @ids.size
+
+  spec differs =
+    has_other_edges(before.lifting.ledger.places, @lifting.ledger.places, :inside(number))
+  claim differs == any edge in @real_edges() {
+    before.is_inside(edge, @ids[number]) != @is_inside(edge, @ids[number])
+  }
+
+  claim differs
+    or before.lifting.ledger.places.count_of(:inside(number))
+      == @lifting.ledger.places.count_of(:inside(number))
+
+  @ledger_is_right()
+  before.ledger_is_right()
+  prove every at, place in @lifting.ledger.places {
+    @real_edges()[at] == before.real_edges()[at]
+      and @is_inside(@real_edges()[at], @ids[number]) == (place == :inside(number))
+      and before.is_inside(@real_edges()[at], @ids[number])
+        == (before.lifting.ledger.places[at] == :inside(number))
+  }
+
+  if not differs {
+    same_count(
+      before.lifting.ledger.places,
+      :inside(number),
+      @lifting.ledger.places,
+      ledger.Place.inside(number),
+    )
+  }
+}
+
+proof fn Graph.other_bundled_edges_match(self, before: Graph<Id>, from: Size, to: Size) {
+  require @follows(before), from < @ids.size, to < @ids.size
+
+  spec differs =
+    has_other_edges(before.lifting.ledger.places, @lifting.ledger.places, :bundle(from, to))
+  claim differs == any edge in @real_edges() {
+    before.is_in_bundle(edge, @ids[from], @ids[to]) != @is_in_bundle(edge, @ids[from], @ids[to])
+  }
+
+  claim differs
+    or before.lifting.ledger.places.count_of(:bundle(from, to))
+      == @lifting.ledger.places.count_of(:bundle(from, to))
+
+  @ledger_is_right()
+  before.ledger_is_right()
+  prove every at, place in @lifting.ledger.places {
+    @real_edges()[at] == before.real_edges()[at]
+      and @is_in_bundle(@real_edges()[at], @ids[from], @ids[to]) == (place == :bundle(from, to))
+      and before.is_in_bundle(@real_edges()[at], @ids[from], @ids[to])
+        == (before.lifting.ledger.places[at] == :bundle(from, to))
+  }
+
+  if not differs {
+    same_count(
+      before.lifting.ledger.places,
+      :bundle(from, to),
+      @lifting.ledger.places,
+      ledger.Place.bundle(from, to),
+    )
+  }
+}
+
+proof fn Graph.change_is_due(self, report: Report, before: Graph<Id>, change: Change<Id>) {
+  require @follows(before), report.is_between(before.lifting, @lifting)
+  claim @times_reported(report, change) == Int(@is_change_since(change, before))
+
+  if change is :bundle_removed(from, to) {
+    @bundle_is_filed(from, to)
+    before.bundle_is_filed(from, to)
+    prove @times_reported(report, change) == Int(@is_change_since(change, before))
+  } else if change is :node_updated(node) | :node_added(node) {
+    @shown_node_is_stored(node)
+    before.shown_node_is_stored(node)
+    if @numbers.get(node.id) is some(number) { @other_inner_edges_match(before, number) }
+    prove @times_reported(report, change) == Int(@is_change_since(change, before))
+  } else if change is :bundle_updated(bundle) | :bundle_added(bundle) {
+    @shown_bundle_is_stored(bundle)
+    before.shown_bundle_is_stored(bundle)
+    before.bundle_is_filed(bundle.from, bundle.to)
+    if @numbers.get(bundle.from) is some(from) and @numbers.get(bundle.to) is some(to) {
+      @other_bundled_edges_match(before, from, to)
+    }
+
+    prove @times_reported(report, change) == Int(@is_change_since(change, before))
+  }
+}
+
+proof fn Graph.report_is_due(self, report: Report, before: Graph<Id>) {
+  require @follows(before), report.is_between(before.lifting, @lifting)
+  claim @is_in_range(report)
+  claim every change: Change<Id> {
+    @times_reported(report, change) == Int(@is_change_since(change, before))
+  }
+
+  prove every change: Change<Id> {
+    @times_reported(report, change) == Int(@is_change_since(change, before))
+  } by {
+    @change_is_due(report, before, change)
+  }
+
+  @ledger_is_right()
+  before.ledger_is_right()
+}
