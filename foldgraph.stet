@@ -9,7 +9,9 @@ pub module
 part proofs/foldgraph, proofs/input, proofs/flags, proofs/changes
 
 import ./core/folding { Folding, cover_is_outermost, visible_group_covers }
-import ./core/forest { Forest, above, is_on_circle, nothing_is_on_a_circle, ranks_fall_outward }
+import ./core/forest {
+  Forest, above, is_on_circle, nothing_is_on_a_circle, parents_first, ranks_fall_outward,
+}
 import ./core/ledger
 import ./core/lifting { Ends, Lifting, has_other_edges, places_ignore_history }
 import ./core/loops
@@ -158,15 +160,20 @@ pub fn Graph.view(self) -> View<Id> {
   // Each flag says just which kinds of loop go through its bundle.
   claim every bundle in result.bundles { bundle.loops == @loops_through(bundle.from, bundle.to) }
 
-  // This says the same in terms of what's stored, for `view_ignores_history`.
-  claim @lists_nodes(result.nodes) and @lists_bundles(result.bundles)
+  // These fix the order too, in terms of what's stored, for `view_ignores_history`.
+  claim @lists_nodes(
+    result.nodes,
+    parents_first(@lifting.folding.forest.parents, @lifting.folding.visible()),
+  )
+  claim @lists_bundles(result.bundles)
 
-  numbers = @lifting.folding.forest.parents_first(@lifting.folding.visible())
+  numbers = parents_first(@lifting.folding.forest.parents, @lifting.folding.visible())
   pairs = @lifting.ledger.bundles().sorted()
   nodes = numbers.map(node => @visible_node(node))
   bundles = pairs.map(((from, to)) => @bundle(from, to))
   proof @nodes_are_right(numbers, nodes)
   proof @bundles_are_right(pairs, bundles)
+  proof @pairs_are_listed(pairs, bundles)
   View { nodes, bundles }
 }
 
@@ -285,8 +292,8 @@ fn Graph.changes(self, report: Report) -> List<Change<Id>> {
   claim every change: Change<Id> { result.count_of(change) == @times_reported(report, change) }
 
   Report { nodes, bundles } = report
-  gone = @lifting.folding.forest.parents_first(nodes.removed).reversed()
-  come = @lifting.folding.forest.parents_first(nodes.added)
+  gone = parents_first(@lifting.folding.forest.parents, nodes.removed).reversed()
+  come = parents_first(@lifting.folding.forest.parents, nodes.added)
   bundles_removed = bundles.removed.map(((from, to)) => Change.bundle_removed(@ids[from], @ids[to]))
   nodes_removed = gone.map(node => Change.node_removed(@ids[node]))
   nodes_updated = nodes.updated.map(node => Change.node_updated(@visible_node(node)))
@@ -456,21 +463,23 @@ pub proof fn Graph.nothing_is_inside_itself(self) {
   }
 }
 
-// Two graphs with the same grouping, open groups and edges show the same nodes and bundles, however
-// each got there.
+// Two graphs with the same grouping, open groups and edges have the same view, with the same flags
+// and in the same order, however each got there.
 pub proof fn Graph.view_ignores_history(self, other: Graph<Id>) {
   require @nodes() == other.nodes(), @real_edges() == other.real_edges()
   claim if @view() returns mine {
-    if other.view() returns theirs {
-      (every node in mine.nodes { theirs.nodes.has(node) }) and every bundle in mine.bundles {
-        any twin in theirs.bundles { is_twin(twin, bundle) }
-      }
-    }
+    if other.view() returns theirs { mine == theirs }
   }
 
+  @stores_the_same(other)
   if @view() returns mine {
     if other.view() returns theirs {
-      @shows_the_same_nodes(other, mine.nodes, theirs.nodes)
+      @has_the_same_visible_nodes(
+        other,
+        @lifting.folding.visible(),
+        other.lifting.folding.visible(),
+      )
+      prove mine.nodes == theirs.nodes
       @shows_the_same_bundles(other, mine.bundles, theirs.bundles)
     }
   }
@@ -678,9 +687,4 @@ pub spec fn lists_in_order<T: Exact>(
 
 pub spec fn Graph.nodes_with_kind(self, group: Id, kind: Kind) -> [Node<Id>] {
   @nodes().map(node => if node.id == group { Node { ..node, kind } } else { node })
-}
-
-// Whether two bundles are the same, apart from their loop flags, which no proof covers.
-pub spec fn is_twin<Id: Equal>(a: Bundle<Id>, b: Bundle<Id>) -> Bool {
-  a.from == b.from and a.to == b.to and a.edge_count == b.edge_count
 }

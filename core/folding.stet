@@ -47,6 +47,8 @@ pub fn Folding.visible(self) -> List<Size> {
     result.count_of(node) == Int(node < @covers.size and not @is_hidden(node))
   }
 
+  claim result.strictly_sorted((a, b) => a < b)
+
   List<Size>.filled_by(@covers.size, node => node).filter(node => @is_visible(node))
 }
 

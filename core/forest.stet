@@ -124,7 +124,7 @@ pub fn Forest.deepest_first(self) -> List<Size> {
 }
 
 // Reorders some nodes, by bringing each one's parent forward if it's later among them.
-pub fn Forest.parents_first(self, nodes: [Size]) -> List<Size> {
+pub fn parents_first(parents: [Size?], nodes: [Size]) -> List<Size> {
   claim every node: Size { result.count_of(node) == Int(nodes.has(node)) }
 
   var waiting = Set.of(nodes), ordered = List<Size>()
@@ -141,7 +141,7 @@ pub fn Forest.parents_first(self, nodes: [Size]) -> List<Size> {
       decreases waiting.size
 
       ordered.push(at)
-      next = @parents[at]
+      next = parents[at]
     }
 
     ordered[start..].reverse()

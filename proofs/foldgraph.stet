@@ -134,19 +134,7 @@ proof fn Graph.bundles_are_right(self, pairs: [(Size, Size)], bundles: [Bundle<I
       == Int(@lifting.ledger.places[at] is not :inside(_))
   }
 
-  claim @lists_bundles(bundles)
-
   @ledger_is_right()
-  prove every place in @lifting.ledger.places {
-    if place is :bundle(from, to) {
-      any bundle in bundles {
-        @numbers.get(bundle.from) == from and @numbers.get(bundle.to) == to
-      }
-    }
-  } by {
-    if place is :bundle(from, to) { count_of_positive(pairs, (from, to)) }
-  }
-
   prove every i, bundle in bundles {
     0 < bundle.edge_count
       and bundle.edge_count
@@ -173,7 +161,7 @@ proof fn Graph.bundles_are_right(self, pairs: [(Size, Size)], bundles: [Bundle<I
 
 proof fn Graph.stores_the_same(self, other: Graph<Id>) {
   require @nodes() == other.nodes(), @real_edges() == other.real_edges()
-  claim @ids == other.ids and @numbers == other.numbers
+  claim @ids == other.ids and @numbers == other.numbers and @lifting.edges == other.lifting.edges
   claim @lifting.folding.kinds == other.lifting.folding.kinds
   claim @lifting.folding.forest.parents == other.lifting.folding.forest.parents
   claim @lifting.folding.covers == other.lifting.folding.covers
@@ -186,41 +174,61 @@ proof fn Graph.stores_the_same(self, other: Graph<Id>) {
   places_ignore_history(@lifting, other.lifting)
 }
 
-// These two take what `view` claims of each graph's view.
-proof fn Graph.shows_the_same_nodes(
-  self,
-  other: Graph<Id>,
-  mine: [VisibleNode<Id>],
-  theirs: [VisibleNode<Id>],
-) {
-  require @nodes() == other.nodes(), @real_edges() == other.real_edges()
-  require @lists_nodes(mine), other.lists_nodes(theirs)
-  claim every node in mine { theirs.has(node) }
+spec fn Graph.lists_nodes(self, nodes: [VisibleNode<Id>], numbers: [Size]) -> Bool {
+  nodes.size == numbers.size and every at, node in nodes { @is_stored_node(node, numbers[at]) }
+}
 
-  @stores_the_same(other)
-  prove every node in mine { theirs.has(node) } by {
-    number = @numbers[node.id]
-    count_range(mine, each => each.id == node.id)
-    count_range(theirs, each => each.id == node.id)
-    cover_is_outermost(@lifting.folding, number)
-    cover_is_outermost(other.lifting.folding, number)
-    count_same(
-      @real_edges(),
-      edge => @is_inside(edge, node.id),
-      edge => other.is_inside(edge, node.id),
-    )
-    if theirs.first_where(each => each.id == node.id) is some(twin) { prove twin == node }
+spec fn Graph.pairs_of(self, bundles: [Bundle<Id>]) -> [(Size, Size)] {
+  bundles.map(bundle => (@numbers.get(bundle.from) else 0, @numbers.get(bundle.to) else 0))
+}
+
+spec fn Graph.lists_bundles(self, bundles: [Bundle<Id>]) -> Bool {
+  pairs = @pairs_of(bundles)
+  pairs.strictly_sorted((a, b) => a < b)
+    and (every at, bundle in bundles { @is_stored_bundle(bundle, pairs[at].0, pairs[at].1) })
+    and every from: Size {
+      every to: Size {
+        pairs.has((from, to)) == @lifting.ledger.places.has(:bundle(from, to))
+      }
+    }
+}
+
+proof fn Graph.pairs_are_listed(self, pairs: [(Size, Size)], bundles: [Bundle<Id>]) {
+  require every from: Size {
+    every to: Size {
+      pairs.count_of((from, to)) == Int(@lifting.ledger.places.has(:bundle(from, to)))
+    }
+  }
+
+  require every j in 0..pairs.size {
+    every i in 0..j { pairs[i] <= pairs[j] }
+  }
+
+  require bundles.size == pairs.size,
+    every at, bundle in bundles { @is_stored_bundle(bundle, pairs[at].0, pairs[at].1) }
+  claim @lists_bundles(bundles)
+
+  prove @pairs_of(bundles) == pairs
+  prove every j in 0..pairs.size {
+    every i in 0..j { pairs[i] != pairs[j] }
   }
 }
 
-spec fn Graph.lists_nodes(self, nodes: [VisibleNode<Id>]) -> Bool {
-  (every id in @ids { nodes.count(node => node.id == id) == Int(@is_visible(id)) })
-    and every node in nodes {
-      @numbers.get(node.id) is some(number)
-        and node.kind == @lifting.folding.kinds[number]
-        and node.parent == @lifting.folding.forest.parents[number].map(group => @ids[group])
-        and node.inner_edge_count == @real_edges().count(edge => @is_inside(edge, node.id))
-    }
+proof fn Graph.has_the_same_visible_nodes(self, other: Graph<Id>, mine: [Size], theirs: [Size]) {
+  require @lifting.folding.covers == other.lifting.folding.covers
+  require mine.strictly_sorted((a, b) => a < b), theirs.strictly_sorted((a, b) => a < b)
+  require every node: Size {
+    mine.has(node) == shows(@lifting, node) and theirs.has(node) == shows(other.lifting, node)
+  }
+
+  claim mine == theirs
+
+  prove every node in 0..@ids.size { shows(@lifting, node) == shows(other.lifting, node) } by {
+    cover_is_outermost(@lifting.folding, node)
+    cover_is_outermost(other.lifting.folding, node)
+  }
+
+  same_members_sorted(mine, theirs, (a, b) => a < b)
 }
 
 proof fn Graph.shows_the_same_bundles(
@@ -229,32 +237,16 @@ proof fn Graph.shows_the_same_bundles(
   mine: [Bundle<Id>],
   theirs: [Bundle<Id>],
 ) {
-  require @nodes() == other.nodes(), @real_edges() == other.real_edges()
+  require @ids == other.ids,
+    @lifting.edges == other.lifting.edges,
+    @lifting.ledger.places == other.lifting.ledger.places
   require @lists_bundles(mine), other.lists_bundles(theirs)
-  claim every bundle in mine {
-    any twin in theirs { is_twin(twin, bundle) }
-  }
+  claim mine == theirs
 
-  @stores_the_same(other)
-  prove every bundle in mine {
-    any twin in theirs { is_twin(twin, bundle) }
+  same_members_sorted(@pairs_of(mine), other.pairs_of(theirs), (a, b) => a < b)
+  prove every at, bundle in mine {
+    @pairs_of(mine)[at] == other.pairs_of(theirs)[at] and bundle == theirs[at]
   }
-}
-
-spec fn Graph.lists_bundles(self, bundles: [Bundle<Id>]) -> Bool {
-  (every bundle in bundles {
-    @numbers.get(bundle.from) is some(from)
-      and @numbers.get(bundle.to) is some(to)
-      and @lifting.ledger.places.has(:bundle(from, to))
-      and bundle.edge_count == @lifting.ledger.places.count_of(:bundle(from, to))
-  })
-    and every place in @lifting.ledger.places {
-      if place is :bundle(from, to) {
-        any bundle in bundles {
-          @numbers.get(bundle.from) == from and @numbers.get(bundle.to) == to
-        }
-      }
-    }
 }
 
 // If the items that match are just where another list has some key, there are as many of them.
