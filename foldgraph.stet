@@ -6,7 +6,7 @@
 
 pub module
 
-part proofs/foldgraph, proofs/input, proofs/flags, proofs/changes
+part proofs/foldgraph, proofs/input, proofs/flags, proofs/changes, proofs/pictures
 
 import ./core/folding { Folding, cover_is_outermost, visible_group_covers }
 import ./core/forest {
@@ -160,6 +160,9 @@ pub fn Graph.view(self) -> View<Id> {
   // Each flag says just which kinds of loop go through its bundle.
   claim every bundle in result.bundles { bundle.loops == @loops_through(bundle.from, bundle.to) }
 
+  // It has just what the claims about changes take to be shown.
+  claim @has_the_shown_nodes(result.nodes) and @has_the_shown_bundles(result.bundles)
+
   // These fix the order too, in terms of what's stored, for `view_ignores_history`.
   claim @lists_nodes(
     result.nodes,
@@ -174,6 +177,7 @@ pub fn Graph.view(self) -> View<Id> {
   proof @nodes_are_right(numbers, nodes)
   proof @bundles_are_right(pairs, bundles)
   proof @pairs_are_listed(pairs, bundles)
+  proof @listed_is_shown(nodes, numbers, bundles)
   View { nodes, bundles }
 }
 
@@ -430,6 +434,28 @@ fn parent_number<Id: Key + Copy + Owned>(
   group_number(numbers, kinds, try parent)
 }
 
+// If you apply an action's changes to the old view, one after another, you get the new view.
+pub proof fn Graph.changes_lead_to_the_view(self, changes: [Change<Id>], before: Graph<Id>) {
+  require @are_changes_since(changes, before)
+  claim if before.view() returns was {
+    if @view() returns now {
+      (every node: VisibleNode<Id> {
+        nodes_after(was.nodes, changes).has(node) == now.nodes.has(node)
+      })
+        and every bundle: Bundle<Id> {
+          bundles_after(was.bundles, changes).has(bundle) == now.bundles.has(bundle)
+        }
+    }
+  }
+
+  if before.view() returns was {
+    if @view() returns now {
+      @all_nodes_are_drawn(changes, before, was.nodes, now.nodes)
+      @all_bundles_are_drawn(changes, before, was.bundles, now.bundles)
+    }
+  }
+}
+
 // A loop that only folding made is never shown as real, and a real one is never blamed on folding.
 pub proof fn Graph.no_loop_is_mistaken(self, stops: [Id]) {
   require @is_loop(stops)
@@ -671,6 +697,37 @@ pub spec fn Graph.is_change_since(self, change: Change<Id>, before: Graph<Id>) -
 pub spec fn Graph.are_changes_since(self, changes: [Change<Id>], before: Graph<Id>) -> Bool {
   every change: Change<Id> {
     changes.count_of(change) == Int(@is_change_since(change, before))
+  }
+}
+
+// What a picture's nodes are once some changes have been applied to it in turn.
+pub spec fn nodes_after<Id: Equal + Copy + Owned>(
+  nodes: [VisibleNode<Id>],
+  changes: [Change<Id>],
+) -> [VisibleNode<Id>] {
+  last = changes.last() else return nodes
+  so_far = nodes_after(nodes, changes[..changes.size - 1])
+  match last {
+    :node_removed(id) => so_far.filter(each => each.id != id)
+    :node_updated(node) => so_far.map(each => if each.id == node.id { node } else { each })
+    :node_added(node) => so_far + [node]
+    else => so_far
+  }
+}
+
+pub spec fn bundles_after<Id: Equal + Copy + Owned>(
+  bundles: [Bundle<Id>],
+  changes: [Change<Id>],
+) -> [Bundle<Id>] {
+  last = changes.last() else return bundles
+  so_far = bundles_after(bundles, changes[..changes.size - 1])
+  match last {
+    :bundle_removed(from, to) => so_far.filter(each => each.from != from or each.to != to)
+    :bundle_updated(bundle) => so_far.map(
+      each => if each.from == bundle.from and each.to == bundle.to { bundle } else { each }
+    )
+    :bundle_added(bundle) => so_far + [bundle]
+    else => so_far
   }
 }
 
