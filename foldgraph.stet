@@ -92,6 +92,8 @@ pub type Graph<Id: Key + Copy + Owned> {
 
 // The nodes can be in any order. Edges may repeat, and may end at groups.
 pub fn Graph.new(nodes: [Node<Id>], edges: [Edge<Id>]) -> Graph<Id> fails Problem<Id> {
+  claim never panics
+  claim terminates
   claim if succeeds { result.nodes() == nodes and result.real_edges() == edges }
   claim if fails problem { has_problem(nodes, edges, problem) }
   claim if succeeds {
@@ -130,6 +132,9 @@ pub fn Graph.new(nodes: [Node<Id>], edges: [Edge<Id>]) -> Graph<Id> fails Proble
 
 // All that's visible now.
 pub fn Graph.view(self) -> View<Id> {
+  claim never panics
+  claim terminates
+
   // Every real edge is in exactly one of the bundles and nodes,
   claim every edge in @real_edges() {
     result.bundles.count(bundle => @is_in_bundle(edge, bundle.from, bundle.to))
@@ -172,6 +177,11 @@ pub fn Graph.view(self) -> View<Id> {
 
   numbers = parents_first(@lifting.folding.forest.parents, @lifting.folding.visible())
   pairs = @lifting.ledger.bundles().sorted()
+  proof @ledger_is_right()
+  prove every (from, to) in pairs { from < @ids.size and to < @ids.size } by {
+    count_of_positive(pairs, (from, to))
+  }
+
   nodes = numbers.map(node => @visible_node(node))
   bundles = pairs.map(((from, to)) => @bundle(from, to))
   proof @nodes_are_right(numbers, nodes)
@@ -183,6 +193,8 @@ pub fn Graph.view(self) -> View<Id> {
 
 // Opens a group. Its members are open or closed as they were left.
 pub fn Graph.open(edit self, group: read Id) -> ignorable List<Change<Id>> fails Problem<Id> {
+  claim never panics
+  claim terminates
   claim fails == not (old self).is_group(group)
   claim if fails problem { @is_group_problem(group, problem) }
   claim if succeeds { @are_changes_since(result, old self) }
@@ -196,6 +208,8 @@ pub fn Graph.open(edit self, group: read Id) -> ignorable List<Change<Id>> fails
 }
 
 pub fn Graph.close(edit self, group: read Id) -> ignorable List<Change<Id>> fails Problem<Id> {
+  claim never panics
+  claim terminates
   claim fails == not (old self).is_group(group)
   claim if fails problem { @is_group_problem(group, problem) }
   claim if succeeds { @are_changes_since(result, old self) }
@@ -210,6 +224,8 @@ pub fn Graph.close(edit self, group: read Id) -> ignorable List<Change<Id>> fail
 
 // Opens these groups and closes all the others, as one action.
 pub fn Graph.open_only(edit self, groups: [Id]) -> ignorable List<Change<Id>> fails Problem<Id> {
+  claim never panics
+  claim terminates
   claim fails == any group in groups { not (old self).is_group(group) }
   claim if fails problem {
     any group in groups { @is_group_problem(group, problem) }
@@ -251,6 +267,8 @@ pub fn Graph.open_only(edit self, groups: [Id]) -> ignorable List<Change<Id>> fa
 // Puts a leaf or a group directly inside another group, or at the top if `into` is none.
 pub fn Graph.move(edit self, node: read Id, into: Id?) -> ignorable List<Change<Id>>
     fails Problem<Id> {
+  claim never panics
+  claim terminates
   claim succeeds
     == (old @numbers.has(node)
       and (into is not some(group)
@@ -293,11 +311,26 @@ fn Graph.set_kind(edit self, group: read Id, kind: Kind) -> List<Change<Id>> fai
 // Puts a report in the caller's terms, in an order that's safe to apply.
 fn Graph.changes(self, report: Report) -> List<Change<Id>> {
   proved require @is_in_range(report)
+  claim never panics
   claim every change: Change<Id> { result.count_of(change) == @times_reported(report, change) }
 
   Report { nodes, bundles } = report
+  prove every (from, to) in bundles.removed { from < @ids.size and to < @ids.size } by {
+    count_of_positive(bundles.removed, (from, to))
+  }
+
+  prove every (from, to) in bundles.updated { from < @ids.size and to < @ids.size } by {
+    count_of_positive(bundles.updated, (from, to))
+  }
+
+  prove every (from, to) in bundles.added { from < @ids.size and to < @ids.size } by {
+    count_of_positive(bundles.added, (from, to))
+  }
+
   gone = parents_first(@lifting.folding.forest.parents, nodes.removed).reversed()
   come = parents_first(@lifting.folding.forest.parents, nodes.added)
+  prove every node in gone { node < @ids.size } by { count_of_positive(gone, node) }
+  prove every node in come { node < @ids.size } by { count_of_positive(come, node) }
   bundles_removed = bundles.removed.map(((from, to)) => Change.bundle_removed(@ids[from], @ids[to]))
   nodes_removed = gone.map(node => Change.node_removed(@ids[node]))
   nodes_updated = nodes.updated.map(node => Change.node_updated(@visible_node(node)))
@@ -318,6 +351,8 @@ fn Graph.changes(self, report: Report) -> List<Change<Id>> {
 
 // The positions of a bundle's real edges, in rising order. It's empty if there's no such bundle.
 pub fn Graph.trace(self, from: read Id, to: read Id) -> List<Size> fails Problem<Id> {
+  claim never panics
+  claim terminates
   claim succeeds == (@numbers.has(from) and @numbers.has(to))
   claim if succeeds {
     lists_in_order(result, @real_edges(), edge => @is_in_bundle(edge, from, to))
@@ -330,6 +365,8 @@ pub fn Graph.trace(self, from: read Id, to: read Id) -> List<Size> fails Problem
 // The positions of a visible closed group's inner edges, in rising order. It's empty for any other
 // node.
 pub fn Graph.trace_inside(self, group: read Id) -> List<Size> fails Problem<Id> {
+  claim never panics
+  claim terminates
   claim succeeds == @numbers.has(group)
   claim if succeeds {
     lists_in_order(result, @real_edges(), edge => @is_inside(edge, group))
@@ -342,6 +379,8 @@ pub fn Graph.trace_inside(self, group: read Id) -> List<Size> fails Problem<Id> 
 // Says whether the loop through these visible nodes, and back to the first, is `:real` or
 // `:folding_only`, which `:mixed` bundles leave open. It's `:no_loop` if any step has no bundle.
 pub fn Graph.judge_loop(self, stops: [Id]) -> LoopFlag fails Problem<Id> {
+  claim never panics
+  claim terminates
   claim succeeds == every stop in stops { @numbers.has(stop) }
   claim if succeeds {
     result
@@ -361,6 +400,8 @@ pub fn Graph.judge_loop(self, stops: [Id]) -> LoopFlag fails Problem<Id> {
 
 // The visible node that stands for this one: the outermost closed group around it, or else itself.
 pub fn Graph.shown_as(self, node: read Id) -> Id fails Problem<Id> {
+  claim never panics
+  claim terminates
   claim succeeds == @numbers.has(node)
   claim if succeeds { @is_shown_as(node, result) }
 
@@ -369,6 +410,8 @@ pub fn Graph.shown_as(self, node: read Id) -> Id fails Problem<Id> {
 
 // A node as it is now, whether or not it's visible.
 pub fn Graph.node(self, id: read Id) -> Node<Id> fails Problem<Id> {
+  claim never panics
+  claim terminates
   claim succeeds == @numbers.has(id)
   claim if succeeds { result.id == id and @nodes().has(result) }
 
@@ -376,7 +419,12 @@ pub fn Graph.node(self, id: read Id) -> Node<Id> fails Problem<Id> {
 }
 
 // All the nodes as they are now. With the same edges, `Graph.new` makes this graph again from them.
-pub fn Graph.nodes(self) -> List<Node<Id>> { List.filled_by(@ids.size, node => @node_at(node)) }
+pub fn Graph.nodes(self) -> List<Node<Id>> {
+  claim never panics
+  claim terminates
+
+  List.filled_by(@ids.size, node => @node_at(node))
+}
 
 fn Graph.node_at(self, node: Size) -> Node<Id> {
   // Most claims read the graph through this function, so it can't be taken on trust.

@@ -125,7 +125,10 @@ pub fn Forest.deepest_first(self) -> List<Size> {
 
 // Reorders some nodes, by bringing each one's parent forward if it's later among them.
 pub fn parents_first(parents: [Size?], nodes: [Size]) -> List<Size> {
+  proved require every node in nodes { node < parents.size }
   claim every node: Size { result.count_of(node) == Int(nodes.has(node)) }
+  claim never panics
+  claim terminates
 
   var waiting = Set.of(nodes), ordered = List<Size>()
   for done, node in nodes {
