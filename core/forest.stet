@@ -29,7 +29,7 @@ pub data InsideItself { group: Size }
 
 // Fails if the parents go round in a circle, and names a group that's on it.
 pub fn Forest.new(take parents: List<Size?>) -> Forest fails InsideItself {
-  require parents.all(parent => parent is not some(group) or group < parents.size)
+  proved require every parent in parents { parent is not some(group) or group < parents.size }
   claim if succeeds { result.parents == old parents }
   claim if fails e {
     e.group < (old parents).size and is_on_circle(old parents, e.group)
@@ -112,8 +112,9 @@ pub fn Forest.deepest_first(self) -> List<Size> {
     has_depth(self, depths, node)
   }
 
-  var nodes = List<Size>.filled_by(@parents.size, node => node)
-  nodes.sort_by_int(node => -(depths[node] else never))
+  var ranked = List<(Size, Size)>.filled_by(@parents.size, node => (node, depths[node] else never))
+  ranked.sort_by_int(((_, depth)) => -depth)
+  nodes = ranked.map(((node, _)) => node)
   prove every j in 0..nodes.size {
     every i in 0..j { not @is_inside(nodes[j], nodes[i]) }
   } by {
@@ -170,7 +171,7 @@ fn Forest.holds(self, group: Size, node: Size) -> Bool {
 }
 
 fn children_of(parents: [Size?]) -> List<Set<Size>> {
-  require parents.all(parent => parent is not some(group) or group < parents.size)
+  proved require every parent in parents { parent is not some(group) or group < parents.size }
   claim result.size == parents.size
   claim every node, parent in parents {
     if parent is some(group) { result[group].has(node) }

@@ -24,7 +24,10 @@ pub type Lifting {
 pub data Touched { nodes: List<Size>, places: Set<Place> }
 
 pub fn Lifting.new(take folding: Folding, take edges: List<Ends>) -> Lifting {
-  require edges.all(ends => ends.from < folding.covers.size and ends.to < folding.covers.size)
+  proved require every ends in edges {
+    ends.from < folding.covers.size and ends.to < folding.covers.size
+  }
+
   claim identical(result.folding, old folding) and result.edges == old edges
 
   var ledger = Ledger.new(), incident = List.filled(folding.covers.size, List<Size>())
@@ -142,6 +145,7 @@ fn relift(
 }
 
 fn place_of(ends: Ends, covers: [Size?]) -> Place {
+  require ends.from < covers.size, ends.to < covers.size
   claim is_place(result, ends, covers)
 
   if covers[ends.from] is some(group) and covers[ends.to] == group { return :inside(group) }
