@@ -1,5 +1,9 @@
 // Remembers what the caller has been shown, and works out what an action has changed in it.
 
+// This covers all the core modules, since they're imported from here. foldgraph.stet has claims in
+// its place, because there it would fail the release of a caller whose ids are of its own type.
+must not panic
+
 import ./delta { Delta, catch_up }
 import ./folding { cover_is_outermost }
 import ./ledger { Place }

@@ -1,0 +1,38 @@
+// This file is only here for its proofs. A generic call's claims are proved for the types that it's
+// used with, so this uses every call with Int, Text and record ids.
+
+import ./foldgraph { Edge, Graph, Node }
+
+pub data Symbol { path: List<Text>, line: Int? }
+
+pub fn with_ints(nodes: [Node<Int>], edges: [Edge<Int>], ids: [Int]) {
+  use_every_call(nodes, edges, ids)
+}
+
+pub fn with_texts(nodes: [Node<Text>], edges: [Edge<Text>], ids: [Text]) {
+  use_every_call(nodes, edges, ids)
+}
+
+pub fn with_records(nodes: [Node<Symbol>], edges: [Edge<Symbol>], ids: [Symbol]) {
+  use_every_call(nodes, edges, ids)
+}
+
+fn use_every_call<Id: Key + Copy + Owned>(nodes: [Node<Id>], edges: [Edge<Id>], ids: [Id]) {
+  [id, other, ..] = ids else return
+  var graph = Graph.new(nodes, edges)
+  spec before = graph
+  changes = graph.open(id)
+  proof {
+    graph.changes_lead_to_the_view(changes, before)
+    graph.nothing_is_inside_itself()
+    graph.view_ignores_history(graph)
+    graph.traces_ignore_history(graph)
+    if graph.is_loop(ids) { graph.no_loop_is_mistaken(ids) }
+  }
+
+  graph.close(id)
+  graph.open_only(ids)
+  graph.move(id, other)
+  _ = (graph.view(), graph.nodes(), graph.node(id), graph.shown_as(id))
+  _ = (graph.trace(id, other), graph.trace_inside(id), graph.judge_loop(ids))
+}
