@@ -33,11 +33,16 @@ pub fn components_of(node_count: Size, edges: [Ends]) -> List<Size?> {
   components
 }
 
-// The same, with the ends numbered afresh, so that nodes without an edge cost nothing.
+// The same, in a time that depends only on the edges. If most nodes have none, the ends are
+// numbered afresh.
 pub fn sparse_components_of(edges: [Ends]) -> List<Size?> {
   claim are_components(result, edges)
   claim never panics
   claim terminates
+
+  var highest: Size = 0
+  for edge in edges { highest = max(highest, max(edge.from, edge.to)) }
+  if highest < min(4 * edges.size, 1 << 48) { return components_of(highest + 1, edges) }
 
   var numbering = Map<Size, ()>(), renumbered = List<Ends>()
   for at, edge in edges {

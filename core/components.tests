@@ -7,10 +7,11 @@ test "the components are those that std finds" (pairs: List<(Node, Node)>) {
   whole = graph.Graph.from_edges(12, pairs.map(((from, to)) => (Int(from), Int(to))))
     else panic("it's small")
   labels = whole.strongly_connected_components().labels
-  components = if each(true, false) {
-    components_of(12, edges)
-  } else {
-    sparse_components_of(edges)
+  components = match each(0..3) {
+    0 => components_of(12, edges)
+    1 => sparse_components_of(edges)
+    else =>
+      sparse_components_of(edges.map(ends => Ends { from: ends.from << 40, to: ends.to << 40 }))
   }
 
   for i, a in edges {
