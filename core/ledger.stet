@@ -34,7 +34,11 @@ pub fn Ledger.refile(edit self, edge: Size, place: Place) {
   @places[edge] = place
 }
 
-pub fn Ledger.count(self, place: Place) -> Size { @filed.get(place)?.size else 0 }
+pub fn Ledger.count(self, place: Place) -> Size {
+  claim result == @places.count_of(place)
+
+  @filed.get(place)?.size else 0
+}
 
 // The ends of every bundle that has an edge, in no particular order.
 pub fn Ledger.bundles(self) -> List<(Size, Size)> {
