@@ -518,10 +518,6 @@ pub proof fn Graph.no_loop_is_mistaken(self, stops: [Id]) {
       }
     }
   }
-
-  prove every step in steps_of(stops) { @has_loop(step.from, step.to, @is_real(stops)) } by {
-    @loop_is_found(Route { stops }, step)
-  }
 }
 
 // No group is ever inside itself, at any depth.

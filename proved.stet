@@ -22,6 +22,8 @@ fn use_every_call<Id: Key + Copy + Owned>(nodes: [Node<Id>], edges: [Edge<Id>], 
   var graph = Graph.new(nodes, edges)
   spec before = graph
   changes = graph.open(id)
+
+  // Citing these has them proved for each type of id.
   proof {
     graph.changes_lead_to_the_view(changes, before)
     graph.nothing_is_inside_itself()

@@ -25,9 +25,6 @@ pub fn components_of(node_count: Size, edges: [Ends]) -> List<Size?> {
     }
   } by {
     edge_reaches(edges, a)
-    edge_reaches(edges, b)
-    prove if reaches(edges, a.from, a.to) { labels[a.to] <= labels[a.from] }
-    prove if reaches(edges, b.from, b.to) { labels[b.to] <= labels[b.from] }
   }
 
   components
@@ -95,7 +92,6 @@ fn labels_of(node_count: Size, edges: [Ends]) -> List<Size> {
 
   var search = Search.new(node_count, edges)
   while search.pending.size > 0 or search.runs.size > 0 {
-    invariant search.successors.edges == edges and search.visits.size == node_count
     decreases (search.unseen_count(), search.pending.size + search.runs.size)
 
     if search.runs.last()?.base == search.pending.size {
@@ -262,7 +258,6 @@ fn Search.join_runs(edit self, at: Size) {
 
   var last = @runs.size - 1
   while @runs[last].start > at {
-    invariant 0 <= last < @runs.size and (last + 1 == @runs.size or at < @runs[last + 1].start)
     decreases last
 
     last -= 1
@@ -270,6 +265,8 @@ fn Search.join_runs(edit self, at: Size) {
 
   prove every node in @stack { reaches(@successors.edges, node, @stack[@runs[last].start]) } by {
     reaches_by_way_of(@successors.edges, node, @stack[@runs[@runs.size - 1].start], @stack[at])
+
+    // From there, it gets back to the start of the run that it's in.
     reaches_by_way_of(@successors.edges, node, @stack[at], @stack[@runs[last].start])
   }
 

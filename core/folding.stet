@@ -86,7 +86,6 @@ pub fn Folding.move(edit self, node: Size, into: Size?) -> List<Size> fails Insi
   claim if succeeds { lists_changes(result, old @covers, @covers) }
 
   @forest.move(node, into)
-  proof is_not_inside_itself(@forest, node)
   settle(@forest, @kinds, edit @covers, [node])
 }
 
@@ -133,7 +132,6 @@ fn settle(
       if forest.parents[node] is some(group) { settled_cover_is_true(forest, kinds, covers, group) }
     }
 
-    proof is_not_inside_itself(forest, node)
     if cover == covers[node] { continue }
     spec before = covers
     spec waiting = pending

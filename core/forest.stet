@@ -260,9 +260,6 @@ fn circle_above(parents: [Size?], depths: ProofOnly<List<Size?>>, stray: Size) -
   var at = stray
   for steps in 0..parents.size {
     invariant at < parents.size and depths[at] is none and above(parents, stray, steps) == at
-    invariant every earlier in 0..steps + 1 {
-      above(parents, stray, earlier) is some(node) and node < parents.size
-    }
 
     at = parents[at] else never
   }

@@ -189,7 +189,6 @@ fn flags_of(
   bundles = marks.keys()
   tangles = sparse_components_of(bundles)
   in_common = common_components(marks, tangles)
-  proof tangles_are_the_views(marks, lifted, real_components, bundles, tangles)
 
   var flags = List<LoopFlag>()
   for at, tangle in tangles {

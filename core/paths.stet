@@ -25,11 +25,7 @@ pub spec fn share_a_trip(edges: [Ends], a: Ends, b: Ends) -> Bool {
   reaches(edges, a.to, b.from) and reaches(edges, b.to, a.from)
 }
 
-pub proof fn reaches_itself(edges: [Ends], node: Size) {
-  claim reaches(edges, node, node)
-
-  some_steps_reach(edges, node, node, Steps { count: 0 })
-}
+pub proof fn reaches_itself(edges: [Ends], node: Size) { claim reaches(edges, node, node) }
 
 pub proof fn reaches_further(edges: [Ends], from: Size, edge: Ends) {
   require edges.has(edge), reaches(edges, from, edge.from)
@@ -57,15 +53,12 @@ pub proof fn spreads(edges: [Ends], holds: fn(Size) -> Bool, from: Size, to: Siz
   } by {
     spreads_in(edges, holds, from, to, steps.count)
   }
-
-  unfold reaches(edges, from, to)
 }
 
 pub proof fn edge_reaches(edges: [Ends], edge: Ends) {
   require edges.has(edge)
   claim reaches(edges, edge.from, edge.to)
 
-  reaches_itself(edges, edge.from)
   reaches_further(edges, edge.from, edge)
 }
 
@@ -120,7 +113,6 @@ pub proof fn renumbering_keeps_paths(
   claim reaches(renumbered, a, b) == reaches(edges, nodes[a], nodes[b])
 
   start = nodes[a]
-  reaches_itself(edges, start)
   reaches_itself(renumbered, a)
   prove every at, edge in edges {
     (if reaches(edges, start, edge.from) { reaches(edges, start, edge.to) })
@@ -129,9 +121,6 @@ pub proof fn renumbering_keeps_paths(
       }
   } by {
     if reaches(edges, start, edge.from) { reaches_further(edges, start, edge) }
-    if reaches(renumbered, a, renumbered[at].from) {
-      reaches_further(renumbered, a, renumbered[at])
-    }
   }
 
   spreads(renumbered, at => nodes.get(at) is some(node) and reaches(edges, start, node), a, b)
@@ -148,8 +137,6 @@ pub proof fn renumbering_keeps_paths(
 proof fn some_steps_reach(edges: [Ends], from: Size, to: Size, steps: Steps) {
   require reaches_in(edges, from, to, steps.count)
   claim reaches(edges, from, to)
-
-  unfold reaches(edges, from, to)
 }
 
 proof fn spreads_in(edges: [Ends], holds: fn(Size) -> Bool, from: Size, to: Size, steps: Int) {

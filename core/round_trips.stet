@@ -112,8 +112,10 @@ pub proof fn flag_tells_the_loops(edges: [Ends], lifted: [Ends?], shown_as: [Siz
   claim has_loop(edges, lifted, bundle, false)
     == (true_flag(edges, lifted, bundle) is :folding_only | :mixed)
 
-  unfold true_flag(edges, lifted, bundle)
+  // Any loop that there is shows in the flag,
   loops_are_flagged(edges, lifted, bundle, true)
+
+  // whether or not it's real.
   loops_are_flagged(edges, lifted, bundle, false)
   prove every home in edges {
     if is_on_trip(edges, lifted, home, bundle) { has_loop(edges, lifted, bundle, true) }

@@ -25,7 +25,6 @@ pub fn Successors.new(node_count: Size, edges: [Ends]) -> Successors {
   starts = starts_of(node_count, edges)
   var targets = List<Size>.filled(edges.size, 0), ends = copy starts[..node_count]
   for at, edge in edges {
-    invariant targets.size == edges.size and ends.size == node_count
     invariant every node, end in ends {
       end == starts[node] + edges[..at].count(each => each.from == node)
     }
@@ -60,7 +59,6 @@ fn starts_of(node_count: Size, edges: [Ends]) -> List<Size> {
 
   var counts = List<Size>.filled(node_count, 0)
   for at, edge in edges {
-    invariant counts.size == node_count
     invariant every node, count in counts { count == edges[..at].count(each => each.from == node) }
 
     counts[edge.from] += 1

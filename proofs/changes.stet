@@ -131,14 +131,6 @@ proof fn Graph.shown_node_is_stored(self, node: VisibleNode<Id>) {
       and @is_stored_node(node, number))
 
   @ledger_is_right()
-  if @numbers.get(node.id) is some(number) {
-    counts_match(
-      @real_edges(),
-      edge => @is_inside(edge, node.id),
-      @lifting.ledger.places,
-      :inside(number),
-    )
-  }
 }
 
 proof fn Graph.bundle_is_filed(self, from: Id, to: Id) {
@@ -148,11 +140,6 @@ proof fn Graph.bundle_is_filed(self, from: Id, to: Id) {
       and @lifting.ledger.places.has(:bundle(start, end)))
 
   @ledger_is_right()
-  if @numbers.get(from) is some(start) and @numbers.get(to) is some(end) {
-    prove every at, place in @lifting.ledger.places {
-      @is_in_bundle(@real_edges()[at], from, to) == (place == :bundle(start, end))
-    }
-  }
 }
 
 proof fn Graph.shown_bundle_is_stored(self, bundle: Bundle<Id>) {

@@ -43,30 +43,18 @@ proof fn Graph.loops_match(self, stops: [Id], numbers: [Size]) {
   }
 }
 
-proof fn Graph.loop_is_found(self, route: Route<Id>, step: Edge<Id>) {
-  require @is_loop(route.stops), steps_of(route.stops).has(step)
-  claim @has_loop(step.from, step.to, @is_real(route.stops))
-
-  unfold @has_loop(step.from, step.to, @is_real(route.stops))
-}
-
 proof fn Graph.loop_has_ids(self, numbers: [Size], bundle: Ends, is_wanted_real: Bool) {
   require bundle.from < @ids.size, bundle.to < @ids.size
   require is_loop_through(@lifting.edges, @lifted(), numbers, bundle, is_wanted_real)
   claim @has_loop(@ids[bundle.from], @ids[bundle.to], is_wanted_real)
 
   @ledger_is_right()
-  prove every at, number in numbers { number < @ids.size } by {
-    prove @lifted().has(legs_of(numbers)[at])
-  }
 
   stops = numbers.map(number => @ids[number])
   @loops_match(stops, numbers)
   prove every i, leg in legs_of(numbers) {
     steps_of(stops)[i] == Edge { from: @ids[leg.from], to: @ids[leg.to] }
   }
-
-  @loop_is_found(Route { stops }, Edge { from: @ids[bundle.from], to: @ids[bundle.to] })
 }
 
 proof fn Graph.loop_has_numbers(self, stops: [Id], bundle: Ends) {
@@ -75,19 +63,8 @@ proof fn Graph.loop_has_numbers(self, stops: [Id], bundle: Ends) {
     steps_of(stops).has(Edge { from: @ids[bundle.from], to: @ids[bundle.to] })
   claim has_loop(@lifting.edges, @lifted(), bundle, @is_real(stops))
 
-  prove every at, stop in stops { @numbers.has(stop) } by {
-    prove @has_bundle(stop, steps_of(stops)[at].to)
-  }
-
   route = round_trips.Route { stops: stops.map(stop => @numbers[stop]) }
   @loops_match(stops, route.stops)
-  prove every i, step in steps_of(stops) {
-    @numbers.get(step.from) == legs_of(route.stops)[i].from
-      and @numbers.get(step.to) == legs_of(route.stops)[i].to
-  }
-
-  prove is_loop_through(@lifting.edges, @lifted(), route.stops, bundle, @is_real(stops))
-  unfold has_loop(@lifting.edges, @lifted(), bundle, @is_real(stops))
 }
 
 proof fn Graph.kinds_of_loop_match(self, bundle: Ends, is_wanted_real: Bool) {
@@ -112,9 +89,6 @@ proof fn Graph.kinds_of_loop_match(self, bundle: Ends, is_wanted_real: Bool) {
   } by {
     @loop_has_numbers(route.stops, bundle)
   }
-
-  unfold @has_loop(step.from, step.to, is_wanted_real)
-  unfold has_loop(@lifting.edges, @lifted(), bundle, is_wanted_real)
 }
 
 proof fn Graph.flag_is_right(self, from: Size, to: Size) {
@@ -126,6 +100,8 @@ proof fn Graph.flag_is_right(self, from: Size, to: Size) {
   covers = @lifting.folding.covers
   shown_as = range_list(0, covers.size).map(node => covers[node] else Size(node))
   flag_tells_the_loops(@lifting.edges, @lifted(), shown_as, Ends { from, to })
+
+  // The real loops are the same in ids as in numbers, and so are the others.
   @kinds_of_loop_match(Ends { from, to }, true)
   @kinds_of_loop_match(Ends { from, to }, false)
 }

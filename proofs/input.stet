@@ -42,14 +42,6 @@ proof fn circles_match<Id: Equal>(nodes: [Node<Id>], parents: [Size?], node: Siz
   }
 }
 
-proof fn stranger_has_no_group<Id: Equal>(nodes: [Node<Id>], id: Id, steps: Int) {
-  require steps >= 1, every node in nodes { node.id != id }
-  decreases steps
-  claim group_above(nodes, id, steps) is none
-
-  if steps > 1 { stranger_has_no_group(nodes, id, steps - 1) }
-}
-
 proof fn has_no_circle<Id: Equal>(nodes: [Node<Id>], grouping: Forest) {
   require numbers_the_parents(nodes, grouping.parents)
   claim every id: Id {
@@ -62,8 +54,6 @@ proof fn has_no_circle<Id: Equal>(nodes: [Node<Id>], grouping: Forest) {
     if nodes.find_where(node => node.id == id) is some(number) {
       nothing_is_on_a_circle(grouping, number)
       circles_match(nodes, grouping.parents, number)
-    } else {
-      stranger_has_no_group(nodes, id, steps)
     }
   }
 }

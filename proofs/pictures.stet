@@ -79,8 +79,6 @@ proof fn Graph.all_nodes_are_drawn(
     @has_the_shown_nodes(now)
   claim every node: VisibleNode<Id> { nodes_after(was, changes).has(node) == now.has(node) }
 
-  prove every change: Change<Id> { changes.has(change) == @is_change_since(change, before) }
-
   @named_nodes_are_drawn(changes, before, was)
   prove every node: VisibleNode<Id> {
     if @shows_node(node) != before.shows_node(node) {
@@ -88,7 +86,6 @@ proof fn Graph.all_nodes_are_drawn(
     }
   } by {
     if now.first_where(each => names_node(:node_added(node), each)) is some(latest) {
-      prove @shows_node(latest)
       prove changes.has(:node_added(latest)) or changes.has(:node_updated(latest))
     } else {
       prove changes.has(:node_removed(node.id))
@@ -185,7 +182,6 @@ proof fn Graph.all_bundles_are_drawn(
     }
   } by {
     if now.first_where(each => names_bundle(:bundle_added(bundle), each)) is some(latest) {
-      prove @shows_bundle(latest)
       prove changes.has(:bundle_added(latest)) or changes.has(:bundle_updated(latest))
     } else {
       prove changes.has(:bundle_removed(bundle.from, bundle.to))

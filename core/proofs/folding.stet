@@ -106,11 +106,6 @@ proof fn still_goes_outside_in(
       }
     }
   } by {
-    if at < waiting.size {
-      prove (waiting + [node])[at] == each
-    } else {
-      prove (waiting + [node])[waiting.size] == node
-      ranks_fall_outward(forest, node, outer)
-    }
+    if at >= waiting.size { ranks_fall_outward(forest, node, outer) }
   }
 }

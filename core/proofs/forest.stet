@@ -47,7 +47,6 @@ proof fn long_walk_ends_on_circle(parents: [Size?], start: Size, end: Size) {
       steps_add_up(parents, start, i, twice, n - i)
       steps_add_up(parents, start, j, twice, n - i)
       steps_add_up(parents, start, n, end, j - i)
-      prove above(parents, end, j - i) == end
     }
   }
 

@@ -61,16 +61,9 @@ proof fn common_component_is_a_trip(
       is_on_trip(edges, lifted, home, leg)
         == (real_components[at] is some(component) and has_component(marks, leg, component))
     }
-  } by {
-    prove is_marked(marks, leg, lifted, real_components)
   }
 
-  prove is_marked(marks, legs[0], lifted, real_components)
-
-  if in_common.size > 0 {
-    prove has_component(marks, legs[0], in_common[0])
-    prove any own in real_components { own == in_common[0] }
-  }
+  if in_common.size > 0 { prove has_component(marks, legs[0], in_common[0]) }
 }
 
 proof fn tangles_are_the_views(
@@ -90,17 +83,12 @@ proof fn tangles_are_the_views(
     }
   }
 
-  prove every bundle: Ends { bundles.has(bundle) == bundles_in(lifted).has(bundle) } by {
-    prove is_marked(marks, bundle, lifted, real_components)
-  }
-
   prove every from: Size {
     every to: Size {
       reaches(bundles, from, to) == reaches(bundles_in(lifted), from, to)
     }
   } by {
     more_edges_reach(bundles, bundles_in(lifted), from, to)
-    more_edges_reach(bundles_in(lifted), bundles, from, to)
   }
 }
 
@@ -126,17 +114,14 @@ proof fn flag_is_true(
 
   bundle = bundles[at]
   tangles_are_the_views(marks, lifted, real_components, bundles, tangles)
-  unfold true_flag(edges, lifted, bundle)
   if tangles[at] is some(number) {
     own = marks.entry_list()[at].value.real_components.keys()
     common_component_is_a_trip(marks, edges, lifted, real_components, [bundle], own)
-    prove (own.size > 0) == any home in edges { is_on_trip(edges, lifted, home, bundle) }
 
     tangle = bundles_in(lifted).filter(other => share_a_trip(bundles_in(lifted), bundle, other))
     prove every i, other in bundles { tangle.has(other) == (tangles[i] == number) }
     prove every other in tangle { bundles.has(other) }
     prove tangle.has(bundle)
     common_component_is_a_trip(marks, edges, lifted, real_components, tangle, in_common[number])
-    prove (in_common[number].size > 0) == is_all_real(edges, lifted, bundle)
   }
 }

@@ -25,8 +25,6 @@ spec fn joins(edges: [Ends], from: Size, to: Size, needed: [Ends]) -> Bool {
 proof fn chain_joins(edges: [Ends], chain: Chain, from: Size, to: Size, needed: [Ends]) {
   require is_chain(edges, chain.legs, from, to), every leg in needed { chain.legs.has(leg) }
   claim joins(edges, from, to, needed)
-
-  unfold joins(edges, from, to, needed)
 }
 
 proof fn joins_by_way_of(
@@ -112,8 +110,6 @@ proof fn closed_chain_is_a_loop(
 
   route = Route { stops: legs.map(leg => leg.from) }
   prove legs_of(route.stops) == legs
-  prove is_loop_through(edges, lifted, route.stops, bundle, is_wanted_real)
-  unfold has_loop(edges, lifted, bundle, is_wanted_real)
 }
 
 // The loop that takes in a bundle's whole tangle is the one that isn't real.
@@ -133,7 +129,6 @@ proof fn false_loop_exists(edges: [Ends], lifted: [Ends?], bundle: Ends) {
   }
 
   tour_joins(bundles, bundle.from, tangle)
-  prove tangle.has(bundle)
   prove every chain: Chain {
     if is_chain(bundles, chain.legs, bundle.from, bundle.from)
         and (every leg in tangle { chain.legs.has(leg) }) {
@@ -142,8 +137,6 @@ proof fn false_loop_exists(edges: [Ends], lifted: [Ends?], bundle: Ends) {
   } by {
     closed_chain_is_a_loop(edges, lifted, chain.legs, bundle, false)
   }
-
-  unfold joins(bundles, bundle.from, bundle.from, tangle)
 }
 
 // A real round trip is shown as a loop, along the bundles that it uses.
@@ -169,7 +162,6 @@ proof fn real_loop_exists(
   }
 
   prove used.has(bundle)
-  reaches_itself(used, bundle.from)
   tour_joins(used, bundle.from, [bundle])
   prove every chain: Chain {
     if is_chain(used, chain.legs, bundle.from, bundle.from) and chain.legs.has(bundle) {
@@ -178,8 +170,6 @@ proof fn real_loop_exists(
   } by {
     closed_chain_is_a_loop(edges, lifted, chain.legs, bundle, true)
   }
-
-  unfold joins(used, bundle.from, bundle.from, [bundle])
 }
 
 proof fn way_back_is_shown(
@@ -201,12 +191,9 @@ proof fn way_back_is_shown(
   claim reaches(used, shown_as[edge.to], shown_as[edge.from])
 
   start = shown_as[edge.to]
-  edge_reaches(edges, home)
-  edge_reaches(edges, edge)
   reaches_by_way_of(edges, home.to, edge.from, edge.to)
   reaches_by_way_of(edges, edge.from, edge.to, home.from)
   reaches_by_way_of(edges, edge.to, home.from, home.to)
-  reaches_by_way_of(edges, edge.to, home.to, edge.from)
   reaches_itself(used, start)
   prove every at, each in edges {
     if is_shown_on_the_way(edges, shown_as, used, home, start, each.from) {
@@ -214,8 +201,6 @@ proof fn way_back_is_shown(
     }
   } by {
     edge_reaches(edges, each)
-    reaches_by_way_of(edges, home.to, each.from, each.to)
-    reaches_by_way_of(edges, each.from, each.to, home.from)
     if lifted[at] is some(leg) and reaches(edges, each.to, home.from) {
       reaches_further(used, start, leg)
     }
@@ -248,9 +233,7 @@ proof fn stops_reach_onward(lifted: [Ends?], stops: [Size], i: Int, j: Int) {
   decreases j
   claim reaches(bundles_in(lifted), stops[i], stops[j])
 
-  if i == j {
-    reaches_itself(bundles_in(lifted), stops[i])
-  } else {
+  if i < j {
     stops_reach_onward(lifted, stops, i, j - 1)
     reaches_further(bundles_in(lifted), stops[i], legs_of(stops)[j - 1])
   }
@@ -286,12 +269,7 @@ proof fn loops_are_flagged(edges: [Ends], lifted: [Ends?], bundle: Ends, is_want
     if is_loop_through(edges, lifted, route.stops, bundle, is_wanted_real) { is_flagged }
   } by {
     stops_reach_each_other(lifted, route.stops)
-    prove every leg in legs_of(route.stops) {
-      route.stops.has(leg.from) and route.stops.has(leg.to)
-    }
 
     prove every leg in legs_of(route.stops) { share_a_trip(bundles_in(lifted), bundle, leg) }
   }
-
-  unfold has_loop(edges, lifted, bundle, is_wanted_real)
 }
