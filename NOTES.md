@@ -30,5 +30,6 @@
 - A bundle or closed group is reported as updated when other real edges are behind it, even if there
   are as many as before.
 - Tracing known nodes that have no bundle gives an empty list, and isn't refused.
+- If a call's input has several problems, the refusal names one of them.
 - Nodes and bundles are listed in the order that the nodes were given, apart from groups coming before
   their members.

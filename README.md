@@ -98,25 +98,44 @@ edges are random:
 | 100,000 and 500,000 | 0.25 s | 1.3 s | 80 ms |
 
 ## What's proved, and what's tested
-These are proved for graphs with Int ids, and for every call that returns:
+These are proved, for graphs of any size:
 - Every real edge is counted exactly once in the view, in the bundle between its visible ends or
   inside the closed group that holds both. No bundle is empty.
 - The view lists each node that no closed group hides, once, and no others.
 - A trace returns just the real edges of its bundle or group.
-- Two graphs with the same nodes, edges, grouping and open groups show the same nodes, bundles, counts
-  and traces, however they got there.
+- Two graphs with the same nodes, edges, grouping and open groups have the same traces and the same
+  view, with the same flags and in the same order, however they got there.
+- An action returns each difference between the old view and the new one, once, and nothing else. A
+  bundle or closed group that has other real edges behind it counts as different. If you apply the
+  changes to the old view, you get the new one's nodes and bundles.
+- Each bundle's flag means just what the table above says, and `judge_loop` is right about any list
+  of stops. So a loop that only folding made is never shown as real, and a real one is never blamed
+  on folding.
 - No group is ever inside itself. A move of a known node is refused just when its target isn't a
   group, or is that node or inside it.
+- `Graph.new` accepts all valid input and no other, and the graph has the nodes and edges that it was
+  given. When it or an action refuses, it names a problem that's really there.
 - A refused action changes nothing, and any other changes just the grouping or open groups that it
-  was asked to. A new graph has the nodes and edges that it was given.
+  was asked to.
+- Every call in the table of calls ends, and doesn't panic, unless memory runs out.
 
-These are only tested, by examples and by random graphs and actions against a plain model:
-- The changes that an action returns turn the old view into the new one, in a safe order, and name
-  nothing that stayed the same.
-- The loop flags and `judge_loop` are right, and the flags don't depend on history.
-- The order of the view and of the changes doesn't depend on history.
-- `Graph.new` accepts all valid input, and each refusal names the right problem.
-- Calls end, and don't panic.
+The proofs stop here:
+- They're checked for Int ids, Text ids and one record type, in proved.stet. The code is the same for
+  other types, but isn't proved for them.
+- They take std's lists, maps, sets and sorts to do what those claim.
+- They use the definitions at the end of foldgraph.stet, and what "real" means there is one reading
+  of the spec (see NOTES.md).
 
-Indexes are checked at run time where they aren't proved. A graph with more than 2^30 nodes or edges
-panics.
+These are only tested:
+- The order of an action's changes is safe to apply, and doesn't depend on history.
+- The view lists groups before their members.
+- A call that only reads names the right id when it refuses an unknown one, and each problem has the
+  right message.
+
+The tests also compare every call with a plain model, on random graphs of up to 80 nodes, and on
+smaller ones with text and record ids or invalid input. test/large.stet checks the changes and flags
+on graphs of up to 100,000 nodes. It prints times, but nothing fails if they get worse.
+
+`stet add` still says that the package has 18 unproved guards, and 4 loops that may not terminate,
+since that count leaves out most claims. Those guards are checked at run time, but the claims above
+show that they never fail, and that the loops end.
