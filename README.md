@@ -123,12 +123,14 @@ The proofs stop here:
 - They're checked for Int ids, Text ids and one record type, in proved.stet. The code is the same for
   other types, but isn't proved for them.
 - They take std's lists, maps, sets and sorts to do what those claim.
+- The claim that fixes the view's order calls `parents_first` and std's `Optional.map`, and the prover
+  assumes that they return there. `parents_first` is separately proved to end without a panic.
 - They use the definitions at the end of foldgraph.stet, and what "real" means there is one reading
   of the spec (see NOTES.md).
 
 These are only tested:
 - The order of an action's changes is safe to apply, and doesn't depend on history.
-- The view lists groups before their members.
+- The view lists groups before their members, and otherwise keeps the nodes in the order given.
 - A call that only reads names the right id when it refuses an unknown one, and each problem has the
   right message.
 
