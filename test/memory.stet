@@ -1,16 +1,30 @@
 // Checks that a graph's memory depends on its size, and not on how many actions it has been
 // through.
 
-import foldgraph { Edge, Graph, Node }
+import foldgraph { Edge, Graph, Node, Problem }
+import random
 import tasks
 
 // Several times what the largest graph here needs.
 const memory_limit = 8 << 20
 
 const stop_count = 400
+const crowd_size = 2_000
 
-fn main() {
-  check_memory("a large group passes through many closed ones", () => pass_a_group_along())
+// How a crowd of leaves gets from each of many groups, its stops, to the next.
+type Travel = in_a_group | one_by_one | by_opening | by_closing
+
+fn main() -> u8 {
+  var all_fit = fits("a large group passes through many closed ones", () => pass_a_group_along())
+  for travel in Travel.all {
+    for seed in 0..3 {
+      if not fits("a crowd travels {travel}, with seed {seed}", () => wander(travel, seed)) {
+        all_fit = false
+      }
+    }
+  }
+
+  if all_fit { 0 } else { 1 }
 }
 
 fn pass_a_group_along() {
@@ -23,7 +37,59 @@ fn pass_a_group_along() {
   for stop in 0..stop_count { graph.move(-1, stop) }
 }
 
-fn check_memory<E: Copy>(title: Str, session: concurrent fn() fails E) {
-  Console.print(title)
-  tasks.isolated(limits: tasks.Limits { memory: memory_limit }, () => session())
+// The stops have the first ids, and the crowd has the next. Stops are side by side for moves, and
+// otherwise each is inside the one before.
+fn wander(travel: Travel, seed: Int) {
+  bus = -1
+  outsider = -2
+  is_nested = travel is :by_opening | :by_closing
+  var nodes = List.filled_by(stop_count, id => Node<Int> {
+    id,
+    parent: if is_nested and id > 0 { id - 1 } else { none },
+    kind: if travel is :by_closing { :open } else { :closed },
+  })
+
+  crowd = List.filled_by(crowd_size, n => stop_count + n)
+  nodes.extend([
+    Node { id: bus, parent: stop_count - 1, kind: :open },
+    Node { id: outsider, kind: :closed },
+  ])
+  for id in crowd {
+    nodes.extend([Node { id, parent: bus }, Node { id: -id, parent: outsider }])
+  }
+
+  // Each stop has edges of its own, so that its bundles outlast the crowd's visit.
+  var rng = random.new(seed), edges = List<Edge<Int>>()
+  for stop in 0..stop_count {
+    for (from, to) in [(stop, stop), (stop, outsider), (outsider, stop)] {
+      if rng.chance(0.8) { edges.push(Edge { from, to }) }
+    }
+  }
+
+  for id in crowd {
+    for (from, to) in [(id, crowd[rng.below(crowd_size)]), (id, -id), (-id, id)] {
+      if rng.chance(0.8) { edges.push(Edge { from, to }) }
+    }
+  }
+
+  // Moving one by one takes many more actions, and is here for the groups' lists of members.
+  var graph = Graph.new(nodes, if travel is :one_by_one { [] } else { edges })
+  for stop in 0..stop_count {
+    match travel {
+      :in_a_group => graph.move(bus, stop)
+      :one_by_one => for id in crowd { graph.move(id, stop) }
+      :by_opening => graph.open(stop)
+      :by_closing => graph.close(stop_count - 1 - stop)
+    }
+  }
+}
+
+fn fits(title: Str, session: concurrent fn() fails Problem<Int>) -> Bool {
+  tasks.isolated(limits: tasks.Limits { memory: memory_limit }, () => session()) catch e {
+    Console.print("FAILED: {title}: {e}")
+    return false
+  }
+
+  Console.print("ok: {title}")
+  true
 }
