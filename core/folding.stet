@@ -137,7 +137,7 @@ fn settle(
     spec waiting = pending
     covers[node] = cover
     changed.push(node)
-    pending.append(forest.children[node].keys())
+    pending.append(forest.children[node].items.keys())
     proof one_fewer_is_wrong(forest, kinds, before, covers, node)
     proof still_goes_outside_in(forest, kinds, before, covers, waiting, pending, node)
   }

@@ -2,9 +2,11 @@
 
 part proofs/forest
 
+import ./lean { LeanSet }
+
 pub type Forest {
   pub readonly parents: List<Size?>,
-  pub readonly children: List<Set<Size>>,
+  pub readonly children: List<LeanSet>,
   ranks: ProofOnly<List<Rank>>,
 }
   claim @children.size == @parents.size and @ranks.size == @parents.size
@@ -17,10 +19,10 @@ pub type Forest {
   }
   // The children are the parents turned round.
   claim every node, parent in @parents {
-    if parent is some(group) { @children[group].has(node) }
+    if parent is some(group) { @children[group].items.has(node) }
   }
   claim every group, members in @children {
-    every node in members { node < @parents.size and @parents[node] == group }
+    every node in members.items { node < @parents.size and @parents[node] == group }
   }
 
 spec data Rank { value: Int }
@@ -93,7 +95,7 @@ pub fn Forest.move(edit self, node: Size, into: Size?) fails InsideItself {
       .map(each => Rank { value: @rank(each) + if @is_within(each, node) { shift } else { 0 } })
   )
 
-  if @parents[node] is some(group) { @children[group].swap_remove(node) }
+  if @parents[node] is some(group) { @children[group].remove(node) }
   if into is some(group) { @children[group].add(node) }
   @parents[node] = into
 }
@@ -170,18 +172,18 @@ fn Forest.holds(self, group: Size, node: Size) -> Bool {
   true
 }
 
-fn children_of(parents: [Size?]) -> List<Set<Size>> {
+fn children_of(parents: [Size?]) -> List<LeanSet> {
   proved require every parent in parents { parent is not some(group) or group < parents.size }
   claim result.size == parents.size
   claim every node, parent in parents {
-    if parent is some(group) { result[group].has(node) }
+    if parent is some(group) { result[group].items.has(node) }
   }
 
   claim every group, members in result {
-    every node in members { node < parents.size and parents[node] == group }
+    every node in members.items { node < parents.size and parents[node] == group }
   }
 
-  var children = List.filled(parents.size, Set<Size>())
+  var children = List.filled(parents.size, LeanSet.new())
   for node, parent in parents {
     if parent is some(group) { children[group].add(node) }
   }
@@ -190,14 +192,14 @@ fn children_of(parents: [Size?]) -> List<Set<Size>> {
 }
 
 // How many groups are around each node. It's none for a node that's on or under a circle.
-fn depths_of(parents: [Size?], children: [Set<Size>]) -> List<Size?> {
+fn depths_of(parents: [Size?], children: [LeanSet]) -> List<Size?> {
   proved require children.size == parents.size
   proved require every node, parent in parents {
-    if parent is some(group) { group < parents.size and children[group].has(node) }
+    if parent is some(group) { group < parents.size and children[group].items.has(node) }
   }
 
   proved require every group, members in children {
-    every node in members { node < parents.size and parents[node] == group }
+    every node in members.items { node < parents.size and parents[node] == group }
   }
 
   claim are_depths(result, parents)
@@ -233,7 +235,7 @@ fn depths_of(parents: [Size?], children: [Set<Size>]) -> List<Size?> {
     if depths[node] is not none { continue }
     depths[node] = if parents[node] is some(group) { 1 + (depths[group] else never) } else { 0 }
 
-    pending.append(children[node].keys())
+    pending.append(children[node].items.keys())
   }
 
   depths

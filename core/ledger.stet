@@ -1,13 +1,18 @@
 // Files each edge in exactly one place. Edges are numbered from 0.
 
+import ./lean { LeanSet }
+
 pub type Place = bundle(Size, Size) | inside(Size)
 
-pub type Ledger { pub readonly places: List<Place>, pub readonly filed: Map<Place, Set<Size>> }
-  claim every edge, place in @places { @filed.get(place) is some(edges) and edges.has(edge) }
+pub type Ledger { pub readonly places: List<Place>, pub readonly filed: Map<Place, LeanSet> }
+  claim every edge, place in @places { @filed.get(place) is some(edges) and edges.items.has(edge) }
   claim every place, edges in @filed {
-    edges.size > 0 and every edge in edges { edge < @places.size and @places[edge] == place }
+    edges.items.size > 0
+      and every edge in edges.items { edge < @places.size and @places[edge] == place }
   }
-  claim every place: Place { (@filed.get(place)?.size else 0) == @places.count_of(place) }
+  claim every place: Place {
+    (@filed.get(place)?.items.size else 0) == @places.count_of(place)
+  }
 
 pub fn Ledger.new() -> Ledger {
   claim result.places.size == 0
@@ -19,7 +24,7 @@ pub fn Ledger.new() -> Ledger {
 pub fn Ledger.push(edit self, place: Place) {
   claim @places == old @places + [place]
 
-  @filed.get_or_insert(place, Set()).add(@places.size)
+  @filed.get_or_insert(place, LeanSet.new()).add(@places.size)
   @places.push(place)
 }
 
@@ -28,16 +33,16 @@ pub fn Ledger.refile(edit self, edge: Size, place: Place) {
   claim @places == (old @places).with_item_at(edge, place)
 
   former = @places[edge]
-  @filed[former].swap_remove(edge)
-  if @filed[former].is_empty() { @filed.swap_remove(former) }
-  @filed.get_or_insert(place, Set()).add(edge)
+  @filed[former].remove(edge)
+  if @filed[former].items.is_empty() { @filed.swap_remove(former) }
+  @filed.get_or_insert(place, LeanSet.new()).add(edge)
   @places[edge] = place
 }
 
 pub fn Ledger.count(self, place: Place) -> Size {
   claim result == @places.count_of(place)
 
-  @filed.get(place)?.size else 0
+  @filed.get(place)?.items.size else 0
 }
 
 // The ends of every bundle that has an edge, in no particular order.
@@ -62,7 +67,7 @@ pub fn Ledger.edges_in(self, place: Place) -> List<Size> {
   claim every i in 1..result.size { result[i - 1] < result[i] }
 
   edges = @filed.get(place) else return []
-  var sorted = edges.keys()
+  var sorted = edges.items.keys()
   sorted.sort()
   sorted
 }

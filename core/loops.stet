@@ -143,7 +143,7 @@ pub fn Loops.update(edit self, filing: Ledger, touched: [(Size, Size)]) -> List<
     }
 
     flag = @marks.get(bundle)?.flag else :no_loop
-    @marks[bundle] = Mark { real_components: components_among(edges, @real_components), flag }
+    @marks[bundle] = Mark { real_components: components_among(edges.items, @real_components), flag }
   }
 
   flags = flags_of(@marks, @edges, @lifted, proof_only(@real_components))
