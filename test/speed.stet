@@ -2,6 +2,7 @@
 // only compared with each other, so a slow machine passes too.
 
 import foldgraph { Edge, Graph, Node }
+import random
 
 const few_hidden = 100
 const many_hidden = 100_000
@@ -12,17 +13,33 @@ const max_slowdown = 10
 const left = -1
 const right = -2
 const leaf = -3
+const box = -4
+const boxed = -5
+
+// How the hidden nodes are joined.
+type Wiring = no_loops | one_ring | inner_rings | at_random
+
+type Call = move_a_leaf | move_to_the_top | move_a_group | open_and_close | look_up | judge_a_loop
 
 fn main() -> u8 {
-  var small = two_groups(few_hidden), large = two_groups(many_hidden)
-  usual = best_time(edit small)
-  time = best_time(edit large)
-  Console.print("moving a leaf: {usual}, and with more hidden {time}")
-  if time <= usual * max_slowdown { 0 } else { 1 }
+  var all_are_quick = true
+  for wiring in Wiring.all {
+    var small = two_groups(few_hidden, wiring), large = two_groups(many_hidden, wiring)
+    for call in Call.all {
+      usual = best_time(edit small, call)
+      time = best_time(edit large, call)
+      is_quick = time <= usual * max_slowdown
+      verdict = if is_quick { "ok" } else { "FAILED" }
+      Console.print("{verdict}: {call}, {wiring}: {usual}, and with more hidden {time}")
+      if not is_quick { all_are_quick = false }
+    }
+  }
+
+  if all_are_quick { 0 } else { 1 }
 }
 
-// Two closed groups, which hide the even and the odd ids.
-fn two_groups(hidden_count: Size) -> Graph<Int> {
+// Two closed groups, which hide the even and the odd ids, and a small one beside them.
+fn two_groups(hidden_count: Size, wiring: Wiring) -> Graph<Int> {
   var nodes = List.filled_by(hidden_count, id => Node<Int> {
     id,
     parent: if id % 2 == 0 { left } else { right },
@@ -32,26 +49,52 @@ fn two_groups(hidden_count: Size) -> Graph<Int> {
     Node { id: left, kind: :closed },
     Node { id: right, kind: :closed },
     Node { id: leaf, parent: left },
+    Node { id: box, kind: :closed },
+    Node { id: boxed, parent: box },
   ])
 
-  var edges =
-    List.filled_by(hidden_count, id => Edge<Int> { from: id, to: (id + 1) % hidden_count })
-  edges.extend([Edge { from: leaf, to: 1 }, Edge { from: 0, to: leaf }])
+  var rng = random.new(1)
+  var edges = List.filled_by(2 * hidden_count, at => {
+    id = at % hidden_count
+    to = match wiring {
+      :no_loops => if id + 1 < hidden_count { id + 1 } else { left }
+      :one_ring => (id + 1) % hidden_count
+      :inner_rings => if at < hidden_count { id ^ 2 } else { id | 1 }
+      :at_random => rng.below(hidden_count)
+    }
+
+    Edge<Int> { from: id, to }
+  })
+
+  for id in [leaf, boxed] {
+    edges.extend([Edge { from: id, to: 1 }, Edge { from: 0, to: id }])
+  }
+
   Graph.new(nodes, edges)
 }
 
 // The best of many short tries, since other programs may take the processor during some.
-fn best_time(edit graph: Graph<Int>) -> Duration {
+fn best_time(edit graph: Graph<Int>, call: Call) -> Duration {
   var best = forever
   for _ in 0..20 {
     start = Clock.monotonic()
-    for _ in 0..20 {
-      graph.move(leaf, right)
-      graph.move(leaf, left)
-    }
-
+    for _ in 0..100 { make(edit graph, call) }
     best = min(best, Clock.monotonic() - start)
   }
 
-  best
+  // The clock can't measure anything shorter.
+  max(best, 1us)
+}
+
+// Each of these leaves the graph as it was.
+fn make(edit graph: Graph<Int>, call: Call) {
+  match call {
+    :move_a_leaf => _ = (graph.move(leaf, right), graph.move(leaf, left))
+    :move_to_the_top => _ = (graph.move(leaf, none), graph.move(leaf, left))
+    :move_a_group => _ = (graph.move(box, left), graph.move(box, none))
+    :open_and_close => _ = (graph.open(box), graph.close(box))
+    :look_up =>
+      _ = (graph.trace(box, right), graph.trace_inside(box), graph.shown_as(leaf), graph.node(leaf))
+    :judge_a_loop => _ = graph.judge_loop([left, right])
+  }
 }
