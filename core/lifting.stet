@@ -19,9 +19,9 @@ pub type Lifting {
     every edge in own { edge < @edges.size }
   }
 
-// What an action changed: the nodes that have another cover or parent, and the places that an edge
-// left or entered.
-pub data Touched { nodes: List<Size>, places: Set<Place> }
+// What an action changed: the nodes that have another cover or parent, the edges that have another
+// place, and the places that those left or entered.
+pub data Touched { nodes: List<Size>, edges: List<Size>, places: Set<Place> }
 
 pub fn Lifting.new(take folding: Folding, take edges: List<Ends>) -> Lifting {
   proved require every ends in edges {
@@ -48,8 +48,9 @@ pub fn Lifting.set_kind(edit self, group: Size, kind: Kind) -> Touched {
 
   spec before = @folding.covers
   nodes = @folding.set_kind(group, kind)
-  places = relift(edit @ledger, @edges, @incident, nodes, proof_only(before), @folding.covers)
-  Touched { nodes, places }
+  (edges, places) =
+    relift(edit @ledger, @edges, @incident, nodes, proof_only(before), @folding.covers)
+  Touched { nodes, edges, places }
 }
 
 pub fn Lifting.set_kinds(edit self, take kinds: List<Kind>) -> Touched {
@@ -60,8 +61,9 @@ pub fn Lifting.set_kinds(edit self, take kinds: List<Kind>) -> Touched {
 
   spec before = @folding.covers
   nodes = @folding.set_kinds(kinds)
-  places = relift(edit @ledger, @edges, @incident, nodes, proof_only(before), @folding.covers)
-  Touched { nodes, places }
+  (edges, places) =
+    relift(edit @ledger, @edges, @incident, nodes, proof_only(before), @folding.covers)
+  Touched { nodes, edges, places }
 }
 
 pub fn Lifting.move(edit self, node: Size, into: Size?) -> Touched fails InsideItself {
@@ -78,13 +80,14 @@ pub fn Lifting.move(edit self, node: Size, into: Size?) -> Touched fails InsideI
   spec before = @folding.covers
   has_new_parent = @folding.forest.parents[node] != into
   var nodes = @folding.move(node, into)
-  places = relift(edit @ledger, @edges, @incident, nodes, proof_only(before), @folding.covers)
+  (edges, places) =
+    relift(edit @ledger, @edges, @incident, nodes, proof_only(before), @folding.covers)
   if has_new_parent { nodes.push(node) }
-  Touched { nodes, places }
+  Touched { nodes, edges, places }
 }
 
-// Refiles the edges of the nodes whose cover changed, and returns the places that they left or
-// entered.
+// Refiles the edges of the nodes whose cover changed, and returns those that moved, and the places
+// that they left or entered.
 fn relift(
   edit ledger: Ledger,
   edges: [Ends],
@@ -92,7 +95,7 @@ fn relift(
   changed: [Size],
   before: ProofOnly<List<Size?>>,
   covers: [Size?],
-) -> Set<Place> {
+) -> (List<Size>, Set<Place>) {
   proved require incident.size == covers.size and lists_ends(incident, edges)
   proved require lists_changes(changed, before, covers) and is_filed(ledger.places, edges, before)
   proved require every own in incident {
@@ -100,10 +103,11 @@ fn relift(
   }
 
   claim is_filed(ledger.places, edges, covers)
-  claim lists_refiled(result, (old ledger).places, ledger.places)
+  claim lists_moved(result.0, (old ledger).places, ledger.places)
+  claim lists_refiled(result.1, (old ledger).places, ledger.places)
   claim never panics
 
-  var touched = Set<Place>()
+  var moved = List<Size>(), touched = Set<Place>()
   for at, node in changed {
     invariant ledger.places.size == edges.size
     invariant every edge, ends in edges {
@@ -111,6 +115,7 @@ fn relift(
         or is_place(ledger.places[edge], ends, covers)
     }
 
+    invariant lists_moved(moved, (old ledger).places, ledger.places)
     invariant lists_refiled(touched, (old ledger).places, ledger.places)
     invariant every edge, ends in edges {
       is_place(ledger.places[edge], ends, covers)
@@ -125,6 +130,7 @@ fn relift(
           or is_place(ledger.places[each], ends, covers)
       }
 
+      invariant lists_moved(moved, (old ledger).places, ledger.places)
       invariant lists_refiled(touched, (old ledger).places, ledger.places)
       invariant every each, ends in edges {
         is_place(ledger.places[each], ends, covers)
@@ -135,13 +141,14 @@ fn relift(
 
       place = place_of(edges[edge], covers)
       if place == ledger.places[edge] { continue }
+      moved.push(edge)
       touched.add(ledger.places[edge])
       touched.add(place)
       ledger.refile(edge, place)
     }
   }
 
-  touched
+  (moved, touched)
 }
 
 fn place_of(ends: Ends, covers: [Size?]) -> Place {
@@ -172,7 +179,15 @@ pub spec fn Touched.is_between(self, before: Lifting, after: Lifting) -> Bool {
         == (after.folding.covers[node] != before.folding.covers[node]
           or after.folding.forest.parents[node] != before.folding.forest.parents[node])
     })
+    and lists_moved(@edges, before.ledger.places, after.ledger.places)
     and lists_refiled(@places, before.ledger.places, after.ledger.places)
+}
+
+// Whether these are just the edges that have another place.
+spec fn lists_moved(moved: [Size], before: [Place], after: [Place]) -> Bool {
+  before.size == after.size
+    and (every edge in moved { edge < after.size })
+    and every edge, place in after { moved.has(edge) == (place != before[edge]) }
 }
 
 // Whether these are just the places that an edge left or entered.

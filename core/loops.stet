@@ -7,7 +7,8 @@
 part proofs/loops
 
 import ./components { are_components, components_of, sparse_components_of }
-import ./ledger { Ledger }
+import ./lean { Tally }
+import ./ledger { Ledger, Place }
 import ./lifting { Ends, Lifting }
 import ./paths { reaches, more_edges_reach, share_a_trip }
 import ./round_trips {
@@ -20,16 +21,18 @@ pub type LoopFlag = no_loop | real | mixed | folding_only
 pub type Loops {
   // The real edges, and the bundle that each was in at the last update.
   pub readonly edges: ProofOnly<List<Ends>>,
-  pub readonly lifted: ProofOnly<List<Ends?>>,
+  pub readonly lifted: List<Ends?>,
   // For each real edge that's on a real loop, its strongly connected component.
   real_components: List<Size?>,
   marks: Map<Ends, Mark>,
 }
   claim @lifted.size == @edges.size and are_components(@real_components, @edges)
   claim every bundle: Ends { is_marked(@marks, bundle, @lifted, @real_components) }
+  claim are_tallied(@marks, @lifted, @real_components)
   claim every bundle, mark in @marks { mark.flag == true_flag(@edges, @lifted, bundle) }
 
-type Mark { real_components: Set<Size>, flag: LoopFlag }
+// A bundle's edges are counted by component, so that one can leave without the rest being read.
+type Mark { real_components: Tally = Tally.new(), flag: LoopFlag = :no_loop }
 
 pub fn Loops.new(lifting: Lifting) -> Loops {
   claim result.edges == lifting.edges and result.lifted == lifted_ends(lifting.ledger.places)
@@ -38,12 +41,13 @@ pub fn Loops.new(lifting: Lifting) -> Loops {
 
   var loops = Loops {
     edges: proof_only(lifting.edges),
-    lifted: proof_only(lifting.edges.map(_ => none)),
+    lifted: lifting.edges.map(_ => none),
     real_components: components_of(lifting.folding.kinds.size, lifting.edges),
     marks: Map(),
   }
 
-  _ = loops.update(lifting.ledger, lifting.ledger.bundles())
+  all_edges = List<Size>.filled_by(lifting.edges.size, edge => edge)
+  _ = loops.update(lifting.ledger, all_edges, lifting.ledger.bundles())
   loops
 }
 
@@ -86,9 +90,9 @@ pub fn Loops.judge(self, stops: [Size]) -> LoopFlag {
     prove leg == legs[at]
     mark = @marks.get(leg) else return :no_loop
     in_common = if in_common is some(so_far) {
-      so_far.filter(component => mark.real_components.has(component))
+      so_far.filter(component => mark.real_components.counts.has(component))
     } else {
-      mark.real_components.keys()
+      mark.real_components.counts.keys()
     }
   }
 
@@ -97,13 +101,20 @@ pub fn Loops.judge(self, stops: [Size]) -> LoopFlag {
   if components.is_empty() { :folding_only } else { :real }
 }
 
-// Takes in the bundles that have gained or lost edges, and returns those whose flag has changed,
-// which may be anywhere in the view.
-pub fn Loops.update(edit self, filing: Ledger, touched: [(Size, Size)]) -> List<(Size, Size)> {
+// Takes in the edges that have moved and the bundles that they left or joined. Returns the bundles
+// whose flag has changed, which may be anywhere in the view.
+pub fn Loops.update(
+  edit self,
+  filing: Ledger,
+  moved: [Size],
+  touched: [(Size, Size)],
+) -> List<(Size, Size)> {
   proved require filing.places.size == @lifted.size
+  proved require every edge in moved { edge < @lifted.size }
   proved require every at, now in lifted_ends(filing.places) {
     if now != @lifted[at] {
-      (now is not some(bundle) or touched.has((bundle.from, bundle.to)))
+      moved.has(at)
+        and (now is not some(bundle) or touched.has((bundle.from, bundle.to)))
         and (@lifted[at] is not some(former) or touched.has((former.from, former.to)))
     }
   }
@@ -121,13 +132,13 @@ pub fn Loops.update(edit self, filing: Ledger, touched: [(Size, Size)]) -> List<
   claim terminates
 
   spec before = @lifted
-  @lifted = proof_only(lifted_ends(filing.places))
-  prove if touched.is_empty() { @lifted == before }
+  prove if touched.is_empty() { lifted_ends(filing.places) == before }
   if touched.is_empty() { return [] }
+  recount(edit @marks, edit @lifted, @real_components, moved, filing.places)
   for at, (from, to) in touched {
+    invariant are_tallied(@marks, @lifted, @real_components)
     invariant every bundle: Ends {
-      is_marked(@marks, bundle, @lifted, @real_components)
-        or touched[at..].has((bundle.from, bundle.to))
+      @marks.has(bundle) == @lifted.has(bundle) or touched[at..].has((bundle.from, bundle.to))
     }
 
     invariant every bundle: Ends {
@@ -136,39 +147,67 @@ pub fn Loops.update(edit self, filing: Ledger, touched: [(Size, Size)]) -> List<
       }
     }
 
-    bundle = Ends { from, to }
-    edges = filing.filed.get(:bundle(from, to)) else {
-      @marks.swap_remove(bundle)
-      continue
+    if filing.count(:bundle(from, to)) == 0 {
+      @marks.swap_remove(Ends { from, to })
+    } else {
+      _ = @marks.position_or_insert(Ends { from, to }, Mark {})
     }
-
-    flag = @marks.get(bundle)?.flag else :no_loop
-    @marks[bundle] = Mark { real_components: components_among(edges.items, @real_components), flag }
   }
 
-  flags = flags_of(@marks, @edges, @lifted, proof_only(@real_components))
+  proof tallies_give_the_components(@marks, @lifted, @real_components)
+  flags = flags_of(@marks, @edges, proof_only(@lifted), proof_only(@real_components))
   reflag(edit @marks, flags)
 }
 
-fn components_among(edges: Set<Size>, real_components: [Size?]) -> Set<Size> {
-  proved require every edge in edges { edge < real_components.size }
-  claim every component: Size {
-    result.has(component) == any edge in edges { real_components[edge] == component }
-  }
-
+// Counts the edges that have moved in their new bundles, and not in their old ones.
+fn recount(
+  edit marks: Map<Ends, Mark>,
+  edit lifted: [Ends?],
+  real_components: [Size?],
+  moved: [Size],
+  places: [Place],
+) {
+  spec goal = lifted_ends(places)
+  proved require places.size == lifted.size and are_tallied(marks, lifted, real_components)
+  proved require every edge in moved { edge < lifted.size }
+  proved require every edge, bundle in lifted { bundle == goal[edge] or moved.has(edge) }
+  claim lifted == goal and are_tallied(marks, lifted, real_components)
+  claim only_adds_marks(old marks, marks, goal)
   claim never panics
 
-  var found = Set<Size>()
-  for edge in edges {
-    invariant every component: Size {
-      found.has(component)
-        == any done in edges { not _rest.has(done) and real_components[done] == component }
+  for at, edge in moved {
+    invariant are_tallied(marks, lifted, real_components)
+    invariant only_adds_marks(old marks, marks, goal)
+    invariant every each, bundle in lifted { bundle == goal[each] or moved[at..].has(each) }
+
+    now: Ends? = if places[edge] is :bundle(from, to) { Ends { from, to } } else { none }
+    proof moving_an_edge_moves_its_count(lifted, real_components, edge, now, lifted.size)
+    if real_components[edge] is some(component) {
+      move_count(edit marks, component, lifted[edge], now)
     }
 
-    if real_components[edge] is some(component) { found.add(component) }
+    lifted[edge] = now
+  }
+}
+
+fn move_count(edit marks: Map<Ends, Mark>, component: Size, former: Ends?, now: Ends?) {
+  proved require former is not some(bundle) or tallied(marks, bundle, component) > 0
+  proved require now is not some(bundle) or tallied(marks, bundle, component) <= 1 << 48
+  claim every bundle: Ends {
+    every each: Size {
+      tallied(marks, bundle, each)
+        == tallied(old marks, bundle, each)
+          + if each == component { Int(now == bundle) - Int(former == bundle) } else { 0 }
+    }
   }
 
-  found
+  claim only_adds_marks(old marks, marks, [now])
+  claim never panics
+
+  if former is some(bundle) { marks[bundle].real_components.remove(component) }
+  if now is some(bundle) {
+    marks.get_or_insert(bundle, Mark {}).real_components.add(component)
+  }
 }
 
 // A tangle is a strongly connected component of the view. One loop can take in all its bundles, so
@@ -198,7 +237,7 @@ fn flags_of(
     proof flag_is_true(marks, edges, lifted, real_components, bundles, tangles, in_common, at)
     flags.push(match tangle {
       none => :no_loop
-      some(_) if marks.value_at(at).real_components.is_empty() => :folding_only
+      some(_) if marks.value_at(at).real_components.counts.is_empty() => :folding_only
       some(number) => if in_common[number].is_empty() { :mixed } else { :real }
     })
   }
@@ -217,7 +256,7 @@ fn common_components(marks: Map<Ends, Mark>, tangles: [Size?]) -> Map<Size, List
     invariant are_in_common(in_common, marks, tangles[..at])
 
     if tangle is some(number) {
-      own = marks.value_at(at).real_components
+      own = marks.value_at(at).real_components.counts
       in_common.get_or_insert_by(number, () => own.keys()).retain(component => own.has(component))
     }
   }

@@ -55,7 +55,7 @@ pub fn Reporter.report(edit self, lifting: Lifting, touched: Touched) -> Report 
   }
 
   (groups, refiled) = by_kind(touched.places)
-  reflagged = @loops.update(lifting.ledger, refiled)
+  reflagged = @loops.update(lifting.ledger, touched.edges, refiled)
   nodes = catch_up(edit @nodes, touched.nodes + groups, node => lifting.folding.is_visible(node))
   bundles = catch_up(
     edit @bundles,

@@ -3,7 +3,7 @@
 part of loops
 
 spec fn has_component(marks: Map<Ends, Mark>, bundle: Ends, component: Size) -> Bool {
-  marks.get(bundle) is some(mark) and mark.real_components.has(component)
+  marks.get(bundle) is some(mark) and mark.real_components.counts.has(component)
 }
 
 // A bundle has a mark just if it has edges, and the mark has just their components.
@@ -21,6 +21,82 @@ spec fn is_marked(
     }
 }
 
+spec fn tallied(marks: Map<Ends, Mark>, bundle: Ends, component: Size) -> Int {
+  if marks.get(bundle) is some(mark) { mark.real_components.count(component) } else { 0 }
+}
+
+// How many of the edges before `end` are in both a bundle and a component.
+spec fn edge_count(
+  lifted: [Ends?],
+  real_components: [Size?],
+  bundle: Ends,
+  component: Size,
+  end: Int,
+) -> Int {
+  require 0 <= end <= lifted.size, lifted.size == real_components.size
+  decreases end
+  claim 0 <= result <= end
+  claim (result > 0)
+    == any at in 0..end { lifted[at] == bundle and real_components[at] == component }
+
+  if end == 0 { return 0 }
+  edge_count(lifted, real_components, bundle, component, end - 1)
+    + Int(lifted[end - 1] == bundle and real_components[end - 1] == component)
+}
+
+spec fn are_tallied(marks: Map<Ends, Mark>, lifted: [Ends?], real_components: [Size?]) -> Bool {
+  lifted.size == real_components.size and every bundle: Ends {
+    every component: Size {
+      tallied(marks, bundle, component)
+        == edge_count(lifted, real_components, bundle, component, lifted.size)
+    }
+  }
+}
+
+// Whether every mark is still there with its flag, and any new ones are for these bundles.
+spec fn only_adds_marks(before: Map<Ends, Mark>, after: Map<Ends, Mark>, bundles: [Ends?]) -> Bool {
+  every bundle: Ends {
+    after.get(bundle)?.flag == before.get(bundle)?.flag
+      or (not before.has(bundle) and bundles.has(bundle))
+  }
+}
+
+proof fn moving_an_edge_moves_its_count(
+  lifted: [Ends?],
+  real_components: [Size?],
+  edge: Size,
+  now: Ends?,
+  end: Int,
+) {
+  require edge < lifted.size, 0 <= end <= lifted.size, lifted.size == real_components.size
+  decreases end
+  claim every bundle: Ends {
+    every component: Size {
+      edge_count(lifted.with_item_at(edge, now), real_components, bundle, component, end)
+        == edge_count(lifted, real_components, bundle, component, end)
+          + if edge < end and real_components[edge] == component {
+            Int(now == bundle) - Int(lifted[edge] == bundle)
+          } else {
+            0
+          }
+    }
+  }
+
+  if end > 0 {
+    moving_an_edge_moves_its_count(lifted, real_components, edge, now, end - 1)
+  }
+}
+
+proof fn tallies_give_the_components(
+  marks: Map<Ends, Mark>,
+  lifted: [Ends?],
+  real_components: [Size?],
+) {
+  require are_tallied(marks, lifted, real_components)
+  require every bundle: Ends { marks.has(bundle) == lifted.has(bundle) }
+  claim every bundle: Ends { is_marked(marks, bundle, lifted, real_components) }
+}
+
 spec fn are_in_common(
   in_common: Map<Size, List<Size>>,
   marks: Map<Ends, Mark>,
@@ -31,7 +107,9 @@ spec fn are_in_common(
     and every number, components in in_common {
       every component: Size {
         components.has(component) == every at, tangle in tangles {
-          if tangle == number { marks.entry_list()[at].value.real_components.has(component) }
+          if tangle == number {
+            marks.entry_list()[at].value.real_components.counts.has(component)
+          }
         }
       }
     }
@@ -108,14 +186,15 @@ proof fn flag_is_true(
   require are_in_common(in_common, marks, tangles), at < bundles.size
   claim true_flag(edges, lifted, bundles[at]) == match tangles[at] {
     none => LoopFlag.no_loop
-    some(_) if marks.entry_list()[at].value.real_components.is_empty() => LoopFlag.folding_only
+    some(_) if marks.entry_list()[at].value.real_components.counts.is_empty() =>
+      LoopFlag.folding_only
     some(number) => if in_common[number].is_empty() { LoopFlag.mixed } else { LoopFlag.real }
   }
 
   bundle = bundles[at]
   tangles_are_the_views(marks, lifted, real_components, bundles, tangles)
   if tangles[at] is some(number) {
-    own = marks.entry_list()[at].value.real_components.keys()
+    own = marks.entry_list()[at].value.real_components.counts.keys()
     common_component_is_a_trip(marks, edges, lifted, real_components, [bundle], own)
 
     tangle = bundles_in(lifted).filter(other => share_a_trip(bundles_in(lifted), bundle, other))
