@@ -114,7 +114,7 @@ These are proved, for graphs of any size:
 - No group is ever inside itself. A move of a known node is refused just when its target isn't a
   group, or is that node or inside it.
 - `Graph.new` accepts all valid input and no other, and the graph has the nodes and edges that it was
-  given. When it or an action refuses, it names a problem that's really there.
+  given. When it or any other call refuses, it names a problem that's really there.
 - A refused action changes nothing, and any other changes just the grouping or open groups that it
   was asked to.
 - Every call in the table of calls ends, and doesn't panic, unless memory runs out.
@@ -131,8 +131,7 @@ The proofs stop here:
 These are only tested:
 - The order of an action's changes is safe to apply, and doesn't depend on history.
 - The view lists groups before their members, and otherwise keeps the nodes in the order given.
-- A call that only reads names the right id when it refuses an unknown one, and each problem has the
-  right message.
+- Each problem has the right message.
 
 The tests also compare every call with a plain model, on random graphs of up to 80 nodes, and on
 smaller ones with text and record ids or invalid input. test/large.stet checks the changes and flags

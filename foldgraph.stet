@@ -354,6 +354,10 @@ pub fn Graph.trace(self, from: read Id, to: read Id) -> List<Size> fails Problem
   claim never panics
   claim terminates
   claim succeeds == (@numbers.has(from) and @numbers.has(to))
+  claim if fails problem {
+    problem is :unknown(id) and (id == from or id == to) and not @numbers.has(id)
+  }
+
   claim if succeeds {
     lists_in_order(result, @real_edges(), edge => @is_in_bundle(edge, from, to))
   }
@@ -368,6 +372,7 @@ pub fn Graph.trace_inside(self, group: read Id) -> List<Size> fails Problem<Id> 
   claim never panics
   claim terminates
   claim succeeds == @numbers.has(group)
+  claim if fails problem { problem == :unknown(group) }
   claim if succeeds {
     lists_in_order(result, @real_edges(), edge => @is_inside(edge, group))
   }
@@ -382,6 +387,10 @@ pub fn Graph.judge_loop(self, stops: [Id]) -> LoopFlag fails Problem<Id> {
   claim never panics
   claim terminates
   claim succeeds == every stop in stops { @numbers.has(stop) }
+  claim if fails problem {
+    problem is :unknown(id) and stops.has(id) and not @numbers.has(id)
+  }
+
   claim if succeeds {
     result
       == if not @is_loop(stops) {
@@ -403,6 +412,7 @@ pub fn Graph.shown_as(self, node: read Id) -> Id fails Problem<Id> {
   claim never panics
   claim terminates
   claim succeeds == @numbers.has(node)
+  claim if fails problem { problem == :unknown(node) }
   claim if succeeds { @is_shown_as(node, result) }
 
   @ids[@lifting.folding.shown_as(number_of(@numbers, node))]
@@ -413,6 +423,7 @@ pub fn Graph.node(self, id: read Id) -> Node<Id> fails Problem<Id> {
   claim never panics
   claim terminates
   claim succeeds == @numbers.has(id)
+  claim if fails problem { problem == :unknown(id) }
   claim if succeeds { result.id == id and @nodes().has(result) }
 
   @node_at(number_of(@numbers, id))
