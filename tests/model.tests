@@ -93,6 +93,17 @@ pub fn Model.visible_nodes(self) -> Map<Id, VisibleNode<Id>> {
   )
 }
 
+// The visible nodes as they were given, with each group brought forward to just before the first
+// node inside it.
+pub fn Model.node_order(self) -> List<Id> {
+  visible = @nodes.filter(node => @is_visible(node.id))
+  Set.of(visible.flat_map(node => @lineage(node.id).reversed())).keys()
+}
+
+pub fn Model.position(self, id: Id) -> Int {
+  @nodes.find_where(node => node.id == id) else panic("no node {id}")
+}
+
 pub fn Model.bundles(self) -> Map<(Id, Id), Bundle<Id>> {
   traces = @traces()
   visible_paths = paths(traces.keys())

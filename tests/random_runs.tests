@@ -139,6 +139,11 @@ fn expect_agreement<Id: Key + Copy + Owned>(graph: Graph<Id>, model: Model<Id>) 
     expect node.parent is none or view.nodes[..at].any(earlier => earlier.id == node.parent)
   }
 
+  expect view.nodes.map(node => node.id) == model.node_order()
+  expect view.bundles
+    .map(bundle => (model.position(bundle.from), model.position(bundle.to)))
+    .is_sorted()
+
   for (from, to), edges in model.traces() { expect graph.trace(from, to) == edges }
   for node in model.nodes {
     expect graph.trace_inside(node.id) == model.inner_edges(node.id)
