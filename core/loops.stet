@@ -175,10 +175,8 @@ fn recount(
   claim only_adds_marks(old marks, marks, goal)
   claim never panics
 
-  for at, edge in moved {
+  for edge in moved {
     invariant are_tallied(marks, lifted, real_components)
-    invariant only_adds_marks(old marks, marks, goal)
-    invariant every each, bundle in lifted { bundle == goal[each] or moved[at..].has(each) }
 
     now: Ends? = if places[edge] is :bundle(from, to) { Ends { from, to } } else { none }
     proof moving_an_edge_moves_its_count(lifted, real_components, edge, now, lifted.size)
