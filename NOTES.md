@@ -4,11 +4,18 @@
 - **When does a loop exist "only because of folding"?** A view can have exponentially many loops, so
   they aren't listed, and each bundle is flagged instead. A loop is any round trip along bundles. It
   counts as real if some round trip along real edges uses an edge of each of its bundles, even with
-  detours between them.
+  detours between them. That has two results which you may not want. Here A, B and C are closed
+  groups, which hold a1, a2 and so on.
+  - With x → a1 → y → a2 → x, the loop x ⇄ A is `:real`, though the real trip has to leave A and go
+    through y. The alternative is to allow no detours, and call it `:folding_only`.
+  - With a1 ⇄ b1 and b2 ⇄ c1, both A ⇄ B and B ⇄ C are real, but their bundles are `:mixed`, since the
+    figure of eight A → B → C → B → A isn't. The alternative is to count only loops that repeat no
+    node, and call them `:real`, which could take far longer to work out.
 - **Can the edges change later?** The spec has them supplied first, and then only groups change. So
   the nodes and edges of a graph are fixed, and other ones need a new graph.
 - **Can an edge end at a group?** It's allowed, since a package can depend on another as a whole.
-  Such an edge belongs to the group itself, so a real loop doesn't pass from it to a member.
+  Such an edge belongs to the group itself, so a real loop doesn't pass from it to a member. So
+  with a1 → B and b1 → A, the loop A ⇄ B is `:folding_only`.
 
 ## Rules that must always hold
 1. Every real edge is counted exactly once, in a visible bundle or inside a closed group.

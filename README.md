@@ -56,8 +56,9 @@ demo/main.stet is a longer example. Build it with `stet build demo/main.stet -o 
 `tmp/demo`.
 
 ## Calls
-Ids are your own, of any type that can be a Map's key. A real edge is known by its position in the
-list that you gave, so keep its label or weight in a list of your own.
+Ids are your own, of any type that can be a Map's key and borrows nothing, so Text and not Str. A real
+edge is known by its position in the list that you gave, so keep its label or weight in a list of your
+own.
 
 | Call | What it does |
 |-|-|
@@ -76,8 +77,9 @@ A call that's refused fails with a `Problem`: `:unknown`, `:duplicate`, `:not_a_
 `:inside_itself`, with the id at fault. Apply an action's changes in order, and nothing in your
 picture will ever refer to a node that isn't there.
 
-A loop is a round trip along bundles. It's real if a round trip along real edges uses an edge of each
-of its bundles. A bundle's `loops` field describes the loops through it:
+A loop is a round trip along bundles, and may pass a node more than once. It's real if a round trip
+along real edges uses an edge of each of its bundles, even by way of other visible nodes. A bundle's
+`loops` field describes the loops through it:
 
 | Flag | Meaning |
 |-|-|
@@ -88,9 +90,13 @@ of its bundles. A bundle's `loops` field describes the loops through it:
 
 ## Speed
 An action visits only the nodes that it hides or shows differently, and their edges, though
-`open_only` looks at every node. If any bundle changed, the loop flags are then worked out again from
-all the visible bundles. Groups can nest to any depth. These times are from test/large.stet, whose
-edges are random:
+`open_only` looks at every node, and `move` at each group around its target. If any bundle changed,
+the loop flags are then worked out again from all the visible bundles, so to open many groups, use one
+`open_only`. The flags and `judge_loop` also take longer if thousands of separate real loops share a
+bundle: about 1 ms for 50,000.
+
+Groups can nest to any depth, and a graph's memory stays in proportion to its nodes and edges, however
+many actions it goes through. These times are from test/large.stet, whose edges are random:
 
 | Nodes and edges | `new` | Open every group | Close a small group, with all else open |
 |-|-|-|-|
@@ -132,11 +138,16 @@ These are only tested:
 - The order of an action's changes is safe to apply, and doesn't depend on history.
 - The view lists groups before their members, and otherwise keeps the nodes in the order given.
 - Each problem has the right message.
+- Memory doesn't build up over a long session (test/memory.stet), and a small action isn't slowed by
+  what's hidden around it (test/speed.stet).
 
 The tests also compare every call with a plain model, on random graphs of up to 80 nodes, and on
 smaller ones with text and record ids or invalid input. test/large.stet checks the changes and flags
-on graphs of up to 100,000 nodes. It prints times, but nothing fails if they get worse.
+on graphs of up to 100,000 nodes. It prints the table's times, but nothing fails if those get worse.
 
 `stet add` still says that the package has 18 unproved guards, and 4 loops that may not terminate,
 since that count leaves out most claims. Those guards are checked at run time, but the claims above
 show that they never fail, and that the loops end.
+
+Stet won't release a program that calls this package under `must not panic`. Write `claim never panics`
+in your own function instead, which it can prove, or use `must only panic explicitly`.
