@@ -5,7 +5,7 @@ import foldgraph { Edge, Graph, Node, Problem }
 import random
 import tasks
 
-// Several times what the largest graph here needs.
+// The largest graph here needs about two thirds of this.
 const memory_limit = 8 << 20
 
 const stop_count = 400
