@@ -27,8 +27,12 @@ pub type Kind = folding.Kind
 // A leaf or a group, with the group that directly holds it.
 pub data Node<Id> { id: Id, parent: Id? = none, kind: Kind = :leaf }
 
-// A real edge. It's known by its position in the list that the graph was made from.
+// A real edge.
 pub data Edge<Id> { from: Id, to: Id }
+
+// A real edge, with the number that it's known by. Those that a graph is made with are numbered by
+// their positions.
+pub data NumberedEdge<Id> { number: Size, edge: Edge<Id> }
 
 // A node that no closed group hides. Only a closed group has inner edges, which are the real edges
 // with both ends in it.
@@ -76,10 +80,12 @@ Problem<Id: Shown> is Shown {
   }
 }
 
-// Inside, a node is known by its number, which is its position in `ids`.
+// Inside, a node is known by its number, which is its position in `ids`. An edge is known by its
+// position too, and `edge_numbers` has what the caller knows it by.
 pub type Graph<Id: Key + Copy + Owned> {
   ids: List<Id>,
   numbers: Map<Id, Size>,
+  edge_numbers: List<Size>,
   lifting: Lifting,
   reporter: Reporter,
 }
@@ -87,14 +93,21 @@ pub type Graph<Id: Key + Copy + Owned> {
   claim @ids.size == @lifting.folding.kinds.size
   claim every number, id in @ids { @numbers.get(id) == number }
   claim every id, number in @numbers { number < @ids.size and @ids[number] == id }
+  claim @edge_numbers.size == @lifting.edges.size and is_rising(@edge_numbers)
   // No action changes which nodes and real edges there are.
-  claim every method { @ids == old @ids and @lifting.edges == old @lifting.edges }
+  claim every method {
+    @ids == old @ids and @lifting.edges == old @lifting.edges and @edge_numbers == old @edge_numbers
+  }
 
 // The nodes can be in any order. Edges may repeat, and may end at groups.
 pub fn Graph.new(nodes: [Node<Id>], edges: [Edge<Id>]) -> Graph<Id> fails Problem<Id> {
   claim never panics
   claim terminates
   claim if succeeds { result.nodes() == nodes and result.real_edges() == edges }
+  claim if succeeds {
+    every at, each in result.edges() { each.number == at }
+  }
+
   claim if fails problem { has_problem(nodes, edges, problem) }
   claim if succeeds {
     every problem: Problem<Id> { not has_problem(nodes, edges, problem) }
@@ -125,6 +138,7 @@ pub fn Graph.new(nodes: [Node<Id>], edges: [Edge<Id>]) -> Graph<Id> fails Proble
   Graph {
     ids: nodes.map(node => node.id),
     numbers,
+    edge_numbers: List.filled_by(edges.size, at => at),
     reporter: Reporter.new(lifted),
     lifting: lifted,
   }
@@ -349,7 +363,7 @@ fn Graph.changes(self, report: Report) -> List<Change<Id>> {
   bundles_removed + nodes_removed + nodes_updated + nodes_added + bundles_updated + bundles_added
 }
 
-// The positions of a bundle's real edges, in rising order. It's empty if there's no such bundle.
+// The numbers of a bundle's real edges, in rising order. It's empty if there's no such bundle.
 pub fn Graph.trace(self, from: read Id, to: read Id) -> List<Size> fails Problem<Id> {
   claim never panics
   claim terminates
@@ -359,14 +373,15 @@ pub fn Graph.trace(self, from: read Id, to: read Id) -> List<Size> fails Problem
   }
 
   claim if succeeds {
-    lists_in_order(result, @real_edges(), edge => @is_in_bundle(edge, from, to))
+    is_rising(result)
+      and every number: Size { result.has(number) == @is_behind_bundle(number, from, to) }
   }
 
   proof @covers_are_right()
-  @lifting.ledger.edges_in(:bundle(number_of(@numbers, from), number_of(@numbers, to)))
+  @edges_in(:bundle(number_of(@numbers, from), number_of(@numbers, to)))
 }
 
-// The positions of a visible closed group's inner edges, in rising order. It's empty for any other
+// The numbers of a visible closed group's inner edges, in rising order. It's empty for any other
 // node.
 pub fn Graph.trace_inside(self, group: read Id) -> List<Size> fails Problem<Id> {
   claim never panics
@@ -374,11 +389,12 @@ pub fn Graph.trace_inside(self, group: read Id) -> List<Size> fails Problem<Id> 
   claim succeeds == @numbers.has(group)
   claim if fails problem { problem == :unknown(group) }
   claim if succeeds {
-    lists_in_order(result, @real_edges(), edge => @is_inside(edge, group))
+    is_rising(result)
+      and every number: Size { result.has(number) == @is_behind_group(number, group) }
   }
 
   proof @covers_are_right()
-  @lifting.ledger.edges_in(:inside(number_of(@numbers, group)))
+  @edges_in(:inside(number_of(@numbers, group)))
 }
 
 // Says whether the loop through these visible nodes, and back to the first, is `:real` or
@@ -429,12 +445,31 @@ pub fn Graph.node(self, id: read Id) -> Node<Id> fails Problem<Id> {
   @node_at(number_of(@numbers, id))
 }
 
-// All the nodes as they are now. With the same edges, `Graph.new` makes this graph again from them.
+// All the nodes as they are now. With its edges, `Graph.new` makes this view again from them.
 pub fn Graph.nodes(self) -> List<Node<Id>> {
   claim never panics
   claim terminates
 
   List.filled_by(@ids.size, node => @node_at(node))
+}
+
+// All the real edges, by rising number.
+pub fn Graph.edges(self) -> List<NumberedEdge<Id>> {
+  claim never panics
+  claim terminates
+  claim result.map(each => each.edge) == @real_edges()
+  claim result.map(each => each.number) == @edge_numbers
+
+  List.filled_by(@edge_numbers.size, at => {
+    Ends { from, to } = @lifting.edges[at]
+    NumberedEdge { number: @edge_numbers[at], edge: Edge { from: @ids[from], to: @ids[to] } }
+  })
+}
+
+fn Graph.edges_in(self, place: ledger.Place) -> List<Size> {
+  var edges = @lifting.ledger.edges_in(place)
+  for edit edge in edges { edge = @edge_numbers[edge] }
+  edges
 }
 
 fn Graph.node_at(self, node: Size) -> Node<Id> {
@@ -566,9 +601,9 @@ pub proof fn Graph.view_ignores_history(self, other: Graph<Id>) {
   }
 }
 
-// The same nodes and real edges are behind those, too.
+// If their edges have the same numbers, the same nodes and real edges are behind those, too.
 pub proof fn Graph.traces_ignore_history(self, other: Graph<Id>) {
-  require @nodes() == other.nodes(), @real_edges() == other.real_edges()
+  require @nodes() == other.nodes(), @edges() == other.edges()
   claim every id in @ids { @shown_as(id) == other.shown_as(id) }
   claim every id in @ids {
     every edge: Size {
@@ -654,6 +689,17 @@ pub spec fn Graph.is_inside(self, edge: Edge<Id>, group: Id) -> Bool {
 
 pub spec fn Graph.is_in_bundle(self, edge: Edge<Id>, from: Id, to: Id) -> Bool {
   @is_shown_as(edge.from, from) and @is_shown_as(edge.to, to) and not @is_inside(edge, from)
+}
+
+// Whether the edge with this number is one of a closed group's inner edges.
+pub spec fn Graph.is_behind_group(self, number: Size, group: Id) -> Bool {
+  any at, edge in @real_edges() { @edge_numbers[at] == number and @is_inside(edge, group) }
+}
+
+pub spec fn Graph.is_behind_bundle(self, number: Size, from: Id, to: Id) -> Bool {
+  any at, edge in @real_edges() {
+    @edge_numbers[at] == number and @is_in_bundle(edge, from, to)
+  }
 }
 
 pub spec fn Graph.has_bundle(self, from: Id, to: Id) -> Bool {
@@ -786,15 +832,10 @@ pub spec fn bundles_after<Id: Equal + Copy + Owned>(
   }
 }
 
-// Whether these are the positions of just the items that match, in rising order.
-pub spec fn lists_in_order<T: Exact>(
-  positions: [Size],
-  items: [T],
-  matches: fn(T) -> Bool,
-) -> Bool {
-  (every at in positions { at < items.size })
-    and (every i in 1..positions.size { positions[i - 1] < positions[i] })
-    and every at, item in items { positions.has(at) == matches(item) }
+pub spec fn is_rising(numbers: [Size]) -> Bool {
+  every j in 0..numbers.size {
+    every i in 0..j { numbers[i] < numbers[j] }
+  }
 }
 
 pub spec fn Graph.nodes_with_kind(self, group: Id, kind: Kind) -> [Node<Id>] {

@@ -40,6 +40,10 @@ pub fn picture(graph: Graph<Text>) -> Text {
   (view.nodes.map(node_text) + view.bundles.map(bundle_text)).join(" ")
 }
 
+pub fn edge_list(graph: Graph<Text>) -> Text {
+  graph.edges().map(each => "{each.number}:{each.edge.from}>{each.edge.to}").join(" ")
+}
+
 pub fn summary(changes: [Change<Text>]) -> Text {
   changes
     .map(change => match change {

@@ -1,5 +1,5 @@
 import foldgraph { Graph, Node, Problem }
-import ./sample { edges, picture, sample }
+import ./sample { edge_list, edges, picture, sample }
 
 test "edges are bundled between closed groups, and counted inside them" {
   graph = sample()
@@ -7,6 +7,12 @@ test "edges are bundled between closed groups, and counted inside them" {
   expect graph.trace("ui", "core") == [0, 1] and graph.trace("core", "ui") == []
   expect graph.trace_inside("core") == [2] and graph.trace_inside("store") == []
   expect graph.shown_as("disk") == "core"
+}
+
+test "a graph's edges are listed with their positions as numbers, however it's folded" {
+  var graph = sample()
+  graph.move("store", "ui")
+  expect edge_list(graph) == "0:page>logic 1:menu>disk 2:logic>disk 3:page>menu"
 }
 
 test "opening a group splits its bundles, and closing it joins them again" {
