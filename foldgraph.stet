@@ -2,10 +2,12 @@
 //
 // Give `Graph.new` your nodes, groups and edges, and draw its `view`. Then open, close or move
 // groups. Each real edge is lifted to the visible nodes that stand for its ends, and edges that
-// coincide there are one bundle. Each action returns just what it changed in the view.
+// coincide there are one bundle. Each action returns just what it changed in the view. To add
+// and remove nodes and edges, `apply` a batch of edits.
 
 pub module
 
+part batch/draft, batch/differences
 part proofs/foldgraph, proofs/input, proofs/flags, proofs/changes, proofs/pictures
 
 import ./core/folding { Folding, cover_is_outermost, visible_group_covers }
@@ -31,7 +33,7 @@ pub data Node<Id> { id: Id, parent: Id? = none, kind: Kind = :leaf }
 pub data Edge<Id> { from: Id, to: Id }
 
 // A real edge, with the number that it's known by. Those that a graph is made with are numbered by
-// their positions.
+// their positions, and each that's added gets the next number that the graph has never used.
 pub data NumberedEdge<Id> { number: Size, edge: Edge<Id> }
 
 // A node that no closed group hides. Only a closed group has inner edges, which are the real edges
@@ -53,9 +55,10 @@ pub data Bundle<Id> { from: Id, to: Id, edge_count: Size, loops: LoopFlag }
 // before its members. Bundles are in the order that their ends were given.
 pub data View<Id> { nodes: List<VisibleNode<Id>>, bundles: List<Bundle<Id>> }
 
-// One difference between the views before and after an action. An action's changes come in the
-// order of these cases, with members removed before their group and added after it. So if you apply
-// them in turn, nothing ever refers to a node that isn't there.
+// One difference between the views before and after an action. If you apply an action's changes in
+// turn, nothing ever refers to a node that isn't there, and no group is inside itself. Except for a
+// batch's, they come in the order of these cases, with members removed before their group and added
+// after it.
 //
 // An update is also reported if other real edges are now behind it, even if there are as many.
 pub type Change<Id> =
@@ -80,12 +83,39 @@ Problem<Id: Shown> is Shown {
   }
 }
 
+// One step of a batch.
+pub type Edit<Id> = add_edge(Edge<Id>) | remove_edge(Int)
+
+// What a batch did. The edges are given by number, in rising order. One that the batch both added
+// and removed is in both lists.
+pub data Outcome<Id> {
+  changes: List<Change<Id>>,
+  added_edges: List<Size>,
+  removed_edges: List<Size>,
+}
+
+// Why a batch was refused, with the position of its first edit that couldn't be done.
+pub data Refusal<Id> { position: Size, problem: EditProblem<Id> }
+
+// This isn't a case of Problem, since no other call can be refused over an edge.
+pub type EditProblem<Id> = node(Problem<Id>) | unknown_edge(Int)
+
+Refusal<Id: Shown> is Shown {
+  fn text(self) -> Text {
+    match @problem {
+      :node(problem) => "edit {@position}: {problem}"
+      :unknown_edge(number) => "edit {@position}: there's no edge {number}"
+    }
+  }
+}
+
 // Inside, a node is known by its number, which is its position in `ids`. An edge is known by its
 // position too, and `edge_numbers` has what the caller knows it by.
 pub type Graph<Id: Key + Copy + Owned> {
   ids: List<Id>,
   numbers: Map<Id, Size>,
   edge_numbers: List<Size>,
+  next_edge_number: Size,
   lifting: Lifting,
   reporter: Reporter,
 }
@@ -94,9 +124,13 @@ pub type Graph<Id: Key + Copy + Owned> {
   claim every number, id in @ids { @numbers.get(id) == number }
   claim every id, number in @numbers { number < @ids.size and @ids[number] == id }
   claim @edge_numbers.size == @lifting.edges.size and is_rising(@edge_numbers)
-  // No action changes which nodes and real edges there are.
-  claim every method {
-    @ids == old @ids and @lifting.edges == old @lifting.edges and @edge_numbers == old @edge_numbers
+  claim every number in @edge_numbers { number < @next_edge_number }
+  // Only a batch changes which nodes and real edges there are.
+  claim every method except [apply] {
+    @ids == old @ids
+      and @lifting.edges == old @lifting.edges
+      and @edge_numbers == old @edge_numbers
+      and @next_edge_number == old @next_edge_number
   }
 
 // The nodes can be in any order. Edges may repeat, and may end at groups.
@@ -139,6 +173,7 @@ pub fn Graph.new(nodes: [Node<Id>], edges: [Edge<Id>]) -> Graph<Id> fails Proble
     ids: nodes.map(node => node.id),
     numbers,
     edge_numbers: List.filled_by(edges.size, at => at),
+    next_edge_number: edges.size,
     reporter: Reporter.new(lifted),
     lifting: lifted,
   }
@@ -310,6 +345,25 @@ pub fn Graph.move(edit self, node: read Id, into: Id?) -> ignorable List<Change<
   report = @reporter.report(@lifting, touched)
   proof @report_is_due(report, old self)
   @changes(report)
+}
+
+// Does some edits in order, as one action, or else none of them. However few they are, this takes
+// about as long as making the graph and viewing it, so send all that you have in one batch.
+pub fn Graph.apply(edit self, batch: [Edit<Id>]) -> ignorable Outcome<Id> fails Refusal<Id> {
+  var draft = Draft.of(self)
+  for position, step in batch {
+    draft.apply(step) catch problem { fail Refusal { position, problem } }
+  }
+
+  edited = draft.finish()
+  outcome = Outcome {
+    changes: edited.changes_since(self),
+    added_edges: draft.edge_numbers[@edge_numbers.size..],
+    removed_edges: draft.removed_edges(),
+  }
+
+  self = edited
+  outcome
 }
 
 fn Graph.set_kind(edit self, group: read Id, kind: Kind) -> List<Change<Id>> fails Problem<Id> {

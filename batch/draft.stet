@@ -1,0 +1,84 @@
+// A batch is worked out on a draft, so that a refused one leaves the graph as it was. No edit takes
+// a time that depends on the size of the graph, since a draft has no view to keep up.
+
+part of foldgraph
+
+// Whatever is removed keeps its position until the batch ends, so that nothing else has to move.
+type Draft<Id: Key + Copy + Owned> {
+  ids: List<Id>,
+  numbers: Map<Id, Size>,
+  kinds: List<Kind>,
+  forest: Forest,
+  edges: List<Ends?>,
+  edge_numbers: List<Size>,
+  next_edge_number: Size,
+}
+
+fn Draft.of(graph: Graph<Id>) -> Draft<Id> {
+  Draft {
+    ids: graph.ids,
+    numbers: graph.numbers,
+    kinds: graph.lifting.folding.kinds,
+    forest: graph.lifting.folding.forest,
+    edges: graph.lifting.edges.map(ends => ends),
+    edge_numbers: graph.edge_numbers,
+    next_edge_number: graph.next_edge_number,
+  }
+}
+
+fn Draft.apply(edit self, step: Edit<Id>) fails EditProblem<Id> {
+  match step {
+    :add_edge(edge) => @add_edge(edge)
+    :remove_edge(number) => if not @remove_edge(number) {
+      fail EditProblem<Id>.unknown_edge(number)
+    }
+  } catch Problem(problem) {
+    fail :node(problem)
+  }
+}
+
+fn Draft.add_edge(edit self, edge: Edge<Id>) fails Problem<Id> {
+  @edges.push(Ends { from: number_of(@numbers, edge.from), to: number_of(@numbers, edge.to) })
+  @edge_numbers.push(@next_edge_number)
+  @next_edge_number = Size.of(@next_edge_number + 1) else edge_numbers_ran_out()
+}
+
+// Returns false if there's no such edge.
+fn Draft.remove_edge(edit self, number: Int) -> Bool {
+  at = @edge_numbers.partition_point(each => each < number)
+  if @edge_numbers.get(at) != number or @ends_at(at) is none { return false }
+  @edges[at] = none
+  true
+}
+
+// An edge's ends, unless it has been removed.
+fn Draft.ends_at(self, at: Size) -> Ends? { @edges[at] }
+
+// Makes a graph afresh from what's left.
+fn Draft.finish(self) -> Graph<Id> {
+  nodes = List.filled_by(@ids.size, node => Node {
+    id: @ids[node],
+    parent: @forest.parents[node].map(group => @ids[group]),
+    kind: @kinds[node],
+  })
+
+  kept = List<Size>.filled_by(@edges.size, at => at).filter(at => @ends_at(at) is not none)
+  edges = kept.map(at => {
+    Ends { from, to } = @ends_at(at) else never
+    Edge { from: @ids[from], to: @ids[to] }
+  })
+
+  var graph = Graph.new(nodes, edges) catch _ { never }
+  graph.edge_numbers = kept.map(at => @edge_numbers[at])
+  graph.next_edge_number = @next_edge_number
+  graph
+}
+
+fn Draft.removed_edges(self) -> List<Size> {
+  List<Size>
+    .filled_by(@edges.size, at => at)
+    .filter_map(at => if @ends_at(at) is none { @edge_numbers[at] } else { none })
+}
+
+// A number can't be used again, and there are 2^56 of them.
+fn edge_numbers_ran_out() -> never { panic("this graph has used every edge number") }

@@ -1,0 +1,63 @@
+import foldgraph { Edge, Edit, Graph, Node, Outcome, Refusal }
+import ./sample { edge_list, edges, picture, summary }
+
+fn shop() -> Graph<Text> {
+  nodes: List<Node<Text>> = [
+    Node { id: "web", kind: :closed },
+    Node { id: "cart", parent: "web" },
+    Node { id: "receipt", parent: "web" },
+    Node { id: "orders" },
+  ]
+
+  Graph.new(nodes, edges([("cart", "orders"), ("orders", "receipt")]))
+}
+
+fn link(from: Str, to: Str) -> Edit<Text> { :add_edge(Edge { from, to }) }
+
+// A batch's changes, and then the edges that it added and removed.
+fn told(outcome: Outcome<Text>) -> Text {
+  "{summary(outcome.changes)} {outcome.added_edges} {outcome.removed_edges}".trim()
+}
+
+test "a hidden edge makes a loop real, until it's removed" {
+  var graph = shop()
+  expect told(graph.apply([link("receipt", "cart")]))
+    == "~web[1] ~web>orders:1(real) ~orders>web:1(real) [2] []"
+  expect told(graph.apply([:remove_edge(2)]))
+    == "~web[0] ~web>orders:1(folding_only) ~orders>web:1(folding_only) [] [2]"
+}
+
+test "an edge that's removed and added again is another edge" {
+  var graph = shop()
+  expect told(graph.apply([:remove_edge(0), link("cart", "orders")]))
+    == "~web>orders:1(folding_only) [2] [0]"
+  expect graph.trace("web", "orders") == [2]
+  expect edge_list(graph) == "1:orders>receipt 2:cart>orders"
+
+  fresh = Graph.new(graph.nodes(), graph.edges().map(each => each.edge))
+  expect edge_list(fresh) == "0:orders>receipt 1:cart>orders"
+}
+
+test "a closed group is updated when its inner edges are swapped for as many others" {
+  var graph = shop()
+  graph.apply([link("cart", "receipt")])
+  expect told(graph.apply([:remove_edge(2), link("cart", "receipt")])) == "~web[1] [3] [2]"
+  expect graph.trace_inside("web") == [3]
+}
+
+test "an edge that the graph doesn't have can't be removed" {
+  var graph = shop()
+  number = each(-1, 2, Int.min_value(), Int.max_value())
+  expect graph.apply([:remove_edge(number)]) fails refusal
+    and refusal == Refusal { position: 0, problem: :unknown_edge(number) }
+}
+
+test "a refusal has a message" {
+  refusals: List<Refusal<Int>> = [
+    Refusal { position: 0, problem: :node(:unknown(7)) },
+    Refusal { position: 3, problem: :unknown_edge(8) },
+  ]
+
+  expect refusals.map(refusal => "{refusal}")
+    == ["edit 0: there's no node 7", "edit 3: there's no edge 8"]
+}
