@@ -51,8 +51,8 @@ pub type LoopFlag = loops.LoopFlag
 // The real edges that are shown as running from one visible node to another.
 pub data Bundle<Id> { from: Id, to: Id, edge_count: Size, loops: LoopFlag }
 
-// Nodes are in the order that they were given, except that a group is brought forward to come
-// before its members. Bundles are in the order that their ends were given.
+// Nodes are in the order that they were given or added, except that a group is brought forward to
+// come before its members. Bundles are in the order that their ends were given or added.
 pub data View<Id> { nodes: List<VisibleNode<Id>>, bundles: List<Bundle<Id>> }
 
 // One difference between the views before and after an action. If you apply an action's changes in
@@ -83,8 +83,9 @@ Problem<Id: Shown> is Shown {
   }
 }
 
-// One step of a batch.
-pub type Edit<Id> = add_edge(Edge<Id>) | remove_edge(Int)
+// One step of a batch. A node that's added goes last in the order of nodes. One that's removed
+// takes all that's inside it, and every edge that has an end at any of them.
+pub type Edit<Id> = add_node(Node<Id>) | remove_node(Id) | add_edge(Edge<Id>) | remove_edge(Int)
 
 // What a batch did. The edges are given by number, in rising order. One that the batch both added
 // and removed is in both lists.

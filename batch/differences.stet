@@ -4,21 +4,38 @@
 part of foldgraph
 
 // The changes that take an earlier graph's view to this one's, in an order that's safe to apply.
+// - Groups that are open now are put in place from the outside in, so each goes into one that's
+//   there, and whose own groups won't change again. New nodes come along with them.
+// - The other old nodes are then taken from the inside out, so each has lost its members before it
+//   closes, becomes a leaf or goes.
 fn Graph.changes_since(self, before: Graph<Id>) -> List<Change<Id>> {
   was = before.view()
   now = @view()
+  outside_in = now.nodes.map(node => node.id).filter(id => @changes_early(before, id))
+  inside_out =
+    was.nodes.map(node => node.id).filter(id => not @changes_early(before, id)).reversed()
   was.bundles.filter_map(bundle => @bundle_removal(bundle))
-    + now.nodes.filter_map(node => @node_change(before, node.id))
+    + (outside_in + inside_out).filter_map(id => @node_change(before, id))
     + now.bundles.filter_map(bundle => @bundle_change(before, bundle))
 }
 
+fn Graph.changes_early(self, before: Graph<Id>, id: read Id) -> Bool {
+  @visible_number(id) is some(node)
+    and (@lifting.folding.kinds[node] is :open or before.visible_number(id) is none)
+}
+
 fn Graph.node_change(self, before: Graph<Id>, id: read Id) -> Change<Id>? {
-  was = try before.visible_number(id)
-  now = try @visible_number(id)
-  node = @visible_node(now)
-  is_same =
-    node == before.visible_node(was) and @edges_in(:inside(now)) == before.edges_in(:inside(was))
-  if is_same { none } else { :node_updated(node) }
+  match (before.visible_number(id), @visible_number(id)) {
+    (none, none) => none
+    (some(_), none) => :node_removed(id)
+    (none, some(now)) => :node_added(@visible_node(now))
+    (some(was), some(now)) => {
+      node = @visible_node(now)
+      is_same = node == before.visible_node(was)
+        and @edges_in(:inside(now)) == before.edges_in(:inside(was))
+      if is_same { none } else { :node_updated(node) }
+    }
+  }
 }
 
 // What has become of a bundle of the earlier view, if it has gone.

@@ -6,9 +6,11 @@ part of foldgraph
 // Whatever is removed keeps its position until the batch ends, so that nothing else has to move.
 type Draft<Id: Key + Copy + Owned> {
   ids: List<Id>,
+  // This has only the nodes that are still there.
   numbers: Map<Id, Size>,
   kinds: List<Kind>,
   forest: Forest,
+  is_removed: List<Bool>,
   edges: List<Ends?>,
   edge_numbers: List<Size>,
   next_edge_number: Size,
@@ -20,6 +22,7 @@ fn Draft.of(graph: Graph<Id>) -> Draft<Id> {
     numbers: graph.numbers,
     kinds: graph.lifting.folding.kinds,
     forest: graph.lifting.folding.forest,
+    is_removed: List.filled(graph.ids.size, false),
     edges: graph.lifting.edges.map(ends => ends),
     edge_numbers: graph.edge_numbers,
     next_edge_number: graph.next_edge_number,
@@ -28,12 +31,34 @@ fn Draft.of(graph: Graph<Id>) -> Draft<Id> {
 
 fn Draft.apply(edit self, step: Edit<Id>) fails EditProblem<Id> {
   match step {
+    :add_node(node) => @add_node(node)
+    :remove_node(id) => @remove_node(id)
     :add_edge(edge) => @add_edge(edge)
     :remove_edge(number) => if not @remove_edge(number) {
       fail EditProblem<Id>.unknown_edge(number)
     }
   } catch Problem(problem) {
     fail :node(problem)
+  }
+}
+
+fn Draft.add_node(edit self, node: Node<Id>) fails Problem<Id> {
+  if @numbers.has(node.id) { fail :duplicate(node.id) }
+  @forest.push(parent_number(@numbers, @kinds, node.parent))
+  @numbers[node.id] = @ids.size
+  @ids.push(node.id)
+  @kinds.push(node.kind)
+  @is_removed.push(false)
+}
+
+fn Draft.remove_node(edit self, id: read Id) fails Problem<Id> {
+  number = number_of(@numbers, id)
+
+  // Once it's out of its group, removing that won't visit these nodes again.
+  @forest.move(number, none) catch _ { never }
+  for node in @forest.all_within(number) {
+    @is_removed[node] = true
+    @numbers.swap_remove(@ids[node])
   }
 }
 
@@ -51,17 +76,24 @@ fn Draft.remove_edge(edit self, number: Int) -> Bool {
   true
 }
 
-// An edge's ends, unless it has been removed.
-fn Draft.ends_at(self, at: Size) -> Ends? { @edges[at] }
+// An edge's ends, unless it has been removed, by itself or with a node.
+fn Draft.ends_at(self, at: Size) -> Ends? {
+  ends = try @edges[at]
+  if @is_removed[ends.from] or @is_removed[ends.to] { none } else { ends }
+}
 
-// Makes a graph afresh from what's left.
-fn Draft.finish(self) -> Graph<Id> {
-  nodes = List.filled_by(@ids.size, node => Node {
+fn Draft.node_at(self, node: Size) -> Node<Id>? {
+  if @is_removed[node] { return none }
+  Node {
     id: @ids[node],
     parent: @forest.parents[node].map(group => @ids[group]),
     kind: @kinds[node],
-  })
+  }
+}
 
+// Makes a graph afresh from what's left.
+fn Draft.finish(self) -> Graph<Id> {
+  nodes = List<Size>.filled_by(@ids.size, node => node).filter_map(node => @node_at(node))
   kept = List<Size>.filled_by(@edges.size, at => at).filter(at => @ends_at(at) is not none)
   edges = kept.map(at => {
     Ends { from, to } = @ends_at(at) else never

@@ -79,6 +79,18 @@ pub spec fn Forest.rank(self, node: Int) -> Int {
   @ranks.get(node)?.value else 0
 }
 
+// Adds the next node, directly inside a group or at the top.
+pub fn Forest.push(edit self, parent: Size?) {
+  require parent is not some(group) or group < @parents.size
+  claim @parents == old @parents + [parent]
+
+  spec rank = if parent is some(group) { @rank(group) + 1 } else { 0 }
+  @ranks = proof_only(@ranks + [Rank { value: rank }])
+  if parent is some(group) { @children[group].add(@parents.size) }
+  @children.push(LeanSet.new())
+  @parents.push(parent)
+}
+
 // Puts node, with all that it holds, directly inside a group, or at the top if there's none.
 pub fn Forest.move(edit self, node: Size, into: Size?) fails InsideItself {
   require node < @parents.size, into is not some(group) or group < @parents.size
@@ -98,6 +110,19 @@ pub fn Forest.move(edit self, node: Size, into: Size?) fails InsideItself {
   if @parents[node] is some(group) { @children[group].remove(node) }
   if into is some(group) { @children[group].add(node) }
   @parents[node] = into
+}
+
+// A node and all that's inside it, at any depth.
+pub fn Forest.all_within(self, group: Size) -> Set<Size> {
+  require group < @parents.size
+
+  var found = Set<Size>.of([group]), at = 0
+  while at < found.size {
+    found.add_all(@children[found.key_at(at)].items)
+    at += 1
+  }
+
+  found
 }
 
 // All the nodes, each before the groups that it's inside.

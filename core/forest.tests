@@ -18,6 +18,13 @@ test "a group can move into one that has left it" {
   expect forest.parents == [1, none]
 }
 
+test "a new node is within each group around it" {
+  var forest = Forest.new([none, 0, none])
+  forest.push(1)
+  forest.push(none)
+  expect forest.all_within(0) == Set.of([0, 1, 3]) and forest.all_within(4) == Set.of([4])
+}
+
 // Whether the walk up from a node comes back to it.
 fn comes_back(parents: [Size?], node: Size) -> Bool {
   var at = node

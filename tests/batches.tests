@@ -1,4 +1,4 @@
-import foldgraph { Edge, Edit, Graph, Node, Outcome, Refusal }
+import foldgraph { Edge, Edit, Graph, Kind, Node, Outcome, Refusal }
 import ./sample { edge_list, edges, picture, summary }
 
 fn shop() -> Graph<Text> {
@@ -13,6 +13,10 @@ fn shop() -> Graph<Text> {
 }
 
 fn link(from: Str, to: Str) -> Edit<Text> { :add_edge(Edge { from, to }) }
+
+fn add(id: Str, kind: Kind, parent: Text? = none) -> Edit<Text> {
+  :add_node(Node { id, parent, kind })
+}
 
 // A batch's changes, and then the edges that it added and removed.
 fn told(outcome: Outcome<Text>) -> Text {
@@ -43,6 +47,52 @@ test "a closed group is updated when its inner edges are swapped for as many oth
   graph.apply([link("cart", "receipt")])
   expect told(graph.apply([:remove_edge(2), link("cart", "receipt")])) == "~web[1] [3] [2]"
   expect graph.trace_inside("web") == [3]
+}
+
+test "a group goes with its members and their edges, whose numbers aren't used again" {
+  var graph = shop()
+  expect told(graph.apply([:remove_node("web")])) == "-web>orders -orders>web -web [] [0, 1]"
+  expect graph.node("cart") fails :unknown("cart")
+  expect told(graph.apply([link("orders", "orders")])) == "+orders>orders:1(real) [2] []"
+}
+
+test "a node that's removed and added again is updated, and goes last" {
+  var graph = shop()
+  expect told(graph.apply([:remove_node("web"), add("web", :leaf), link("web", "orders")]))
+    == "-orders>web ~web ~web>orders:1 [2] [0, 1]"
+  expect picture(graph) == "orders web web>orders:1"
+}
+
+test "a node that comes back as it was isn't reported, and outlasts its first group" {
+  var graph = shop()
+  graph.apply([add("pay", :leaf)])
+  expect told(graph.apply([:remove_node("pay"), add("pay", :leaf)])) == "[] []"
+  graph.apply([:remove_node("cart"), add("cart", :leaf), :remove_node("web")])
+  expect picture(graph) == "orders pay cart"
+}
+
+test "a graph can be emptied, and built up from nothing" {
+  var graph = shop()
+  graph.apply([:remove_node("web"), :remove_node("orders")])
+  expect graph.nodes() == [] and graph.edges() == []
+  expect told(graph.apply([add("A", :open), add("a", :leaf, "A"), link("a", "A")]))
+    == "+A +a +a>A:1 [2] []"
+}
+
+test "an edge that went with a node can't be removed" {
+  var graph = shop()
+  expect graph.apply([:remove_node("cart"), add("cart", :leaf), :remove_edge(0)]) fails Refusal {
+    position: 2,
+    problem: :unknown_edge(0),
+  }
+}
+
+test "a node can't be added inside itself" {
+  var graph = shop()
+  expect graph.apply([add("A", :open, "A")]) fails Refusal {
+    position: 0,
+    problem: :node(:unknown("A")),
+  }
 }
 
 test "an edge that the graph doesn't have can't be removed" {
