@@ -85,7 +85,14 @@ Problem<Id: Shown> is Shown {
 
 // One step of a batch. A node that's added goes last in the order of nodes. One that's removed
 // takes all that's inside it, and every edge that has an end at any of them.
-pub type Edit<Id> = add_node(Node<Id>) | remove_node(Id) | add_edge(Edge<Id>) | remove_edge(Int)
+pub type Edit<Id> =
+  | add_node(Node<Id>)
+  | remove_node(Id)
+  | add_edge(Edge<Id>)
+  | remove_edge(Int)
+  | open(Id)
+  | close(Id)
+  | move(Id, Id?)
 
 // What a batch did. The edges are given by number, in rising order. One that the batch both added
 // and removed is in both lists.

@@ -1,5 +1,5 @@
-// A batch is worked out on a draft, so that a refused one leaves the graph as it was. No edit takes
-// a time that depends on the size of the graph, since a draft has no view to keep up.
+// A batch is worked out on a draft, so that a refused one leaves the graph as it was. A draft has
+// no view to keep up, which keeps its edits cheap.
 
 part of foldgraph
 
@@ -37,6 +37,9 @@ fn Draft.apply(edit self, step: Edit<Id>) fails EditProblem<Id> {
     :remove_edge(number) => if not @remove_edge(number) {
       fail EditProblem<Id>.unknown_edge(number)
     }
+    :open(group) => @set_kind(group, :open)
+    :close(group) => @set_kind(group, :closed)
+    :move(node, into) => @move(node, into)
   } catch Problem(problem) {
     fail :node(problem)
   }
@@ -74,6 +77,17 @@ fn Draft.remove_edge(edit self, number: Int) -> Bool {
   if @edge_numbers.get(at) != number or @ends_at(at) is none { return false }
   @edges[at] = none
   true
+}
+
+fn Draft.set_kind(edit self, group: read Id, kind: Kind) fails Problem<Id> {
+  number = group_number(@numbers, @kinds, group)
+  @kinds[number] = kind
+}
+
+fn Draft.move(edit self, node: read Id, into: Id?) fails Problem<Id> {
+  number = number_of(@numbers, node)
+  parent = parent_number(@numbers, @kinds, into)
+  @forest.move(number, parent) catch _ { fail :inside_itself(node) }
 }
 
 // An edge's ends, unless it has been removed, by itself or with a node.

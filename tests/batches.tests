@@ -1,4 +1,4 @@
-import foldgraph { Edge, Edit, Graph, Kind, Node, Outcome, Refusal }
+import foldgraph { Edge, Edit, EditProblem, Graph, Kind, Node, Outcome, Refusal }
 import ./sample { edge_list, edges, picture, summary }
 
 fn shop() -> Graph<Text> {
@@ -93,6 +93,76 @@ test "a node can't be added inside itself" {
     position: 0,
     problem: :node(:unknown("A")),
   }
+}
+
+test "a group is added before a node moves in, and removed after it has moved out" {
+  var graph = shop()
+  expect told(graph.apply([add("back", :open), :move("orders", "back")])) == "+back ~orders [] []"
+  expect told(graph.apply([:move("orders", none), :remove_node("back")])) == "~orders -back [] []"
+}
+
+test "two groups change places without either being inside itself" {
+  var graph =
+    Graph<Text>.new([Node { id: "A", kind: :open }, Node { id: "B", parent: "A", kind: :open }], [])
+  expect told(graph.apply([:move("B", none), :move("A", "B")])) == "~B ~A [] []"
+}
+
+test "that holds too when a group between them doesn't change" {
+  var graph = Graph<Text>.new([], [])
+  graph.apply([add("A", :open), add("B", :open, "A"), add("C", :open, "B")])
+  expect told(graph.apply([:move("B", none), :move("A", "C")])) == "~B ~A [] []"
+}
+
+test "what came and went within a batch isn't reported, but uses up its numbers" {
+  var graph = shop()
+  expect told(graph.apply([])) == "[] []"
+  outcome = graph.apply([
+    :open("web"),
+    add("draft", :leaf),
+    link("draft", "cart"),
+    :remove_node("draft"),
+    :close("web"),
+  ])
+
+  expect told(outcome) == "[2] [2]"
+  expect graph.apply([link("cart", "orders")]).added_edges == [3]
+}
+
+fn expect_refusal(
+  edit graph: Graph<Text>,
+  batch: [Edit<Text>],
+  position: Size,
+  problem: EditProblem<Text>,
+) {
+  expect graph.apply(batch) fails refusal and refusal == Refusal { position, problem }
+  expect graph.nodes() == shop().nodes() and graph.edges() == shop().edges()
+  expect graph.view() == shop().view()
+}
+
+test "a refused batch names its first bad edit, changes nothing, and uses up no numbers" {
+  var graph = shop()
+  expect_refusal(
+    edit graph,
+    [add("pay", :leaf), link("pay", "orders"), add("ui", :closed, "web"), :move("web", "ui")],
+    3,
+    :node(:inside_itself("web")),
+  )
+  expect_refusal(edit graph, [:remove_edge(0), :remove_edge(0)], 1, :unknown_edge(0))
+  expect_refusal(
+    edit graph,
+    [:remove_node("web"), link("orders", "cart")],
+    1,
+    :node(:unknown("cart")),
+  )
+  expect_refusal(edit graph, [add("cart", :leaf)], 0, :node(:duplicate("cart")))
+  expect_refusal(edit graph, [add("pay", :leaf, "orders")], 0, :node(:not_a_group("orders")))
+  expect graph.apply([link("cart", "orders")]).added_edges == [2]
+}
+
+test "a bad move is refused even if a later edit would have put it right" {
+  var graph = shop()
+  batch: List<Edit<Text>> = [add("ui", :open, "web"), :move("web", "ui"), :move("ui", none)]
+  expect_refusal(edit graph, batch, 1, :node(:inside_itself("web")))
 }
 
 test "an edge that the graph doesn't have can't be removed" {
