@@ -1,5 +1,6 @@
 // A caller's picture, which is kept up only by applying changes. It objects to any change that
-// doesn't fit what it has, or that would leave something dangling even for a moment.
+// doesn't fit what it has, or that would leave something dangling or inside itself even for a
+// moment.
 
 import foldgraph { Bundle, Change, VisibleNode }
 
@@ -20,4 +21,11 @@ pub fn Canvas.apply(edit self, change: Change<Id>) {
 
   expect @nodes.all((_, node) => node.parent is not some(group) or @nodes.get(group)?.kind == :open)
   expect @bundles.all((_, bundle) => @nodes.has(bundle.from) and @nodes.has(bundle.to))
+  if change is :node_updated(node) | :node_added(node) {
+    var around = node.parent
+    while around is some(group) {
+      expect group != node.id
+      around = @nodes[group].parent
+    }
+  }
 }

@@ -1,9 +1,60 @@
 // A slow, plain version of the package, written from the spec's words. It keeps nothing but the
 // nodes and edges, and works out everything else again whenever it's asked.
 
-import foldgraph { Bundle, Edge, LoopFlag, Node, Problem, VisibleNode }
+import foldgraph { Bundle, Edge, Edit, EditProblem, LoopFlag, Node, Problem, VisibleNode }
 
-pub data Model<Id: Key + Copy + Owned> { nodes: List<Node<Id>>, edges: List<Edge<Id>> }
+pub data Model<Id: Key + Copy + Owned> {
+  nodes: List<Node<Id>>,
+  edges: Map<Size, Edge<Id>> = Map(),
+  // How many edges there have ever been.
+  edges_used: Size = 0,
+}
+
+pub fn Model.new(take nodes: List<Node<Id>>, edges: [Edge<Id>]) -> Model<Id> {
+  var model = Model { nodes }
+  for edge in edges { model.apply(:add_edge(edge)) }
+  model
+}
+
+// Why an edit can't be done, if it can't.
+pub fn Model.refusal(self, step: Edit<Id>) -> EditProblem<Id>? {
+  problem: Problem<Id>? = match step {
+    :add_node(node) if @has(node.id) => :duplicate(node.id)
+    :add_node(node) => @group_problem(try node.parent)
+    :remove_node(id) | :move(id, _) if not @has(id) => :unknown(id)
+    :remove_node(_) | :move(_, none) => none
+    :add_edge(edge) => :unknown(try [edge.from, edge.to].first_where(end => not @has(end)))
+    :remove_edge(number) => return if @edges.keys().any(own => own == number) {
+      none
+    } else {
+      :unknown_edge(number)
+    }
+    :open(id) | :close(id) => @group_problem(id)
+    :move(id, some(into)) => @group_problem(into)
+      else if @lineage(into).has(id) { :inside_itself(id) } else { none }
+  }
+
+  :node(try problem)
+}
+
+pub fn Model.apply(edit self, step: Edit<Id>) {
+  match step {
+    :add_node(node) => @nodes.push(node)
+    :remove_node(id) => {
+      gone = @nodes.map(node => node.id).filter(each => @lineage(each).has(id))
+      @nodes.retain(node => not gone.has(node.id))
+      @edges.retain((_, edge) => not gone.has(edge.from) and not gone.has(edge.to))
+    }
+    :add_edge(edge) => {
+      @edges[@edges_used] = edge
+      @edges_used += 1
+    }
+    :remove_edge(number) => @edges.retain((own, _) => own != number)
+    :open(id) => @node(id).kind = :open
+    :close(id) => @node(id).kind = :closed
+    :move(id, into) => @node(id).parent = into
+  }
+}
 
 pub fn Model.node(self, id: Id) -> edit Node<Id> {
   @nodes.first_where(node => node.id == id) else panic("no node {id}")
@@ -28,7 +79,7 @@ pub fn Model.problems(self) -> List<Problem<Id>> {
     if memberships.has((parent, node.id)) { problems.push(:inside_itself(node.id)) }
   }
 
-  for edge in @edges {
+  for _, edge in @edges {
     for end in [edge.from, edge.to] {
       if not @has(end) { problems.push(:unknown(end)) }
     }
@@ -65,9 +116,9 @@ fn Model.swallower(self, edge: Edge<Id>) -> Id? {
 // The edges in each bundle, by its ends.
 pub fn Model.traces(self) -> Map<(Id, Id), List<Size>> {
   var traces = Map<(Id, Id), List<Size>>()
-  for at, edge in @edges {
+  for number, edge in @edges {
     if @swallower(edge) is none {
-      traces.get_or_insert((@shown_as(edge.from), @shown_as(edge.to)), []).push(at)
+      traces.get_or_insert((@shown_as(edge.from), @shown_as(edge.to)), []).push(number)
     }
   }
 
@@ -75,7 +126,7 @@ pub fn Model.traces(self) -> Map<(Id, Id), List<Size>> {
 }
 
 pub fn Model.inner_edges(self, id: Id) -> List<Size> {
-  List<Size>.filled_by(@edges.size, at => at).filter(at => @swallower(@edges[at]) == id)
+  @edges.keys().filter(number => @swallower(@edges[number]) == id)
 }
 
 pub fn Model.visible_nodes(self) -> Map<Id, VisibleNode<Id>> {
@@ -143,7 +194,9 @@ pub fn Model.has_round_trip(self, real_paths: Set<(Id, Id)>, legs: [List<Size>])
   )
 }
 
-pub fn Model.real_paths(self) -> Set<(Id, Id)> { paths(@edges.map(edge => (edge.from, edge.to))) }
+pub fn Model.real_paths(self) -> Set<(Id, Id)> {
+  paths(@edges.map((_, edge) => (edge.from, edge.to)))
+}
 
 // The ends of every path along some steps, including the paths that take none.
 fn paths<Id: Key + Copy + Owned>(steps: [(Id, Id)]) -> Set<(Id, Id)> {

@@ -1,6 +1,6 @@
 // Takes the package and the model through the same random actions, on random graphs.
 
-import foldgraph { Bundle, Change, Edge, Graph, Kind, Node, Problem, VisibleNode }
+import foldgraph { Bundle, Change, Edge, Edit, Graph, Kind, Node, Problem, Refusal, VisibleNode }
 import random
 import ./canvas { Canvas }
 import ./model { Model }
@@ -37,7 +37,7 @@ fn random_model<Id: Key + Copy + Owned>(edit rng: random.Rng, ids: [Id]) -> Mode
     to: random_id(edit rng, nodes),
   })
 
-  Model { nodes, edges }
+  Model.new(nodes, edges)
 }
 
 // Up to 80 nodes in nested groups, with small rings of edges and a few that join the rings. Edges
@@ -65,7 +65,7 @@ fn larger_model(edit rng: random.Rng) -> Model<Int> {
   }
 
   rng.shuffle(edit nodes)
-  Model { nodes, edges }
+  Model.new(nodes, edges)
 }
 
 fn random_id<Id: Key + Copy + Owned>(edit rng: random.Rng, nodes: [Node<Id>]) -> Id {
@@ -129,9 +129,15 @@ fn act<Id: Key + Copy + Owned>(edit graph: Graph<Id>, action: Action<Id>) -> Lis
   }
 }
 
+fn afresh<Id: Key + Copy + Owned>(model: Model<Id>) -> Graph<Id> {
+  Graph.new(model.nodes, model.edges.values())
+}
+
 fn expect_agreement<Id: Key + Copy + Owned>(graph: Graph<Id>, model: Model<Id>) {
   view = graph.view()
   expect graph.nodes() == model.nodes
+  expect graph.edges().map(each => (each.number, each.edge))
+    == model.edges.map((number, edge) => (number, edge))
   expect Map.of(view.nodes, node => (node.id, node)) == model.visible_nodes()
   expect Map.of(view.bundles, bundle => ((bundle.from, bundle.to), bundle)) == model.bundles()
   expect view.nodes.size == model.visible_nodes().size
@@ -157,7 +163,7 @@ fn expect_agreement<Id: Key + Copy + Owned>(graph: Graph<Id>, model: Model<Id>) 
     == model.edges.size
 
   // Not even the order of the view depends on how the graph got here.
-  expect view == Graph.new(model.nodes, model.edges).view()
+  expect view == afresh(model).view()
 }
 
 fn expect_exact_changes<Id: Key + Copy + Owned>(
@@ -216,27 +222,36 @@ fn expect_run_to_agree<Id: Key + Copy + Owned>(
   ids: [Id],
   action_count: Size,
 ) {
-  var graph = Graph.new(model.nodes, model.edges)
+  var graph = afresh(model)
   expect_agreement(graph, model)
   for stranger in ids.filter(id => not model.has(id)) {
     expect_reads_to_refuse(graph, stranger, random_id(edit rng, model.nodes))
   }
 
   for _ in 0..action_count {
-    action = random_action(edit rng, model, ids)
-    if refusal(model, action) is some(expected) {
-      expect act(edit graph, action) fails problem and problem == expected
-    } else {
-      before = copy model
-      var fresh = Graph.new(model.nodes, model.edges)
-      changes = act(edit graph, action)
-      act_on_model(edit model, action)
-      expect changes == act(edit fresh, action)
-      expect_exact_changes(changes, before, model)
-    }
-
-    expect_agreement(graph, model)
+    expect_action_to_agree(edit rng, edit graph, edit model, ids)
   }
+}
+
+fn expect_action_to_agree<Id: Key + Copy + Owned>(
+  edit rng: random.Rng,
+  edit graph: Graph<Id>,
+  edit model: Model<Id>,
+  ids: [Id],
+) {
+  action = random_action(edit rng, model, ids)
+  if refusal(model, action) is some(expected) {
+    expect act(edit graph, action) fails problem and problem == expected
+  } else {
+    before = copy model
+    var fresh = afresh(model)
+    changes = act(edit graph, action)
+    act_on_model(edit model, action)
+    expect changes == act(edit fresh, action)
+    expect_exact_changes(changes, before, model)
+  }
+
+  expect_agreement(graph, model)
 }
 
 fn expect_small_run_to_agree<Id: Key + Copy + Owned>(seed: Int, ids: [Id]) {
@@ -262,6 +277,148 @@ test "it agrees when the ids are records" (seed: Int) {
   expect_small_run_to_agree(seed, record_ids())
 }
 
+// An edit that mostly names what the model has. Ids are few, so removed ones soon come back.
+fn random_edit<Id: Key + Copy + Owned>(
+  edit rng: random.Rng,
+  model: Model<Id>,
+  ids: [Id],
+) -> Edit<Id> {
+  choices = if model.nodes.is_empty() or rng.chance(0.1) {
+    copy ids
+  } else {
+    model.nodes.map(node => node.id)
+  }
+
+  id = choices[rng.below(choices.size)]
+  other = choices[rng.below(choices.size)]
+  parent: Id? = if rng.chance(0.75) { other } else { none }
+  match rng.below(20) {
+    0..=5 => :add_node(Node { id: ids[rng.below(ids.size)], parent, kind: Kind.all[rng.below(3)] })
+    6 => :remove_node(id)
+    7..=10 => :add_edge(Edge { from: id, to: other })
+    11 | 12 => :remove_edge(rng.below(model.edges_used + 2) - 1)
+    13 | 14 => :open(id)
+    15 => :close(id)
+    else => :move(id, parent)
+  }
+}
+
+// The same edit, for a graph that's made afresh from the model.
+fn renumbered<Id: Key + Copy + Owned>(step: Edit<Id>, model: Model<Id>) -> Edit<Id> {
+  :remove_edge(number) = step else return step
+  :remove_edge(model.edges.position(number) else (model.edges.size + number - model.edges_used))
+}
+
+fn expect_batch_to_agree<Id: Key + Copy + Owned>(
+  edit rng: random.Rng,
+  edit graph: Graph<Id>,
+  edit model: Model<Id>,
+  ids: [Id],
+) {
+  before = copy model
+  var batch = List<Edit<Id>>()
+  for _ in 0..rng.below(30) {
+    step = random_edit(edit rng, model, ids)
+    if model.refusal(step) is some(problem) {
+      // Whatever follows a bad edit, that one is named.
+      expect graph.apply(batch + [step, random_edit(edit rng, model, ids)]) fails found
+        and found == Refusal { position: batch.size, problem }
+    } else {
+      model.apply(step)
+      batch.push(step)
+    }
+  }
+
+  outcome = graph.apply(batch)
+  added = List<Size>.filled_by(model.edges_used - before.edges_used, n => before.edges_used + n)
+  expect outcome.added_edges == added
+  expect outcome.removed_edges
+    == (before.edges.keys() + added).filter(number => not model.edges.has(number))
+  expect_exact_changes(outcome.changes, before, model)
+  expect_agreement(graph, model)
+
+  var fresh = afresh(before)
+  expect outcome.changes == fresh.apply(batch.map(step => renumbered(step, before))).changes
+}
+
+fn expect_edited_run_to_agree<Id: Key + Copy + Owned>(
+  edit rng: random.Rng,
+  take model: Model<Id>,
+  ids: [Id],
+  batch_count: Size,
+) {
+  var graph = afresh(model)
+  for _ in 0..batch_count {
+    expect_batch_to_agree(edit rng, edit graph, edit model, ids)
+    known = model.nodes.first()?.id else continue
+    for stranger in ids.filter(id => not model.has(id)) {
+      expect_reads_to_refuse(graph, stranger, known)
+    }
+
+    expect_action_to_agree(edit rng, edit graph, edit model, ids)
+  }
+}
+
+fn expect_small_edited_run_to_agree<Id: Key + Copy + Owned>(seed: Int, ids: [Id]) {
+  var rng = random.new(seed)
+  model = random_model(edit rng, ids)
+  expect_edited_run_to_agree(edit rng, model, ids, batch_count: 8)
+}
+
+test "it agrees after every batch, and after the actions between them" (seed: Int) {
+  expect_small_edited_run_to_agree(seed, int_ids(each(5, 12)))
+}
+
+test "batches agree on larger graphs with many separate loops" (seed: Int) {
+  set_time_limit(120s)
+  var rng = random.new(seed)
+  model = larger_model(edit rng)
+  expect_edited_run_to_agree(edit rng, model, int_ids(90), batch_count: 2)
+}
+
+test "batches agree when the ids are texts or records" (seed: Int) {
+  expect_small_edited_run_to_agree(seed, text_ids)
+  expect_small_edited_run_to_agree(seed, record_ids())
+}
+
+// Every way to have some of these nodes, with any kinds, in any grouping.
+fn all_groupings(ids: [Int]) -> List<Model<Int>> {
+  var lists: List<List<Node<Int>>> = [[]]
+  for id in ids {
+    for list in copy lists {
+      for kind in Kind.all {
+        lists.push(list + [Node { id, kind }])
+        for parent in ids { lists.push(list + [Node { id, parent, kind }]) }
+      }
+    }
+  }
+
+  lists.map(nodes => Model { nodes }).filter(model => model.problems().is_empty())
+}
+
+test "a batch's changes are safe to apply, from any grouping of three nodes to any other" {
+  set_time_limit(120s)
+  groupings = all_groupings(int_ids(3))
+  for before in groupings {
+    for after in groupings {
+      var graph = afresh(before)
+      outcome = graph.apply(
+        before.nodes.filter_map(node => if node.parent is none {
+          Edit.remove_node(node.id)
+        } else {
+          none
+        })
+          + after.nodes.map(node => Edit.add_node(Node { ..node, parent: none }))
+          + after.nodes.map(node => Edit.move(node.id, node.parent))
+      )
+
+      var canvas = Canvas { nodes: before.visible_nodes(), bundles: Map() }
+      for change in outcome.changes { canvas.apply(change) }
+      expect canvas.nodes == after.visible_nodes()
+    }
+  }
+}
+
 // Changes one id or kind at random, which may or may not leave the input valid.
 fn damage(edit rng: random.Rng, edit model: Model<Int>, ids: [Int]) {
   id = ids[rng.below(ids.size)]
@@ -271,8 +428,8 @@ fn damage(edit rng: random.Rng, edit model: Model<Int>, ids: [Int]) {
     0 => model.nodes[at].id = id
     1 => model.nodes[at].kind = :leaf
     2 => model.nodes[at].parent = id
-    3 => model.edges.push(Edge { from: id, to: other })
-    4 => model.edges.insert(0, Edge { from: other, to: id })
+    3 => model.apply(:add_edge(Edge { from: id, to: other }))
+    4 => model = Model.new(model.nodes, [Edge { from: other, to: id }] + model.edges.values())
     else => model.nodes[at].parent = rng.choice(model.nodes.filter(node => node.kind != :leaf))?.id
   }
 }
@@ -284,9 +441,9 @@ test "a graph is made from all valid input, and a refusal names a real problem" 
     for _ in 0..=rng.below(3) { damage(edit rng, edit model, int_ids(13)) }
     problems = model.problems()
     if problems.is_empty() {
-      expect_agreement(Graph.new(model.nodes, model.edges), model)
+      expect_agreement(afresh(model), model)
     } else {
-      expect Graph.new(model.nodes, model.edges) fails problem and problems.has(problem)
+      expect afresh(model) fails problem and problems.has(problem)
     }
   }
 }
@@ -309,7 +466,7 @@ test "no false loop is shown as real, and no real one is blamed on folding" (see
   var rng = random.new(seed)
   for _ in 0..10 {
     model = random_model(edit rng, int_ids(12))
-    graph = Graph.new(model.nodes, model.edges)
+    graph = afresh(model)
     flags = Map.of(graph.view().bundles, bundle => ((bundle.from, bundle.to), bundle.loops))
     traces = model.traces()
     real_paths = model.real_paths()
