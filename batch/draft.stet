@@ -9,7 +9,7 @@ type Draft<Id: Key + Copy + Owned> {
   // This has only the nodes that are still there.
   numbers: Map<Id, Size>,
   kinds: List<Kind>,
-  forest: Forest,
+  grouping: LinkCut,
   is_removed: List<Bool>,
   edges: List<Ends?>,
   edge_numbers: List<Size>,
@@ -21,7 +21,7 @@ fn Draft.of(graph: Graph<Id>) -> Draft<Id> {
     ids: graph.ids,
     numbers: graph.numbers,
     kinds: graph.lifting.folding.kinds,
-    forest: graph.lifting.folding.forest,
+    grouping: LinkCut.new(graph.lifting.folding.forest),
     is_removed: List.filled(graph.ids.size, false),
     edges: graph.lifting.edges.map(ends => ends),
     edge_numbers: graph.edge_numbers,
@@ -47,7 +47,7 @@ fn Draft.apply(edit self, step: Edit<Id>) fails EditProblem<Id> {
 
 fn Draft.add_node(edit self, node: Node<Id>) fails Problem<Id> {
   if @numbers.has(node.id) { fail :duplicate(node.id) }
-  @forest.push(parent_number(@numbers, @kinds, node.parent))
+  @grouping.push(parent_number(@numbers, @kinds, node.parent))
   @numbers[node.id] = @ids.size
   @ids.push(node.id)
   @kinds.push(node.kind)
@@ -58,8 +58,8 @@ fn Draft.remove_node(edit self, id: read Id) fails Problem<Id> {
   number = number_of(@numbers, id)
 
   // Once it's out of its group, removing that won't visit these nodes again.
-  @forest.move(number, none) catch _ { never }
-  for node in @forest.all_within(number) {
+  @grouping.cut(number)
+  for node in @grouping.forest.all_within(number) {
     @is_removed[node] = true
     @numbers.swap_remove(@ids[node])
   }
@@ -87,7 +87,7 @@ fn Draft.set_kind(edit self, group: read Id, kind: Kind) fails Problem<Id> {
 fn Draft.move(edit self, node: read Id, into: Id?) fails Problem<Id> {
   number = number_of(@numbers, node)
   parent = parent_number(@numbers, @kinds, into)
-  @forest.move(number, parent) catch _ { fail :inside_itself(node) }
+  @grouping.move(number, parent) catch _ { fail :inside_itself(node) }
 }
 
 // An edge's ends, unless it has been removed, by itself or with a node.
@@ -100,7 +100,7 @@ fn Draft.node_at(self, node: Size) -> Node<Id>? {
   if @is_removed[node] { return none }
   Node {
     id: @ids[node],
-    parent: @forest.parents[node].map(group => @ids[group]),
+    parent: @grouping.forest.parents[node].map(group => @ids[group]),
     kind: @kinds[node],
   }
 }

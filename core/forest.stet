@@ -99,6 +99,14 @@ pub fn Forest.move(edit self, node: Size, into: Size?) fails InsideItself {
   claim if succeeds { @parents == (old @parents).with_item_at(node, into) }
 
   if into is some(group) and @holds(node, group) { fail InsideItself { group: node } }
+  @set_parent(node, into)
+}
+
+// The same, for a caller who knows that the group isn't within the node.
+pub fn Forest.set_parent(edit self, node: Size, into: Size?) {
+  require node < @parents.size, into is not some(group) or group < @parents.size
+  proved require into is not some(group) or not @is_within(group, node)
+  claim @parents == (old @parents).with_item_at(node, into)
 
   // All that moves is ranked below its new group.
   spec shift = if into is some(group) { @rank(group) + 1 } else { 0 }

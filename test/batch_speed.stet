@@ -1,0 +1,104 @@
+// Checks that a batch pays for the size of the graph once, and not for each edit. Times are only
+// compared with each other, so a slow machine passes too.
+
+import foldgraph { Edge, Edit, Graph, Node }
+import random
+
+const node_count = 100_000
+const edge_count = 500_000
+const edit_count = 10_000
+
+// How much longer the edits may take than just one. A walk up the chain for each takes nine times.
+const max_slowdown = 3
+
+// Node 0 is closed, and holds everything.
+table Shape | fan_out: Int {
+  bushy     | 10
+  one_chain | 1
+  one_group | 100_000
+}
+
+type Work =
+  | add_nodes
+  | remove_nodes
+  | replace_a_node
+  | add_edges
+  | remove_edges
+  | open_and_close
+  | move_a_leaf
+  | move_groups
+
+fn main() -> u8 {
+  var all_are_quick = true
+  for shape in Shape.all {
+    graph = graph_of(shape)
+    usual = time_of(graph, [:close(0)])
+    for work in Work.all {
+      batch = batch_of(work, shape)
+
+      // Other programs may take the processor during a try.
+      var time = forever
+      for _ in 0..3 {
+        if time > usual * max_slowdown { time = time_of(graph, batch) }
+      }
+
+      is_quick = time <= usual * max_slowdown
+      verdict = if is_quick { "ok" } else { "FAILED" }
+      Console.print("{verdict}: {work}, {shape}: {time}, and one edit {usual}")
+      if not is_quick { all_are_quick = false }
+    }
+  }
+
+  if all_are_quick { 0 } else { 1 }
+}
+
+fn group_count(shape: Shape) -> Int { (node_count - 1).ceil_div(shape.fan_out) }
+
+// A fifth of the edges start at the last node.
+fn graph_of(shape: Shape) -> Graph<Int> {
+  nodes = List.filled_by(node_count, id => Node<Int> {
+    id,
+    parent: if id == 0 { none } else { (id - 1) / shape.fan_out },
+    kind: if id < group_count(shape) { :closed } else { :leaf },
+  })
+
+  var rng = random.new(1)
+  edges = List.filled_by(edge_count, at => Edge<Int> {
+    from: if at % 5 == 0 { node_count - 1 } else { rng.below(node_count) },
+    to: rng.below(node_count),
+  })
+
+  Graph.new(nodes, edges)
+}
+
+fn batch_of(work: Work, shape: Shape) -> List<Edit<Int>> {
+  var rng = random.new(2)
+  last = node_count - 1
+  last_group = group_count(shape) - 1
+  List.filled_by(edit_count, n => match work {
+    :add_nodes => :add_node(Node { id: node_count + n, parent: last_group })
+    :remove_nodes => :remove_node(last - n)
+    :replace_a_node => if n % 2 == 0 {
+      :remove_node(last)
+    } else {
+      :add_node(Node { id: last, parent: last_group })
+    }
+    :add_edges => :add_edge(Edge { from: last, to: n })
+    :remove_edges => :remove_edge(5 * n)
+    :open_and_close => if n % 2 == 0 { :open(0) } else { :close(0) }
+    :move_a_leaf => :move(last, rng.below(last_group + 1))
+
+    // Each of these takes up to half of the chain along, and leaves it as deep as it was.
+    :move_groups => {
+      node = last - n / 2 * 10
+      :move(node, if n % 2 == 0 { 0 } else { (node - 1) / shape.fan_out })
+    }
+  })
+}
+
+fn time_of(graph: Graph<Int>, batch: [Edit<Int>]) -> Duration {
+  var edited = copy graph
+  start = Clock.monotonic()
+  edited.apply(batch)
+  Clock.monotonic() - start
+}
