@@ -1,7 +1,7 @@
 // Runs every call on graphs that are far larger than a screen could show, and prints the times.
 // After each action it checks the changes and the loop flags.
 
-import foldgraph { Bundle, Change, Edge, Graph, LoopFlag, Node, VisibleNode }
+import foldgraph { Bundle, Change, Edge, Edit, Graph, Kind, LoopFlag, Node, VisibleNode }
 import graph as reference
 import random
 
@@ -82,6 +82,64 @@ fn exercise(title: Str, node_count: Size, fan_out: Size, edges: [Edge<Int>]) {
   picture.check_flags(node_count, real_components)
   act("close all", edit graph, edit picture, (edit it) => it.open_only([]))
   check(graph.nodes() == nodes and graph.trace_inside(0).size == edges.size, "all is as it began")
+
+  var rng = random.new(2)
+  edit_at_random("10,000 edits, with all closed", edit graph, edit picture, edit rng, node_count)
+  open_groups = graph.nodes().filter(node => node.kind != :leaf).map(node => node.id)
+  act("open all again", edit graph, edit picture, (edit it) => it.open_only(open_groups))
+  edit_at_random("10,000 edits, with all open", edit graph, edit picture, edit rng, node_count)
+}
+
+// Sends a batch with each kind of edit. It only removes leaves, and adds them again.
+fn edit_at_random(
+  label: Str,
+  edit graph: Graph<Int>,
+  edit picture: Picture,
+  edit rng: random.Rng,
+  node_count: Size,
+) {
+  (leaves, groups) =
+    (ids_where(graph, kind => kind == :leaf), ids_where(graph, kind => kind != :leaf))
+  var before = graph.edges()
+  rng.shuffle(edit before)
+  var batch = before[..3_000].map(each => Edit<Int>.remove_edge(each.number))
+  for _ in 0..1_000 {
+    leaf = leaves[rng.below(leaves.size)]
+    group = groups[rng.below(groups.size)]
+    batch.extend([
+      :add_edge(Edge { from: rng.below(node_count), to: rng.below(node_count) }),
+      :remove_node(leaf),
+      :add_node(Node { id: leaf }),
+      :add_edge(Edge { from: leaf, to: rng.below(node_count) }),
+      :move(leaf, group),
+      :open(group),
+      if graph.node(group).kind == :open { :open(group) } else { :close(group) },
+    ])
+  }
+
+  outcome = timed(label, () => graph.apply(batch))
+  for change in outcome.changes { picture.apply(change, graph) }
+  check(picture == Picture.of(graph), "the changes lead to the new view")
+  after = graph.edges()
+  check(
+    graph.view() == Graph.new(graph.nodes(), after.map(each => each.edge)).view(),
+    "the view is a fresh graph's",
+  )
+  check(
+    after.size == before.size + outcome.added_edges.size - outcome.removed_edges.size,
+    "the edges add up",
+  )
+
+  var real_components = List<u32?>.filled(after[after.size - 1].number + 1, none)
+  for at, component in components(node_count, after.map(each => (each.edge.from, each.edge.to))) {
+    real_components[after[at].number] = component
+  }
+
+  picture.check_flags(node_count, real_components)
+}
+
+fn ids_where(graph: Graph<Int>, is_wanted: fn(Kind) -> Bool) -> List<Int> {
+  graph.nodes().filter(node => is_wanted(node.kind)).map(node => node.id)
 }
 
 fn act<E>(

@@ -1,7 +1,7 @@
 // Checks that a graph's memory depends on its size, and not on how many actions it has been
 // through.
 
-import foldgraph { Edge, Graph, Node, Problem }
+import foldgraph { Edge, Edit, Graph, Node, Problem, Refusal }
 import random
 import tasks
 
@@ -22,6 +22,14 @@ fn main() -> u8 {
         all_fit = false
       }
     }
+  }
+
+  if not fits("batches keep replacing all that a graph holds", () => replace_everything()) {
+    all_fit = false
+  }
+
+  if not fits("many graphs grow large, and shrink again", () => grow_and_shrink()) {
+    all_fit = false
   }
 
   if all_fit { 0 } else { 1 }
@@ -84,7 +92,37 @@ fn wander(travel: Travel, seed: Int) {
   }
 }
 
-fn fits(title: Str, session: concurrent fn() fails Problem<Int>) -> Bool {
+// Adds a closed group with a ring of leaves in it, which have the ids after its own.
+fn ring_in(group: Int) -> List<Edit<Int>> {
+  var batch: List<Edit<Int>> = [:add_node(Node { id: group, kind: :closed })]
+  for n in 1..=crowd_size { batch.push(:add_node(Node { id: group + n, parent: group })) }
+  for n in 1..=crowd_size {
+    batch.push(:add_edge(Edge { from: group + n, to: group + n % crowd_size + 1 }))
+  }
+
+  batch
+}
+
+// No id is used twice.
+fn replace_everything() {
+  stride = crowd_size + 1
+  var graph = Graph<Int>.new([], [])
+  graph.apply(ring_in(0))
+  for turn in 1..1_000 {
+    graph.apply(ring_in(turn * stride) + [:remove_node((turn - 1) * stride)])
+  }
+}
+
+// If each kept even a few bytes for each node or edge that it once had, they wouldn't all fit.
+fn grow_and_shrink() {
+  var graphs = List.filled(1_000, Graph<Int>.new([Node { id: -1 }], [Edge { from: -1, to: -1 }]))
+  for edit graph in graphs {
+    graph.apply(ring_in(0))
+    graph.apply([:remove_node(0)])
+  }
+}
+
+fn fits(title: Str, session: concurrent fn() fails Problem<Int> | Refusal<Int>) -> Bool {
   tasks.isolated(limits: tasks.Limits { memory: memory_limit }, () => session()) catch e {
     Console.print("FAILED: {title}: {e}")
     return false
