@@ -8,7 +8,7 @@
 pub module
 
 part batch/draft, batch/differences
-part proofs/foldgraph, proofs/input, proofs/flags, proofs/changes, proofs/pictures
+part proofs/foldgraph, proofs/input, proofs/flags, proofs/changes, proofs/pictures, proofs/draft
 
 import ./core/folding { Folding, cover_is_outermost, visible_group_covers }
 import ./core/forest {
@@ -132,6 +132,9 @@ pub type Graph<Id: Key + Copy + Owned> {
   claim @ids.size == @lifting.folding.kinds.size
   claim every number, id in @ids { @numbers.get(id) == number }
   claim every id, number in @numbers { number < @ids.size and @ids[number] == id }
+  claim every parent in @lifting.folding.forest.parents {
+    parent is not some(group) or @lifting.folding.kinds[group] is not :leaf
+  }
   claim @edge_numbers.size == @lifting.edges.size and is_rising(@edge_numbers)
   claim every number in @edge_numbers { number < @next_edge_number }
   // Only a batch changes which nodes and real edges there are.
@@ -440,7 +443,7 @@ pub fn Graph.trace(self, from: read Id, to: read Id) -> List<Size> fails Problem
       and every number: Size { result.has(number) == @is_behind_bundle(number, from, to) }
   }
 
-  proof @covers_are_right()
+  proof @numbers_are_filed()
   @edges_in(:bundle(number_of(@numbers, from), number_of(@numbers, to)))
 }
 
@@ -456,7 +459,7 @@ pub fn Graph.trace_inside(self, group: read Id) -> List<Size> fails Problem<Id> 
       and every number: Size { result.has(number) == @is_behind_group(number, group) }
   }
 
-  proof @covers_are_right()
+  proof @numbers_are_filed()
   @edges_in(:inside(number_of(@numbers, group)))
 }
 
@@ -530,8 +533,15 @@ pub fn Graph.edges(self) -> List<NumberedEdge<Id>> {
 }
 
 fn Graph.edges_in(self, place: ledger.Place) -> List<Size> {
+  claim never panics
+  claim is_rising(result) and result.size == @lifting.ledger.places.count_of(place)
+  claim every number: Size { result.has(number) == @is_filed_in(number, place) }
+
   var edges = @lifting.ledger.edges_in(place)
+  spec positions = edges
+  prove is_rising(positions)
   for edit edge in edges { edge = @edge_numbers[edge] }
+  prove every at, edge in edges { edge == @edge_numbers[positions[at]] }
   edges
 }
 
@@ -682,7 +692,11 @@ pub proof fn Graph.traces_ignore_history(self, other: Graph<Id>) {
     }
   }
 
+  prove @real_edges() == other.real_edges() and @edge_numbers == other.edge_numbers
+
   @stores_the_same(other)
+  @numbers_are_filed()
+  other.numbers_are_filed()
 }
 
 // The claims are written in terms of these definitions, which are never compiled.
@@ -843,15 +857,15 @@ pub spec fn Graph.is_change_since(self, change: Change<Id>, before: Graph<Id>) -
     :node_removed(id) => before.is_visible(id) and not @is_visible(id)
     :node_updated(node) => before.is_visible(node.id)
       and @shows_node(node)
-      and (not before.shows_node(node) or any edge in @real_edges() {
-        before.is_inside(edge, node.id) != @is_inside(edge, node.id)
+      and (not before.shows_node(node) or any number: Size {
+        before.is_behind_group(number, node.id) != @is_behind_group(number, node.id)
       })
     :node_added(node) => not before.is_visible(node.id) and @shows_node(node)
     :bundle_updated(bundle) => before.has_bundle(bundle.from, bundle.to)
       and @shows_bundle(bundle)
-      and (not before.shows_bundle(bundle) or any edge in @real_edges() {
-        before.is_in_bundle(edge, bundle.from, bundle.to)
-          != @is_in_bundle(edge, bundle.from, bundle.to)
+      and (not before.shows_bundle(bundle) or any number: Size {
+        before.is_behind_bundle(number, bundle.from, bundle.to)
+          != @is_behind_bundle(number, bundle.from, bundle.to)
       })
     :bundle_added(bundle) => not before.has_bundle(bundle.from, bundle.to) and @shows_bundle(bundle)
   }

@@ -15,6 +15,23 @@ type Draft<Id: Key + Copy + Owned> {
   edge_numbers: List<Size>,
   next_edge_number: Size,
 }
+  claim @kinds.size == @ids.size
+    and @is_removed.size == @ids.size
+    and @grouping.forest.parents.size == @ids.size
+  claim every number, id in @ids { @is_removed[number] or @numbers.get(id) == number }
+  claim every id, number in @numbers {
+    number < @ids.size and @ids[number] == id and not @is_removed[number]
+  }
+  claim every node, parent in @grouping.forest.parents {
+    if parent is some(group) {
+      @kinds[group] is not :leaf and @is_removed[group] == @is_removed[node]
+    }
+  }
+  claim every edge in @edges {
+    edge is not some(ends) or (ends.from < @ids.size and ends.to < @ids.size)
+  }
+  claim @edge_numbers.size == @edges.size and is_rising(@edge_numbers)
+  claim every number in @edge_numbers { number < @next_edge_number }
 
 fn Draft.of(graph: Graph<Id>) -> Draft<Id> {
   Draft {
@@ -59,7 +76,19 @@ fn Draft.remove_node(edit self, id: read Id) fails Problem<Id> {
 
   // Once it's out of its group, removing that won't visit these nodes again.
   @grouping.cut(number)
-  for node in @grouping.forest.all_within(number) {
+  gone = @grouping.forest.all_within(number)
+  prove every node in gone { not @is_removed[node] } by { @is_removed_with_its_group(node, number) }
+  for node in gone {
+    invariant @is_removed.size == @ids.size
+    invariant every each, is_removed in @is_removed {
+      is_removed == ((old @is_removed)[each] or (gone.has(each) and not _rest.has(each)))
+    }
+
+    invariant every each: Id {
+      @numbers.get(each)
+        == if (old @numbers).get(each) is some(own) and not @is_removed[own] { own } else { none }
+    }
+
     @is_removed[node] = true
     @numbers.swap_remove(@ids[node])
   }
@@ -80,6 +109,8 @@ fn Draft.remove_edge(edit self, number: Int) -> Bool {
 }
 
 fn Draft.set_kind(edit self, group: read Id, kind: Kind) fails Problem<Id> {
+  proved require kind is not :leaf
+
   number = group_number(@numbers, @kinds, group)
   @kinds[number] = kind
 }
@@ -114,6 +145,7 @@ fn Draft.finish(self) -> Graph<Id> {
     Edge { from: @ids[from], to: @ids[to] }
   })
 
+  prove is_rising(kept)
   var graph = Graph.new(nodes, edges) catch _ { never }
   graph.edge_numbers = kept.map(at => @edge_numbers[at])
   graph.next_edge_number = @next_edge_number

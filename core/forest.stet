@@ -123,11 +123,31 @@ pub fn Forest.set_parent(edit self, node: Size, into: Size?) {
 // A node and all that's inside it, at any depth.
 pub fn Forest.all_within(self, group: Size) -> Set<Size> {
   require group < @parents.size
+  claim every node: Size { result.has(node) == @is_within(node, group) }
+  claim every node in result { node < @parents.size }
+  claim never panics
+  claim terminates
 
   var found = Set<Size>.of([group]), at = 0
   while at < found.size {
-    found.add_all(@children[found.key_at(at)].items)
+    invariant 0 <= at and found.has(group)
+    invariant every node in found { node < @parents.size and @is_within(node, group) }
+    invariant every node, parent in @parents {
+      if parent is some(outer) and found.position(outer) is some(done) and done < at {
+        found.has(node)
+      }
+    }
+
+    decreases (1 << 48) - at
+
+    for member in @children[found.key_at(at)].items { found.add(member) }
     at += 1
+  }
+
+  prove every node: Size {
+    if @is_within(node, group) { found.has(node) }
+  } by {
+    members_spread(self, found, node, group)
   }
 
   found

@@ -168,69 +168,27 @@ spec fn Graph.follows(self, before: Graph<Id>) -> Bool {
   @ids == before.ids
     and identical(@numbers, before.numbers)
     and @lifting.edges == before.lifting.edges
+    and @edge_numbers == before.edge_numbers
 }
 
-proof fn Graph.other_inner_edges_match(self, before: Graph<Id>, number: Size) {
-  require @follows(before), number < @ids.size
+proof fn Graph.other_edges_match(self, before: Graph<Id>, place: ledger.Place) {
+  require @follows(before)
 
-  spec differs =
-    has_other_edges(before.lifting.ledger.places, @lifting.ledger.places, :inside(number))
-  claim differs == any edge in @real_edges() {
-    before.is_inside(edge, @ids[number]) != @is_inside(edge, @ids[number])
+  spec differs = has_other_edges(before.lifting.ledger.places, @lifting.ledger.places, place)
+  claim differs == any number: Size {
+    before.is_filed_in(number, place) != @is_filed_in(number, place)
   }
 
   claim differs
-    or before.lifting.ledger.places.count_of(:inside(number))
-      == @lifting.ledger.places.count_of(:inside(number))
+    or before.lifting.ledger.places.count_of(place) == @lifting.ledger.places.count_of(place)
 
-  @ledger_is_right()
-  before.ledger_is_right()
-  prove every at, place in @lifting.ledger.places {
-    @real_edges()[at] == before.real_edges()[at]
-      and @is_inside(@real_edges()[at], @ids[number]) == (place == :inside(number))
-      and before.is_inside(@real_edges()[at], @ids[number])
-        == (before.lifting.ledger.places[at] == :inside(number))
+  prove every at, number in @edge_numbers {
+    @is_filed_in(number, place) == (@lifting.ledger.places[at] == place)
+      and before.is_filed_in(number, place) == (before.lifting.ledger.places[at] == place)
   }
 
   if not differs {
-    same_count(
-      before.lifting.ledger.places,
-      :inside(number),
-      @lifting.ledger.places,
-      ledger.Place.inside(number),
-    )
-  }
-}
-
-proof fn Graph.other_bundled_edges_match(self, before: Graph<Id>, from: Size, to: Size) {
-  require @follows(before), from < @ids.size, to < @ids.size
-
-  spec differs =
-    has_other_edges(before.lifting.ledger.places, @lifting.ledger.places, :bundle(from, to))
-  claim differs == any edge in @real_edges() {
-    before.is_in_bundle(edge, @ids[from], @ids[to]) != @is_in_bundle(edge, @ids[from], @ids[to])
-  }
-
-  claim differs
-    or before.lifting.ledger.places.count_of(:bundle(from, to))
-      == @lifting.ledger.places.count_of(:bundle(from, to))
-
-  @ledger_is_right()
-  before.ledger_is_right()
-  prove every at, place in @lifting.ledger.places {
-    @real_edges()[at] == before.real_edges()[at]
-      and @is_in_bundle(@real_edges()[at], @ids[from], @ids[to]) == (place == :bundle(from, to))
-      and before.is_in_bundle(@real_edges()[at], @ids[from], @ids[to])
-        == (before.lifting.ledger.places[at] == :bundle(from, to))
-  }
-
-  if not differs {
-    same_count(
-      before.lifting.ledger.places,
-      :bundle(from, to),
-      @lifting.ledger.places,
-      ledger.Place.bundle(from, to),
-    )
+    same_count(before.lifting.ledger.places, place, @lifting.ledger.places, place)
   }
 }
 
@@ -238,6 +196,8 @@ proof fn Graph.change_is_due(self, report: Report, before: Graph<Id>, change: Ch
   require @follows(before), report.is_between(before.lifting, @lifting)
   claim @times_reported(report, change) == Int(@is_change_since(change, before))
 
+  @numbers_are_filed()
+  before.numbers_are_filed()
   if change is :bundle_removed(from, to) {
     @bundle_is_filed(from, to)
     before.bundle_is_filed(from, to)
@@ -245,14 +205,14 @@ proof fn Graph.change_is_due(self, report: Report, before: Graph<Id>, change: Ch
   } else if change is :node_updated(node) | :node_added(node) {
     @shown_node_is_stored(node)
     before.shown_node_is_stored(node)
-    if @numbers.get(node.id) is some(number) { @other_inner_edges_match(before, number) }
+    if @numbers.get(node.id) is some(number) { @other_edges_match(before, :inside(number)) }
     prove @times_reported(report, change) == Int(@is_change_since(change, before))
   } else if change is :bundle_updated(bundle) | :bundle_added(bundle) {
     @shown_bundle_is_stored(bundle)
     before.shown_bundle_is_stored(bundle)
     before.bundle_is_filed(bundle.from, bundle.to)
     if @numbers.get(bundle.from) is some(from) and @numbers.get(bundle.to) is some(to) {
-      @other_bundled_edges_match(before, from, to)
+      @other_edges_match(before, :bundle(from, to))
     }
 
     prove @times_reported(report, change) == Int(@is_change_since(change, before))

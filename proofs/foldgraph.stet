@@ -65,6 +65,29 @@ proof fn Graph.ledger_is_right(self) {
   @covers_are_right()
 }
 
+spec fn Graph.is_filed_in(self, number: Size, place: ledger.Place) -> Bool {
+  any at, own in @lifting.ledger.places { @edge_numbers[at] == number and own == place }
+}
+
+// The same, for edges that are known by number.
+proof fn Graph.numbers_are_filed(self) {
+  claim every number: Size {
+    every group in 0..@ids.size {
+      @is_behind_group(number, @ids[group]) == @is_filed_in(number, :inside(group))
+    }
+  }
+
+  claim every number: Size {
+    every from in 0..@ids.size {
+      every to in 0..@ids.size {
+        @is_behind_bundle(number, @ids[from], @ids[to]) == @is_filed_in(number, :bundle(from, to))
+      }
+    }
+  }
+
+  @ledger_is_right()
+}
+
 proof fn Graph.nodes_are_right(self, numbers: [Size], nodes: [VisibleNode<Id>]) {
   require every node: Size {
     numbers.count_of(node) == Int(node < @ids.size and not @lifting.folding.is_hidden(node))

@@ -63,3 +63,15 @@ proof fn ranks_fall_with_each_step(forest: Forest, node: Size, steps: Int) {
 
   if steps > 0 { ranks_fall_with_each_step(forest, node, steps - 1) }
 }
+
+// A set that has the members of each of its groups has all that's within them.
+proof fn members_spread(forest: Forest, found: Set<Size>, node: Size, group: Size) {
+  require every member, parent in forest.parents {
+    if parent is some(outer) and found.has(outer) { found.has(member) }
+  }
+
+  decreases forest.rank(node)
+  claim if found.has(group) and forest.is_within(node, group) { found.has(node) }
+
+  if forest.parents.get(node) is some(some(parent)) { members_spread(forest, found, parent, group) }
+}
