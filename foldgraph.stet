@@ -8,7 +8,13 @@
 pub module
 
 part batch/draft, batch/differences
-part proofs/foldgraph, proofs/input, proofs/flags, proofs/changes, proofs/pictures, proofs/draft
+part proofs/foldgraph
+part proofs/input
+part proofs/flags
+part proofs/changes
+part proofs/pictures
+part proofs/draft
+part proofs/differences
 
 import ./core/folding { Folding, cover_is_outermost, visible_group_covers }
 import ./core/forest {
@@ -362,6 +368,9 @@ pub fn Graph.move(edit self, node: read Id, into: Id?) -> ignorable List<Change<
 // Does some edits in order, as one action, or else none of them. However few they are, this takes
 // about as long as making the graph and viewing it, so send all that you have in one batch.
 pub fn Graph.apply(edit self, batch: [Edit<Id>]) -> ignorable Outcome<Id> fails Refusal<Id> {
+  claim if fails { identical(self, old self) }
+  claim if succeeds { @are_changes_since(result.changes, old self) }
+
   var draft = Draft.of(self)
   for position, step in batch {
     draft.apply(step) catch problem { fail Refusal { position, problem } }
