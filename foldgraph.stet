@@ -7,7 +7,7 @@
 
 pub module
 
-part batch/draft, batch/differences
+part batch/contents, batch/draft, batch/differences
 part proofs/foldgraph
 part proofs/input
 part proofs/flags
@@ -19,6 +19,7 @@ part proofs/differences
 import ./core/folding { Folding, cover_is_outermost, visible_group_covers }
 import ./core/forest {
   Forest, above, is_on_circle, nothing_is_on_a_circle, parents_first, ranks_fall_outward,
+  ranks_fall_with_each_step, walk_reaches_group, walk_stays_within, cutting_keeps_what_is_within,
 }
 import ./core/ledger
 import ./core/lifting { Ends, Lifting, has_other_edges, places_ignore_history }
@@ -368,11 +369,29 @@ pub fn Graph.move(edit self, node: read Id, into: Id?) -> ignorable List<Change<
 // Does some edits in order, as one action, or else none of them. However few they are, this takes
 // about as long as making the graph and viewing it, so send all that you have in one batch.
 pub fn Graph.apply(edit self, batch: [Edit<Id>]) -> ignorable Outcome<Id> fails Refusal<Id> {
-  claim if fails { identical(self, old self) }
+  spec before = (old self).contents()
+
+  claim never panics except [edge_numbers_ran_out]
+  claim terminates
+  claim if succeeds {
+    before.allows(batch) and @contents() == before.after_all(batch)
+  }
+
   claim if succeeds { @are_changes_since(result.changes, old self) }
+  claim if fails { identical(self, old self) }
+  claim if fails refusal {
+    refusal.position < batch.size
+      and before.allows(batch[..refusal.position])
+      and before.after_all(batch[..refusal.position]).problem_with(batch[refusal.position])
+        == refusal.problem
+  }
 
   var draft = Draft.of(self)
   for position, step in batch {
+    invariant before.allows(batch[..position])
+      and draft.contents() == before.after_all(batch[..position])
+    invariant @edge_numbers.size <= draft.edge_numbers.size
+
     draft.apply(step) catch problem { fail Refusal { position, problem } }
   }
 

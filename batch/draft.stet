@@ -34,7 +34,10 @@ type Draft<Id: Key + Copy + Owned> {
   claim every number in @edge_numbers { number < @next_edge_number }
 
 fn Draft.of(graph: Graph<Id>) -> Draft<Id> {
-  Draft {
+  claim result.contents() == graph.contents() and result.edge_numbers == graph.edge_numbers
+  claim never panics
+
+  draft = Draft {
     ids: graph.ids,
     numbers: graph.numbers,
     kinds: graph.lifting.folding.kinds,
@@ -44,9 +47,19 @@ fn Draft.of(graph: Graph<Id>) -> Draft<Id> {
     edge_numbers: graph.edge_numbers,
     next_edge_number: graph.next_edge_number,
   }
+
+  proof nothing_is_marked(draft.is_removed)
+  prove draft.nodes() == graph.nodes()
+  prove every number: Int { draft.edge_numbered(number) == graph.edge_numbered(number) }
+  draft
 }
 
 fn Draft.apply(edit self, step: Edit<Id>) fails EditProblem<Id> {
+  claim if succeeds { @has_done(old self, step) }
+  claim if fails problem { (old self).contents().problem_with(step) == problem }
+  claim never panics except [edge_numbers_ran_out]
+  claim terminates
+
   match step {
     :add_node(node) => @add_node(node)
     :remove_node(id) => @remove_node(id)
@@ -63,21 +76,48 @@ fn Draft.apply(edit self, step: Edit<Id>) fails EditProblem<Id> {
 }
 
 fn Draft.add_node(edit self, node: Node<Id>) fails Problem<Id> {
+  claim if succeeds { @has_done(old self, :add_node(node)) }
+  claim if fails problem {
+    (old self).contents().problem_with(:add_node(node)) == EditProblem.node(problem)
+  }
+
+  claim never panics
+
+  proof @id_is_found(node.id)
+  proof if node.parent is some(group) { @id_is_found(group) }
   if @numbers.has(node.id) { fail :duplicate(node.id) }
   @grouping.push(parent_number(@numbers, @kinds, node.parent))
   @numbers[node.id] = @ids.size
   @ids.push(node.id)
   @kinds.push(node.kind)
   @is_removed.push(false)
+  prove unmarked(@is_removed) == unmarked(old @is_removed) + [old @ids.size]
+  prove @nodes() == (old self).nodes() + [node]
+  prove every number: Int { @edge_numbered(number) == (old self).edge_numbered(number) }
 }
 
 fn Draft.remove_node(edit self, id: read Id) fails Problem<Id> {
+  claim if succeeds { @has_done(old self, :remove_node(id)) }
+  claim if fails problem {
+    (old self).contents().problem_with(:remove_node(id)) == EditProblem.node(problem)
+  }
+
+  claim never panics
+  claim terminates
+
+  proof @id_is_found(id)
   number = number_of(@numbers, id)
 
   // Once it's out of its group, removing that won't visit these nodes again.
   @grouping.cut(number)
   gone = @grouping.forest.all_within(number)
   prove every node in gone { not @is_removed[node] } by { @is_removed_with_its_group(node, number) }
+  prove every node: Size {
+    gone.has(node) == (old @grouping.forest).is_within(node, number)
+  } by {
+    cutting_keeps_what_is_within(old @grouping.forest, @grouping.forest, node, number)
+  }
+
   for node in gone {
     invariant @is_removed.size == @ids.size
     invariant every each, is_removed in @is_removed {
@@ -92,17 +132,38 @@ fn Draft.remove_node(edit self, id: read Id) fails Problem<Id> {
     @is_removed[node] = true
     @numbers.swap_remove(@ids[node])
   }
+
+  proof @node_is_removed(old self, number)
 }
 
 fn Draft.add_edge(edit self, edge: Edge<Id>) fails Problem<Id> {
+  claim if succeeds { @has_done(old self, :add_edge(edge)) }
+  claim if fails problem {
+    (old self).contents().problem_with(:add_edge(edge)) == EditProblem.node(problem)
+  }
+
+  claim never panics except [edge_numbers_ran_out]
+
+  proof @id_is_found(edge.from)
+  proof @id_is_found(edge.to)
   @edges.push(Ends { from: number_of(@numbers, edge.from), to: number_of(@numbers, edge.to) })
   @edge_numbers.push(@next_edge_number)
   @next_edge_number = Size.of(@next_edge_number + 1) else edge_numbers_ran_out()
+  prove @edge_numbered(old @next_edge_number) == edge
+  prove every number in 0..old @next_edge_number {
+    @edge_numbered(number) == (old self).edge_numbered(number)
+  }
 }
 
 // Returns false if there's no such edge.
 fn Draft.remove_edge(edit self, number: Int) -> Bool {
+  claim result == ((old self).contents().problem_with(:remove_edge(number)) is none)
+  claim if result { @has_done(old self, :remove_edge(number)) }
+  claim never panics
+
   at = @edge_numbers.partition_point(each => each < number)
+  prove @edge_numbers.find_where(each => each == number)
+    == if @edge_numbers.get(at) == number { at } else { none }
   if @edge_numbers.get(at) != number or @ends_at(at) is none { return false }
   @edges[at] = none
   true
@@ -110,14 +171,33 @@ fn Draft.remove_edge(edit self, number: Int) -> Bool {
 
 fn Draft.set_kind(edit self, group: read Id, kind: Kind) fails Problem<Id> {
   proved require kind is not :leaf
+  claim if succeeds {
+    (old self).contents().parent_problem(group) is none
+      and @contents() == (old self).contents().with_kind(group, kind)
+  }
 
+  claim if fails problem { (old self).contents().parent_problem(group) == problem }
+  claim never panics
+
+  proof @id_is_found(group)
   number = group_number(@numbers, @kinds, group)
   @kinds[number] = kind
 }
 
 fn Draft.move(edit self, node: read Id, into: Id?) fails Problem<Id> {
+  claim if succeeds { @has_done(old self, :move(node, into)) }
+  claim if fails problem {
+    (old self).contents().problem_with(:move(node, into)) == EditProblem.node(problem)
+  }
+
+  claim never panics
+  claim terminates
+
+  proof @id_is_found(node)
+  proof if into is some(group) { @id_is_found(group) }
   number = number_of(@numbers, node)
   parent = parent_number(@numbers, @kinds, into)
+  proof if parent is some(group) { @within_matches(group, number) }
   @grouping.move(number, parent) catch _ { fail :inside_itself(node) }
 }
 
@@ -127,8 +207,10 @@ fn Draft.ends_at(self, at: Size) -> Ends? {
   if @is_removed[ends.from] or @is_removed[ends.to] { none } else { ends }
 }
 
-fn Draft.node_at(self, node: Size) -> Node<Id>? {
-  if @is_removed[node] { return none }
+fn Draft.node_at(self, node: Size) -> Node<Id> {
+  require node < @ids.size
+  claim result == @stored_node(node)
+
   Node {
     id: @ids[node],
     parent: @grouping.forest.parents[node].map(group => @ids[group]),
@@ -138,24 +220,38 @@ fn Draft.node_at(self, node: Size) -> Node<Id>? {
 
 // Makes a graph afresh from what's left.
 fn Draft.finish(self) -> Graph<Id> {
-  nodes = List<Size>.filled_by(@ids.size, node => node).filter_map(node => @node_at(node))
-  kept = List<Size>.filled_by(@edges.size, at => at).filter(at => @ends_at(at) is not none)
-  edges = kept.map(at => {
+  claim result.contents() == @contents()
+  claim never panics
+  claim terminates
+
+  kept_nodes = positions_where(@ids.size, node => not @is_removed[node])
+  proof same_members_sorted(kept_nodes, unmarked(@is_removed), (a, b) => a < b)
+  nodes = kept_nodes.map(node => @node_at(node))
+  kept_edges = positions_where(@edges.size, at => @ends_at(at) is not none)
+  edges = kept_edges.map(at => {
     Ends { from, to } = @ends_at(at) else never
     Edge { from: @ids[from], to: @ids[to] }
   })
 
-  prove is_rising(kept)
-  var graph = Graph.new(nodes, edges) catch _ { never }
-  graph.edge_numbers = kept.map(at => @edge_numbers[at])
+  prove nodes == @nodes()
+  var graph = Graph.new(nodes, edges) catch problem {
+    proof @has_no_problem(edges, problem)
+    never
+  }
+
+  graph.edge_numbers = kept_edges.map(at => @edge_numbers[at])
   graph.next_edge_number = @next_edge_number
+  proof @edges_are_kept(graph, kept_edges)
+  prove graph.nodes() == nodes
   graph
 }
 
 fn Draft.removed_edges(self) -> List<Size> {
-  List<Size>
-    .filled_by(@edges.size, at => at)
-    .filter_map(at => if @ends_at(at) is none { @edge_numbers[at] } else { none })
+  positions_where(@edges.size, at => @ends_at(at) is none).map(at => @edge_numbers[at])
+}
+
+fn positions_where(count: Size, is_wanted: fn(Size) -> Bool) -> List<Size> {
+  List<Size>.filled_by(count, at => at).filter(is_wanted)
 }
 
 // A number can't be used again, and there are 2^56 of them.

@@ -7,7 +7,7 @@
 
 part proofs/link_cut
 
-import ./forest { Forest, InsideItself }
+import ./forest { Forest, InsideItself, cutting_keeps_what_is_within, within_by_way_of }
 
 pub type LinkCut { pub readonly forest: Forest, links: List<Link>, depths: ProofOnly<Depths> }
   claim @links.size == @forest.parents.size and are_in_range(@links)

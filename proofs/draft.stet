@@ -9,3 +9,216 @@ proof fn Draft.is_removed_with_its_group(self, node: Size, group: Size) {
 
   if @grouping.forest.parents[node] is some(parent) { @is_removed_with_its_group(parent, group) }
 }
+
+// The positions of the nodes that haven't been removed.
+spec fn unmarked(marks: [Bool]) -> [Size] {
+  require marks.size <= 1 << 48
+  claim is_rising(result)
+  claim every node: Size { result.has(node) == (node < marks.size and not marks[node]) }
+
+  last = marks.last() else return []
+  earlier = unmarked(marks[..marks.size - 1])
+  if last { earlier } else { earlier + [Size(marks.size - 1)] }
+}
+
+proof fn nothing_is_marked(marks: [Bool]) {
+  require marks.size <= 1 << 48, every mark in marks { not mark }
+  claim unmarked(marks).size == marks.size and every at, node in unmarked(marks) { node == at }
+
+  if marks.size > 0 { nothing_is_marked(marks[..marks.size - 1]) }
+}
+
+spec fn Draft.stored_node(self, node: Size) -> Node<Id> {
+  Node {
+    id: @ids[node],
+    parent: if @grouping.forest.parents[node] is some(group) { @ids[group] } else { none },
+    kind: @kinds[node],
+  }
+}
+
+spec fn Draft.nodes(self) -> [Node<Id>] { unmarked(@is_removed).map(node => @stored_node(node)) }
+
+spec fn Draft.stored_edge(self, at: Int) -> Edge<Id>? {
+  some(some(ends)) = @edges.get(at) else return none
+  if @is_removed[ends.from] or @is_removed[ends.to] { return none }
+  Edge { from: @ids[ends.from], to: @ids[ends.to] }
+}
+
+spec fn Draft.edge_numbered(self, number: Int) -> Edge<Id>? {
+  @stored_edge(try @edge_numbers.find_where(each => each == number))
+}
+
+spec fn Draft.contents(self) -> Contents<Id> {
+  Contents {
+    nodes: @nodes(),
+    edges: range_list(0, @next_edge_number).map(number => @edge_numbered(number)),
+  }
+}
+
+// Looking an id up in the list of nodes finds what's stored for it.
+proof fn Draft.id_is_found(self, id: Id) {
+  claim if @nodes().find_where(node => node.id == id) is some(at) {
+    @numbers.get(id) is some(number) and @nodes()[at] == @stored_node(number)
+  } else {
+    not @numbers.has(id)
+  }
+
+  claim @contents().kind_of(id)
+    == if @numbers.get(id) is some(number) { @kinds[number] } else { none }
+
+  if @numbers.get(id) is some(number) and unmarked(@is_removed).find(number) is some(at) {
+    prove @nodes()[at].id == id
+  }
+}
+
+proof fn Draft.walks_match(self, node: Size, steps: Int) {
+  require node < @ids.size, not @is_removed[node]
+  decreases steps
+  claim if above(@grouping.forest.parents, node, steps) is some(group) {
+    group < @ids.size
+      and not @is_removed[group]
+      and group_above(@nodes(), @ids[node], steps) == @ids[group]
+  } else {
+    group_above(@nodes(), @ids[node], steps) is none
+  }
+
+  if steps > 0 {
+    @walks_match(node, steps - 1)
+    if above(@grouping.forest.parents, node, steps - 1) is some(below) { @id_is_found(@ids[below]) }
+  }
+}
+
+proof fn Draft.within_matches(self, node: Size, group: Size) {
+  require node < @ids.size, not @is_removed[node], group < @ids.size, not @is_removed[group]
+  claim @contents().is_within(@ids[node], @ids[group]) == @grouping.forest.is_within(node, group)
+
+  unfold @contents().is_within(@ids[node], @ids[group])
+  if @grouping.forest.is_within(node, group) {
+    steps = paths.Steps { count: @grouping.forest.steps_between(node, group) }
+    walk_reaches_group(@grouping.forest, node, group)
+    @walks_match(node, steps.count)
+    some_steps_are_within(@contents(), @ids[node], @ids[group], steps)
+  } else {
+    prove every steps: paths.Steps {
+      group_above(@nodes(), @ids[node], steps.count) != @ids[group]
+    } by {
+      @walks_match(node, steps.count)
+      walk_stays_within(@grouping.forest, node, steps.count)
+    }
+  }
+}
+
+proof fn some_steps_are_within<Id: Equal>(
+  contents: Contents<Id>,
+  id: Id,
+  group: Id,
+  steps: paths.Steps,
+) {
+  require group_above(contents.nodes, id, steps.count) == group
+  claim contents.is_within(id, group)
+}
+
+// Whether this is an earlier draft, without a node and all that's within it.
+spec fn Draft.is_without(self, before: Draft<Id>, group: Size) -> Bool {
+  @ids == before.ids
+    and @kinds == before.kinds
+    and @edges == before.edges
+    and @edge_numbers == before.edge_numbers
+    and @next_edge_number == before.next_edge_number
+    and group < @ids.size
+    and not before.is_removed[group]
+    and @grouping.forest.parents == before.grouping.forest.parents.with_item_at(group, none)
+    and every node, is_removed in @is_removed {
+      is_removed == (before.is_removed[node] or before.grouping.forest.is_within(node, group))
+    }
+}
+
+proof fn Draft.first_nodes_are_filtered(self, before: Draft<Id>, group: Size, count: Size) {
+  require @is_without(before, group), count <= @ids.size
+  decreases count
+  claim unmarked(@is_removed[..count]).map(node => @stored_node(node))
+    == unmarked(before.is_removed[..count])
+      .map(node => before.stored_node(node))
+      .filter(node => not before.contents().is_within(node.id, @ids[group]))
+
+  if count > 0 {
+    @first_nodes_are_filtered(before, group, count - 1)
+    if not before.is_removed[count - 1] { before.within_matches(count - 1, group) }
+  }
+}
+
+proof fn Draft.node_is_removed(self, before: Draft<Id>, group: Size) {
+  require @is_without(before, group)
+  claim @contents() == before.contents().after(:remove_node(@ids[group]))
+
+  @first_nodes_are_filtered(before, group, @ids.size)
+  prove @contents().nodes == before.contents().after(:remove_node(@ids[group])).nodes
+  prove every number in 0..@next_edge_number {
+    @edge_numbered(number) == before.contents().after(:remove_node(@ids[group])).edges[number]
+  } by {
+    if @edge_numbers.find_where(each => each == number) is some(at)
+        and @edges[at] is some(ends)
+        and not before.is_removed[ends.from]
+        and not before.is_removed[ends.to] {
+      before.within_matches(ends.from, group)
+      before.within_matches(ends.to, group)
+    }
+  }
+}
+
+// Whether these are the positions of just the edges that are left, in order.
+spec fn Draft.are_kept(self, kept: [Size]) -> Bool {
+  is_rising(kept) and every at: Size { kept.has(at) == (@stored_edge(at) is not none) }
+}
+
+// What's left is valid input for a new graph.
+proof fn Draft.has_no_problem(self, edges: [Edge<Id>], problem: Problem<Id>) {
+  require every edge in edges { @numbers.has(edge.from) and @numbers.has(edge.to) }
+  claim not has_problem(@nodes(), edges, problem)
+
+  match problem {
+    :duplicate(_) => {}
+    :unknown(id) | :not_a_group(id) => @id_is_found(id)
+    :inside_itself(id) => prove every steps in 1..@nodes().size + 1 {
+      group_above(@nodes(), id, steps) != id
+    } by {
+      @id_is_found(id)
+      if @numbers.get(id) is some(node) {
+        @walks_match(node, steps)
+        ranks_fall_with_each_step(@grouping.forest, node, steps)
+      } else {
+        stranger_has_no_group(@nodes(), id, steps)
+      }
+    }
+  }
+}
+
+proof fn stranger_has_no_group<Id: Equal>(nodes: [Node<Id>], id: Id, steps: Int) {
+  require steps > 0, nodes.find_where(node => node.id == id) is none
+  decreases steps
+  claim group_above(nodes, id, steps) is none
+
+  if steps > 1 { stranger_has_no_group(nodes, id, steps - 1) }
+}
+
+proof fn Draft.edges_are_kept(self, graph: Graph<Id>, kept: [Size]) {
+  require @are_kept(kept), graph.edge_numbers.size == kept.size
+  require every i, at in kept {
+    at < @edge_numbers.size
+      and graph.edge_numbers[i] == @edge_numbers[at]
+      and graph.real_edges()[i] == @stored_edge(at)
+  }
+
+  claim every number: Int { graph.edge_numbered(number) == @edge_numbered(number) }
+
+  prove every number: Int { graph.edge_numbered(number) == @edge_numbered(number) } by {
+    if @edge_numbers.find_where(each => each == number) is some(at) and kept.find(at) is some(i) {
+      prove graph.edge_numbers[i] == number
+    }
+  }
+}
+
+// Whether an edit could be done to an earlier draft, and this is what it gives.
+spec fn Draft.has_done(self, before: Draft<Id>, step: Edit<Id>) -> Bool {
+  before.contents().problem_with(step) is none and @contents() == before.contents().after(step)
+}

@@ -54,7 +54,7 @@ proof fn long_walk_ends_on_circle(parents: [Size?], start: Size, end: Size) {
   if not is_on_circle(parents, end) { pigeonhole_in_range(stops, node => node, 0, n) }
 }
 
-proof fn ranks_fall_with_each_step(forest: Forest, node: Size, steps: Int) {
+pub proof fn ranks_fall_with_each_step(forest: Forest, node: Size, steps: Int) {
   require steps >= 0
   decreases steps
   claim if above(forest.parents, node, steps) is some(group) {
@@ -74,4 +74,58 @@ proof fn members_spread(forest: Forest, found: Set<Size>, node: Size, group: Siz
   claim if found.has(group) and forest.is_within(node, group) { found.has(node) }
 
   if forest.parents.get(node) is some(some(parent)) { members_spread(forest, found, parent, group) }
+}
+
+pub proof fn cutting_keeps_what_is_within(before: Forest, after: Forest, node: Size, group: Size) {
+  require group < before.parents.size, after.parents == before.parents.with_item_at(group, none)
+  decreases before.rank(node)
+  claim after.is_within(node, group) == before.is_within(node, group)
+
+  if before.parents.get(node) is some(some(parent)) {
+    cutting_keeps_what_is_within(before, after, parent, group)
+  }
+}
+
+pub proof fn walk_stays_within(forest: Forest, node: Size, steps: Int) {
+  decreases steps
+  claim if above(forest.parents, node, steps) is some(group) { forest.is_within(node, group) }
+
+  if steps > 0 {
+    walk_stays_within(forest, node, steps - 1)
+    if above(forest.parents, node, steps - 1) is some(via)
+        and above(forest.parents, node, steps) is some(group) {
+      within_by_way_of(forest, node, via, group)
+    }
+  }
+}
+
+pub spec fn Forest.steps_between(self, node: Size, group: Size) -> Int {
+  decreases @rank(node)
+  claim result >= 0
+
+  if node != group and @parents.get(node) is some(some(parent)) {
+    1 + @steps_between(parent, group)
+  } else {
+    0
+  }
+}
+
+pub proof fn walk_reaches_group(forest: Forest, node: Size, group: Size) {
+  require forest.is_within(node, group)
+  decreases forest.rank(node)
+  claim above(forest.parents, node, forest.steps_between(node, group)) == group
+
+  if node != group and forest.parents.get(node) is some(some(parent)) {
+    walk_reaches_group(forest, parent, group)
+    steps_add_up(forest.parents, node, 1, parent, forest.steps_between(parent, group))
+  }
+}
+
+pub proof fn within_by_way_of(forest: Forest, node: Size, via: Size, group: Size) {
+  decreases forest.rank(node)
+  claim if forest.is_within(node, via) and forest.is_within(via, group) {
+    forest.is_within(node, group)
+  }
+
+  if forest.parents.get(node) is some(some(parent)) { within_by_way_of(forest, parent, via, group) }
 }

@@ -149,29 +149,10 @@ proof fn LinkCut.top_is_in_subtree(self, node: Size) {
   if @links[node].left is some(left) { @top_is_in_subtree(left) }
 }
 
-proof fn within_by_way_of(forest: Forest, node: Size, via: Size, group: Size) {
-  decreases forest.rank(node)
-  claim if forest.is_within(node, via) and forest.is_within(via, group) {
-    forest.is_within(node, group)
-  }
-
-  if forest.parents.get(node) is some(some(parent)) { within_by_way_of(forest, parent, via, group) }
-}
-
 proof fn has_one_outermost(forest: Forest, node: Size, a: Size, b: Size) {
   require forest.parents.get(a) is some(none), forest.parents.get(b) is some(none)
   decreases forest.rank(node)
   claim if forest.is_within(node, a) and forest.is_within(node, b) { a == b }
 
   if forest.parents.get(node) is some(some(parent)) { has_one_outermost(forest, parent, a, b) }
-}
-
-proof fn cutting_keeps_what_is_within(before: Forest, after: Forest, node: Size, group: Size) {
-  require group < before.parents.size, after.parents == before.parents.with_item_at(group, none)
-  decreases before.rank(node)
-  claim after.is_within(node, group) == before.is_within(node, group)
-
-  if before.parents.get(node) is some(some(parent)) {
-    cutting_keeps_what_is_within(before, after, parent, group)
-  }
 }

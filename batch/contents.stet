@@ -1,0 +1,112 @@
+// What each edit means, in terms of plain lists. The claims on `Graph.apply` are written with these
+// definitions, which are never compiled.
+
+part of foldgraph
+
+// `edges` has an item for each number that has been used, which is none if its edge was removed.
+pub spec data Contents<Id> { nodes: List<Node<Id>>, edges: List<Edge<Id>?> }
+
+pub spec fn Graph.contents(self) -> Contents<Id> {
+  Contents {
+    nodes: @nodes(),
+    edges: range_list(0, @next_edge_number).map(number => @edge_numbered(number)),
+  }
+}
+
+pub spec fn Graph.edge_numbered(self, number: Int) -> Edge<Id>? {
+  @real_edges().get(try @edge_numbers.find_where(each => each == number))
+}
+
+// Why an edit can't be done, if it can't.
+pub spec fn Contents.problem_with<Id: Equal + Copy + Owned>(
+  self,
+  step: Edit<Id>,
+) -> EditProblem<Id>? {
+  problem: Problem<Id>? = match step {
+    :add_node(node) => if @kind_of(node.id) is none {
+      @parent_problem(node.parent)
+    } else {
+      :duplicate(node.id)
+    }
+    :remove_node(id) => @node_problem(id)
+    :add_edge(edge) => @node_problem(edge.from) else @node_problem(edge.to)
+    :remove_edge(number) => return if @edges.get(number) is some(some(_)) {
+      none
+    } else {
+      :unknown_edge(number)
+    }
+    :open(id) | :close(id) => @parent_problem(id)
+    :move(id, into) => @node_problem(id)
+      else @parent_problem(into)
+      else if into is some(group) and @is_within(group, id) { :inside_itself(id) } else { none }
+  }
+
+  :node(try problem)
+}
+
+// What there is after an edit that can be done.
+pub spec fn Contents.after<Id: Equal + Copy + Owned>(self, step: Edit<Id>) -> Contents<Id> {
+  match step {
+    :add_node(node) => Contents { ..self, nodes: @nodes + [node] }
+    :remove_node(id) => Contents {
+      nodes: @nodes.filter(node => not @is_within(node.id, id)),
+      edges: @edges.map(
+        edge => if edge is some(own) and (@is_within(own.from, id) or @is_within(own.to, id)) {
+          none
+        } else {
+          edge
+        }
+      ),
+    }
+    :add_edge(edge) => Contents { ..self, edges: @edges + [some(edge)] }
+    :remove_edge(number) => Contents {
+      ..self,
+      edges: range_list(0, @edges.size)
+        .map(each => if each == number { none } else { @edges[each] }),
+    }
+    :open(id) => @with_kind(id, :open)
+    :close(id) => @with_kind(id, :closed)
+    :move(id, parent) => Contents {
+      ..self,
+      nodes: @nodes.map(node => if node.id == id { Node { ..node, parent } } else { node }),
+    }
+  }
+}
+
+pub spec fn Contents.after_all<Id: Equal + Copy + Owned>(self, batch: [Edit<Id>]) -> Contents<Id> {
+  last = batch.last() else return self
+  @after_all(batch[..batch.size - 1]).after(last)
+}
+
+// Whether each edit can be done, after those before it.
+pub spec fn Contents.allows<Id: Equal + Copy + Owned>(self, batch: [Edit<Id>]) -> Bool {
+  last = batch.last() else return true
+  earlier = batch[..batch.size - 1]
+  @allows(earlier) and @after_all(earlier).problem_with(last) is none
+}
+
+pub spec fn Contents.with_kind<Id: Equal + Copy + Owned>(self, id: Id, kind: Kind) -> Contents<Id> {
+  Contents {
+    ..self,
+    nodes: @nodes.map(node => if node.id == id { Node { ..node, kind } } else { node }),
+  }
+}
+
+pub spec fn Contents.kind_of<Id: Equal>(self, id: Id) -> Kind? {
+  @nodes[try @nodes.find_where(node => node.id == id)].kind
+}
+
+pub spec fn Contents.node_problem<Id: Equal + Copy + Owned>(self, id: Id) -> Problem<Id>? {
+  if @kind_of(id) is none { :unknown(id) } else { none }
+}
+
+pub spec fn Contents.parent_problem<Id: Equal + Copy + Owned>(self, parent: Id?) -> Problem<Id>? {
+  id = try parent
+  if @kind_of(id) is some(:leaf) { :not_a_group(id) } else { @node_problem(id) }
+}
+
+// Whether a node is the group, or is inside it at any depth.
+pub spec fn Contents.is_within<Id: Equal>(self, id: Id, group: Id) -> Bool {
+  opaque
+  any steps: paths.Steps { group_above(@nodes, id, steps.count) == group }
+}
