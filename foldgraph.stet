@@ -158,7 +158,8 @@ pub fn Graph.new(nodes: [Node<Id>], edges: [Edge<Id>]) -> Graph<Id> fails Proble
   claim terminates
   claim if succeeds { result.nodes() == nodes and result.real_edges() == edges }
   claim if succeeds {
-    every at, each in result.edges() { each.number == at }
+    result.contents().edges.size == edges.size
+      and every at, each in result.edges() { each.number == at }
   }
 
   claim if fails problem { has_problem(nodes, edges, problem) }
@@ -386,15 +387,37 @@ pub fn Graph.apply(edit self, batch: [Edit<Id>]) -> ignorable Outcome<Id> fails 
         == refusal.problem
   }
 
+  // The edges that it added have the next unused numbers,
+  claim if succeeds {
+    result.added_edges.size == @contents().edges.size - before.edges.size
+      and every at, number in result.added_edges { number == before.edges.size + at }
+  }
+
+  // and those that it removed are all that it found or added, and that aren't there now.
+  claim if succeeds {
+    is_rising(result.removed_edges) and every number: Size {
+      result.removed_edges.has(number)
+        == (before.edges.get(number) is not some(none)
+          and @contents().edges.get(number) is some(none))
+    }
+  }
+
+  // A number that has been used never goes to another edge.
+  claim every number, edge in before.edges {
+    @contents().edges.get(number) is some(now) and (now == edge or now is none)
+  }
+
   var draft = Draft.of(self)
   for position, step in batch {
     invariant before.allows(batch[..position])
       and draft.contents() == before.after_all(batch[..position])
-    invariant @edge_numbers.size <= draft.edge_numbers.size
+    invariant draft.numbers_on_from(@edge_numbers, @next_edge_number)
 
     draft.apply(step) catch problem { fail Refusal { position, problem } }
   }
 
+  proof before.numbers_are_not_reused(batch)
+  proof draft.has_the_unremoved_numbers(self)
   edited = draft.finish()
   outcome = Outcome {
     changes: edited.changes_since(self),
@@ -553,6 +576,11 @@ pub fn Graph.edges(self) -> List<NumberedEdge<Id>> {
   claim terminates
   claim result.map(each => each.edge) == @real_edges()
   claim result.map(each => each.number) == @edge_numbers
+  claim is_rising(result.map(each => each.number))
+  claim every each: NumberedEdge<Id> {
+    result.has(each)
+      == (@contents().edges.get(each.number) is some(some(edge)) and edge == each.edge)
+  }
 
   List.filled_by(@edge_numbers.size, at => {
     Ends { from, to } = @lifting.edges[at]

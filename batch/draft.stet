@@ -32,6 +32,7 @@ type Draft<Id: Key + Copy + Owned> {
   }
   claim @edge_numbers.size == @edges.size and is_rising(@edge_numbers)
   claim every number in @edge_numbers { number < @next_edge_number }
+  claim every method { @numbers_on_from(old @edge_numbers, old @next_edge_number) }
 
 fn Draft.of(graph: Graph<Id>) -> Draft<Id> {
   claim result.contents() == graph.contents() and result.edge_numbers == graph.edge_numbers
@@ -247,6 +248,13 @@ fn Draft.finish(self) -> Graph<Id> {
 }
 
 fn Draft.removed_edges(self) -> List<Size> {
+  claim is_rising(result)
+  claim every number: Size {
+    result.has(number) == (@edge_numbers.has(number) and @edge_numbered(number) is none)
+  }
+
+  claim never panics
+
   positions_where(@edges.size, at => @ends_at(at) is none).map(at => @edge_numbers[at])
 }
 

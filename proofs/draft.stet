@@ -222,3 +222,34 @@ proof fn Draft.edges_are_kept(self, graph: Graph<Id>, kept: [Size]) {
 spec fn Draft.has_done(self, before: Draft<Id>, step: Edit<Id>) -> Bool {
   before.contents().problem_with(step) is none and @contents() == before.contents().after(step)
 }
+
+// Whether the edges have these numbers, and then each number from `next` on that has been used.
+spec fn Draft.numbers_on_from(self, numbers: [Size], next: Size) -> Bool {
+  numbers.is_prefix_of(@edge_numbers)
+    and @next_edge_number == next + @edge_numbers.size - numbers.size
+    and every at in numbers.size..@edge_numbers.size {
+      @edge_numbers[at] == next + at - numbers.size
+    }
+}
+
+proof fn Draft.has_the_unremoved_numbers(self, graph: Graph<Id>) {
+  require @numbers_on_from(graph.edge_numbers, graph.next_edge_number)
+  claim every number: Size {
+    @edge_numbers.has(number)
+      == (number < @next_edge_number and graph.contents().edges.get(number) is not some(none))
+  }
+
+  prove every number in graph.next_edge_number..@next_edge_number {
+    @edge_numbers[graph.edge_numbers.size + number - graph.next_edge_number] == number
+  }
+}
+
+proof fn Contents.numbers_are_not_reused<Id: Equal + Copy + Owned>(self, batch: [Edit<Id>]) {
+  decreases batch.size
+  claim @edges.size <= @after_all(batch).edges.size
+  claim every number, edge in @edges {
+    @after_all(batch).edges[number] == edge or @after_all(batch).edges[number] is none
+  }
+
+  if batch.size > 0 { @numbers_are_not_reused(batch[..batch.size - 1]) }
+}
