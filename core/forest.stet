@@ -128,20 +128,18 @@ pub fn Forest.all_within(self, group: Size) -> Set<Size> {
   claim never panics
   claim terminates
 
-  var found = Set<Size>.of([group]), at = 0
-  while at < found.size {
-    invariant 0 <= at and found.has(group)
-    invariant every node in found { node < @parents.size and @is_within(node, group) }
-    invariant every node, parent in @parents {
-      if parent is some(outer) and found.position(outer) is some(done) and done < at {
-        found.has(node)
-      }
+  var found = Set<Size>(), pending: List<Size> = [group]
+  while pending.pop() is some(node) {
+    invariant found.has(group) or pending.has(group)
+    invariant every each in found { each < @parents.size and @is_within(each, group) }
+    invariant every each in pending { each < @parents.size and @is_within(each, group) }
+    invariant every each, parent in @parents {
+      if parent is some(outer) and found.has(outer) { found.has(each) or pending.has(each) }
     }
 
-    decreases (1 << 48) - at
+    decreases ((1 << 48) - found.size, pending.size)
 
-    for member in @children[found.key_at(at)].items { found.add(member) }
-    at += 1
+    if found.add(node) { pending.append(@children[node].items.keys()) }
   }
 
   prove every node: Size {
