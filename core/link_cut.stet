@@ -67,6 +67,8 @@ pub fn LinkCut.move(edit self, node: Size, into: Size?) fails InsideItself {
   @cut(node)
   group = into else return
   @expose(group)
+
+  // Now that the node is at the top, the group was within it just if its path starts there.
   proof {
     cutting_keeps_what_is_within(before, @forest, group, node)
     @subtree_is_a_path(group)
@@ -91,7 +93,6 @@ fn LinkCut.expose(edit self, node: Size) {
   @splay(node)
   while @links[node].up is some(group) {
     invariant identical(@forest, old @forest) and not has_splay_parent(@links, node)
-    invariant @keeps_heads(old self, node)
     decreases @depth(node)
 
     @splay(group)

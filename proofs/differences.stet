@@ -41,7 +41,6 @@ proof fn Graph.visible_ids_are_listed(self, nodes: [VisibleNode<Id>]) {
   claim @has_each_visible_id_once(nodes)
 
   ids = nodes.map(node => node.id)
-  prove every node in nodes { @shows_node(node) }
   prove every id: Id { ids.count_of(id) == Int(@is_visible(id)) } by {
     counts_match(nodes, node => node.id == id, ids, id)
   }

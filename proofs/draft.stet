@@ -92,30 +92,17 @@ proof fn Draft.within_matches(self, node: Size, group: Size) {
   require node < @ids.size, not @is_removed[node], group < @ids.size, not @is_removed[group]
   claim @contents().is_within(@ids[node], @ids[group]) == @grouping.forest.is_within(node, group)
 
-  unfold @contents().is_within(@ids[node], @ids[group])
   if @grouping.forest.is_within(node, group) {
     steps = paths.Steps { count: @grouping.forest.steps_between(node, group) }
     walk_reaches_group(@grouping.forest, node, group)
     @walks_match(node, steps.count)
-    some_steps_are_within(@contents(), @ids[node], @ids[group], steps)
   } else {
     prove every steps: paths.Steps {
       group_above(@nodes(), @ids[node], steps.count) != @ids[group]
     } by {
-      @walks_match(node, steps.count)
       walk_stays_within(@grouping.forest, node, steps.count)
     }
   }
-}
-
-proof fn some_steps_are_within<Id: Equal>(
-  contents: Contents<Id>,
-  id: Id,
-  group: Id,
-  steps: paths.Steps,
-) {
-  require group_above(contents.nodes, id, steps.count) == group
-  claim contents.is_within(id, group)
 }
 
 // Whether this is an earlier draft, without a node and all that's within it.
@@ -210,12 +197,6 @@ proof fn Draft.edges_are_kept(self, graph: Graph<Id>, kept: [Size]) {
   }
 
   claim every number: Int { graph.edge_numbered(number) == @edge_numbered(number) }
-
-  prove every number: Int { graph.edge_numbered(number) == @edge_numbered(number) } by {
-    if @edge_numbers.find_where(each => each == number) is some(at) and kept.find(at) is some(i) {
-      prove graph.edge_numbers[i] == number
-    }
-  }
 }
 
 // Whether an edit could be done to an earlier draft, and this is what it gives.

@@ -125,7 +125,6 @@ proof fn LinkCut.subtree_is_a_path(self, node: Size) {
   if @links[node].right is some(right) {
     @subtree_is_a_path(right)
     within_by_way_of(@forest, right, @links[right].top, node)
-    within_by_way_of(@forest, @links[right].bottom, right, node)
   }
 }
 
