@@ -644,6 +644,9 @@ fn number_of<Id: Key + Copy + Owned>(numbers: Map<Id, Size>, id: read Id) -> Siz
 
 fn group_number<Id: Key + Copy + Owned>(numbers: Map<Id, Size>, kinds: [Kind], id: read Id) -> Size
     fails Problem<Id> {
+  proved require every _, number in numbers { number < kinds.size }
+  claim never panics
+
   number = number_of(numbers, id)
   if kinds[number] is :leaf { fail :not_a_group(id) }
   number
@@ -654,6 +657,8 @@ fn parent_number<Id: Key + Copy + Owned>(
   kinds: [Kind],
   parent: Id?,
 ) -> Size? fails Problem<Id> {
+  proved require every _, number in numbers { number < kinds.size }
+
   group_number(numbers, kinds, try parent)
 }
 

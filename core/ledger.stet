@@ -53,7 +53,20 @@ pub fn Ledger.bundles(self) -> List<(Size, Size)> {
     }
   }
 
-  @filed.filter_map((place, _) => if place is :bundle(from, to) { (from, to) } else { none })
+  // A `filter_map` needs a long search to prove, which doesn't succeed in every caller's program.
+  var bundles = List<(Size, Size)>()
+  for place, _ in @filed {
+    invariant every from: Size {
+      every to: Size {
+        bundles.count_of((from, to))
+          == Int(@filed.has(:bundle(from, to)) and not _rest.has(:bundle(from, to)))
+      }
+    }
+
+    if place is :bundle(from, to) { bundles.push((from, to)) }
+  }
+
+  bundles
 }
 
 // The edges that are filed in a place, in rising order.
