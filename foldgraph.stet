@@ -596,7 +596,17 @@ fn Graph.edges_in(self, place: ledger.Place) -> List<Size> {
   var edges = @lifting.ledger.edges_in(place)
   spec positions = edges
   prove is_rising(positions)
-  for edit edge in edges { edge = @edge_numbers[edge] }
+
+  // Until an edge is removed, each one's number is its position, and looking it up is wasted time.
+  if @next_edge_number > @edge_numbers.size {
+    for edit edge in edges { edge = @edge_numbers[edge] }
+  } else {
+    prove every at, number in @edge_numbers { number == at } by {
+      rises_by_at_least_one(@edge_numbers, 0, at)
+      rises_by_at_least_one(@edge_numbers, at, @edge_numbers.size - 1)
+    }
+  }
+
   prove every at, edge in edges { edge == @edge_numbers[positions[at]] }
   edges
 }

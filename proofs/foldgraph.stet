@@ -286,3 +286,11 @@ proof fn counts_match<T: Exact, K: Exact + Equal>(
     counts_match(items[..items.size - 1], matches, keys[..keys.size - 1], key)
   }
 }
+
+proof fn rises_by_at_least_one(numbers: [Size], first: Int, last: Int) {
+  require is_rising(numbers), 0 <= first <= last < numbers.size
+  decreases last
+  claim numbers[last] - numbers[first] >= last - first
+
+  if first < last { rises_by_at_least_one(numbers, first, last - 1) }
+}
