@@ -1,8 +1,8 @@
 # foldgraph
 A Stet package that maintains the visible graph as nested groups of nodes are folded and unfolded.
-You supply the nodes, groups and edges, and then open, close or move groups. It lifts each edge to
-its visible ends, bundles those that coincide, flags loops that only folding made, and returns just
-what changed. Layout and drawing are left to you.
+You supply the nodes, groups and edges, and then open, close or move groups, or edit the graph in
+batches. It lifts each edge to its visible ends, bundles those that coincide, flags loops that only
+folding made, and returns just what changed. Layout and drawing are left to you.
 
 ## Getting started
 Add it to your program with `stet add PATH/TO/foldgraph local/foldgraph`, and then:
@@ -57,8 +57,8 @@ demo/main.stet is a longer example. Build it with `stet build demo/main.stet -o 
 
 ## Calls
 Ids are your own, of any type that can be a Map's key and borrows nothing, so Text and not Str. A real
-edge is known by its position in the list that you gave, so keep its label or weight in a list of your
-own.
+edge is known by its number, so keep its label or weight under that. The edges that a graph is made
+with are numbered by position, and each that's added gets the next number that it has never used.
 
 | Call | What it does |
 |-|-|
@@ -67,15 +67,20 @@ own.
 | `open(group)`, `close(group)` | Return the changes to the view |
 | `open_only(groups)` | Opens these groups, closes all the others, and returns the net changes |
 | `move(node, into)` | Moves a group or a leaf into a group, or to the top for `none`, and returns the changes |
-| `trace(from, to)` | Returns a bundle's real edges |
-| `trace_inside(group)` | Returns the real edges that have both ends in a visible closed group |
+| `apply(batch)` | Does a list of edits as one action, as the next section says |
+| `trace(from, to)` | Returns the numbers of a bundle's real edges, rising |
+| `trace_inside(group)` | The same, for the real edges that have both ends in a visible closed group |
 | `judge_loop(stops)` | Says whether one particular loop is `:real` or `:folding_only` |
 | `shown_as(node)` | Returns the visible node that stands for a node |
-| `node(id)`, `nodes()` | Return nodes as they are now. Give `nodes()` to `Graph.new` to restore a graph |
+| `node(id)`, `nodes()` | Return nodes as they are now. |
+| `edges()` | Returns the real edges with their numbers, rising |
 
-A call that's refused fails with a `Problem`: `:unknown`, `:duplicate`, `:not_a_group` or
-`:inside_itself`, with the id at fault. Apply an action's changes in order, and nothing in your
-picture will ever refer to a node that isn't there.
+To restore a graph, call `Graph.new(graph.nodes(), graph.edges().map(each => each.edge))`, which
+numbers the edges by position again.
+
+A call that's refused, other than `apply`, fails with a `Problem`: `:unknown`, `:duplicate`,
+`:not_a_group` or `:inside_itself`, with the id at fault. Apply an action's changes in order, and
+nothing in your picture will ever refer to a node that isn't there, or be inside itself.
 
 A loop is a round trip along bundles, and may pass a node more than once. It's real if a round trip
 along real edges uses an edge of each of its bundles, even by way of other visible nodes. A bundle's
@@ -88,32 +93,72 @@ along real edges uses an edge of each of its bundles, even by way of other visib
 | `:mixed` | Some are real, and some exist only because of folding. `judge_loop` tells them apart |
 | `:folding_only` | All exist only because of folding |
 
+## Editing in batches
+This goes on from the first example:
+
+```stet
+outcome = graph.apply([
+  :add_node(Node { id: "pay", parent: "web" }),
+  :add_edge(Edge { from: "pay", to: "orders" }),
+  :remove_node("cart"),
+])
+
+Console.print("added {outcome.added_edges}, removed {outcome.removed_edges}")
+_ = graph.apply([:remove_edge(1), :remove_edge(0)]) catch refusal { Console.print("{refusal}") }
+```
+```text
+added [2], removed [0]
+edit 1: there's no edge 0
+```
+
+| Edit | What it does |
+|-|-|
+| `:add_node(node)` | Adds a leaf or a group, last in the order of nodes |
+| `:remove_node(id)` | Removes a node, all that's inside it, and every edge at any of them |
+| `:add_edge(edge)` | Adds an edge, with the next unused number |
+| `:remove_edge(number)` | Removes an edge |
+| `:open(group)`, `:close(group)`, `:move(node, into)` | The same as those calls |
+
+Edits are done in order, and each sees the ones before it. The `Outcome` has the net `changes` to the
+view, and the numbers of the `added_edges` and `removed_edges`, rising. An edge that the batch added
+and removed is in both lists. A batch's changes aren't sorted by kind, as other actions' are: a group
+may have to be added before a member moves in, or removed after one has moved out.
+
+If an edit can't be done, nothing changes, and `apply` fails with a `Refusal`. That has the edit's
+`position`, from 0, and its `problem`, which is `:node` with a `Problem`, or `:unknown_edge` with a
+number.
+
 ## Speed
-An action visits only the nodes that it hides or shows differently, and their edges, though
+An action other than a batch visits only the nodes that it hides or shows differently, and their edges, though
 `open_only` looks at every node, and `move` at each group around its target. If any bundle changed,
 the loop flags are then worked out again from all the visible bundles, so to open many groups, use one
 `open_only`. The flags and `judge_loop` also take longer if thousands of separate real loops share a
 bundle: about 1 ms for 50,000.
 
-Groups can nest to any depth, and a graph's memory stays in proportion to its nodes and edges, however
-many actions it goes through. These times are from test/large.stet, whose edges are random:
+A batch makes the graph afresh and compares the two views, so one edit takes about as long as 10,000,
+and it needs room for a second graph while it runs. Send all the edits that you have together, and
+use `open`, `close` or `move` for a single one of those.
 
-| Nodes and edges | `new` | Open every group | Close a small group, with all else open |
-|-|-|-|-|
-| 5,000 and 25,000 | 8 ms | 45 ms | 3 ms |
-| 100,000 and 500,000 | 0.25 s | 1.3 s | 80 ms |
+Groups can nest to any depth, and a graph's memory stays in proportion to the nodes and edges that it
+has now, however many actions it goes through. These times are from test/large.stet, whose edges are random:
+
+| Nodes and edges | `new` | Open every group | Close a small group, with all else open | 10,000 edits, with all closed | With all open |
+|-|-|-|-|-|-|
+| 5,000 and 25,000 | 5 ms | 15 ms | 1 ms | 5 ms | 15 ms |
+| 100,000 and 500,000 | 0.12 s | 0.6 s | 40 ms | 0.15 s | 1 s |
 
 ## What's proved, and what's tested
-These are proved, for graphs of any size:
+These are proved, for graphs of any size, whether or not they have been edited:
 - Every real edge is counted exactly once in the view, in the bundle between its visible ends or
   inside the closed group that holds both. No bundle is empty.
 - The view lists each node that no closed group hides, once, and no others.
-- A trace returns just the real edges of its bundle or group.
-- Two graphs with the same nodes, edges, grouping and open groups have the same traces and the same
-  view, with the same flags and in the same order, however they got there.
-- An action returns each difference between the old view and the new one, once, and nothing else. A
-  bundle or closed group that has other real edges behind it counts as different. If you apply the
-  changes to the old view, you get the new one's nodes and bundles.
+- A trace returns just the numbers of the real edges of its bundle or group, rising.
+- Two graphs with the same nodes, edges, grouping and open groups have the same view, with the same
+  flags and in the same order, however they got there. So an edited graph's view is a fresh one's. If
+  their edges have the same numbers, they have the same traces too.
+- An action or a batch returns each difference between the old view and the new one, once, and
+  nothing else. A bundle or closed group that has other real edges behind it counts as different. If
+  you apply the changes to the old view, you get the new one's nodes and bundles.
 - Each bundle's flag means just what the table above says, and `judge_loop` is right about any list
   of stops. So a loop that only folding made is never shown as real, and a real one is never blamed
   on folding.
@@ -121,9 +166,14 @@ These are proved, for graphs of any size:
   group, or is that node or inside it.
 - `Graph.new` accepts all valid input and no other, and the graph has the nodes and edges that it was
   given. When it or any other call refuses, it names a problem that's really there.
-- A refused action changes nothing, and any other changes just the grouping or open groups that it
-  was asked to.
-- Every call in the table of calls ends, and doesn't panic, unless memory runs out.
+- A refused action changes nothing, and a refused batch uses up no numbers. Any other open, close or
+  move changes just the grouping or open groups that it was asked to.
+- A batch leaves just the nodes and edges that its edits would, done one by one. It's refused just
+  when one of them can't be done, with the position and problem of the first. Its lists of added and
+  removed edges are exact.
+- An edge keeps its number and ends until it's removed, and that number never goes to another edge.
+- Every call in the table of calls ends, and doesn't panic, unless memory runs out, or a batch uses up
+  the last of a graph's 2^56 edge numbers.
 
 The proofs stop here:
 - They're checked for Int ids, Text ids and one record type, in proved.stet. The code is the same for
@@ -131,23 +181,26 @@ The proofs stop here:
 - They take std's lists, maps, sets and sorts to do what those claim.
 - The claim that fixes the view's order calls `parents_first` and std's `Optional.map`, and the prover
   assumes that they return there. `parents_first` is separately proved to end without a panic.
-- They use the definitions at the end of foldgraph.stet, and what "real" means there is one reading
-  of the spec (see NOTES.md).
+- They use the definitions at the end of foldgraph.stet, and those in batch/contents.stet of what each
+  edit means.
 
 These are only tested:
-- The order of an action's changes is safe to apply, and doesn't depend on history.
+- The order of an action's or a batch's changes is safe to apply, and doesn't depend on history.
 - The view lists groups before their members, and otherwise keeps the nodes in the order given.
-- Each problem has the right message.
+- Each problem and refusal has the right message.
 - Memory doesn't build up over a long session (test/memory.stet), and a small action isn't slowed by
   what's hidden around it (test/speed.stet).
+- A batch doesn't pay for the graph's size with each edit, however deeply groups nest
+  (test/batch_speed.stet).
 
 The tests also compare every call with a plain model, on random graphs of up to 80 nodes, and on
 smaller ones with text and record ids or invalid input. test/large.stet checks the changes and flags
 on graphs of up to 100,000 nodes. It prints the table's times, but nothing fails if those get worse.
 
-`stet add` still says that the package has 18 unproved guards, and 4 loops that may not terminate,
+`stet add` still says that the package has 64 unproved guards, and 6 loops that may not terminate,
 since that count leaves out most claims. Those guards are checked at run time, but the claims above
 show that they never fail, and that the loops end.
 
 Stet won't release a program that calls this package under `must not panic`. Write `claim never panics`
-in your own function instead, which it can prove, or use `must only panic explicitly`.
+in your own function instead, which it can prove, or use `must only panic explicitly`. If the function
+calls `apply`, end that claim with `except [foldgraph.edge_numbers_ran_out]`.
