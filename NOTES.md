@@ -1,7 +1,11 @@
 # Notes
 
 ## Open questions about the spec
-None.
+- **What should ungrouping do with an edge that starts or ends at the group itself?** The ticket has
+  the group go and all the edges stay, but such an edge would lose an end, which rule 7 forbids. So
+  that ungroup is refused as `:has_edges`, until those edges are removed, which the same batch can do
+  first. The alternatives are to remove them with the group and list them as removed, or to change
+  rule 7 and hand them to another node, though a group at the top has no parent to take them.
 
 ## Rules that must always hold
 1. Every real edge is counted exactly once, in a visible bundle or inside a closed group.
@@ -13,7 +17,10 @@ None.
 5. Tracing a bundle gives me just the real edges that run between its two ends.
 6. A loop that only folding made is never shown as real, and a real one is never blamed on folding.
 7. An edge keeps its number and ends until it's removed, and that number never goes to another edge.
-8. A refused batch changes nothing, and uses up no numbers.
+8. A batch is done in order, and whole or not at all. A refused one changes nothing, and uses up no
+   numbers.
+9. After an ungroup, just that group is gone. Its members are where it was, and every other node and
+   every edge is as before.
 
 ## Other rules
 - A group that's hidden can be opened, closed or moved, and shows as it was left when it reappears.
@@ -36,8 +43,10 @@ None.
 - A batch's edits are done in order, and each sees the ones before it, whether or not what it names is
   hidden. The first that can't be done is refused, even if a later one would have put it right.
 - Removing a node removes all that's inside it, and every edge at any of them. Their ids are then free.
+- Ungrouping frees the group's id, and its members keep their places in the order of nodes. The group
+  may be open or closed, hidden or empty, but not a leaf.
 - A batch compares nodes by id. So one that's removed and added again as it was gets no change, though
   it's now last in the order of nodes.
 - A node can't be added inside itself, since its id is still `:unknown` at that point.
 - A batch may pay for the size of the whole graph once, but not for each edit, and memory follows what
-  the graph holds now.
+  the graph holds now. An ungroup may also take time for each member that it moves.
