@@ -82,6 +82,18 @@ pub fn LinkCut.move(edit self, node: Size, into: Size?) fails InsideItself {
   @forest.set_parent(node, group)
 }
 
+// Moves a group's members to where it is, and leaves it at the top, empty.
+pub fn LinkCut.ungroup(edit self, group: Size) {
+  require group < @forest.parents.size
+
+  outer = @forest.parents[group]
+  for member in @forest.children[group].items.keys() {
+    @move(member, outer) catch _ { never }
+  }
+
+  @cut(group)
+}
+
 // Puts a node on one path with all the groups around it, as the root of that path's splay tree.
 fn LinkCut.expose(edit self, node: Size) {
   proved require node < @links.size

@@ -21,3 +21,13 @@ test "it refuses the same moves as a plain forest, however deep that gets" (seed
     expect quick.forest.parents == plain.parents
   }
 }
+
+test "ungrouping moves just the direct members, and later moves see that" {
+  var forest = LinkCut.new(Forest.new([none, 0, 1, 1, 2]))
+  forest.ungroup(1)
+  expect forest.forest.parents == [none, none, 0, 0, 2]
+  forest.move(1, 4)
+  expect forest.move(0, 1) fails InsideItself { group: 0 }
+  forest.ungroup(0)
+  expect forest.forest.parents == [none, 4, none, none, 2]
+}
