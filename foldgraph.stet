@@ -92,7 +92,8 @@ Problem<Id: Shown> is Shown {
 }
 
 // One step of a batch. A node that's added goes last in the order of nodes. One that's removed
-// takes all that's inside it, and every edge that has an end at any of them.
+// takes all that's inside it, and every edge that has an end at any of them. A group that's
+// ungrouped goes alone, and leaves its members where it was.
 pub type Edit<Id> =
   | add_node(Node<Id>)
   | remove_node(Id)
@@ -101,6 +102,7 @@ pub type Edit<Id> =
   | open(Id)
   | close(Id)
   | move(Id, Id?)
+  | ungroup(Id)
 
 // What a batch did. The edges are given by number, in rising order. One that the batch both added
 // and removed is in both lists.
@@ -113,14 +115,17 @@ pub data Outcome<Id> {
 // Why a batch was refused, with the position of its first edit that couldn't be done.
 pub data Refusal<Id> { position: Size, problem: EditProblem<Id> }
 
-// This isn't a case of Problem, since no other call can be refused over an edge.
-pub type EditProblem<Id> = node(Problem<Id>) | unknown_edge(Int)
+// These aren't cases of Problem, since no other call can be refused over an edge. `:has_edges`
+// names a group that can't be ungrouped, since an edge that starts or ends at it would lose that
+// end.
+pub type EditProblem<Id> = node(Problem<Id>) | unknown_edge(Int) | has_edges(Id)
 
 Refusal<Id: Shown> is Shown {
   fn text(self) -> Text {
     match @problem {
       :node(problem) => "edit {@position}: {problem}"
       :unknown_edge(number) => "edit {@position}: there's no edge {number}"
+      :has_edges(group) => "edit {@position}: {group} has edges of its own"
     }
   }
 }

@@ -39,6 +39,11 @@ pub spec fn Contents.problem_with<Id: Equal + Copy + Owned>(
     :move(id, into) => @node_problem(id)
       else @parent_problem(into)
       else if into is some(group) and @is_within(group, id) { :inside_itself(id) } else { none }
+    :ungroup(id) => if @parent_problem(id) is none and @has_edge_at(id) {
+      return :has_edges(id)
+    } else {
+      @parent_problem(id)
+    }
   }
 
   :node(try problem)
@@ -70,6 +75,14 @@ pub spec fn Contents.after<Id: Equal + Copy + Owned>(self, step: Edit<Id>) -> Co
       ..self,
       nodes: @nodes.map(node => if node.id == id { Node { ..node, parent } } else { node }),
     }
+    :ungroup(id) => Contents {
+      ..self,
+      nodes: @nodes.filter(node => node.id != id).map(node => if node.parent == id {
+        Node { ..node, parent: @parent_of(id) }
+      } else {
+        node
+      }),
+    }
   }
 }
 
@@ -94,6 +107,15 @@ pub spec fn Contents.with_kind<Id: Equal + Copy + Owned>(self, id: Id, kind: Kin
 
 pub spec fn Contents.kind_of<Id: Equal>(self, id: Id) -> Kind? {
   @nodes[try @nodes.find_where(node => node.id == id)].kind
+}
+
+pub spec fn Contents.parent_of<Id: Equal>(self, id: Id) -> Id? {
+  @nodes[try @nodes.find_where(node => node.id == id)].parent
+}
+
+// Whether an edge starts or ends at the node itself.
+pub spec fn Contents.has_edge_at<Id: Equal>(self, id: Id) -> Bool {
+  any edge in @edges { edge is some(own) and (own.from == id or own.to == id) }
 }
 
 pub spec fn Contents.node_problem<Id: Equal + Copy + Owned>(self, id: Id) -> Problem<Id>? {

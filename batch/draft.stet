@@ -71,6 +71,7 @@ fn Draft.apply(edit self, step: Edit<Id>) fails EditProblem<Id> {
     :open(group) => @set_kind(group, :open)
     :close(group) => @set_kind(group, :closed)
     :move(node, into) => @move(node, into)
+    :ungroup(group) => @ungroup(group)
   } catch Problem(problem) {
     fail :node(problem)
   }
@@ -200,6 +201,22 @@ fn Draft.move(edit self, node: read Id, into: Id?) fails Problem<Id> {
   parent = parent_number(@numbers, @kinds, into)
   proof if parent is some(group) { @within_matches(group, number) }
   @grouping.move(number, parent) catch _ { fail :inside_itself(node) }
+}
+
+fn Draft.ungroup(edit self, group: read Id) fails EditProblem<Id> {
+  number = group_number(@numbers, @kinds, group) catch problem { fail :node(problem) }
+  if @has_edge_at(number) { fail :has_edges(group) }
+  @grouping.ungroup(number)
+  @is_removed[number] = true
+  @numbers.swap_remove(group)
+}
+
+fn Draft.has_edge_at(self, group: Size) -> Bool {
+  for at in 0..@edges.size {
+    if @ends_at(at) is some(ends) and (ends.from == group or ends.to == group) { return true }
+  }
+
+  false
 }
 
 // An edge's ends, unless it has been removed, by itself or with a node.

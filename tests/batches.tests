@@ -172,12 +172,125 @@ test "an edge that the graph doesn't have can't be removed" {
     and refusal == Refusal { position: 0, problem: :unknown_edge(number) }
 }
 
+test "ungrouping a closed group shows its members, with the same edges" {
+  var graph = shop()
+  expect told(graph.apply([:ungroup("web")]))
+    == "-web>orders -orders>web +cart +receipt -web +cart>orders:1 +orders>receipt:1 [] []"
+  expect graph.trace("cart", "orders") == [0] and graph.trace("orders", "receipt") == [1]
+  expect graph.view().nodes.map(node => (node.id, node.parent))
+    == [("cart", none), ("receipt", none), ("orders", none)]
+}
+
+test "an open group's members are updated before it goes, and no bundle changes" {
+  var graph = shop()
+  graph.open("web")
+  expect told(graph.apply([:ungroup("web")])) == "~receipt ~cart -web [] []"
+  expect graph.node("cart").parent is none and graph.node("receipt").parent is none
+}
+
+test "ungrouping a hidden group changes nothing in the view" {
+  var graph = shop()
+  graph.apply([add("ui", :open, "web"), :move("cart", "ui")])
+  expect told(graph.apply([:ungroup("ui")])) == "[] []"
+  expect graph.node("cart").parent == "web"
+  expect graph.node("ui") fails :unknown("ui")
+}
+
+test "members go into the group that held theirs, and deeper nodes stay in their own" {
+  var graph = shop()
+  graph.apply([
+    add("site", :open),
+    :move("web", "site"),
+    add("ui", :closed, "web"),
+    :move("cart", "ui"),
+  ])
+
+  expect told(graph.apply([:ungroup("web")]))
+    == "-web>orders -orders>web +receipt +ui[0] -web +orders>receipt:1 +ui>orders:1 [] []"
+  expect graph.node("cart").parent == "ui"
+  expect graph.view().nodes.map(node => (node.id, node.parent))
+    == [("site", none), ("receipt", "site"), ("orders", none), ("ui", "site")]
+}
+
+test "an ungrouped id is free, and a group that's drawn again as it was isn't reported" {
+  var graph = shop()
+  outcome = graph.apply([
+    :ungroup("web"),
+    add("web", :closed),
+    :move("cart", "web"),
+    :move("receipt", "web"),
+  ])
+
+  expect told(outcome) == "[] []"
+  expect graph.view().nodes.map(node => node.id) == ["orders", "web"]
+  expect graph.trace("web", "orders") == [0]
+}
+
+test "an empty group can be ungrouped" {
+  var graph = shop()
+  graph.apply([add("box", :closed)])
+  expect told(graph.apply([:ungroup("box")])) == "-box [] []"
+}
+
+test "an ungroup moves what the earlier edits left in the group" {
+  var graph = shop()
+  graph.apply([
+    add("site", :open),
+    :move("cart", none),
+    :move("orders", "web"),
+    :remove_node("receipt"),
+    add("pay", :leaf, "web"),
+    :move("web", "site"),
+    :ungroup("web"),
+  ])
+
+  expect graph.nodes().map(node => (node.id, node.parent))
+    == [("cart", none), ("orders", "site"), ("site", none), ("pay", "site")]
+}
+
+test "only a group that's still there can be ungrouped" {
+  var graph = shop()
+  expect_refusal(edit graph, [:ungroup("orders")], 0, :node(:not_a_group("orders")))
+  expect_refusal(edit graph, [:ungroup("web"), :ungroup("web")], 1, :node(:unknown("web")))
+  expect_refusal(edit graph, [:ungroup("web"), add("pay", :leaf, "web")], 1, :node(:unknown("web")))
+}
+
+test "a group with an edge of its own can't be ungrouped, until that edge is removed" {
+  var graph = shop()
+  own = each(link("web", "orders"), link("orders", "web"), link("web", "web"), link("cart", "web"))
+  expect_refusal(edit graph, [own, :ungroup("web"), :remove_edge(2)], 1, :has_edges("web"))
+
+  graph.apply([own])
+  expect graph.apply([:ungroup("web")]) fails Refusal { position: 0, problem: :has_edges("web") }
+  expect graph.apply([:remove_edge(2), :ungroup("web")]).removed_edges == [2]
+  expect edge_list(graph) == "0:cart>orders 1:orders>receipt"
+}
+
+test "an edge that went with its other end doesn't stop an ungroup" {
+  var graph = shop()
+  graph.apply([link("web", "orders")])
+  graph.apply([:remove_node("orders"), add("orders", :leaf), :ungroup("web")])
+  expect picture(graph) == "cart receipt orders"
+}
+
+test "an edge that's added between two ungroups stops the second" {
+  var graph = shop()
+  batch: List<Edit<Text>> = [
+    add("box", :open),
+    :ungroup("box"),
+    link("orders", "web"),
+    :ungroup("web"),
+  ]
+  expect_refusal(edit graph, batch, 3, :has_edges("web"))
+}
+
 test "a refusal has a message" {
   refusals: List<Refusal<Int>> = [
     Refusal { position: 0, problem: :node(:unknown(7)) },
     Refusal { position: 3, problem: :unknown_edge(8) },
+    Refusal { position: 4, problem: :has_edges(9) },
   ]
 
   expect refusals.map(refusal => "{refusal}")
-    == ["edit 0: there's no node 7", "edit 3: there's no edge 8"]
+    == ["edit 0: there's no node 7", "edit 3: there's no edge 8", "edit 4: 9 has edges of its own"]
 }

@@ -32,6 +32,12 @@ pub fn Model.refusal(self, step: Edit<Id>) -> EditProblem<Id>? {
     :open(id) | :close(id) => @group_problem(id)
     :move(id, some(into)) => @group_problem(into)
       else if @lineage(into).has(id) { :inside_itself(id) } else { none }
+    :ungroup(id) if @group_problem(id) is some(problem) => problem
+    :ungroup(id) => return if @edges.any((_, edge) => edge.from == id or edge.to == id) {
+      :has_edges(id)
+    } else {
+      none
+    }
   }
 
   :node(try problem)
@@ -53,6 +59,14 @@ pub fn Model.apply(edit self, step: Edit<Id>) {
     :open(id) => @node(id).kind = :open
     :close(id) => @node(id).kind = :closed
     :move(id, into) => @node(id).parent = into
+    :ungroup(id) => {
+      holder = copy @node(id).parent
+      for edit node in @nodes {
+        if node.parent == id { node.parent = holder }
+      }
+
+      @nodes.retain(node => node.id != id)
+    }
   }
 }
 
