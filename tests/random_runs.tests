@@ -292,13 +292,17 @@ fn random_edit<Id: Key + Copy + Owned>(
   id = choices[rng.below(choices.size)]
   other = choices[rng.below(choices.size)]
   parent: Id? = if rng.chance(0.75) { other } else { none }
-  match rng.below(20) {
+  match rng.below(23) {
     0..=5 => :add_node(Node { id: ids[rng.below(ids.size)], parent, kind: Kind.all[rng.below(3)] })
     6 => :remove_node(id)
     7..=10 => :add_edge(Edge { from: id, to: other })
     11 | 12 => :remove_edge(rng.below(model.edges_used + 2) - 1)
     13 | 14 => :open(id)
     15 => :close(id)
+    16 => :ungroup(id)
+    // Most groups have edges of their own, so these seek out one that can go.
+    17 | 18 =>
+      :ungroup(rng.choice(choices.filter(each => model.refusal(:ungroup(each)) is none)) else id)
     else => :move(id, parent)
   }
 }
