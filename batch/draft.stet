@@ -14,6 +14,11 @@ type Draft<Id: Key + Copy + Owned> {
   edges: List<Ends?>,
   edge_numbers: List<Size>,
   next_edge_number: Size,
+  // The positions of the edges that start or end at each node, for the graph's own edges and for
+  // added ones before `indexed_count`. Only an ungroup indexes those, so other edits don't pay.
+  incident: [List<Size>],
+  added_incident: Map<Size, List<Size>>,
+  indexed_count: Size,
 }
   claim @kinds.size == @ids.size
     and @is_removed.size == @ids.size
@@ -47,6 +52,9 @@ fn Draft.of(graph: Graph<Id>) -> Draft<Id> {
     edges: graph.lifting.edges.map(ends => ends),
     edge_numbers: graph.edge_numbers,
     next_edge_number: graph.next_edge_number,
+    incident: graph.lifting.incident,
+    added_incident: Map(),
+    indexed_count: graph.lifting.edges.size,
   }
 
   proof nothing_is_marked(draft.is_removed)
@@ -205,18 +213,31 @@ fn Draft.move(edit self, node: read Id, into: Id?) fails Problem<Id> {
 
 fn Draft.ungroup(edit self, group: read Id) fails EditProblem<Id> {
   number = group_number(@numbers, @kinds, group) catch problem { fail :node(problem) }
+  @index_added_edges()
   if @has_edge_at(number) { fail :has_edges(group) }
   @grouping.ungroup(number)
   @is_removed[number] = true
   @numbers.swap_remove(group)
 }
 
-fn Draft.has_edge_at(self, group: Size) -> Bool {
-  for at in 0..@edges.size {
-    if @ends_at(at) is some(ends) and (ends.from == group or ends.to == group) { return true }
+fn Draft.index_added_edges(edit self) {
+  for at in @indexed_count..@edges.size {
+    Ends { from, to } = @edges[at] else continue
+    @added_incident.get_or_insert(from, []).push(at)
+    @added_incident.get_or_insert(to, []).push(at)
   }
 
-  false
+  @indexed_count = @edges.size
+}
+
+// A batch looks through a group's edges at most once, since it then goes or the batch is refused.
+fn Draft.has_edge_at(self, group: Size) -> Bool {
+  (@incident.get(group) is some(own) and own.any(at => @touches(at, group)))
+    or (@added_incident.get(group) is some(added) and added.any(at => @touches(at, group)))
+}
+
+fn Draft.touches(self, at: Size, node: Size) -> Bool {
+  @ends_at(at) is some(ends) and (ends.from == node or ends.to == node)
 }
 
 // An edge's ends, unless it has been removed, by itself or with a node.

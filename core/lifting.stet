@@ -11,7 +11,7 @@ pub type Lifting {
   pub readonly edges: List<Ends>,
   pub readonly ledger: Ledger,
   // For each node, the edges that start or end there.
-  incident: List<List<Size>>,
+  pub readonly incident: List<List<Size>>,
 }
   claim @incident.size == @folding.covers.size and lists_ends(@incident, @edges)
   claim is_filed(@ledger.places, @edges, @folding.covers)

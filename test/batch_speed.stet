@@ -27,6 +27,7 @@ type Work =
   | open_and_close
   | move_a_leaf
   | move_groups
+  | ungroup
 
 fn main() -> u8 {
   var all_are_quick = true
@@ -92,6 +93,19 @@ fn batch_of(work: Work, shape: Shape) -> List<Edit<Int>> {
     :move_groups => {
       node = last - n / 2 * 10
       :move(node, if n % 2 == 0 { 0 } else { (node - 1) / shape.fan_out })
+    }
+
+    // Each new group has had an edge of its own, and its one member may hold most of the graph.
+    :ungroup => {
+      (turn, group) = (n / 5, node_count)
+      member = 1 + turn * 50
+      match n % 5 {
+        0 => :add_node(Node { id: group, parent: (member - 1) / shape.fan_out, kind: :open })
+        1 => :move(member, group)
+        2 => :add_edge(Edge { from: group, to: last })
+        3 => :remove_edge(edge_count + turn)
+        else => :ungroup(group)
+      }
     }
   })
 }

@@ -88,9 +88,10 @@ fn exercise(title: Str, node_count: Size, fan_out: Size, edges: [Edge<Int>]) {
   open_groups = graph.nodes().filter(node => node.kind != :leaf).map(node => node.id)
   act("open all again", edit graph, edit picture, (edit it) => it.open_only(open_groups))
   edit_at_random("10,000 edits, with all open", edit graph, edit picture, edit rng, node_count)
+  ungroup_all(edit graph, edit picture)
 }
 
-// Sends a batch with each kind of edit. It only removes leaves, and adds them again.
+// Sends a batch with each kind of edit but an ungroup. It only removes leaves, and adds them again.
 fn edit_at_random(
   label: Str,
   edit graph: Graph<Int>,
@@ -136,6 +137,26 @@ fn edit_at_random(
   }
 
   picture.check_flags(node_count, real_components)
+}
+
+// Goes from the outside in, so that each node moves once. The groups' own edges have to go first.
+fn ungroup_all(edit graph: Graph<Int>, edit picture: Picture) {
+  leaves = ids_where(graph, kind => kind == :leaf)
+  groups = Set.of(ids_where(graph, kind => kind != :leaf).sorted())
+  own = graph.edges().filter(each => groups.has(each.edge.from) or groups.has(each.edge.to))
+  remove_own = own.map(each => Edit<Int>.remove_edge(each.number))
+  act(
+    "remove the groups' edges",
+    edit graph,
+    edit picture,
+    (edit it) => it.apply(remove_own).changes,
+  )
+
+  edges = graph.edges()
+  batch = groups.map(group => Edit.ungroup(group))
+  act("ungroup all", edit graph, edit picture, (edit it) => it.apply(batch).changes)
+  check(graph.nodes() == leaves.map(id => Node { id }), "just the leaves are left, at the top")
+  check(graph.edges() == edges, "all the edges stay")
 }
 
 fn ids_where(graph: Graph<Int>, is_wanted: fn(Kind) -> Bool) -> List<Int> {
