@@ -23,7 +23,7 @@ import ./core/forest {
 }
 import ./core/ledger
 import ./core/lifting { Ends, Lifting, has_other_edges, places_ignore_history }
-import ./core/link_cut { LinkCut }
+import ./core/link_cut { LinkCut, ungrouped }
 import ./core/loops
 import ./core/paths
 import ./core/reporter { Report, Reporter, bundle_differs, node_differs, shows }

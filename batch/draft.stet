@@ -37,6 +37,16 @@ type Draft<Id: Key + Copy + Owned> {
   }
   claim @edge_numbers.size == @edges.size and is_rising(@edge_numbers)
   claim every number in @edge_numbers { number < @next_edge_number }
+  claim @indexed_count <= @edges.size
+  claim every at in 0..@indexed_count {
+    @edges[at] is not some(ends) or (@is_indexed(at, ends.from) and @is_indexed(at, ends.to))
+  }
+  claim every own in @incident {
+    every at in own { at < @edges.size }
+  }
+  claim every _, added in @added_incident {
+    every at in added { at < @edges.size }
+  }
   claim every method { @numbers_on_from(old @edge_numbers, old @next_edge_number) }
 
 fn Draft.of(graph: Graph<Id>) -> Draft<Id> {
@@ -212,15 +222,34 @@ fn Draft.move(edit self, node: read Id, into: Id?) fails Problem<Id> {
 }
 
 fn Draft.ungroup(edit self, group: read Id) fails EditProblem<Id> {
+  claim if succeeds { @has_done(old self, :ungroup(group)) }
+  claim if fails problem {
+    (old self).contents().problem_with(:ungroup(group)) == problem
+  }
+
+  claim never panics
+  claim terminates
+
+  proof @id_is_found(group)
   number = group_number(@numbers, @kinds, group) catch problem { fail :node(problem) }
+  proof @own_edge_is_found(number)
   @index_added_edges()
   if @has_edge_at(number) { fail :has_edges(group) }
   @grouping.ungroup(number)
   @is_removed[number] = true
   @numbers.swap_remove(group)
+  proof @group_is_dropped(old self, number)
 }
 
 fn Draft.index_added_edges(edit self) {
+  claim identical(self, Draft {
+    ..old self,
+    added_incident: @added_incident,
+    indexed_count: @edges.size,
+  })
+
+  claim never panics
+
   for at in @indexed_count..@edges.size {
     Ends { from, to } = @edges[at] else continue
     @added_incident.get_or_insert(from, []).push(at)
@@ -232,6 +261,10 @@ fn Draft.index_added_edges(edit self) {
 
 // A batch looks through a group's edges at most once, since it then goes or the batch is refused.
 fn Draft.has_edge_at(self, group: Size) -> Bool {
+  proved require @indexed_count == @edges.size
+  claim result == @is_an_end(group)
+  claim never panics
+
   (@incident.get(group) is some(own) and own.any(at => @touches(at, group)))
     or (@added_incident.get(group) is some(added) and added.any(at => @touches(at, group)))
 }

@@ -7,7 +7,9 @@
 
 part proofs/link_cut
 
-import ./forest { Forest, InsideItself, cutting_keeps_what_is_within, within_by_way_of }
+import ./forest {
+  Forest, InsideItself, cutting_keeps_what_is_within, ranks_fall_outward, within_by_way_of,
+}
 
 pub type LinkCut { pub readonly forest: Forest, links: List<Link>, depths: ProofOnly<Depths> }
   claim @links.size == @forest.parents.size and are_in_range(@links)
@@ -85,13 +87,29 @@ pub fn LinkCut.move(edit self, node: Size, into: Size?) fails InsideItself {
 // Moves a group's members to where it is, and leaves it at the top, empty.
 pub fn LinkCut.ungroup(edit self, group: Size) {
   require group < @forest.parents.size
+  claim @forest.parents == ungrouped(old @forest.parents, group)
+  claim never panics
+  claim terminates
 
   outer = @forest.parents[group]
-  for member in @forest.children[group].items.keys() {
+  members = @forest.children[group].items.keys()
+  for at, member in members {
+    invariant @forest.parents.size == (old @forest.parents).size
+    invariant every node, parent in old @forest.parents {
+      @forest.parents[node] == if members[..at].has(node) { outer } else { parent }
+    }
+
+    proof if outer is some(around) { ranks_fall_outward(@forest, around, member) }
     @move(member, outer) catch _ { never }
   }
 
   @cut(group)
+}
+
+pub spec fn ungrouped(parents: [Size?], group: Size) -> [Size?] {
+  parents
+    .map(parent => if parent == group { parents[group] } else { parent })
+    .with_item_at(group, none)
 }
 
 // Puts a node on one path with all the groups around it, as the root of that path's splay tree.

@@ -153,6 +153,65 @@ proof fn Draft.node_is_removed(self, before: Draft<Id>, group: Size) {
   }
 }
 
+spec fn Draft.is_indexed(self, at: Size, node: Size) -> Bool {
+  (@incident.get(node) is some(own) and own.has(at))
+    or (@added_incident.get(node) is some(added) and added.has(at))
+}
+
+// Whether an edge that's still there starts or ends at a node.
+spec fn Draft.is_an_end(self, node: Size) -> Bool {
+  any at, edge in @edges {
+    edge is some(ends) and @stored_edge(at) is not none and (ends.from == node or ends.to == node)
+  }
+}
+
+proof fn Draft.own_edge_is_found(self, node: Size) {
+  require node < @ids.size, not @is_removed[node]
+  claim @contents().has_edge_at(@ids[node]) == @is_an_end(node)
+
+  prove every at, number in @edge_numbers { @contents().edges[number] == @stored_edge(at) }
+}
+
+// Whether this is an earlier draft, without a group that had no edges of its own.
+spec fn Draft.is_ungrouped(self, before: Draft<Id>, group: Size) -> Bool {
+  @ids == before.ids
+    and @kinds == before.kinds
+    and @edges == before.edges
+    and @edge_numbers == before.edge_numbers
+    and @next_edge_number == before.next_edge_number
+    and group < @ids.size
+    and not before.is_removed[group]
+    and not before.is_an_end(group)
+    and @grouping.forest.parents == ungrouped(before.grouping.forest.parents, group)
+    and @is_removed == before.is_removed.with_item_at(group, true)
+}
+
+proof fn Draft.first_nodes_are_ungrouped(self, before: Draft<Id>, group: Size, count: Size) {
+  require @is_ungrouped(before, group), count <= @ids.size
+  decreases count
+  claim unmarked(@is_removed[..count]).map(node => @stored_node(node))
+    == unmarked(before.is_removed[..count])
+      .map(node => before.stored_node(node))
+      .filter(node => node.id != @ids[group])
+      .map(node => if node.parent == @ids[group] {
+        Node { ..node, parent: before.stored_node(group).parent }
+      } else {
+        node
+      })
+
+  if count > 0 { @first_nodes_are_ungrouped(before, group, count - 1) }
+}
+
+proof fn Draft.group_is_dropped(self, before: Draft<Id>, group: Size) {
+  require @is_ungrouped(before, group)
+  claim @contents() == before.contents().after(:ungroup(@ids[group]))
+
+  before.id_is_found(@ids[group])
+  @first_nodes_are_ungrouped(before, group, @ids.size)
+  prove @contents().nodes == before.contents().after(:ungroup(@ids[group])).nodes
+  prove every number: Int { @edge_numbered(number) == before.edge_numbered(number) }
+}
+
 // Whether these are the positions of just the edges that are left, in order.
 spec fn Draft.are_kept(self, kept: [Size]) -> Bool {
   is_rising(kept) and every at: Size { kept.has(at) == (@stored_edge(at) is not none) }
