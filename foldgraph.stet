@@ -412,6 +412,13 @@ pub fn Graph.apply(edit self, batch: [Edit<Id>]) -> ignorable Outcome<Id> fails 
     @contents().edges.get(number) is some(now) and (now == edge or now is none)
   }
 
+  // Ungrouping costs no edge, and no node but the groups that are named.
+  claim if succeeds and only_ungroups(batch) {
+    result.added_edges.is_empty()
+      and result.removed_edges.is_empty()
+      and @contents().keeps_the_rest_of(before, batch)
+  }
+
   var draft = Draft.of(self)
   for position, step in batch {
     invariant before.allows(batch[..position])
@@ -422,6 +429,7 @@ pub fn Graph.apply(edit self, batch: [Edit<Id>]) -> ignorable Outcome<Id> fails 
   }
 
   proof before.numbers_are_not_reused(batch)
+  proof if only_ungroups(batch) { before.ungrouping_keeps_the_rest(batch) }
   proof draft.has_the_unremoved_numbers(self)
   edited = draft.finish()
   outcome = Outcome {
@@ -430,6 +438,7 @@ pub fn Graph.apply(edit self, batch: [Edit<Id>]) -> ignorable Outcome<Id> fails 
     removed_edges: draft.removed_edges(),
   }
 
+  prove if outcome.removed_edges.first() is some(number) { outcome.removed_edges.has(number) }
   self = edited
   outcome
 }

@@ -132,3 +132,23 @@ pub spec fn Contents.is_within<Id: Equal>(self, id: Id, group: Id) -> Bool {
   opaque
   any steps: paths.Steps { group_above(@nodes, id, steps.count) == group }
 }
+
+pub spec fn only_ungroups<Id: Equal>(batch: [Edit<Id>]) -> Bool {
+  every step in batch { step is :ungroup(_) }
+}
+
+// Whether the edges are as they were, and each node that wasn't ungrouped is still there, of the
+// same kind, and with the same parent unless that was ungrouped.
+pub spec fn Contents.keeps_the_rest_of<Id: Equal + Copy + Owned>(
+  self,
+  before: Contents<Id>,
+  batch: [Edit<Id>],
+) -> Bool {
+  @edges == before.edges and every was in before.nodes {
+    batch.has(:ungroup(was.id)) or any now in @nodes {
+      now.id == was.id
+        and now.kind == was.kind
+        and (now.parent == was.parent or (was.parent is some(group) and batch.has(:ungroup(group))))
+    }
+  }
+}

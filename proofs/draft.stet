@@ -293,3 +293,11 @@ proof fn Contents.numbers_are_not_reused<Id: Equal + Copy + Owned>(self, batch: 
 
   if batch.size > 0 { @numbers_are_not_reused(batch[..batch.size - 1]) }
 }
+
+proof fn Contents.ungrouping_keeps_the_rest<Id: Equal + Copy + Owned>(self, batch: [Edit<Id>]) {
+  require only_ungroups(batch)
+  decreases batch.size
+  claim @after_all(batch).keeps_the_rest_of(self, batch)
+
+  if batch.size > 0 { @ungrouping_keeps_the_rest(batch[..batch.size - 1]) }
+}
