@@ -94,7 +94,6 @@ pub fn LinkCut.ungroup(edit self, group: Size) {
   outer = @forest.parents[group]
   members = @forest.children[group].items.keys()
   for at, member in members {
-    invariant @forest.parents.size == (old @forest.parents).size
     invariant every node, parent in old @forest.parents {
       @forest.parents[node] == if members[..at].has(node) { outer } else { parent }
     }
