@@ -270,6 +270,9 @@ fn Draft.has_edge_at(self, group: Size) -> Bool {
 }
 
 fn Draft.touches(self, at: Size, node: Size) -> Bool {
+  proved require at < @edges.size
+  claim never panics
+
   @ends_at(at) is some(ends) and (ends.from == node or ends.to == node)
 }
 
