@@ -118,6 +118,7 @@ edit 1: there's no edge 0
 | `:add_edge(edge)` | Adds an edge, with the next unused number |
 | `:remove_edge(number)` | Removes an edge |
 | `:open(group)`, `:close(group)`, `:move(node, into)` | The same as those calls |
+| `:ungroup(group)` | Removes just the group. Its members go to where it was, and all the edges stay |
 
 Edits are done in order, and each sees the ones before it. The `Outcome` has the net `changes` to the
 view, and the numbers of the `added_edges` and `removed_edges`, rising. An edge that the batch added
@@ -125,8 +126,10 @@ and removed is in both lists. A batch's changes aren't sorted by kind, as other 
 may have to be added before a member moves in, or removed after one has moved out.
 
 If an edit can't be done, nothing changes, and `apply` fails with a `Refusal`. That has the edit's
-`position`, from 0, and its `problem`, which is `:node` with a `Problem`, or `:unknown_edge` with a
-number.
+`position`, from 0, and its `problem`, which is `:node` with a `Problem`, `:unknown_edge` with a
+number, or `:has_edges` with a group. A group can't be ungrouped while an edge starts or ends at the
+group itself, since that edge would lose an end. Remove those edges first, in the same batch if you
+like. Its members' edges don't matter.
 
 ## Speed
 An action other than a batch visits only the nodes that it hides or shows differently, and their edges, though
@@ -137,7 +140,8 @@ bundle: about 1 ms for 50,000.
 
 A batch makes the graph afresh and compares the two views, so one edit takes about as long as 10,000,
 and it needs room for a second graph while it runs. Send all the edits that you have together, and
-use `open`, `close` or `move` for a single one of those.
+use `open`, `close` or `move` for a single one of those. An ungroup also takes time for each member
+that it moves, so ungroup nested groups from the outside in, which moves each node once.
 
 Groups can nest to any depth, and a graph's memory stays in proportion to the nodes and edges that it
 has now, however many actions it goes through. These times are from test/large.stet, whose edges are random:
@@ -171,6 +175,9 @@ These are proved, for graphs of any size, whether or not they have been edited:
 - A batch leaves just the nodes and edges that its edits would, done one by one. It's refused just
   when one of them can't be done, with the position and problem of the first. Its lists of added and
   removed edges are exact.
+- After an ungroup, just that group is gone. Its members are where it was, and the other nodes, the
+  order of nodes and all the edges are as before. It's refused just when the id is unknown, is a leaf,
+  or is an end of an edge.
 - An edge keeps its number and ends until it's removed, and that number never goes to another edge.
 - Every call in the table of calls ends, and doesn't panic, unless memory runs out, or a batch uses up
   the last of a graph's 2^56 edge numbers.
@@ -190,14 +197,14 @@ These are only tested:
 - Each problem and refusal has the right message.
 - Memory doesn't build up over a long session (test/memory.stet), and a small action isn't slowed by
   what's hidden around it (test/speed.stet).
-- A batch doesn't pay for the graph's size with each edit, however deeply groups nest
-  (test/batch_speed.stet).
+- A batch doesn't pay for the graph's size with each edit, however deeply groups nest, and an ungroup
+  doesn't pay for what its members hold (test/batch_speed.stet).
 
 The tests also compare every call with a plain model, on random graphs of up to 80 nodes, and on
 smaller ones with text and record ids or invalid input. test/large.stet checks the changes and flags
 on graphs of up to 100,000 nodes. It prints the table's times, but nothing fails if those get worse.
 
-`stet add` still says that the package has 64 unproved guards, and 6 loops that may not terminate,
+`stet add` still says that the package has 69 unproved guards, and 6 loops that may not terminate,
 since that count leaves out most claims. Those guards are checked at run time, but the claims above
 show that they never fail, and that the loops end.
 
