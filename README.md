@@ -157,12 +157,13 @@ These are proved, for graphs of any size, whether or not they have been edited:
   inside the closed group that holds both. No bundle is empty.
 - The view lists each node that no closed group hides, once, and no others.
 - A trace returns just the numbers of the real edges of its bundle or group, rising.
-- Two graphs with the same nodes, edges, grouping and open groups have the same view, with the same
-  flags and in the same order, however they got there. So an edited graph's view is a fresh one's. If
-  their edges have the same numbers, they have the same traces too.
-- An action or a batch returns each difference between the old view and the new one, once, and
-  nothing else. A bundle or closed group that has other real edges behind it counts as different. If
-  you apply the changes to the old view, you get the new one's nodes and bundles.
+- The view doesn't depend on how you got there. If two graphs list the same nodes and edges in the
+  same order, with the same grouping and open groups, their views are equal. If their edges have the
+  same numbers, so are their traces.
+- An action or a batch returns one change for each node or bundle that came, went or changed in the
+  view, and nothing else. A bundle or closed group has changed if other real edges are behind it.
+- If you apply those changes to the old view, you get the new one's nodes and bundles, though maybe in
+  another order. A change of order alone isn't reported.
 - Each bundle's flag means just what the table above says, and `judge_loop` is right about any list
   of stops. So a loop that only folding made is never shown as real, and a real one is never blamed
   on folding.
@@ -178,7 +179,8 @@ These are proved, for graphs of any size, whether or not they have been edited:
 - After an ungroup, just that group is gone. Its members are where it was, and the other nodes, the
   order of nodes and all the edges are as before. It's refused just when the id is unknown, is a leaf,
   or is an end of an edge.
-- An edge keeps its number and ends until it's removed, and that number never goes to another edge.
+- An edge keeps its number and ends until it's removed, and that graph never gives the number to
+  another edge. A graph that you restore with `Graph.new` is a new one, and numbers its edges afresh.
 - Every call in the table of calls ends, and doesn't panic, unless memory runs out, or a batch uses up
   the last of a graph's 2^56 edge numbers.
 
@@ -186,8 +188,8 @@ The proofs stop here:
 - They're checked for Int ids, Text ids and one record type, in proved.stet. The code is the same for
   other types, but isn't proved for them.
 - They take std's lists, maps, sets and sorts to do what those claim.
-- The claim that fixes the view's order calls `parents_first` and std's `Optional.map`, and the prover
-  assumes that they return there. `parents_first` is separately proved to end without a panic.
+- The proof that equal graphs list their views in the same order assumes that two helpers return:
+  std's `Optional.map`, and `parents_first`, which is separately proved to.
 - They use the definitions at the end of foldgraph.stet, and those in batch/contents.stet of what each
   edit means.
 
