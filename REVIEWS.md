@@ -33,3 +33,40 @@ These are all documented, and none breaks a ticket, but each could hurt a user.
 4. **A batch can reorder the view and report no changes.** In the ungroup ticket's case 5, the nodes
    and the bundles both swap places, and the list of changes is empty, as that ticket asks. A caller
    who draws in the view's order has to call `view()` again to notice.
+
+## 2027-01-07, at 42d125d: no bug found
+
+### What I tried
+I kept to what the review above doesn't mention, all from a program that adds the package.
+- **History and order.** About 113,000 random actions and batches, a quarter of them refused, mixed
+  with going back to saved copies of the graph. Each accepted one gave the same changes, in the same
+  order, as on a graph made afresh. The view's order, the order of kinds of change and the text of
+  each refusal matched a model of my own.
+- **A real graph.** The same checks, for 385 actions on the imports of Python's standard library, with
+  874 nodes and 3,379 edges, where packages have edges of their own.
+- **JavaScript and Wasm.** Both builds printed just what the native one did, for all of the above, and
+  for 100,000 nodes and 500,000 edges as a bushy tree, one chain and one group. On those large runs,
+  Wasm took up to twice as long as native code, and JavaScript five to seven times.
+- **Time.** A graph that has been fully opened and folded again is as quick as a fresh one. A batch of
+  131,072 moves along a chain that deep took at most 0.25 s, in each of four orders. Judging a loop of
+  131,072 stops took 9 ms. Opening 1,000 groups one call at a time, with 500,000 edges, took 33 s,
+  which the README warns of and the batch ticket accepts.
+- **Callers.** A program under `must only panic explicitly` can be released, as the README says, and
+  the package's own release passes. Nodes and edges went through JSON and gave the same view. With 200
+  tasks sending batches to one graph, half of them refused, no edge number was skipped or repeated.
+
+### For the owner to decide
+The four items above still stand. This one breaks no ticket either.
+
+1. **A batch needs more memory than the README suggests.** It says that a batch "needs room for a
+   second graph", but the peak is three to five times the graph's size, and grows with the length of
+   the ids. So a caller who sets a limit of twice the graph's size runs out of memory on one edit.
+   These are the smallest limits for `tasks.isolated`, to within 8 MB, under which I could copy a graph,
+   and copy it and then apply `[:remove_edge(0)]`. It had 100,000 nodes, ten to a group, and 500,000
+   random edges.
+
+   | Text ids of | All closed | With the batch | All open | With the batch |
+   |-|-|-|-|-|
+   | 8 bytes | 80 MB | 264 MB | 208 MB | 616 MB |
+   | 100 bytes | 96 MB | 432 MB | 224 MB | 912 MB |
+   | 200 bytes | 120 MB | 624 MB | 248 MB | 1,264 MB |
