@@ -1,26 +1,8 @@
-import foldgraph { Edge, Edit, EditProblem, Graph, Kind, Node, Outcome, Refusal }
-import ./sample { edge_list, edges, picture, summary }
-
-fn shop() -> Graph<Text> {
-  nodes: List<Node<Text>> = [
-    Node { id: "web", kind: :closed },
-    Node { id: "cart", parent: "web" },
-    Node { id: "receipt", parent: "web" },
-    Node { id: "orders" },
-  ]
-
-  Graph.new(nodes, edges([("cart", "orders"), ("orders", "receipt")]))
-}
-
-fn link(from: Str, to: Str) -> Edit<Text> { :add_edge(Edge { from, to }) }
+import foldgraph { Edit, EditProblem, Graph, Kind, Node, Refusal }
+import ./sample { edge_list, link, picture, shop, told }
 
 fn add(id: Str, kind: Kind, parent: Text? = none) -> Edit<Text> {
   :add_node(Node { id, parent, kind })
-}
-
-// A batch's changes, and then the edges that it added and removed.
-fn told(outcome: Outcome<Text>) -> Text {
-  "{summary(outcome.changes)} {outcome.added_edges} {outcome.removed_edges}".trim()
 }
 
 test "a hidden edge makes a loop real, until it's removed" {

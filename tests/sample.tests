@@ -1,6 +1,6 @@
-// A small architecture for the examples, and a short way to write its views.
+// Small architectures for the examples, and a short way to write their views.
 
-import foldgraph { Bundle, Change, Edge, Graph, Node, VisibleNode }
+import foldgraph { Bundle, Change, Edge, Edit, Graph, Node, Outcome, VisibleNode }
 
 pub fn edges(pairs: [(Str, Str)]) -> List<Edge<Text>> {
   pairs.map(((from, to)) => Edge<Text> { from, to })
@@ -24,6 +24,24 @@ pub fn sample() -> Graph<Text> {
     ("logic", "disk"),
     ("page", "menu"),
   ]))
+}
+
+pub fn shop() -> Graph<Text> {
+  nodes: List<Node<Text>> = [
+    Node { id: "web", kind: :closed },
+    Node { id: "cart", parent: "web" },
+    Node { id: "receipt", parent: "web" },
+    Node { id: "orders" },
+  ]
+
+  Graph.new(nodes, edges([("cart", "orders"), ("orders", "receipt")]))
+}
+
+pub fn link(from: Str, to: Str) -> Edit<Text> { :add_edge(Edge { from, to }) }
+
+// Saves a graph and restores it, as README.md shows.
+pub fn restored<Id: Key + Copy + Owned>(graph: Graph<Id>) -> Graph<Id> {
+  Graph.new(graph.nodes(), graph.edges().map(each => each.edge))
 }
 
 pub fn node_text(node: VisibleNode<Text>) -> Text {
@@ -55,4 +73,9 @@ pub fn summary(changes: [Change<Text>]) -> Text {
       :bundle_added(bundle) => "+{bundle_text(bundle)}"
     })
     .join(" ")
+}
+
+// A batch's changes, and then the edges that it added and removed.
+pub fn told(outcome: Outcome<Text>) -> Text {
+  "{summary(outcome.changes)} {outcome.added_edges} {outcome.removed_edges}".trim()
 }
