@@ -4,6 +4,7 @@ import foldgraph { Bundle, Change, Edge, Edit, Graph, Kind, Node, Problem, Refus
 import random
 import ./canvas { Canvas }
 import ./model { Model }
+import ./sample { restored }
 
 type Action<Id> = open(Id) | close(Id) | open_only(List<Id>) | move(Id, Id?)
 
@@ -383,6 +384,28 @@ test "batches agree on larger graphs with many separate loops" (seed: Int) {
 test "batches agree when the ids are texts or records" (seed: Int) {
   expect_small_edited_run_to_agree(seed, text_ids)
   expect_small_edited_run_to_agree(seed, record_ids())
+}
+
+// The model is never restored, so it goes on as the saved graph would have.
+fn expect_restored_run_to_agree<Id: Key + Copy + Owned>(seed: Int, ids: [Id]) {
+  var rng = random.new(seed)
+  var model = random_model(edit rng, ids)
+  var graph = afresh(model)
+  for _ in 0..6 {
+    graph = restored(graph)
+    expect_agreement(graph, model)
+    if model.nodes.is_empty() or rng.chance(0.7) {
+      expect_batch_to_agree(edit rng, edit graph, edit model, ids)
+    } else {
+      expect_action_to_agree(edit rng, edit graph, edit model, ids)
+    }
+  }
+}
+
+test "a graph that's saved and restored at any point goes on as it would have" (seed: Int) {
+  expect_restored_run_to_agree(seed, int_ids(12))
+  expect_restored_run_to_agree(seed, text_ids)
+  expect_restored_run_to_agree(seed, record_ids())
 }
 
 // Every way to have some of these nodes, with any kinds, in any grouping.
