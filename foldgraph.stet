@@ -7,6 +7,7 @@
 
 pub module
 
+part outline
 part batch/contents, batch/draft, batch/differences
 part proofs/foldgraph
 part proofs/input
@@ -172,36 +173,9 @@ pub fn Graph.new(nodes: [Node<Id>], edges: [Edge<Id>]) -> Graph<Id> fails Proble
     every problem: Problem<Id> { not has_problem(nodes, edges, problem) }
   }
 
-  var numbers = Map<Id, Size>()
-  for number, node in nodes {
-    invariant every earlier in 0..number { numbers.get(nodes[earlier].id) == earlier }
-    invariant every id, earlier in numbers { earlier < number and nodes[earlier].id == id }
-
-    if numbers.put(node.id, number) is not none { fail :duplicate(node.id) }
-  }
-
-  kinds = nodes.map(node => node.kind)
-  parents = nodes.map(node => parent_number(numbers, kinds, node.parent))
-  spec given = parents
-  prove numbers_the_parents(nodes, given)
-  grouping = Forest.new(parents) catch e {
-    proof circles_match(nodes, given, e.group)
-    fail :inside_itself(nodes[e.group].id)
-  }
-
-  proof has_no_circle(nodes, grouping)
-  ends =
-    edges.map(edge => Ends { from: number_of(numbers, edge.from), to: number_of(numbers, edge.to) })
-
-  lifted = Lifting.new(Folding.new(grouping, kinds), ends)
-  Graph {
-    ids: nodes.map(node => node.id),
-    numbers,
-    edge_numbers: List.filled_by(edges.size, at => at),
-    next_edge_number: edges.size,
-    reporter: Reporter.new(lifted),
-    lifting: lifted,
-  }
+  outline = Outline.of(nodes)
+  ends = edges.map(edge => outline.ends_of(edge))
+  outline.with_edges(ends, List.filled_by(edges.size, at => at), edges.size)
 }
 
 // All that's visible now.
