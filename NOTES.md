@@ -6,6 +6,11 @@
   that ungroup is refused as `:has_edges`, until those edges are removed, which the same batch can do
   first. The alternatives are to remove them with the group and list them as removed, or to change
   rule 7 and hand them to another node, though a group at the top has no parent to take them.
+- **Should a batch that runs out of edge numbers be refused?** There are 2^56, and adding an edge after
+  the last one panics, which callers allow for with `except [foldgraph.edge_numbers_ran_out]`. No
+  session gets that far, but a restore can start there, if the stored number is damaged or made up. A
+  restore takes any next number up to 2^56, since the ticket gives no limit. A refusal would be a new
+  case of `EditProblem`, which callers would have to match.
 
 ## Rules that must always hold
 1. Every real edge is counted exactly once, in a visible bundle or inside a closed group.
@@ -21,6 +26,8 @@
    numbers.
 9. After an ungroup, just that group is gone. Its members are where it was, and every other node and
    every edge is as before.
+10. A graph that I save and restore is the same graph. Each edge keeps its number, and no number that
+    was used before goes to another edge.
 
 ## Other rules
 - A group that's hidden can be opened, closed or moved, and shows as it was left when it reappears.

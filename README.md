@@ -57,8 +57,8 @@ demo/main.stet is a longer example. Build it with `stet build demo/main.stet -o 
 
 ## Calls
 Ids are your own, of any type that can be a Map's key and borrows nothing, so Text and not Str. A real
-edge is known by its number, so keep its label or weight under that. The edges that a graph is made
-with are numbered by position, and each that's added gets the next number that it has never used.
+edge is known by its number, so keep its label or weight under that. `Graph.new` numbers its edges by
+position, and each that's added gets the next number that the graph has never used.
 
 | Call | What it does |
 |-|-|
@@ -67,16 +67,15 @@ with are numbered by position, and each that's added gets the next number that i
 | `open(group)`, `close(group)` | Return the changes to the view |
 | `open_only(groups)` | Opens these groups, closes all the others, and returns the net changes |
 | `move(node, into)` | Moves a group or a leaf into a group, or to the top for `none`, and returns the changes |
-| `apply(batch)` | Does a list of edits as one action, as the next section says |
+| `apply(batch)` | Does a list of edits as one action, as "Editing in batches" says |
 | `trace(from, to)` | Returns the numbers of a bundle's real edges, rising |
 | `trace_inside(group)` | The same, for the real edges that have both ends in a visible closed group |
 | `judge_loop(stops)` | Says whether one particular loop is `:real` or `:folding_only` |
 | `shown_as(node)` | Returns the visible node that stands for a node |
 | `node(id)`, `nodes()` | Return nodes as they are now. |
 | `edges()` | Returns the real edges with their numbers, rising |
-
-To restore a graph, call `Graph.new(graph.nodes(), graph.edges().map(each => each.edge))`, which
-numbers the edges by position again.
+| `next_edge_number()` | Returns the number that the next added edge will get |
+| `Graph.restore(nodes, edges, next_edge_number)` | Makes a saved graph again from those three, with the same edge numbers |
 
 A call that's refused, other than `apply`, fails with a `Problem`: `:unknown`, `:duplicate`,
 `:not_a_group` or `:inside_itself`, with the id at fault. Apply an action's changes in order, and
@@ -131,6 +130,25 @@ number, or `:has_edges` with a group. A group can't be ungrouped while an edge s
 group itself, since that edge would lose an end. Remove those edges first, in the same batch if you
 like. Its members' edges don't matter.
 
+## Saving and restoring
+A graph's nodes, its numbered edges and its next unused number are plain data, which you can store as
+JSON or in any other way. This goes on from the last example:
+
+```stet
+(saved_nodes, saved_edges, next) = (graph.nodes(), graph.edges(), graph.next_edge_number())
+var restored = Graph.restore(saved_nodes, saved_edges, next)
+added = restored.apply([:add_edge(Edge { from: "receipt", to: "pay" })]).added_edges
+Console.print("kept {restored.trace("pay", "orders")}, added {added}")
+```
+```text
+kept [2], added [3]
+```
+
+The restored graph answers every call and batch as the saved one would. Restoring costs about as much
+as `Graph.new`, however large the numbers are. It refuses bad nodes and ends with the same `Problem`.
+The edges' numbers have to be rising, and below the next unused one, or it fails with a
+`NumberProblem`: `:not_rising` or `:too_high`, with the first number at fault.
+
 ## Speed
 An action other than a batch visits only the nodes that it hides or shows differently, and their edges, though
 `open_only` looks at every node, and `move` at each group around its target. If any bundle changed,
@@ -180,7 +198,7 @@ These are proved, for graphs of any size, whether or not they have been edited:
   order of nodes and all the edges are as before. It's refused just when the id is unknown, is a leaf,
   or is an end of an edge.
 - An edge keeps its number and ends until it's removed, and that graph never gives the number to
-  another edge. A graph that you restore with `Graph.new` is a new one, and numbers its edges afresh.
+  another edge.
 - Every call in the table of calls ends, and doesn't panic, unless memory runs out, or a batch uses up
   the last of a graph's 2^56 edge numbers.
 

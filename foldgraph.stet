@@ -3,7 +3,7 @@
 // Give `Graph.new` your nodes, groups and edges, and draw its `view`. Then open, close or move
 // groups. Each real edge is lifted to the visible nodes that stand for its ends, and edges that
 // coincide there are one bundle. Each action returns just what it changed in the view. To add
-// and remove nodes and edges, `apply` a batch of edits.
+// and remove nodes and edges, `apply` a batch of edits. `Graph.restore` brings back a saved graph.
 
 pub module
 
@@ -92,6 +92,19 @@ Problem<Id: Shown> is Shown {
   }
 }
 
+// Why a restore was refused, with the first edge number that's at fault. It isn't above the one
+// before it, or else it isn't below the next unused number.
+pub type NumberProblem = not_rising(Size) | too_high(Size)
+
+NumberProblem is Shown {
+  fn text(self) -> Text {
+    match self {
+      :not_rising(number) => "edge number {number} isn't above the one before it"
+      :too_high(number) => "edge number {number} isn't below the next unused number"
+    }
+  }
+}
+
 // One step of a batch. A node that's added goes last in the order of nodes. One that's removed
 // takes all that's inside it, and every edge that has an end at any of them. A group that's
 // ungrouped goes alone, and leaves its members where it was.
@@ -176,6 +189,51 @@ pub fn Graph.new(nodes: [Node<Id>], edges: [Edge<Id>]) -> Graph<Id> fails Proble
   outline = Outline.of(nodes)
   ends = edges.map(edge => outline.ends_of(edge))
   outline.with_edges(ends, List.filled_by(edges.size, at => at), edges.size)
+}
+
+// Makes a graph again from its `nodes`, its `edges` and its `next_edge_number`. The edges keep
+// their numbers, which have to be rising, and below that one.
+pub fn Graph.restore(
+  nodes: [Node<Id>],
+  edges: [NumberedEdge<Id>],
+  next_edge_number: Size,
+) -> Graph<Id> fails Problem<Id> | NumberProblem {
+  spec plain_edges = edges.map(each => each.edge)
+  spec numbers = edges.map(each => each.number)
+
+  claim never panics
+  claim terminates
+  claim if succeeds {
+    result.nodes() == nodes
+      and result.edges() == edges
+      and result.next_edge_number() == next_edge_number
+  }
+
+  claim if fails Problem(problem) { has_problem(nodes, plain_edges, problem) }
+  claim if fails NumberProblem(problem) { is_first_bad_number(numbers, next_edge_number, problem) }
+  claim if succeeds {
+    are_good_numbers(numbers, next_edge_number)
+      and every problem: Problem<Id> { not has_problem(nodes, plain_edges, problem) }
+  }
+
+  edge_numbers = edges.map(each => each.number)
+  check_numbers(edge_numbers, next_edge_number)
+  outline = Outline.of(nodes)
+  ends = edges.map(each => outline.ends_of(each.edge))
+  outline.with_edges(ends, edge_numbers, next_edge_number)
+}
+
+fn check_numbers(numbers: [Size], next: Size) fails NumberProblem {
+  claim succeeds == are_good_numbers(numbers, next)
+  claim if fails problem { is_first_bad_number(numbers, next, problem) }
+  claim never panics
+
+  for at, number in numbers {
+    invariant are_good_numbers(numbers[..at], next)
+
+    if at > 0 and number <= numbers[at - 1] { fail :not_rising(number) }
+    if number >= next { fail :too_high(number) }
+  }
 }
 
 // All that's visible now.
@@ -550,7 +608,7 @@ pub fn Graph.node(self, id: read Id) -> Node<Id> fails Problem<Id> {
   @node_at(number_of(@numbers, id))
 }
 
-// All the nodes as they are now. With its edges, `Graph.new` makes this view again from them.
+// All the nodes as they are now.
 pub fn Graph.nodes(self) -> List<Node<Id>> {
   claim never panics
   claim terminates
@@ -574,6 +632,15 @@ pub fn Graph.edges(self) -> List<NumberedEdge<Id>> {
     Ends { from, to } = @lifting.edges[at]
     NumberedEdge { number: @edge_numbers[at], edge: Edge { from: @ids[from], to: @ids[to] } }
   })
+}
+
+// The number that the next added edge will get. No lower one is ever given out again.
+pub fn Graph.next_edge_number(self) -> Size {
+  claim never panics
+  claim terminates
+  claim result == @contents().edges.size
+
+  @next_edge_number
 }
 
 fn Graph.edges_in(self, place: ledger.Place) -> List<Size> {
@@ -776,6 +843,20 @@ pub spec fn has_problem<Id: Equal>(
     :not_a_group(id) => (any node in nodes { node.id == id and node.kind is :leaf })
       and any node in nodes { node.parent == id }
     :inside_itself(id) => any steps in 1..nodes.size + 1 { group_above(nodes, id, steps) == id }
+  }
+}
+
+pub spec fn are_good_numbers(numbers: [Size], next: Size) -> Bool {
+  is_rising(numbers) and every number in numbers { number < next }
+}
+
+// Whether a number has this problem, and all those before it are good.
+pub spec fn is_first_bad_number(numbers: [Size], next: Size, problem: NumberProblem) -> Bool {
+  any at, own in numbers {
+    are_good_numbers(numbers[..at], next) and match problem {
+      :not_rising(number) => number == own and at > 0 and number <= numbers[at - 1]
+      :too_high(number) => number == own and number >= next
+    }
   }
 }
 

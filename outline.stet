@@ -53,8 +53,8 @@ fn Outline.with_edges(
   next_edge_number: Size,
 ) -> Graph<Id> {
   proved require every ends in edges { ends.from < @ids.size and ends.to < @ids.size }
-  proved require edge_numbers.size == edges.size and is_rising(edge_numbers)
-  proved require every number in edge_numbers { number < next_edge_number }
+  proved require edge_numbers.size == edges.size
+  proved require are_good_numbers(edge_numbers, next_edge_number)
   claim result.nodes() == (old self).nodes() and result.ids == old @ids
   claim result.lifting.edges == old edges
   claim result.edge_numbers == old edge_numbers and result.next_edge_number == next_edge_number

@@ -38,4 +38,5 @@ fn use_every_call<Id: Key + Copy + Owned>(nodes: [Node<Id>], edges: [Edge<Id>], 
   graph.apply([:add_edge(Edge { from: id, to: other })])
   _ = (graph.view(), graph.nodes(), graph.edges(), graph.node(id), graph.shown_as(id))
   _ = (graph.trace(id, other), graph.trace_inside(id), graph.judge_loop(ids))
+  _ = Graph.restore(graph.nodes(), graph.edges(), graph.next_edge_number())
 }

@@ -1,6 +1,8 @@
 // Takes the package and the model through the same random actions, on random graphs.
 
-import foldgraph { Bundle, Change, Edge, Edit, Graph, Kind, Node, Problem, Refusal, VisibleNode }
+import foldgraph {
+  Bundle, Change, Edge, Edit, Graph, Kind, Node, NumberedEdge, Problem, Refusal, VisibleNode,
+}
 import random
 import ./canvas { Canvas }
 import ./model { Model }
@@ -134,9 +136,14 @@ fn afresh<Id: Key + Copy + Owned>(model: Model<Id>) -> Graph<Id> {
   Graph.new(model.nodes, model.edges.values())
 }
 
+fn restored_from<Id: Key + Copy + Owned>(model: Model<Id>) -> Graph<Id> {
+  edges = model.edges.map((number, edge) => NumberedEdge { number, edge })
+  Graph.restore(model.nodes, edges, model.edges_used)
+}
+
 fn expect_agreement<Id: Key + Copy + Owned>(graph: Graph<Id>, model: Model<Id>) {
   view = graph.view()
-  expect graph.nodes() == model.nodes
+  expect graph.nodes() == model.nodes and graph.next_edge_number() == model.edges_used
   expect graph.edges().map(each => (each.number, each.edge))
     == model.edges.map((number, edge) => (number, edge))
   expect Map.of(view.nodes, node => (node.id, node)) == model.visible_nodes()
@@ -469,8 +476,10 @@ test "a graph is made from all valid input, and a refusal names a real problem" 
     problems = model.problems()
     if problems.is_empty() {
       expect_agreement(afresh(model), model)
+      expect_agreement(restored_from(model), model)
     } else {
       expect afresh(model) fails problem and problems.has(problem)
+      expect restored_from(model) fails Problem(problem) and problems.has(problem)
     }
   }
 }

@@ -1,9 +1,11 @@
-import foldgraph { Refusal }
+import foldgraph { Edge, Graph, Node, NumberProblem, NumberedEdge, Problem, Refusal }
+import json { Json }
 import ./sample { edge_list, link, restored, shop, told }
 
 test "a restored graph's edges keep their numbers" {
   var graph = shop()
   graph.apply([:remove_edge(0)])
+  expect graph.next_edge_number() == 2
   graph = restored(graph)
   expect edge_list(graph) == "1:orders>receipt"
   expect graph.trace("orders", "web") == [1]
@@ -21,4 +23,70 @@ test "a restored graph doesn't use a number again, even if it has no edges left"
   expect graph.edges() == []
   graph = restored(graph)
   expect graph.apply([link("orders", "cart")]).added_edges == [3]
+}
+
+// Restores the shop, with these numbers for its two edges.
+fn renumbered_shop(first: Size, second: Size, next: Size) -> Graph<Text> {
+  edges: List<NumberedEdge<Text>> = [
+    NumberedEdge { number: first, edge: Edge { from: "cart", to: "orders" } },
+    NumberedEdge { number: second, edge: Edge { from: "orders", to: "receipt" } },
+  ]
+
+  Graph.restore(shop().nodes(), edges, next)
+}
+
+test "a graph can be restored with very large numbers" {
+  var graph = renumbered_shop(5, 1_000_000_000_000, next: 1_000_000_000_007)
+  expect graph.view() == shop().view()
+  expect graph.trace("orders", "web") == [1_000_000_000_000]
+  expect told(graph.apply([link("receipt", "cart")]))
+    == "~web[1] ~web>orders:1(real) ~orders>web:1(real) [1000000000007] []"
+  expect graph.trace_inside("web") == [1_000_000_000_007]
+}
+
+test "a graph that has used the last edge number can be restored, and edited in other ways" {
+  last: Size = (1 << 56) - 1
+  var graph = renumbered_shop(0, 1, next: last)
+  expect graph.apply([link("receipt", "cart")]).added_edges == [last]
+  graph = restored(graph)
+  expect graph.apply([:remove_edge(last)]).removed_edges == [last]
+  expect graph.next_edge_number() == last + 1
+}
+
+test "a restore is refused at the first number that doesn't rise, or is too high" {
+  expect renumbered_shop(1, 1, next: 2) fails NumberProblem(:not_rising(1))
+  expect renumbered_shop(3, 2, next: 4) fails NumberProblem(:not_rising(2))
+  expect renumbered_shop(0, 2, next: 2) fails NumberProblem(:too_high(2))
+  expect renumbered_shop(7, 3, next: 2) fails NumberProblem(:too_high(7))
+  expect renumbered_shop(0, 1, next: 0) fails NumberProblem(:too_high(0))
+}
+
+test "a restore is refused for bad nodes and ends, as making a graph is" {
+  nodes = shop().nodes()
+  stray = NumberedEdge<Text> { number: 0, edge: Edge { from: "cart", to: "pay" } }
+  expect Graph.restore(nodes, [stray], 1) fails Problem(:unknown("pay"))
+  expect Graph.restore(nodes + nodes, [], 0) fails Problem(:duplicate("web"))
+}
+
+test "a refused restore has a message" {
+  expect "{NumberProblem.not_rising(1)}" == "edge number 1 isn't above the one before it"
+  expect "{NumberProblem.too_high(2)}" == "edge number 2 isn't below the next unused number"
+}
+
+data Saved { nodes: List<Node<Text>>, edges: List<NumberedEdge<Text>>, next: Size }
+
+Saved is Json
+
+test "what's saved is plain data, which can be stored as JSON" {
+  graph = renumbered_shop(5, (1 << 56) - 3, next: (1 << 56) - 1)
+  text = json.encode(Saved {
+    nodes: graph.nodes(),
+    edges: graph.edges(),
+    next: graph.next_edge_number(),
+  })
+
+  saved = json.decode<Saved>(text)
+  again = Graph.restore(saved.nodes, saved.edges, saved.next)
+  expect again.nodes() == graph.nodes() and again.edges() == graph.edges()
+  expect again.next_edge_number() == graph.next_edge_number()
 }

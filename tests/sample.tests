@@ -41,7 +41,7 @@ pub fn link(from: Str, to: Str) -> Edit<Text> { :add_edge(Edge { from, to }) }
 
 // Saves a graph and restores it, as README.md shows.
 pub fn restored<Id: Key + Copy + Owned>(graph: Graph<Id>) -> Graph<Id> {
-  Graph.new(graph.nodes(), graph.edges().map(each => each.edge))
+  Graph.restore(graph.nodes(), graph.edges(), graph.next_edge_number())
 }
 
 pub fn node_text(node: VisibleNode<Text>) -> Text {
