@@ -825,6 +825,23 @@ pub proof fn Graph.traces_ignore_history(self, other: Graph<Id>) {
   other.numbers_are_filed()
 }
 
+// A graph can always be restored, and is then the same graph: it has the same view and edge numbers,
+// and has used the same numbers. What a batch leaves depends on nothing but those contents.
+pub proof fn Graph.restoring_gives_the_same_graph(self) {
+  claim Graph.restore(@nodes(), @edges(), @next_edge_number()) returns again
+    and again.contents() == @contents()
+    and again.edges() == @edges()
+    and again.view() == @view()
+
+  prove every problem: Problem<Id> { not has_problem(@nodes(), @real_edges(), problem) } by {
+    Draft.of(self).has_no_problem(@real_edges(), problem)
+  }
+
+  if Graph.restore(@nodes(), @edges(), @next_edge_number()) returns again {
+    @view_ignores_history(again)
+  }
+}
+
 // The claims are written in terms of these definitions, which are never compiled.
 
 // Whether the input to `Graph.new` has this problem. Input that has none is valid.

@@ -29,6 +29,7 @@ fn use_every_call<Id: Key + Copy + Owned>(nodes: [Node<Id>], edges: [Edge<Id>], 
     graph.nothing_is_inside_itself()
     graph.view_ignores_history(graph)
     graph.traces_ignore_history(graph)
+    graph.restoring_gives_the_same_graph()
     if graph.is_loop(ids) { graph.no_loop_is_mistaken(ids) }
   }
 
