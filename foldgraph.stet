@@ -825,8 +825,9 @@ pub proof fn Graph.traces_ignore_history(self, other: Graph<Id>) {
   other.numbers_are_filed()
 }
 
-// A graph can always be restored, and is then the same graph: it has the same view and edge numbers,
-// and has used the same numbers. What a batch leaves depends on nothing but those contents.
+// A graph can always be restored, and is then the same graph: it has the same view and edge
+// numbers, and has used the same numbers. What a batch leaves depends on nothing but those
+// contents.
 pub proof fn Graph.restoring_gives_the_same_graph(self) {
   claim Graph.restore(@nodes(), @edges(), @next_edge_number()) returns again
     and again.contents() == @contents()
