@@ -1,15 +1,34 @@
 // Checks how much memory a batch needs at its peak. That's the smallest limit that it runs under.
 
-import foldgraph { Edge, Edit, Graph, Node }
+import foldgraph { Edge, Edit, Graph, Node, NumberedEdge }
 import random
 import tasks
 
 const megabyte = 1 << 20
 
+// How many ids a call may hold at once, for each node, edit and change.
+const ids_apiece = 16
+
+type Work =
+  | make
+  | restore
+  | no_edit
+  | add_node
+  | remove_node
+  | add_edge
+  | remove_edge
+  | toggle
+  | move
+  | ungroup
+  | refused_ungroup
+
 fn main() -> u8 {
   var all_fit = true
   for is_open in [false, true] {
     if not long_ids_add_little(is_open) { all_fit = false }
+    for work in Work.all {
+      if not ids_cost_nothing_per_edge(work, is_open) { all_fit = false }
+    }
   }
 
   if all_fit { 0 } else { 1 }
@@ -24,6 +43,68 @@ fn long_ids_add_little(is_open: Bool) -> Bool {
     "removing an edge needs {usual / megabyte} MB, {short.folding()}, and long ids add at most 40",
     fits(usual + 40 * megabyte, () => edit_a_copy(long_graph, [:remove_edge(0)])),
   )
+}
+
+// This graph has over 200 edges for each node, and with all open, most are bundles by themselves.
+// So one id for each edge or bundle is over ten times what its nodes are allowed.
+fn ids_cost_nothing_per_edge(work: Work, is_open: Bool) -> Bool {
+  plan = Plan { group_count: 20, edge_count: 50_000, id_size: 8, is_open }
+  (short, long) = (Sample.of(plan), Sample.of(Plan { ..plan, id_size: 1_000 }))
+  usual = room_for(() => { _ = short.run(work) })
+  allowance = ids_apiece * long.plan.id_size * (plan.node_count() + long.run(work))
+  verdict(
+    "{work}, {plan.folding()}: long ids add at most {allowance / megabyte} MB",
+    fits(usual + allowance, () => { _ = long.run(work) }),
+  )
+}
+
+// A graph, and what it can be made from.
+data Sample {
+  plan: Plan,
+  graph: Graph<Text>,
+  edges: List<Edge<Text>>,
+  numbered_edges: List<NumberedEdge<Text>>,
+}
+
+fn Sample.of(plan: Plan) -> Sample {
+  graph = plan.graph()
+  numbered_edges = graph.edges()
+  Sample { plan, graph, edges: numbered_edges.map(each => each.edge), numbered_edges }
+}
+
+// Returns how many edits and changes there were.
+fn Sample.run(self, work: Work) -> Int {
+  (group, leaf, other_group) = (@plan.id(0), @plan.id(1), @plan.id(11))
+  batch: List<Edit<Text>> = match work {
+    :make => {
+      _ = Graph.new(@graph.nodes(), @edges)
+      return 0
+    }
+    :restore => {
+      _ = Graph.restore(@graph.nodes(), @numbered_edges, @graph.next_edge_number())
+      return 0
+    }
+    :no_edit => []
+    :add_node => [:add_node(Node { id: @plan.id(@plan.node_count()), parent: group })]
+    :remove_node => [:remove_node(leaf)]
+    :add_edge => [:add_edge(Edge { from: leaf, to: other_group })]
+    :remove_edge => [:remove_edge(0)]
+    :toggle => [if @plan.is_open { :close(group) } else { :open(group) }]
+    :move => [:move(leaf, other_group)]
+    :ungroup => @numbered_edges
+        .filter(each => each.edge.from == group or each.edge.to == group)
+        .map(each => Edit<Text>.remove_edge(each.number))
+      + [:ungroup(group)]
+    :refused_ungroup => [:ungroup(group)]
+  }
+
+  var edited = copy @graph
+  outcome = edited.apply(batch) catch refusal {
+    if work is :refused_ungroup { return batch.size }
+    fail refusal
+  }
+
+  batch.size + outcome.changes.size
 }
 
 // Groups at the top, each followed by its ten leaves, and edges between random nodes.
