@@ -302,20 +302,33 @@ fn Draft.finish(self) -> Graph<Id> {
   kept_nodes = positions_where(@ids.size, node => not @is_removed[node])
   proof same_members_sorted(kept_nodes, unmarked(@is_removed), (a, b) => a < b)
   nodes = kept_nodes.map(node => @node_at(node))
-  kept_edges = positions_where(@edges.size, at => @ends_at(at) is not none)
-  edges = kept_edges.map(at => {
-    Ends { from, to } = @ends_at(at) else never
-    Edge { from: @ids[from], to: @ids[to] }
-  })
-
   prove nodes == @nodes()
-  var graph = Graph.new(nodes, edges) catch problem {
-    proof @has_no_problem(edges, problem)
+  outline = Outline.of(nodes) catch problem {
+    proof @has_no_problem([], problem)
     never
   }
 
-  graph.edge_numbers = kept_edges.map(at => @edge_numbers[at])
-  graph.next_edge_number = @next_edge_number
+  // The edges go straight from the nodes' old numbers to their new ones, so that no id is copied.
+  var renumbered = List<Size>.filled(@ids.size, 0)
+  for number, node in kept_nodes {
+    invariant renumbered.size == @ids.size
+    invariant every done in 0..number { renumbered[kept_nodes[done]] == done }
+
+    renumbered[node] = number
+  }
+
+  prove every node, is_removed in @is_removed {
+    is_removed
+      or (renumbered[node] < outline.ids.size and outline.ids[renumbered[node]] == @ids[node])
+  }
+
+  kept_edges = positions_where(@edges.size, at => @ends_at(at) is not none)
+  edges = kept_edges.map(at => {
+    Ends { from, to } = @ends_at(at) else never
+    Ends { from: renumbered[from], to: renumbered[to] }
+  })
+
+  graph = outline.with_edges(edges, kept_edges.map(at => @edge_numbers[at]), @next_edge_number)
   proof @edges_are_kept(graph, kept_edges)
   prove graph.nodes() == nodes
   graph
