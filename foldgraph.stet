@@ -281,8 +281,8 @@ pub fn Graph.view(self) -> View<Id> {
   )
   claim @lists_bundles(result.bundles)
 
-  numbers = parents_first(@lifting.folding.forest.parents, @lifting.folding.visible())
-  pairs = @lifting.ledger.bundles().sorted()
+  numbers = @listed_nodes()
+  pairs = @listed_bundles()
   proof @ledger_is_right()
   prove every (from, to) in pairs { from < @ids.size and to < @ids.size } by {
     count_of_positive(pairs, (from, to))
@@ -296,6 +296,14 @@ pub fn Graph.view(self) -> View<Id> {
   proof @listed_is_shown(nodes, numbers, bundles)
   View { nodes, bundles }
 }
+
+// The numbers of the view's nodes, in its order.
+fn Graph.listed_nodes(self) -> List<Size> {
+  parents_first(@lifting.folding.forest.parents, @lifting.folding.visible())
+}
+
+// The numbers of the ends of the view's bundles, in its order.
+fn Graph.listed_bundles(self) -> List<(Size, Size)> { @lifting.ledger.bundles().sorted() }
 
 // Opens a group. Its members are open or closed as they were left.
 pub fn Graph.open(edit self, group: read Id) -> ignorable List<Change<Id>> fails Problem<Id> {

@@ -1,5 +1,5 @@
 // Compares the views of two graphs, which may have other nodes and edges. Nodes are matched by id,
-// and real edges by number.
+// and real edges by number. Neither view is built, since it would hold two ids for each bundle.
 
 part of foldgraph
 
@@ -9,16 +9,7 @@ fn Graph.changes_since(self, before: Graph<Id>) -> List<Change<Id>> {
   claim never panics
   claim terminates
 
-  was = before.view()
-  now = @view()
-  proof before.visible_ids_are_listed(was.nodes)
-  proof @visible_ids_are_listed(now.nodes)
-  ids = @in_safe_order(before, was.nodes, now.nodes)
-  proof before.bundles_are_distinct(was.bundles)
-  proof @bundles_are_distinct(now.bundles)
-  @bundles_removed(before, was.bundles)
-    + @nodes_changed(before, ids)
-    + @bundles_drawn(before, now.bundles)
+  @bundles_removed(before) + @nodes_changed(before, @in_safe_order(before)) + @bundles_drawn(before)
 }
 
 // The ids of the nodes of both views, in the order to change them in.
@@ -26,22 +17,33 @@ fn Graph.changes_since(self, before: Graph<Id>) -> List<Change<Id>> {
 //   there, and whose own groups won't change again. New nodes come along with them.
 // - The other old nodes are then taken from the inside out, so each has lost its members before it
 //   closes, becomes a leaf or goes.
-fn Graph.in_safe_order(
-  self,
-  before: Graph<Id>,
-  was: [VisibleNode<Id>],
-  now: [VisibleNode<Id>],
-) -> List<Id> {
-  proved require before.has_each_visible_id_once(was) and @has_each_visible_id_once(now)
+fn Graph.in_safe_order(self, before: Graph<Id>) -> List<Id> {
   claim every id: Id {
     result.count_of(id) == Int(before.is_visible(id) or @is_visible(id))
   }
 
   claim never panics
+  claim terminates
 
-  outside_in = now.map(node => node.id).filter(id => @changes_early(before, id))
-  inside_out = was.map(node => node.id).filter(id => not @changes_early(before, id)).reversed()
+  outside_in = @visible_ids().filter(id => @changes_early(before, id))
+  inside_out = before.visible_ids().filter(id => not @changes_early(before, id)).reversed()
   outside_in + inside_out
+}
+
+// The ids of the view's nodes, in its order.
+fn Graph.visible_ids(self) -> List<Id> {
+  claim every id: Id { result.count_of(id) == Int(@is_visible(id)) }
+  claim never panics
+  claim terminates
+
+  numbers = @listed_nodes()
+  prove every node in numbers { node < @ids.size } by { count_of_positive(numbers, node) }
+  ids = numbers.map(node => @ids[node])
+  prove every id: Id { ids.count_of(id) == Int(@is_visible(id)) } by {
+    same_count(ids, id, numbers, @numbers.get(id))
+  }
+
+  ids
 }
 
 fn Graph.nodes_changed(self, before: Graph<Id>, ids: [Id]) -> List<Change<Id>> {
@@ -72,8 +74,7 @@ fn Graph.nodes_changed(self, before: Graph<Id>, ids: [Id]) -> List<Change<Id>> {
   changes
 }
 
-fn Graph.bundles_removed(self, before: Graph<Id>, bundles: [Bundle<Id>]) -> List<Change<Id>> {
-  proved require before.has_the_shown_bundles(bundles) and have_distinct_ends(bundles)
+fn Graph.bundles_removed(self, before: Graph<Id>) -> List<Change<Id>> {
   claim every change: Change<Id> {
     result.count_of(change)
       == Int(change is :bundle_removed(_, _) and @is_change_since(change, before))
@@ -81,25 +82,29 @@ fn Graph.bundles_removed(self, before: Graph<Id>, bundles: [Bundle<Id>]) -> List
 
   claim never panics
 
+  pairs = before.listed_bundles()
+  proof before.pairs_are_the_bundles(pairs)
   var changes = List<Change<Id>>()
-  for at, bundle in bundles {
+  for at, (from, to) in pairs {
     invariant every change: Change<Id> {
-      changes.count_of(change) == Int(
-        change is :bundle_removed(from, to)
-          and not @has_bundle(from, to)
-          and any i in 0..at { bundles[i].from == from and bundles[i].to == to }
-      )
+      changes.count_of(change)
+        == if change is :bundle_removed(start, end) and not @has_bundle(start, end) {
+          times(pairs[..at], before.pair_of(start, end))
+        } else {
+          0
+        }
     }
 
-    if @bundle_ends(bundle) is none { changes.push(:bundle_removed(bundle.from, bundle.to)) }
+    if @bundle_ends(before.ids[from], before.ids[to]) is none {
+      changes.push(:bundle_removed(before.ids[from], before.ids[to]))
+    }
   }
 
   changes
 }
 
 // The bundles that are updated or added.
-fn Graph.bundles_drawn(self, before: Graph<Id>, bundles: [Bundle<Id>]) -> List<Change<Id>> {
-  proved require @has_the_shown_bundles(bundles) and have_distinct_ends(bundles)
+fn Graph.bundles_drawn(self, before: Graph<Id>) -> List<Change<Id>> {
   claim every change: Change<Id> {
     result.count_of(change)
       == Int(bundle_in(change) is not none and @is_change_since(change, before))
@@ -107,16 +112,21 @@ fn Graph.bundles_drawn(self, before: Graph<Id>, bundles: [Bundle<Id>]) -> List<C
 
   claim never panics
 
+  pairs = @listed_bundles()
+  proof @pairs_are_the_bundles(pairs)
   var changes = List<Change<Id>>()
-  for at, bundle in bundles {
+  for at, (from, to) in pairs {
     invariant every change: Change<Id> {
-      changes.count_of(change) == Int(
-        bundle_in(change) is some(own)
-          and @is_change_since(change, before)
-          and any i in 0..at { bundles[i] == own }
-      )
+      changes.count_of(change)
+        == if bundle_in(change) is some(own) and @is_change_since(change, before) {
+          times(pairs[..at], @pair_of(own.from, own.to))
+        } else {
+          0
+        }
     }
 
+    bundle = @bundle(from, to)
+    proof @shown_bundle_is_stored(bundle)
     if @bundle_change(before, bundle) is some(change) { changes.push(change) }
   }
 
@@ -166,7 +176,7 @@ fn Graph.bundle_change(self, before: Graph<Id>, bundle: Bundle<Id>) -> Change<Id
     before.numbers_are_filed()
   }
 
-  Ends { from, to } = before.bundle_ends(bundle) else return :bundle_added(bundle)
+  Ends { from, to } = before.bundle_ends(bundle.from, bundle.to) else return :bundle_added(bundle)
   place = ledger.Place.bundle(@numbers[bundle.from], @numbers[bundle.to])
   is_same =
     before.bundle(from, to) == bundle and @has_the_same_edges(place, before, :bundle(from, to))
@@ -201,15 +211,14 @@ fn Graph.visible_number(self, id: read Id) -> Size? {
   if @lifting.folding.is_visible(number) { number } else { none }
 }
 
-// The numbers of a bundle's ends, if this graph has a bundle between them.
-fn Graph.bundle_ends(self, bundle: Bundle<Id>) -> Ends? {
-  claim (result is not none) == @has_bundle(bundle.from, bundle.to)
+// The numbers of two nodes, if this graph has a bundle between them.
+fn Graph.bundle_ends(self, from: read Id, to: read Id) -> Ends? {
+  claim (result is not none) == @has_bundle(from, to)
   claim if result is some(ends) {
-    @numbers.get(bundle.from) == ends.from and @numbers.get(bundle.to) == ends.to
+    @numbers.get(from) == ends.from and @numbers.get(to) == ends.to
   }
 
-  proof @bundle_is_filed(bundle.from, bundle.to)
-  from = try @numbers.get(bundle.from)
-  to = try @numbers.get(bundle.to)
-  if @lifting.ledger.count(:bundle(from, to)) > 0 { Ends { from, to } } else { none }
+  proof @bundle_is_filed(from, to)
+  ends = Ends { from: try @numbers.get(from), to: try @numbers.get(to) }
+  if @lifting.ledger.count(:bundle(ends.from, ends.to)) > 0 { ends } else { none }
 }

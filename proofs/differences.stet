@@ -16,33 +16,38 @@ spec fn bundle_in<Id: Copy + Owned>(change: Change<Id>) -> Bundle<Id>? {
   if change is :bundle_updated(bundle) | :bundle_added(bundle) { bundle } else { none }
 }
 
-spec fn have_distinct_ends<Id: Equal>(bundles: [Bundle<Id>]) -> Bool {
-  every j in 0..bundles.size {
-    every i in 0..j {
-      bundles[i].from != bundles[j].from or bundles[i].to != bundles[j].to
+spec fn Graph.pair_of(self, from: Id, to: Id) -> (Size, Size)? {
+  (try @numbers.get(from), try @numbers.get(to))
+}
+
+proof fn Graph.pairs_are_the_bundles(self, pairs: [(Size, Size)]) {
+  require every from: Size {
+    every to: Size {
+      pairs.count_of((from, to)) == Int(@lifting.ledger.places.has(:bundle(from, to)))
     }
   }
-}
 
-proof fn Graph.bundles_are_distinct(self, bundles: [Bundle<Id>]) {
-  require @lists_bundles(bundles)
-  claim have_distinct_ends(bundles)
-}
-
-spec fn Graph.has_each_visible_id_once(self, nodes: [VisibleNode<Id>]) -> Bool {
-  every id: Id {
-    nodes.map(node => node.id).count_of(id) == Int(@is_visible(id))
+  claim every (from, to) in pairs {
+    from < @ids.size and to < @ids.size and @lifting.ledger.places.has(:bundle(from, to))
   }
-}
 
-proof fn Graph.visible_ids_are_listed(self, nodes: [VisibleNode<Id>]) {
-  require @has_the_shown_nodes(nodes)
-  require every id in @ids { nodes.count(node => node.id == id) == Int(@is_visible(id)) }
-  claim @has_each_visible_id_once(nodes)
+  claim every from: Id {
+    every to: Id {
+      times(pairs, @pair_of(from, to)) == Int(@has_bundle(from, to))
+    }
+  }
 
-  ids = nodes.map(node => node.id)
-  prove every id: Id { ids.count_of(id) == Int(@is_visible(id)) } by {
-    counts_match(nodes, node => node.id == id, ids, id)
+  @ledger_is_right()
+  prove every (from, to) in pairs { @lifting.ledger.places.has(:bundle(from, to)) } by {
+    count_of_positive(pairs, (from, to))
+  }
+
+  prove every from: Id {
+    every to: Id {
+      times(pairs, @pair_of(from, to)) == Int(@has_bundle(from, to))
+    }
+  } by {
+    @bundle_is_filed(from, to)
   }
 }
 
