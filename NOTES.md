@@ -57,3 +57,5 @@
 - A node can't be added inside itself, since its id is still `:unknown` at that point.
 - A batch may pay for the size of the whole graph once, but not for each edit, and memory follows what
   the graph holds now. An ungroup may also take time for each member that it moves.
+- Long ids may cost a batch room for each node, each edit and each change that it returns, but not for
+  each edge or bundle that it leaves alone.

@@ -156,10 +156,10 @@ the loop flags are then worked out again from all the visible bundles, so to ope
 `open_only`. The flags and `judge_loop` also take longer if thousands of separate real loops share a
 bundle: about 1 ms for 50,000.
 
-A batch makes the graph afresh and compares the two views, so one edit takes about as long as 10,000,
-and it needs room for a second graph while it runs. Send all the edits that you have together, and
-use `open`, `close` or `move` for a single one of those. An ungroup also takes time for each member
-that it moves, so ungroup nested groups from the outside in, which moves each node once.
+A batch makes the graph afresh and compares the two views, so one edit takes about as long as 10,000.
+Send all the edits that you have together, and use `open`, `close` or `move` for a single one of
+those. An ungroup also takes time for each member that it moves, so ungroup nested groups from the
+outside in, which moves each node once.
 
 Groups can nest to any depth, and a graph's memory stays in proportion to the nodes and edges that it
 has now, however many actions it goes through. These times are from test/large.stet, whose edges are random:
@@ -168,6 +168,28 @@ has now, however many actions it goes through. These times are from test/large.s
 |-|-|-|-|-|-|
 | 5,000 and 25,000 | 5 ms | 15 ms | 1 ms | 5 ms | 15 ms |
 | 100,000 and 500,000 | 0.12 s | 0.6 s | 40 ms | 0.15 s | 1 s |
+
+## Memory
+**A small batch peaks at 2.4 to 5 times the graph's size, so a limit of six times leaves a margin.**
+That includes the graph itself, whose size is what a copy of it takes, before or after the batch,
+whichever is more. The peak is about three times with many edges for each node, and the most that was
+measured was five times, for a chain of nested groups with Int ids and no edges.
+
+A large batch also needs room for its edits, and about 200 bytes and two ids for each change that it
+returns. Long ids cost room for each node, edit and change, and not for the edges and bundles that the
+batch leaves alone.
+
+These are the smallest limits for `tasks.isolated` under which a graph with Text ids could be copied,
+and then edited. Later batches need more than the first, since a copy has no spare room in its lists.
+
+| Nodes and edges | Groups | Ids of | The graph | With its first batch | With later ones |
+|-|-|-|-|-|-|
+| 5,500 and 500,000 | Closed | 8 bytes | 106 MB | 268 MB, or 2.5 times | 312 MB, or 2.9 times |
+| 5,500 and 500,000 | Closed | 200 bytes | 109 MB | 274 MB, or 2.5 times | 316 MB, or 2.9 times |
+| 5,500 and 500,000 | Open | 8 bytes | 179 MB | 440 MB, or 2.5 times | 496 MB, or 2.8 times |
+| 5,500 and 500,000 | Open | 200 bytes | 181 MB | 448 MB, or 2.5 times | 504 MB, or 2.8 times |
+| 100,000 and 500,000 | Open | 200 bytes | 246 MB | 664 MB, or 2.7 times | 744 MB, or 3.0 times |
+| 100,000 and none | Closed | 200 bytes | 65 MB | 246 MB, or 3.8 times | 268 MB, or 4.1 times |
 
 ## What's proved, and what's tested
 These are proved, for graphs of any size, whether or not they have been edited:
@@ -217,6 +239,8 @@ These are only tested:
 - Each problem and refusal has the right message.
 - Memory doesn't build up over a long session (test/memory.stet), and a small action isn't slowed by
   what's hidden around it (test/speed.stet).
+- Small batches fit in five times the graph's size, and long ids cost no room for each edge or bundle,
+  in a batch, `Graph.new` or `Graph.restore` (test/batch_memory.stet).
 - A batch doesn't pay for the graph's size with each edit, however deeply groups nest, and an ungroup
   doesn't pay for what its members hold (test/batch_speed.stet).
 

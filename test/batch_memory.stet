@@ -6,6 +6,9 @@ import tasks
 
 const megabyte = 1 << 20
 
+// README.md says that a small batch peaks at up to this many times the graph's size.
+const peak_multiple = 5
+
 // How many ids a call may hold at once, for each node, edit and change.
 const ids_apiece = 16
 
@@ -26,6 +29,14 @@ fn main() -> u8 {
   var all_fit = true
   for is_open in [false, true] {
     if not long_ids_add_little(is_open) { all_fit = false }
+    for (group_count, edge_count) in [(300, 66_000), (3_000, 33_000), (6_000, 0)] {
+      for id_size in [8, 200] {
+        if not peak_is_as_documented(Plan { group_count, edge_count, id_size, is_open }) {
+          all_fit = false
+        }
+      }
+    }
+
     for work in Work.all {
       if not ids_cost_nothing_per_edge(work, is_open) { all_fit = false }
     }
@@ -39,9 +50,31 @@ fn long_ids_add_little(is_open: Bool) -> Bool {
   short = Plan { group_count: 500, edge_count: 500_000, id_size: 8, is_open }
   (graph, long_graph) = (short.graph(), Plan { ..short, id_size: 200 }.graph())
   usual = room_for(() => edit_a_copy(graph, [:remove_edge(0)]))
+  budget = if is_open { 524 } else { 312 }
   verdict(
-    "removing an edge needs {usual / megabyte} MB, {short.folding()}, and long ids add at most 40",
-    fits(usual + 40 * megabyte, () => edit_a_copy(long_graph, [:remove_edge(0)])),
+    "{short.folding()}: short ids need {usual / megabyte} of {budget} MB, long ones at most 40 more",
+    usual <= budget * megabyte
+      and fits(usual + 40 * megabyte, () => edit_a_copy(long_graph, [:remove_edge(0)])),
+  )
+}
+
+// A second batch needs more than the first, since a graph that has been built has spare room in its
+// lists and maps, and a copy doesn't. That's worst just above a power of two, as these plans are.
+fn peak_is_as_documented(plan: Plan) -> Bool {
+  graph = plan.graph()
+  size = room_for(() => {
+    var other = copy graph
+    other.move(plan.id(0), none)
+  })
+
+  verdict(
+    "{plan}: batches fit in {peak_multiple} times its {size / megabyte} MB",
+    fits(peak_multiple * size, () => {
+      var edited = copy graph
+      for _ in 0..3 {
+        edited.apply([:add_edge(Edge { from: plan.id(0), to: plan.id(1) })])
+      }
+    }),
   )
 }
 
