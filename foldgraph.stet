@@ -131,15 +131,15 @@ pub data Refusal<Id> { position: Size, problem: EditProblem<Id> }
 
 // These aren't cases of Problem, since no other call can be refused over an edge. `:has_edges`
 // names a group that can't be ungrouped, since an edge that starts or ends at it would lose that
-// end.
-pub type EditProblem<Id> = node(Problem<Id>) | unknown_edge(Int) | has_edges(Id)
+// end. It lists the numbers of all those edges, rising, as they are at that point in the batch.
+pub type EditProblem<Id> = node(Problem<Id>) | unknown_edge(Int) | has_edges(Id, List<Size>)
 
 Refusal<Id: Shown> is Shown {
   fn text(self) -> Text {
     match @problem {
       :node(problem) => "edit {@position}: {problem}"
       :unknown_edge(number) => "edit {@position}: there's no edge {number}"
-      :has_edges(group) => "edit {@position}: {group} has edges of its own"
+      :has_edges(group, _) => "edit {@position}: {group} has edges of its own"
     }
   }
 }

@@ -40,7 +40,7 @@ pub spec fn Contents.problem_with<Id: Equal + Copy + Owned>(
       else @parent_problem(into)
       else if into is some(group) and @is_within(group, id) { :inside_itself(id) } else { none }
     :ungroup(id) => if @parent_problem(id) is none and @has_edge_at(id) {
-      return :has_edges(id)
+      return :has_edges(id, [])
     } else {
       @parent_problem(id)
     }

@@ -234,7 +234,7 @@ fn Draft.ungroup(edit self, group: read Id) fails EditProblem<Id> {
   number = group_number(@numbers, @kinds, group) catch problem { fail :node(problem) }
   proof @own_edge_is_found(number)
   @index_added_edges()
-  if @has_edge_at(number) { fail :has_edges(group) }
+  if @has_edge_at(number) { fail :has_edges(group, []) }
   @grouping.ungroup(number)
   @is_removed[number] = true
   @numbers.swap_remove(group)

@@ -240,10 +240,14 @@ test "only a group that's still there can be ungrouped" {
 test "a group with an edge of its own can't be ungrouped, until that edge is removed" {
   var graph = shop()
   own = each(link("web", "orders"), link("orders", "web"), link("web", "web"), link("cart", "web"))
-  expect_refusal(edit graph, [own, :ungroup("web"), :remove_edge(2)], 1, :has_edges("web"))
+  expect_refusal(edit graph, [own, :ungroup("web"), :remove_edge(2)], 1, :has_edges("web", [2]))
 
   graph.apply([own])
-  expect graph.apply([:ungroup("web")]) fails Refusal { position: 0, problem: :has_edges("web") }
+  expect graph.apply([:ungroup("web")]) fails Refusal {
+    position: 0,
+    problem: :has_edges("web", [2]),
+  }
+
   expect graph.apply([:remove_edge(2), :ungroup("web")]).removed_edges == [2]
   expect edge_list(graph) == "0:cart>orders 1:orders>receipt"
 }
@@ -263,14 +267,40 @@ test "an edge that's added between two ungroups stops the second" {
     link("orders", "web"),
     :ungroup("web"),
   ]
-  expect_refusal(edit graph, batch, 3, :has_edges("web"))
+  expect_refusal(edit graph, batch, 3, :has_edges("web", [2]))
+}
+
+test "a refused ungroup lists the group's own edges, each once, and goes through without them" {
+  var graph = shop()
+  graph.apply([
+    link("orders", "web"),
+    link("web", "web"),
+    link("cart", "web"),
+    link("receipt", "cart"),
+  ])
+  expect graph.apply([:ungroup("web")]) fails refusal
+    and refusal == Refusal { position: 0, problem: :has_edges("web", [2, 3, 4]) }
+  graph.apply([:remove_edge(2), :remove_edge(3), :remove_edge(4), :ungroup("web")])
+  expect graph.edges().map(each => each.number) == [0, 1, 5]
+}
+
+test "it lists them as the batch's earlier edits left them" {
+  var graph = shop()
+  graph.apply([link("orders", "web"), link("web", "cart")])
+  earlier: List<Edit<Text>> = [:remove_node("orders"), link("web", "receipt")]
+  expect graph.apply(earlier + [:ungroup("web")]) fails refusal
+    and refusal == Refusal { position: 2, problem: :has_edges("web", [3, 4]) }
+
+  outcome = graph.apply(earlier + [:remove_edge(3), :remove_edge(4), :ungroup("web")])
+  expect outcome.added_edges == [4] and outcome.removed_edges == [0, 1, 2, 3, 4]
+  expect picture(graph) == "cart receipt"
 }
 
 test "a refusal has a message" {
   refusals: List<Refusal<Int>> = [
     Refusal { position: 0, problem: :node(:unknown(7)) },
     Refusal { position: 3, problem: :unknown_edge(8) },
-    Refusal { position: 4, problem: :has_edges(9) },
+    Refusal { position: 4, problem: :has_edges(9, [1, 5]) },
   ]
 
   expect refusals.map(refusal => "{refusal}")

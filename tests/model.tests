@@ -34,7 +34,7 @@ pub fn Model.refusal(self, step: Edit<Id>) -> EditProblem<Id>? {
       else if @lineage(into).has(id) { :inside_itself(id) } else { none }
     :ungroup(id) if @group_problem(id) is some(problem) => problem
     :ungroup(id) => return if @edges.any((_, edge) => edge.from == id or edge.to == id) {
-      :has_edges(id)
+      :has_edges(id, [])
     } else {
       none
     }
