@@ -429,7 +429,7 @@ pub fn Graph.apply(edit self, batch: [Edit<Id>]) -> ignorable Outcome<Id> fails 
     refusal.position < batch.size
       and before.allows(batch[..refusal.position])
       and before.after_all(batch[..refusal.position]).problem_with(batch[refusal.position])
-        == refusal.problem
+        == refusal.problem.obstacle()
   }
 
   // The edges that it added have the next unused numbers,

@@ -17,11 +17,19 @@ pub spec fn Graph.edge_numbered(self, number: Int) -> Edge<Id>? {
   @real_edges().get(try @edge_numbers.find_where(each => each == number))
 }
 
+// An EditProblem whose list can have any length, since `Contents` sets no limit on the edges.
+pub spec type Obstacle<Id> = node(Problem<Id>) | unknown_edge(Int) | has_edges(Id, List<Int>)
+
+pub spec fn EditProblem.obstacle<Id: Copy + Owned>(self) -> Obstacle<Id> {
+  match self {
+    :node(problem) => :node(problem)
+    :unknown_edge(number) => :unknown_edge(number)
+    :has_edges(group, numbers) => :has_edges(group, numbers.map(number => Int(number)))
+  }
+}
+
 // Why an edit can't be done, if it can't.
-pub spec fn Contents.problem_with<Id: Equal + Copy + Owned>(
-  self,
-  step: Edit<Id>,
-) -> EditProblem<Id>? {
+pub spec fn Contents.problem_with<Id: Equal + Copy + Owned>(self, step: Edit<Id>) -> Obstacle<Id>? {
   problem: Problem<Id>? = match step {
     :add_node(node) => if @kind_of(node.id) is none {
       @parent_problem(node.parent)
@@ -39,8 +47,8 @@ pub spec fn Contents.problem_with<Id: Equal + Copy + Owned>(
     :move(id, into) => @node_problem(id)
       else @parent_problem(into)
       else if into is some(group) and @is_within(group, id) { :inside_itself(id) } else { none }
-    :ungroup(id) => if @parent_problem(id) is none and @has_edge_at(id) {
-      return :has_edges(id, [])
+    :ungroup(id) => if @parent_problem(id) is none and @edges_at(id).size > 0 {
+      return :has_edges(id, @edges_at(id))
     } else {
       @parent_problem(id)
     }
@@ -113,9 +121,14 @@ pub spec fn Contents.parent_of<Id: Equal>(self, id: Id) -> Id? {
   @nodes[try @nodes.find_where(node => node.id == id)].parent
 }
 
-// Whether an edge starts or ends at the node itself.
-pub spec fn Contents.has_edge_at<Id: Equal>(self, id: Id) -> Bool {
-  any edge in @edges { edge is some(own) and (own.from == id or own.to == id) }
+// Whether the edge with this number starts or ends at the node itself.
+pub spec fn Contents.is_edge_at<Id: Equal>(self, number: Int, id: Id) -> Bool {
+  @edges.get(number) is some(some(edge)) and (edge.from == id or edge.to == id)
+}
+
+// The numbers of all those edges, rising.
+pub spec fn Contents.edges_at<Id: Equal>(self, id: Id) -> [Int] {
+  range_list(0, @edges.size).filter(number => @is_edge_at(number, id))
 }
 
 pub spec fn Contents.node_problem<Id: Equal + Copy + Owned>(self, id: Id) -> Problem<Id>? {

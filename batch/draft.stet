@@ -75,7 +75,10 @@ fn Draft.of(graph: Graph<Id>) -> Draft<Id> {
 
 fn Draft.apply(edit self, step: Edit<Id>) fails EditProblem<Id> {
   claim if succeeds { @has_done(old self, step) }
-  claim if fails problem { (old self).contents().problem_with(step) == problem }
+  claim if fails problem {
+    (old self).contents().problem_with(step) == problem.obstacle()
+  }
+
   claim never panics except [edge_numbers_ran_out]
   claim terminates
 
@@ -98,7 +101,7 @@ fn Draft.apply(edit self, step: Edit<Id>) fails EditProblem<Id> {
 fn Draft.add_node(edit self, node: Node<Id>) fails Problem<Id> {
   claim if succeeds { @has_done(old self, :add_node(node)) }
   claim if fails problem {
-    (old self).contents().problem_with(:add_node(node)) == EditProblem.node(problem)
+    (old self).contents().problem_with(:add_node(node)) == Obstacle.node(problem)
   }
 
   claim never panics
@@ -119,7 +122,7 @@ fn Draft.add_node(edit self, node: Node<Id>) fails Problem<Id> {
 fn Draft.remove_node(edit self, id: read Id) fails Problem<Id> {
   claim if succeeds { @has_done(old self, :remove_node(id)) }
   claim if fails problem {
-    (old self).contents().problem_with(:remove_node(id)) == EditProblem.node(problem)
+    (old self).contents().problem_with(:remove_node(id)) == Obstacle.node(problem)
   }
 
   claim never panics
@@ -159,7 +162,7 @@ fn Draft.remove_node(edit self, id: read Id) fails Problem<Id> {
 fn Draft.add_edge(edit self, edge: Edge<Id>) fails Problem<Id> {
   claim if succeeds { @has_done(old self, :add_edge(edge)) }
   claim if fails problem {
-    (old self).contents().problem_with(:add_edge(edge)) == EditProblem.node(problem)
+    (old self).contents().problem_with(:add_edge(edge)) == Obstacle.node(problem)
   }
 
   claim never panics except [edge_numbers_ran_out]
@@ -207,7 +210,7 @@ fn Draft.set_kind(edit self, group: read Id, kind: Kind) fails Problem<Id> {
 fn Draft.move(edit self, node: read Id, into: Id?) fails Problem<Id> {
   claim if succeeds { @has_done(old self, :move(node, into)) }
   claim if fails problem {
-    (old self).contents().problem_with(:move(node, into)) == EditProblem.node(problem)
+    (old self).contents().problem_with(:move(node, into)) == Obstacle.node(problem)
   }
 
   claim never panics
@@ -224,7 +227,7 @@ fn Draft.move(edit self, node: read Id, into: Id?) fails Problem<Id> {
 fn Draft.ungroup(edit self, group: read Id) fails EditProblem<Id> {
   claim if succeeds { @has_done(old self, :ungroup(group)) }
   claim if fails problem {
-    (old self).contents().problem_with(:ungroup(group)) == problem
+    (old self).contents().problem_with(:ungroup(group)) == problem.obstacle()
   }
 
   claim never panics

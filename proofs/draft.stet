@@ -167,7 +167,7 @@ spec fn Draft.is_an_end(self, node: Size) -> Bool {
 
 proof fn Draft.own_edge_is_found(self, node: Size) {
   require node < @ids.size, not @is_removed[node]
-  claim @contents().has_edge_at(@ids[node]) == @is_an_end(node)
+  claim (@contents().edges_at(@ids[node]).size > 0) == @is_an_end(node)
 
   prove every at, number in @edge_numbers { @contents().edges[number] == @stored_edge(at) }
 }

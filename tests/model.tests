@@ -33,10 +33,9 @@ pub fn Model.refusal(self, step: Edit<Id>) -> EditProblem<Id>? {
     :move(id, some(into)) => @group_problem(into)
       else if @lineage(into).has(id) { :inside_itself(id) } else { none }
     :ungroup(id) if @group_problem(id) is some(problem) => problem
-    :ungroup(id) => return if @edges.any((_, edge) => edge.from == id or edge.to == id) {
-      :has_edges(id, [])
-    } else {
-      none
+    :ungroup(id) => {
+      own = @edges.filter((_, edge) => edge.from == id or edge.to == id).keys()
+      return if own.is_empty() { none } else { :has_edges(id, own) }
     }
   }
 

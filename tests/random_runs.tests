@@ -321,6 +321,28 @@ fn renumbered<Id: Key + Copy + Owned>(step: Edit<Id>, model: Model<Id>) -> Edit<
   :remove_edge(model.edges.position(number) else (model.edges.size + number - model.edges_used))
 }
 
+// Without the edges that a refusal lists, the ungroup goes through. Any one of them still stops it.
+fn expect_listed_edges_to_be_in_the_way<Id: Key + Copy + Owned>(
+  take graph: Graph<Id>,
+  earlier: [Edit<Id>],
+  group: Id,
+) {
+  var numbers = List<Size>()
+  _ = graph.apply(earlier + [:ungroup(group)]) catch found {
+    :has_edges(_, listed) = found.problem else return
+    numbers = listed
+  }
+
+  removals = numbers.map(number => Edit<Id>.remove_edge(number))
+  for at, number in numbers {
+    expect graph.apply(
+      earlier + removals[..at] + removals[at + 1..] + [:ungroup(group)]
+    ) fails found and found.problem == :has_edges(group, [number])
+  }
+
+  expect graph.apply(earlier + removals + [:ungroup(group)]) succeeds
+}
+
 fn expect_batch_to_agree<Id: Key + Copy + Owned>(
   edit rng: random.Rng,
   edit graph: Graph<Id>,
@@ -335,6 +357,7 @@ fn expect_batch_to_agree<Id: Key + Copy + Owned>(
       // Whatever follows a bad edit, that one is named.
       expect graph.apply(batch + [step, random_edit(edit rng, model, ids)]) fails found
         and found == Refusal { position: batch.size, problem }
+      if step is :ungroup(group) { expect_listed_edges_to_be_in_the_way(graph, batch, group) }
     } else {
       model.apply(step)
       batch.push(step)
