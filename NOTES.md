@@ -1,11 +1,6 @@
 # Notes
 
 ## Open questions about the spec
-- **What should ungrouping do with an edge that starts or ends at the group itself?** The ticket has
-  the group go and all the edges stay, but such an edge would lose an end, which rule 7 forbids. So
-  that ungroup is refused as `:has_edges`, until those edges are removed, which the same batch can do
-  first. The alternatives are to remove them with the group and list them as removed, or to change
-  rule 7 and hand them to another node, though a group at the top has no parent to take them.
 - **Should a batch that runs out of edge numbers be refused?** There are 2^56, and adding an edge after
   the last one panics, which callers allow for with `except [foldgraph.edge_numbers_ran_out]`. No
   session gets that far, but a restore can start there, if the stored number is damaged or made up. A
@@ -28,6 +23,8 @@
    every edge is as before.
 10. A graph that I save and restore is the same graph. Each edge keeps its number, and no number that
     was used before goes to another edge.
+11. A refused ungroup lists just the edges that are in its way. If I remove those first, it goes
+    through.
 
 ## Other rules
 - A group that's hidden can be opened, closed or moved, and shows as it was left when it reappears.

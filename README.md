@@ -126,9 +126,11 @@ may have to be added before a member moves in, or removed after one has moved ou
 
 If an edit can't be done, nothing changes, and `apply` fails with a `Refusal`. That has the edit's
 `position`, from 0, and its `problem`, which is `:node` with a `Problem`, `:unknown_edge` with a
-number, or `:has_edges` with a group. A group can't be ungrouped while an edge starts or ends at the
-group itself, since that edge would lose an end. Remove those edges first, in the same batch if you
-like. Its members' edges don't matter.
+number, or `:has_edges` with a group and a list of numbers. A group can't be ungrouped while an edge
+starts or ends at the group itself, since that edge would lose an end. Its members' edges don't matter.
+The list has all the edges that are in the way at that point in the batch, rising, and one that the
+batch added has the number that it would have got. Send the batch again with a `:remove_edge` for each,
+just before the ungroup, and that goes through.
 
 ## Saving and restoring
 A graph's nodes, its numbered edges and its next unused number are plain data, which you can store as

@@ -128,6 +128,9 @@ pub spec fn Contents.is_edge_at<Id: Equal>(self, number: Int, id: Id) -> Bool {
 
 // The numbers of all those edges, rising.
 pub spec fn Contents.edges_at<Id: Equal>(self, id: Id) -> [Int] {
+  claim result.strictly_sorted((a, b) => a < b)
+  claim every number: Int { result.has(number) == @is_edge_at(number, id) }
+
   range_list(0, @edges.size).filter(number => @is_edge_at(number, id))
 }
 

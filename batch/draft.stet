@@ -235,9 +235,10 @@ fn Draft.ungroup(edit self, group: read Id) fails EditProblem<Id> {
 
   proof @id_is_found(group)
   number = group_number(@numbers, @kinds, group) catch problem { fail :node(problem) }
-  proof @own_edge_is_found(number)
   @index_added_edges()
-  if @has_edge_at(number) { fail :has_edges(group, []) }
+  own_edges = @edges_at(number)
+  proof @own_edges_are_found(own_edges, number)
+  if not own_edges.is_empty() { fail :has_edges(group, own_edges) }
   @grouping.ungroup(number)
   @is_removed[number] = true
   @numbers.swap_remove(group)
@@ -262,18 +263,44 @@ fn Draft.index_added_edges(edit self) {
   @indexed_count = @edges.size
 }
 
-// A batch looks through a group's edges at most once, since it then goes or the batch is refused.
-fn Draft.has_edge_at(self, group: Size) -> Bool {
+// The numbers of the edges that start or end at a group, rising. A batch looks through a group's
+// edges at most once, since it then goes or the batch is refused.
+fn Draft.edges_at(self, group: Size) -> List<Size> {
   proved require @indexed_count == @edges.size
-  claim result == @is_an_end(group)
+  claim @are_edges_at(result, group)
   claim never panics
 
-  (@incident.get(group) is some(own) and own.any(at => @touches(at, group)))
-    or (@added_incident.get(group) is some(added) and added.any(at => @touches(at, group)))
+  indexed = @indexed_at(group)
+  var numbers = List<Size>()
+  for done, at in indexed {
+    invariant every number: Size {
+      numbers.has(number) == any i in 0..done {
+        @edge_numbers[indexed[i]] == number and @is_edge_at(indexed[i], group)
+      }
+    }
+
+    if @touches(at, group) { numbers.push(@edge_numbers[at]) }
+  }
+
+  // An edge from the group to itself is indexed twice.
+  sorted_once_each(numbers)
+}
+
+// The positions that are indexed for a node, whose edges may have been removed since.
+fn Draft.indexed_at(self, node: Size) -> List<Size> {
+  claim every at: Size { result.has(at) == @is_indexed(at, node) }
+  claim every at in result { at < @edges.size }
+  claim never panics
+
+  var positions = List<Size>()
+  if @incident.get(node) is some(own) { positions.extend(own) }
+  if @added_incident.get(node) is some(added) { positions.extend(added) }
+  positions
 }
 
 fn Draft.touches(self, at: Size, node: Size) -> Bool {
   proved require at < @edges.size
+  claim result == @is_edge_at(at, node)
   claim never panics
 
   @ends_at(at) is some(ends) and (ends.from == node or ends.to == node)
@@ -350,6 +377,14 @@ fn Draft.removed_edges(self) -> List<Size> {
 
 fn positions_where(count: Size, is_wanted: fn(Size) -> Bool) -> List<Size> {
   List<Size>.filled_by(count, at => at).filter(is_wanted)
+}
+
+fn sorted_once_each(take numbers: List<Size>) -> List<Size> {
+  claim is_rising(result) and every number: Size { result.has(number) == (old numbers).has(number) }
+
+  numbers.sort()
+  numbers.dedup()
+  numbers
 }
 
 // A number can't be used again, and there are 2^56 of them.

@@ -158,18 +158,41 @@ spec fn Draft.is_indexed(self, at: Size, node: Size) -> Bool {
     or (@added_incident.get(node) is some(added) and added.has(at))
 }
 
-// Whether an edge that's still there starts or ends at a node.
+// Whether the edge at a position is still there, and starts or ends at a node.
+spec fn Draft.is_edge_at(self, at: Int, node: Size) -> Bool {
+  @edges.get(at) is some(some(ends))
+    and @stored_edge(at) is not none
+    and (ends.from == node or ends.to == node)
+}
+
 spec fn Draft.is_an_end(self, node: Size) -> Bool {
-  any at, edge in @edges {
-    edge is some(ends) and @stored_edge(at) is not none and (ends.from == node or ends.to == node)
+  any at in 0..@edges.size { @is_edge_at(at, node) }
+}
+
+// Whether these are the numbers of just those edges, rising.
+spec fn Draft.are_edges_at(self, numbers: [Size], node: Size) -> Bool {
+  is_rising(numbers) and every number: Size {
+    numbers.has(number) == any at, own in @edge_numbers { own == number and @is_edge_at(at, node) }
   }
 }
 
-proof fn Draft.own_edge_is_found(self, node: Size) {
-  require node < @ids.size, not @is_removed[node]
-  claim (@contents().edges_at(@ids[node]).size > 0) == @is_an_end(node)
+proof fn Draft.own_edges_are_found(self, numbers: [Size], node: Size) {
+  require node < @ids.size, not @is_removed[node], @are_edges_at(numbers, node)
+  claim @contents().edges_at(@ids[node]) == numbers.map(number => Int(number))
+  claim numbers.is_empty() == not @is_an_end(node)
 
   prove every at, number in @edge_numbers { @contents().edges[number] == @stored_edge(at) }
+  prove every number: Size {
+    numbers.has(number) == @contents().is_edge_at(number, @ids[node])
+  }
+
+  prove if numbers.first() is some(number) { numbers.has(number) }
+
+  same_members_sorted(
+    @contents().edges_at(@ids[node]),
+    numbers.map(number => Int(number)),
+    (a, b) => a < b,
+  )
 }
 
 // Whether this is an earlier draft, without a group that had no edges of its own.
