@@ -851,6 +851,25 @@ pub proof fn Graph.restoring_gives_the_same_graph(self) {
   }
 }
 
+// If an ungroup is refused over some edges, it can be done once just those are removed before it.
+pub proof fn Graph.listed_edges_are_all_that_stop_an_ungroup(
+  self,
+  earlier: [Edit<Id>],
+  group: Id,
+  numbers: [Int],
+) {
+  require @contents().allows(earlier)
+  require @contents().after_all(earlier).problem_with(:ungroup(group))
+    == Obstacle.has_edges(group, numbers)
+  claim @contents().allows(with_removals(earlier, numbers) + [:ungroup(group)])
+
+  @contents().edges_are_removed(earlier, numbers)
+  spec cleared = @contents().after_all(with_removals(earlier, numbers))
+  prove every number: Int { not cleared.is_edge_at(number, group) }
+  prove if cleared.edges_at(group).first() is some(number) { cleared.edges_at(group).has(number) }
+  prove cleared.problem_with(:ungroup(group)) is none
+}
+
 // The claims are written in terms of these definitions, which are never compiled.
 
 // Whether the input to `Graph.new` has this problem. Input that has none is valid.

@@ -31,6 +31,9 @@ fn use_every_call<Id: Key + Copy + Owned>(nodes: [Node<Id>], edges: [Edge<Id>], 
     graph.traces_ignore_history(graph)
     graph.restoring_gives_the_same_graph()
     if graph.is_loop(ids) { graph.no_loop_is_mistaken(ids) }
+    if graph.contents().problem_with(:ungroup(id)) is some(:has_edges(_, numbers)) {
+      graph.listed_edges_are_all_that_stop_an_ungroup([], id, numbers)
+    }
   }
 
   graph.close(id)

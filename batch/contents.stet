@@ -149,6 +149,11 @@ pub spec fn Contents.is_within<Id: Equal>(self, id: Id, group: Id) -> Bool {
   any steps: paths.Steps { group_above(@nodes, id, steps.count) == group }
 }
 
+// A batch that goes on to remove some edges.
+pub spec fn with_removals<Id: Copy + Owned>(batch: [Edit<Id>], numbers: [Int]) -> [Edit<Id>] {
+  batch + numbers.map(number => Edit<Id>.remove_edge(number))
+}
+
 pub spec fn only_ungroups<Id: Equal>(batch: [Edit<Id>]) -> Bool {
   every step in batch { step is :ungroup(_) }
 }
