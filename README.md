@@ -256,4 +256,7 @@ show that they never fail, and that the loops end.
 
 Stet won't release a program that calls this package under `must not panic`. Write `claim never panics`
 in your own function instead, which it can prove, or use `must only panic explicitly`. If the function
-calls `apply`, end that claim with `except [foldgraph.edge_numbers_ran_out]`.
+calls `apply`, end that claim with `except [foldgraph.edge_numbers_ran_out]`. Restoring needs no
+exception. proved.stet makes that claim of every call. slow/caller.sh proves it of batches and restores
+in a separate program with its own type of id. That takes minutes and isn't part of `stet test`, so run
+it after you change the package.

@@ -18,6 +18,9 @@ pub fn with_records(nodes: [Node<Symbol>], edges: [Edge<Symbol>], ids: [Symbol])
 }
 
 fn use_every_call<Id: Key + Copy + Owned>(nodes: [Node<Id>], edges: [Edge<Id>], ids: [Id]) {
+  // This is the claim that README.md tells callers to write. slow/caller.sh tries it from outside.
+  claim never panics except [foldgraph.edge_numbers_ran_out]
+
   [id, other, ..] = ids else return
   var graph = Graph.new(nodes, edges)
   spec before = graph
