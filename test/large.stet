@@ -1,7 +1,9 @@
 // Runs every call on graphs that are far larger than a screen could show, and prints the times.
 // After each action it checks the changes and the loop flags.
 
-import foldgraph { Bundle, Change, Edge, Edit, Graph, Kind, LoopFlag, Node, VisibleNode }
+import foldgraph {
+  Bundle, Change, Edge, Edit, EditProblem, Graph, Kind, LoopFlag, Node, NumberedEdge, VisibleNode,
+}
 import graph as reference
 import random
 
@@ -88,7 +90,18 @@ fn exercise(title: Str, node_count: Size, fan_out: Size, edges: [Edge<Int>]) {
   open_groups = graph.nodes().filter(node => node.kind != :leaf).map(node => node.id)
   act("open all again", edit graph, edit picture, (edit it) => it.open_only(open_groups))
   edit_at_random("10,000 edits, with all open", edit graph, edit picture, edit rng, node_count)
+  restore_with_large_numbers(graph)
   ungroup_all(edit graph, edit picture)
+}
+
+fn restore_with_large_numbers(graph: Graph<Int>) {
+  stride = 100_000_000_000
+  nodes = graph.nodes()
+  edges = graph.edges().map(each => NumberedEdge { ..each, number: each.number * stride })
+  next = graph.next_edge_number() * stride
+  restored = timed("restore, with all open", () => Graph.restore(nodes, edges, next))
+  check(restored.view() == graph.view(), "the restored view is the same")
+  check(restored.edges() == edges and restored.next_edge_number() == next, "the numbers are kept")
 }
 
 // Sends a batch with each kind of edit but an ungroup. It only removes leaves, and adds them again.
@@ -144,6 +157,7 @@ fn ungroup_all(edit graph: Graph<Int>, edit picture: Picture) {
   leaves = ids_where(graph, kind => kind == :leaf)
   groups = Set.of(ids_where(graph, kind => kind != :leaf).sorted())
   own = graph.edges().filter(each => groups.has(each.edge.from) or groups.has(each.edge.to))
+  check_refusal(edit graph, 0)
   remove_own = own.map(each => Edit<Int>.remove_edge(each.number))
   act(
     "remove the groups' edges",
@@ -157,6 +171,22 @@ fn ungroup_all(edit graph: Graph<Int>, edit picture: Picture) {
   act("ungroup all", edit graph, edit picture, (edit it) => it.apply(batch).changes)
   check(graph.nodes() == leaves.map(id => Node { id }), "just the leaves are left, at the top")
   check(graph.edges() == edges, "all the edges stay")
+}
+
+// Gives a group as many edges to itself as the graph has in all, in a batch that's then refused.
+fn check_refusal(edit graph: Graph<Int>, group: Int) {
+  edges = graph.edges()
+  own = edges.filter(each => each.edge.from == group or each.edge.to == group)
+  expected = own.map(each => each.number)
+    + List<Size>.filled_by(edges.size, n => graph.next_edge_number() + n)
+  batch =
+    List.filled(edges.size, Edit<Int>.add_edge(Edge { from: group, to: group })) + [:ungroup(group)]
+  problem: EditProblem<Int>? = timed("refuse an ungroup", () => {
+    graph.apply(batch) catch refusal { return refusal.problem }
+    none
+  })
+
+  check(problem == :has_edges(group, expected), "the refusal lists the group's own edges")
 }
 
 fn ids_where(graph: Graph<Int>, is_wanted: fn(Kind) -> Bool) -> List<Int> {
