@@ -221,10 +221,17 @@ These are proved, for graphs of any size, whether or not they have been edited:
 - After an ungroup, just that group is gone. Its members are where it was, and the other nodes, the
   order of nodes and all the edges are as before. It's refused just when the id is unknown, is a leaf,
   or is an end of an edge.
+- An ungroup that's refused over edges lists just those at the group itself at that point in the
+  batch, rising, each once. With those removed just before it, it can be done.
 - An edge keeps its number and ends until it's removed, and that graph never gives the number to
   another edge.
-- Every call in the table of calls ends, and doesn't panic, unless memory runs out, or a batch uses up
-  the last of a graph's 2^56 edge numbers.
+- Any graph can be restored from its nodes, edges and next unused number. It then has the same three,
+  and the same view. So its traces are the same, a batch leaves the same nodes and edges or gets the
+  same refusal, and no number that was used before goes to another edge.
+- `Graph.restore` accepts all valid input and no other. When it refuses a number, that's the first
+  one at fault.
+- Every call in the table of calls ends, and doesn't panic, unless memory runs out, or a batch adds an
+  edge after the last of a graph's 2^56 edge numbers has been used. A restore can start that high.
 
 The proofs stop here:
 - They're checked for Int ids, Text ids and one record type, in proved.stet. The code is the same for
@@ -236,7 +243,9 @@ The proofs stop here:
   edit means.
 
 These are only tested:
-- The order of an action's or a batch's changes is safe to apply, and doesn't depend on history.
+- The order of an action's or a batch's changes is safe to apply, and doesn't depend on history,
+  such as whether the graph was restored.
+- What's saved can go through JSON, and restoring doesn't pay for the size of the numbers.
 - The view lists groups before their members, and otherwise keeps the nodes in the order given.
 - Each problem and refusal has the right message.
 - Memory doesn't build up over a long session (test/memory.stet), and a small action isn't slowed by

@@ -41,8 +41,8 @@ pub data Node<Id> { id: Id, parent: Id? = none, kind: Kind = :leaf }
 // A real edge.
 pub data Edge<Id> { from: Id, to: Id }
 
-// A real edge, with the number that it's known by. Those that a graph is made with are numbered by
-// their positions, and each that's added gets the next number that the graph has never used.
+// A real edge, with the number that it's known by. `Graph.new` numbers its edges by position, and
+// each that's added gets the next number that the graph has never used.
 pub data NumberedEdge<Id> { number: Size, edge: Edge<Id> }
 
 // A node that no closed group hides. Only a closed group has inner edges, which are the real edges
