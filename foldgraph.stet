@@ -229,8 +229,6 @@ fn check_numbers(numbers: [Size], next: Size) fails NumberProblem {
   claim never panics
 
   for at, number in numbers {
-    invariant are_good_numbers(numbers[..at], next)
-
     if at > 0 and number <= numbers[at - 1] { fail :not_rising(number) }
     if number >= next { fail :too_high(number) }
   }

@@ -38,9 +38,7 @@ proof fn Graph.pairs_are_the_bundles(self, pairs: [(Size, Size)]) {
   }
 
   @ledger_is_right()
-  prove every (from, to) in pairs { @lifting.ledger.places.has(:bundle(from, to)) } by {
-    count_of_positive(pairs, (from, to))
-  }
+  prove every (from, to) in pairs { @lifting.ledger.places.has(:bundle(from, to)) }
 
   prove every from: Id {
     every to: Id {

@@ -346,8 +346,5 @@ proof fn Contents.edges_are_removed<Id: Equal + Copy + Owned>(
   if numbers.last() is some(last) {
     earlier = numbers[..numbers.size - 1]
     @edges_are_removed(batch, earlier)
-    prove with_removals(batch, numbers) == with_removals(batch, earlier) + [:remove_edge(last)]
-  } else {
-    prove with_removals(batch, numbers) == batch
   }
 }
