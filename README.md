@@ -259,7 +259,7 @@ The tests also compare every call with a plain model, on random graphs of up to 
 smaller ones with text and record ids or invalid input. test/large.stet checks the changes and flags
 on graphs of up to 100,000 nodes. It prints the table's times, but nothing fails if those get worse.
 
-`stet add` still says that the package has 69 unproved guards, and 6 loops that may not terminate,
+`stet add` still says that the package has 74 unproved guards, and 6 loops that may not terminate,
 since that count leaves out most claims. Those guards are checked at run time, but the claims above
 show that they never fail, and that the loops end.
 
