@@ -31,6 +31,18 @@ test "a closed group is updated when its inner edges are swapped for as many oth
   expect graph.trace_inside("web") == [3]
 }
 
+test "a group's edges to itself and to its member are inside it, until it opens" {
+  var graph = shop()
+  expect told(graph.apply([link("web", "cart"), link("web", "web")])) == "~web[2] [2, 3] []"
+  expect graph.trace_inside("web") == [2, 3]
+
+  graph.open("web")
+  expect graph.trace_inside("web") == []
+  expect graph.trace("web", "cart") == [2] and graph.trace("web", "web") == [3]
+  expect picture(graph)
+    == "web cart receipt orders web>web:1(real) web>cart:1 cart>orders:1 orders>receipt:1"
+}
+
 test "a group goes with its members and their edges, whose numbers aren't used again" {
   var graph = shop()
   expect told(graph.apply([:remove_node("web")])) == "-web>orders -orders>web -web [] [0, 1]"

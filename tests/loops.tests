@@ -66,3 +66,32 @@ test "an edge from a visible node to itself is a real loop" {
   var graph = three_groups([("a1", "a1")])
   expect summary(graph.open("A")) == "~A +a1 +a2 +a1>a1:1(real)"
 }
+
+test "a loop doesn't pass from a group to its member, so edges that end at groups make no real one" {
+  nodes: List<Node<Text>> = [
+    Node { id: "A", kind: :closed },
+    Node { id: "B", kind: :closed },
+    Node { id: "a1", parent: "A" },
+    Node { id: "b1", parent: "B" },
+  ]
+
+  var graph = Graph.new(nodes, edges([("a1", "B"), ("b1", "A")]))
+  expect picture(graph) == "A[0] B[0] A>B:1(folding_only) B>A:1(folding_only)"
+  expect graph.judge_loop(["A", "B"]) == :folding_only
+  graph.open("A")
+  expect picture(graph) == "A B[0] a1 B>A:1 a1>B:1"
+}
+
+test "a loop is real even if its real edges go by way of another visible node" {
+  nodes: List<Node<Text>> = [
+    Node { id: "x" },
+    Node { id: "y" },
+    Node { id: "A", kind: :closed },
+    Node { id: "a1", parent: "A" },
+    Node { id: "a2", parent: "A" },
+  ]
+
+  graph = Graph.new(nodes, edges([("x", "a1"), ("a1", "y"), ("y", "a2"), ("a2", "x")]))
+  expect picture(graph) == "x y A[0] x>A:1(real) y>A:1(real) A>x:1(real) A>y:1(real)"
+  expect graph.judge_loop(["x", "A"]) == :real
+}

@@ -1,6 +1,9 @@
 import foldgraph { Edge, Graph, Node, NumberProblem, NumberedEdge, Problem, Refusal }
 import json { Json }
-import ./sample { edge_list, link, restored, shop, told }
+import runtime
+import sim
+import tasks
+import ./sample { edge_list, link, picture, restored, shop, summary, told }
 
 test "a restored graph's edges keep their numbers" {
   var graph = shop()
@@ -25,6 +28,25 @@ test "a restored graph doesn't use a number again, even if it has no edges left"
   expect graph.apply([link("orders", "cart")]).added_edges == [3]
 }
 
+test "a hidden group that was added before saving appears when its own group opens" {
+  var graph = shop()
+  expect told(graph.apply([
+    :add_node(Node { id: "ui", parent: "web", kind: :open }),
+    :move("cart", "ui"),
+  ])) == "[] []"
+
+  graph = restored(graph)
+  expect summary(graph.open("web"))
+    == "-web>orders -orders>web ~web +ui +cart +receipt +cart>orders:1 +orders>receipt:1"
+}
+
+test "an empty graph can be restored, and goes on from its next unused number" {
+  var graph = Graph<Text>.restore([], [], 7)
+  expect picture(graph) == ""
+  expect told(graph.apply([:add_node(Node { id: "a" }), link("a", "a")]))
+    == "+a +a>a:1(real) [7] []"
+}
+
 // Restores the shop, with these numbers for its two edges.
 fn renumbered_shop(first: Size, second: Size, next: Size) -> Graph<Text> {
   edges: List<NumberedEdge<Text>> = [
@@ -33,6 +55,38 @@ fn renumbered_shop(first: Size, second: Size, next: Size) -> Graph<Text> {
   ]
 
   Graph.restore(shop().nodes(), edges, next)
+}
+
+test "the numbers that a restore skips belong to no edge" {
+  var graph = renumbered_shop(0, 1, next: 5)
+  expect graph.trace("web", "orders") == [0]
+  expect graph.apply([link("cart", "orders")]).added_edges == [5]
+  expect graph.trace("web", "orders") == [0, 5]
+  expect graph.apply([:remove_edge(3)]) fails Refusal { position: 0, problem: :unknown_edge(3) }
+}
+
+test "a refused ungroup lists a restored graph's edges by their numbers" {
+  edges: List<NumberedEdge<Text>> = [
+    NumberedEdge { number: 5, edge: Edge { from: "cart", to: "web" } },
+    NumberedEdge { number: 9, edge: Edge { from: "orders", to: "receipt" } },
+    NumberedEdge { number: 12, edge: Edge { from: "web", to: "orders" } },
+  ]
+
+  var graph = Graph.restore(shop().nodes(), edges, 20)
+  expect graph.apply([link("web", "web"), :ungroup("web")]) fails refusal
+    and refusal == Refusal { position: 1, problem: :has_edges("web", [5, 12, 20]) }
+  expect graph.next_edge_number() == 20
+
+  outcome = graph.apply([
+    link("web", "web"),
+    :remove_edge(5),
+    :remove_edge(12),
+    :remove_edge(20),
+    :ungroup("web"),
+  ])
+
+  expect outcome.added_edges == [20] and outcome.removed_edges == [5, 12, 20]
+  expect edge_list(graph) == "9:orders>receipt" and graph.next_edge_number() == 21
 }
 
 test "a graph can be restored with very large numbers" {
@@ -51,6 +105,22 @@ test "a graph that has used the last edge number can be restored, and edited in 
   graph = restored(graph)
   expect graph.apply([:remove_edge(last)]).removed_edges == [last]
   expect graph.next_edge_number() == last + 1
+}
+
+test "adding an edge after the last number panics, unless the edge is refused anyway" {
+  var graph = renumbered_shop(0, 1, next: 1 << 56)
+  expect graph.apply([link("cart", "pay")]) fails Refusal {
+    position: 0,
+    problem: :node(:unknown("pay")),
+  }
+
+  sim.allow_panics(1)
+  expect tasks.isolated(() => {
+    var edited = copy graph
+    edited.apply([link("cart", "orders")])
+  }) fails tasks.StopReport(stop) and stop.reason == :panic
+
+  expect runtime.last_stop()?.message == "this graph has used every edge number"
 }
 
 test "a restore is refused at the first number that doesn't rise, or is too high" {
