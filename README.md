@@ -239,7 +239,7 @@ The proofs stop here:
 - They take std's lists, maps, sets and sorts to do what those claim.
 - The proof that equal graphs list their views in the same order assumes that two helpers return:
   std's `Optional.map`, and `parents_first`, which is separately proved to.
-- They use the definitions at the end of foldgraph.stet, and those in batch/contents.stet of what each
+- They use the definitions in claims/definitions.stet, and those in claims/contents.stet of what each
   edit means.
 
 These are only tested:

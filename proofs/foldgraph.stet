@@ -2,7 +2,7 @@
 
 part of foldgraph
 
-// The covers agree with the definitions above.
+// The covers agree with claims/definitions.stet.
 proof fn Graph.covers_are_right(self) {
   claim every node in 0..@ids.size {
     every shown in 0..@ids.size {
