@@ -7,7 +7,7 @@
 
 pub module
 
-part types, outline
+part types, outline, reading, changes
 part batch/draft, batch/differences
 part claims/definitions, claims/contents, claims/theorems
 part proofs/foldgraph
@@ -112,17 +112,6 @@ pub fn Graph.restore(
   outline.with_edges(ends, edge_numbers, next_edge_number)
 }
 
-fn check_numbers(numbers: [Size], next: Size) fails NumberProblem {
-  claim succeeds == are_good_numbers(numbers, next)
-  claim if fails problem { is_first_bad_number(numbers, next, problem) }
-  claim never panics
-
-  for at, number in numbers {
-    if at > 0 and number <= numbers[at - 1] { fail :not_rising(number) }
-    if number >= next { fail :too_high(number) }
-  }
-}
-
 // All that's visible now.
 pub fn Graph.view(self) -> View<Id> {
   claim never panics
@@ -183,14 +172,6 @@ pub fn Graph.view(self) -> View<Id> {
   proof @listed_is_shown(nodes, numbers, bundles)
   View { nodes, bundles }
 }
-
-// The numbers of the view's nodes, in its order.
-fn Graph.listed_nodes(self) -> List<Size> {
-  parents_first(@lifting.folding.forest.parents, @lifting.folding.visible())
-}
-
-// The numbers of the ends of the view's bundles, in its order.
-fn Graph.listed_bundles(self) -> List<(Size, Size)> { @lifting.ledger.bundles().sorted() }
 
 // Opens a group. Its members are open or closed as they were left.
 pub fn Graph.open(edit self, group: read Id) -> ignorable List<Change<Id>> fails Problem<Id> {
@@ -262,7 +243,7 @@ pub fn Graph.open_only(edit self, groups: [Id]) -> ignorable List<Change<Id>> fa
   touched = @lifting.set_kinds(kinds)
   report = @reporter.report(@lifting, touched)
   proof @report_is_due(report, old self)
-  @changes(report)
+  @action_changes(report)
 }
 
 // Puts a leaf or a group directly inside another group, or at the top if `into` is none.
@@ -296,7 +277,7 @@ pub fn Graph.move(edit self, node: read Id, into: Id?) -> ignorable List<Change<
   touched = @lifting.move(number, parent) catch _ { fail :inside_itself(node) }
   report = @reporter.report(@lifting, touched)
   proof @report_is_due(report, old self)
-  @changes(report)
+  @action_changes(report)
 }
 
 // Does some edits in order, as one action, or else none of them. However few they are, this takes
@@ -360,7 +341,7 @@ pub fn Graph.apply(edit self, batch: [Edit<Id>]) -> ignorable Outcome<Id> fails 
   proof draft.has_the_unremoved_numbers(self)
   edited = draft.finish()
   outcome = Outcome {
-    changes: edited.changes_since(self),
+    changes: edited.batch_changes(self),
     added_edges: draft.edge_numbers[@edge_numbers.size..],
     removed_edges: draft.removed_edges(),
   }
@@ -368,57 +349,6 @@ pub fn Graph.apply(edit self, batch: [Edit<Id>]) -> ignorable Outcome<Id> fails 
   prove if outcome.removed_edges.first() is some(number) { outcome.removed_edges.has(number) }
   self = edited
   outcome
-}
-
-fn Graph.set_kind(edit self, group: read Id, kind: Kind) -> List<Change<Id>> fails Problem<Id> {
-  proved require kind is not :leaf
-  claim if succeeds { @are_changes_since(result, old self) }
-
-  touched = @lifting.set_kind(group_number(@numbers, @lifting.folding.kinds, group), kind)
-  report = @reporter.report(@lifting, touched)
-  proof @report_is_due(report, old self)
-  @changes(report)
-}
-
-// Puts a report in the caller's terms, in an order that's safe to apply.
-fn Graph.changes(self, report: Report) -> List<Change<Id>> {
-  proved require @is_in_range(report)
-  claim never panics
-  claim every change: Change<Id> { result.count_of(change) == @times_reported(report, change) }
-
-  Report { nodes, bundles } = report
-  prove every (from, to) in bundles.removed { from < @ids.size and to < @ids.size } by {
-    count_of_positive(bundles.removed, (from, to))
-  }
-
-  prove every (from, to) in bundles.updated { from < @ids.size and to < @ids.size } by {
-    count_of_positive(bundles.updated, (from, to))
-  }
-
-  prove every (from, to) in bundles.added { from < @ids.size and to < @ids.size } by {
-    count_of_positive(bundles.added, (from, to))
-  }
-
-  gone = parents_first(@lifting.folding.forest.parents, nodes.removed).reversed()
-  come = parents_first(@lifting.folding.forest.parents, nodes.added)
-  prove every node in gone { node < @ids.size } by { count_of_positive(gone, node) }
-  prove every node in come { node < @ids.size } by { count_of_positive(come, node) }
-  bundles_removed = bundles.removed.map(((from, to)) => Change.bundle_removed(@ids[from], @ids[to]))
-  nodes_removed = gone.map(node => Change.node_removed(@ids[node]))
-  nodes_updated = nodes.updated.map(node => Change.node_updated(@visible_node(node)))
-  nodes_added = come.map(node => Change.node_added(@visible_node(node)))
-  bundles_updated = bundles.updated.map(((from, to)) => Change.bundle_updated(@bundle(from, to)))
-  bundles_added = bundles.added.map(((from, to)) => Change.bundle_added(@bundle(from, to)))
-  proof {
-    @bundle_changes_count(bundles_removed, bundles.removed, :removed)
-    @node_changes_count(nodes_removed, gone, :removed)
-    @node_changes_count(nodes_updated, nodes.updated, :updated)
-    @node_changes_count(nodes_added, come, :added)
-    @bundle_changes_count(bundles_updated, bundles.updated, :updated)
-    @bundle_changes_count(bundles_added, bundles.added, :added)
-  }
-
-  bundles_removed + nodes_removed + nodes_updated + nodes_added + bundles_updated + bundles_added
 }
 
 // The numbers of a bundle's real edges, in rising order. It's empty if there's no such bundle.
@@ -538,86 +468,12 @@ pub fn Graph.next_edge_number(self) -> Size {
   @next_edge_number
 }
 
-fn Graph.edges_in(self, place: ledger.Place) -> List<Size> {
-  claim never panics
-  claim is_rising(result) and result.size == @lifting.ledger.places.count_of(place)
-  claim every number: Size { result.has(number) == @is_filed_in(number, place) }
+fn Graph.set_kind(edit self, group: read Id, kind: Kind) -> List<Change<Id>> fails Problem<Id> {
+  proved require kind is not :leaf
+  claim if succeeds { @are_changes_since(result, old self) }
 
-  var edges = @lifting.ledger.edges_in(place)
-  spec positions = edges
-  prove is_rising(positions)
-
-  // Until an edge is removed, each one's number is its position, and looking it up is wasted time.
-  if @next_edge_number > @edge_numbers.size {
-    for edit edge in edges { edge = @edge_numbers[edge] }
-  } else {
-    prove every at, number in @edge_numbers { number == at } by {
-      rises_by_at_least_one(@edge_numbers, 0, at)
-      rises_by_at_least_one(@edge_numbers, at, @edge_numbers.size - 1)
-    }
-  }
-
-  prove every at, edge in edges { edge == @edge_numbers[positions[at]] }
-  edges
-}
-
-fn Graph.node_at(self, node: Size) -> Node<Id> {
-  // Most claims read the graph through this function, so it can't be taken on trust.
-  claim @numbers.get(result.id) == node and result.kind == @lifting.folding.kinds[node]
-  claim result.parent.map(group => @numbers[group]) == @lifting.folding.forest.parents[node]
-
-  Node {
-    id: @ids[node],
-    parent: @lifting.folding.forest.parents[node].map(group => @ids[group]),
-    kind: @lifting.folding.kinds[node],
-  }
-}
-
-fn Graph.visible_node(self, node: Size) -> VisibleNode<Id> {
-  require node < @ids.size
-  claim @is_stored_node(result, node)
-
-  Node { id, parent, kind } = take @node_at(node)
-  VisibleNode { id, parent, kind, inner_edge_count: @lifting.ledger.count(:inside(node)) }
-}
-
-fn Graph.bundle(self, from: Size, to: Size) -> Bundle<Id> {
-  require from < @ids.size, to < @ids.size
-  claim @is_stored_bundle(result, from, to)
-  claim if @lifting.ledger.places.has(:bundle(from, to)) {
-    result.loops == @loops_through(result.from, result.to)
-  }
-
-  proof if @lifting.ledger.places.has(:bundle(from, to)) { @flag_is_right(from, to) }
-  Bundle {
-    from: @ids[from],
-    to: @ids[to],
-    edge_count: @lifting.ledger.count(:bundle(from, to)),
-    loops: @reporter.loops.flag(from, to),
-  }
-}
-
-fn number_of<Id: Key + Copy + Owned>(numbers: Map<Id, Size>, id: read Id) -> Size
-    fails Problem<Id> {
-  numbers.get(id) else fail :unknown(id)
-}
-
-fn group_number<Id: Key + Copy + Owned>(numbers: Map<Id, Size>, kinds: [Kind], id: read Id) -> Size
-    fails Problem<Id> {
-  proved require every _, number in numbers { number < kinds.size }
-  claim never panics
-
-  number = number_of(numbers, id)
-  if kinds[number] is :leaf { fail :not_a_group(id) }
-  number
-}
-
-fn parent_number<Id: Key + Copy + Owned>(
-  numbers: Map<Id, Size>,
-  kinds: [Kind],
-  parent: Id?,
-) -> Size? fails Problem<Id> {
-  proved require every _, number in numbers { number < kinds.size }
-
-  group_number(numbers, kinds, try parent)
+  touched = @lifting.set_kind(group_number(@numbers, @lifting.folding.kinds, group), kind)
+  report = @reporter.report(@lifting, touched)
+  proof @report_is_due(report, old self)
+  @action_changes(report)
 }

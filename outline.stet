@@ -73,10 +73,46 @@ fn Outline.with_edges(
   }
 }
 
+fn check_numbers(numbers: [Size], next: Size) fails NumberProblem {
+  claim succeeds == are_good_numbers(numbers, next)
+  claim if fails problem { is_first_bad_number(numbers, next, problem) }
+  claim never panics
+
+  for at, number in numbers {
+    if at > 0 and number <= numbers[at - 1] { fail :not_rising(number) }
+    if number >= next { fail :too_high(number) }
+  }
+}
+
 spec fn Outline.nodes(self) -> [Node<Id>] {
   range_list(0, @ids.size).map(node => Node {
     id: @ids[node],
     parent: if @folding.forest.parents[node] is some(group) { @ids[group] } else { none },
     kind: @folding.kinds[node],
   })
+}
+
+fn number_of<Id: Key + Copy + Owned>(numbers: Map<Id, Size>, id: read Id) -> Size
+    fails Problem<Id> {
+  numbers.get(id) else fail :unknown(id)
+}
+
+fn group_number<Id: Key + Copy + Owned>(numbers: Map<Id, Size>, kinds: [Kind], id: read Id) -> Size
+    fails Problem<Id> {
+  proved require every _, number in numbers { number < kinds.size }
+  claim never panics
+
+  number = number_of(numbers, id)
+  if kinds[number] is :leaf { fail :not_a_group(id) }
+  number
+}
+
+fn parent_number<Id: Key + Copy + Owned>(
+  numbers: Map<Id, Size>,
+  kinds: [Kind],
+  parent: Id?,
+) -> Size? fails Problem<Id> {
+  proved require every _, number in numbers { number < kinds.size }
+
+  group_number(numbers, kinds, try parent)
 }

@@ -3,33 +3,6 @@
 
 part of foldgraph
 
-// The changes that take an earlier graph's view to this one's, in an order that's safe to apply.
-fn Graph.changes_since(self, before: Graph<Id>) -> List<Change<Id>> {
-  claim @are_changes_since(result, before)
-  claim never panics
-  claim terminates
-
-  @bundles_removed(before) + @nodes_changed(before, @in_safe_order(before)) + @bundles_drawn(before)
-}
-
-// The ids of the nodes of both views, in the order to change them in.
-// - Groups that are open now are put in place from the outside in, so each goes into one that's
-//   there, and whose own groups won't change again. New nodes come along with them.
-// - The other old nodes are then taken from the inside out, so each has lost its members before it
-//   closes, becomes a leaf or goes.
-fn Graph.in_safe_order(self, before: Graph<Id>) -> List<Id> {
-  claim every id: Id {
-    result.count_of(id) == Int(before.is_visible(id) or @is_visible(id))
-  }
-
-  claim never panics
-  claim terminates
-
-  outside_in = @visible_ids().filter(id => @changes_early(before, id))
-  inside_out = before.visible_ids().filter(id => not @changes_early(before, id)).reversed()
-  outside_in + inside_out
-}
-
 // The ids of the view's nodes, in its order.
 fn Graph.visible_ids(self) -> List<Id> {
   claim every id: Id { result.count_of(id) == Int(@is_visible(id)) }
@@ -131,11 +104,6 @@ fn Graph.bundles_drawn(self, before: Graph<Id>) -> List<Change<Id>> {
   }
 
   changes
-}
-
-fn Graph.changes_early(self, before: Graph<Id>, id: read Id) -> Bool {
-  @visible_number(id) is some(node)
-    and (@lifting.folding.kinds[node] is :open or before.visible_number(id) is none)
 }
 
 fn Graph.node_change(self, before: Graph<Id>, id: read Id) -> Change<Id>? {
