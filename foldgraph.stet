@@ -10,13 +10,8 @@ pub module
 part types, outline, reading, changes
 part batch/draft, batch/differences
 part claims/definitions, claims/contents, claims/theorems
-part proofs/foldgraph
-part proofs/input
-part proofs/flags
-part proofs/changes
-part proofs/pictures
-part proofs/draft
-part proofs/differences
+part proofs/lists, proofs/input, proofs/stored, proofs/flags, proofs/view, proofs/history
+part proofs/changes, proofs/pictures, proofs/contents, proofs/draft
 
 import ./core/folding { Folding, cover_is_outermost, visible_group_covers }
 import ./core/forest {

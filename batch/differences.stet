@@ -113,8 +113,8 @@ fn Graph.node_change(self, before: Graph<Id>, id: read Id) -> Change<Id>? {
 
   claim never panics
 
-  proof @nodes_are_stored(id)
-  proof before.nodes_are_stored(id)
+  proof @lookup_is_complete(id)
+  proof before.lookup_is_complete(id)
   match (before.visible_number(id), @visible_number(id)) {
     (none, none) => none
     (some(_), none) => :node_removed(id)
@@ -189,4 +189,18 @@ fn Graph.bundle_ends(self, from: read Id, to: read Id) -> Ends? {
   proof @bundle_is_filed(from, to)
   ends = Ends { from: try @numbers.get(from), to: try @numbers.get(to) }
   if @lifting.ledger.count(:bundle(ends.from, ends.to)) > 0 { ends } else { none }
+}
+
+// The node that a change is about, if it's about one.
+spec fn node_in<Id: Copy + Owned>(change: Change<Id>) -> Id? {
+  match change {
+    :node_removed(id) => id
+    :node_updated(node) | :node_added(node) => node.id
+    else => none
+  }
+}
+
+// The bundle that a change draws, if it draws one.
+spec fn bundle_in<Id: Copy + Owned>(change: Change<Id>) -> Bundle<Id>? {
+  if change is :bundle_updated(bundle) | :bundle_added(bundle) { bundle } else { none }
 }

@@ -4,28 +4,6 @@ part of foldgraph
 
 spec type Fate = removed | updated | added
 
-spec fn Graph.is_stored_node(self, node: VisibleNode<Id>, number: Size) -> Bool {
-  number < @ids.size
-    and node.id == @ids[number]
-    and node.kind == @lifting.folding.kinds[number]
-    and node.parent == @lifting.folding.forest.parents[number].map(group => @ids[group])
-    and node.inner_edge_count == @lifting.ledger.places.count_of(:inside(number))
-}
-
-spec fn Graph.is_stored_bundle(self, bundle: Bundle<Id>, from: Size, to: Size) -> Bool {
-  from < @ids.size
-    and to < @ids.size
-    and bundle.from == @ids[from]
-    and bundle.to == @ids[to]
-    and bundle.edge_count == @lifting.ledger.places.count_of(:bundle(from, to))
-    and bundle.loops
-      == if @lifting.ledger.places.has(:bundle(from, to)) {
-        true_flag(@lifting.edges, @lifted(), Ends { from, to })
-      } else {
-        LoopFlag.no_loop
-      }
-}
-
 // The number of the node that a change tells this fate of, if it tells of the node as it is now.
 spec fn Graph.node_told(self, change: Change<Id>, fate: Fate) -> Size? {
   match (change, fate) {
@@ -51,10 +29,6 @@ spec fn Graph.bundle_told(self, change: Change<Id>, fate: Fate) -> (Size, Size)?
     }
     else => none
   }
-}
-
-spec fn times<K: Exact + Equal>(keys: [K], key: K?) -> Int {
-  if key is some(own) { keys.count_of(own) } else { 0 }
 }
 
 spec fn Graph.times_reported(self, report: Report, change: Change<Id>) -> Int {
@@ -121,46 +95,6 @@ proof fn Graph.bundle_changes_count(
     changes.count_of(change) == times(pairs, @bundle_told(change, fate))
   } by {
     same_count(changes, change, pairs, @bundle_told(change, fate))
-  }
-}
-
-proof fn Graph.shown_node_is_stored(self, node: VisibleNode<Id>) {
-  claim @shows_node(node)
-    == (@numbers.get(node.id) is some(number)
-      and shows(@lifting, number)
-      and @is_stored_node(node, number))
-
-  @ledger_is_right()
-}
-
-proof fn Graph.bundle_is_filed(self, from: Id, to: Id) {
-  claim @has_bundle(from, to)
-    == (@numbers.get(from) is some(start)
-      and @numbers.get(to) is some(end)
-      and @lifting.ledger.places.has(:bundle(start, end)))
-
-  @ledger_is_right()
-}
-
-proof fn Graph.shown_bundle_is_stored(self, bundle: Bundle<Id>) {
-  claim @shows_bundle(bundle)
-    == (@numbers.get(bundle.from) is some(from)
-      and @numbers.get(bundle.to) is some(to)
-      and @lifting.ledger.places.has(:bundle(from, to))
-      and @is_stored_bundle(bundle, from, to))
-
-  @bundle_is_filed(bundle.from, bundle.to)
-  if @numbers.get(bundle.from) is some(from)
-      and @numbers.get(bundle.to) is some(to)
-      and @lifting.ledger.places.has(:bundle(from, to)) {
-    @ledger_is_right()
-    @flag_is_right(from, to)
-    counts_match(
-      @real_edges(),
-      edge => @is_in_bundle(edge, bundle.from, bundle.to),
-      @lifting.ledger.places,
-      :bundle(from, to),
-    )
   }
 }
 

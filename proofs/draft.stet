@@ -10,24 +10,6 @@ proof fn Draft.is_removed_with_its_group(self, node: Size, group: Size) {
   if @grouping.forest.parents[node] is some(parent) { @is_removed_with_its_group(parent, group) }
 }
 
-// The positions of the nodes that haven't been removed.
-spec fn unmarked(marks: [Bool]) -> [Size] {
-  require marks.size <= 1 << 48
-  claim is_rising(result)
-  claim every node: Size { result.has(node) == (node < marks.size and not marks[node]) }
-
-  last = marks.last() else return []
-  earlier = unmarked(marks[..marks.size - 1])
-  if last { earlier } else { earlier + [Size(marks.size - 1)] }
-}
-
-proof fn nothing_is_marked(marks: [Bool]) {
-  require marks.size <= 1 << 48, every mark in marks { not mark }
-  claim unmarked(marks).size == marks.size and every at, node in unmarked(marks) { node == at }
-
-  if marks.size > 0 { nothing_is_marked(marks[..marks.size - 1]) }
-}
-
 spec fn Draft.stored_node(self, node: Size) -> Node<Id> {
   Node {
     id: @ids[node],
@@ -262,14 +244,6 @@ proof fn Draft.has_no_problem(self, edges: [Edge<Id>], problem: Problem<Id>) {
   }
 }
 
-proof fn stranger_has_no_group<Id: Equal>(nodes: [Node<Id>], id: Id, steps: Int) {
-  require steps > 0, nodes.find_where(node => node.id == id) is none
-  decreases steps
-  claim group_above(nodes, id, steps) is none
-
-  if steps > 1 { stranger_has_no_group(nodes, id, steps - 1) }
-}
-
 proof fn Draft.edges_are_kept(self, graph: Graph<Id>, kept: [Size]) {
   require @are_kept(kept), graph.edge_numbers.size == kept.size
   require every i, at in kept {
@@ -304,47 +278,5 @@ proof fn Draft.has_the_unremoved_numbers(self, graph: Graph<Id>) {
 
   prove every number in graph.next_edge_number..@next_edge_number {
     @edge_numbers[graph.edge_numbers.size + number - graph.next_edge_number] == number
-  }
-}
-
-proof fn Contents.numbers_are_not_reused<Id: Equal + Copy + Owned>(self, batch: [Edit<Id>]) {
-  decreases batch.size
-  claim @edges.size <= @after_all(batch).edges.size
-  claim every number, edge in @edges {
-    @after_all(batch).edges[number] == edge or @after_all(batch).edges[number] is none
-  }
-
-  if batch.size > 0 { @numbers_are_not_reused(batch[..batch.size - 1]) }
-}
-
-proof fn Contents.ungrouping_keeps_the_rest<Id: Equal + Copy + Owned>(self, batch: [Edit<Id>]) {
-  require only_ungroups(batch)
-  decreases batch.size
-  claim @after_all(batch).keeps_the_rest_of(self, batch)
-
-  if batch.size > 0 { @ungrouping_keeps_the_rest(batch[..batch.size - 1]) }
-}
-
-proof fn Contents.edges_are_removed<Id: Equal + Copy + Owned>(
-  self,
-  batch: [Edit<Id>],
-  numbers: [Int],
-) {
-  spec was = @after_all(batch)
-  spec now = @after_all(with_removals(batch, numbers))
-
-  require @allows(batch), numbers.strictly_sorted((a, b) => a < b)
-  require every number in numbers { was.edges.get(number) is some(some(_)) }
-  decreases numbers.size
-
-  claim @allows(with_removals(batch, numbers))
-  claim now.nodes == was.nodes and now.edges.size == was.edges.size
-  claim every number, edge in now.edges {
-    edge == if numbers.has(number) { none } else { was.edges[number] }
-  }
-
-  if numbers.last() is some(last) {
-    earlier = numbers[..numbers.size - 1]
-    @edges_are_removed(batch, earlier)
   }
 }

@@ -57,3 +57,11 @@ proof fn has_no_circle<Id: Equal>(nodes: [Node<Id>], grouping: Forest) {
     }
   }
 }
+
+proof fn stranger_has_no_group<Id: Equal>(nodes: [Node<Id>], id: Id, steps: Int) {
+  require steps > 0, nodes.find_where(node => node.id == id) is none
+  decreases steps
+  claim group_above(nodes, id, steps) is none
+
+  if steps > 1 { stranger_has_no_group(nodes, id, steps - 1) }
+}

@@ -2,14 +2,6 @@
 
 part of foldgraph
 
-spec fn Graph.has_the_shown_nodes(self, nodes: [VisibleNode<Id>]) -> Bool {
-  (every node: VisibleNode<Id> { nodes.has(node) == @shows_node(node) }) and every id: Id {
-    if @is_visible(id) {
-      any node in nodes { node.id == id }
-    }
-  }
-}
-
 spec fn names_node<Id: Equal>(change: Change<Id>, node: VisibleNode<Id>) -> Bool {
   match change {
     :node_removed(id) => id == node.id
@@ -89,16 +81,6 @@ proof fn Graph.all_nodes_are_drawn(
       prove changes.has(:node_added(latest)) or changes.has(:node_updated(latest))
     } else {
       prove changes.has(:node_removed(node.id))
-    }
-  }
-}
-
-spec fn Graph.has_the_shown_bundles(self, bundles: [Bundle<Id>]) -> Bool {
-  (every bundle: Bundle<Id> { bundles.has(bundle) == @shows_bundle(bundle) }) and every from: Id {
-    every to: Id {
-      if @has_bundle(from, to) {
-        any bundle in bundles { bundle.from == from and bundle.to == to }
-      }
     }
   }
 }
@@ -186,38 +168,5 @@ proof fn Graph.all_bundles_are_drawn(
     } else {
       prove changes.has(:bundle_removed(bundle.from, bundle.to))
     }
-  }
-}
-
-proof fn Graph.listed_is_shown(
-  self,
-  nodes: [VisibleNode<Id>],
-  numbers: [Size],
-  bundles: [Bundle<Id>],
-) {
-  require every node: Size { numbers.has(node) == shows(@lifting, node) }
-  require @lists_nodes(nodes, numbers), @lists_bundles(bundles)
-  claim @has_the_shown_nodes(nodes) and @has_the_shown_bundles(bundles)
-
-  prove every node: VisibleNode<Id> { nodes.has(node) == @shows_node(node) } by {
-    @shown_node_is_stored(node)
-    if @numbers.get(node.id) is some(number) and numbers.find(number) is some(at) {
-      prove @is_stored_node(nodes[at], number)
-    }
-  }
-
-  prove every from: Id {
-    every to: Id {
-      if @has_bundle(from, to) {
-        any bundle in bundles { bundle.from == from and bundle.to == to }
-      }
-    }
-  } by {
-    @bundle_is_filed(from, to)
-    prove @pairs_of(bundles).has((@numbers[from], @numbers[to]))
-  }
-
-  prove every bundle: Bundle<Id> { bundles.has(bundle) == @shows_bundle(bundle) } by {
-    @shown_bundle_is_stored(bundle)
   }
 }
