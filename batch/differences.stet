@@ -13,7 +13,7 @@ fn Graph.visible_ids(self) -> List<Id> {
   prove every node in numbers { node < @ids.size } by { count_of_positive(numbers, node) }
   ids = numbers.map(node => @ids[node])
   prove every id: Id { ids.count_of(id) == Int(@is_visible(id)) } by {
-    same_count(ids, id, numbers, @numbers.get(id))
+    counts_match(ids, each => each == id, numbers, @numbers.get(id))
   }
 
   ids

@@ -56,15 +56,6 @@ spec fn Graph.is_in_range(self, report: Report) -> Bool {
     }
 }
 
-proof fn same_count<T: Exact + Equal, K: Exact + Equal>(items: [T], item: T, keys: [K], key: K?) {
-  require items.size == keys.size, every i, each in items { (each == item) == (key == keys[i]) }
-  claim items.count_of(item) == times(keys, key)
-
-  if items.size > 0 {
-    same_count(items[..items.size - 1], item, keys[..keys.size - 1], key)
-  }
-}
-
 proof fn Graph.node_changes_count(self, changes: [Change<Id>], nodes: [Size], fate: Fate) {
   require changes.size == nodes.size,
     every i, change in changes { @node_told(change, fate) == nodes[i] }
@@ -75,7 +66,7 @@ proof fn Graph.node_changes_count(self, changes: [Change<Id>], nodes: [Size], fa
   prove every change: Change<Id> {
     changes.count_of(change) == times(nodes, @node_told(change, fate))
   } by {
-    same_count(changes, change, nodes, @node_told(change, fate))
+    counts_match(changes, each => each == change, nodes, @node_told(change, fate))
   }
 }
 
@@ -94,7 +85,7 @@ proof fn Graph.bundle_changes_count(
   prove every change: Change<Id> {
     changes.count_of(change) == times(pairs, @bundle_told(change, fate))
   } by {
-    same_count(changes, change, pairs, @bundle_told(change, fate))
+    counts_match(changes, each => each == change, pairs, @bundle_told(change, fate))
   }
 }
 
@@ -122,7 +113,7 @@ proof fn Graph.other_edges_match(self, before: Graph<Id>, place: ledger.Place) {
   }
 
   if not differs {
-    same_count(before.lifting.ledger.places, place, @lifting.ledger.places, place)
+    counts_match(before.lifting.ledger.places, each => each == place, @lifting.ledger.places, place)
   }
 }
 

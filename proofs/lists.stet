@@ -12,10 +12,10 @@ proof fn counts_match<T: Exact, K: Exact + Equal>(
   items: [T],
   matches: fn(T) -> Bool,
   keys: [K],
-  key: K,
+  key: K?,
 ) {
-  require items.size == keys.size, every i, item in items { matches(item) == (keys[i] == key) }
-  claim items.count(matches) == keys.count_of(key)
+  require items.size == keys.size, every i, item in items { matches(item) == (key == keys[i]) }
+  claim items.count(matches) == times(keys, key)
 
   if items.size > 0 {
     counts_match(items[..items.size - 1], matches, keys[..keys.size - 1], key)
