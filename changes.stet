@@ -79,6 +79,6 @@ fn Graph.batch_order(self, before: Graph<Id>) -> List<Id> {
 
 // Whether a node is one of those that `batch_order` puts in place from the outside in.
 fn Graph.changes_early(self, before: Graph<Id>, id: read Id) -> Bool {
-  @visible_number(id) is some(node)
-    and (@lifting.folding.kinds[node] is :open or before.visible_number(id) is none)
+  @visible_position(id) is some(node)
+    and (@lifting.folding.kinds[node] is :open or before.visible_position(id) is none)
 }

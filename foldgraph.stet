@@ -28,11 +28,11 @@ import ./core/round_trips {
   flag_tells_the_loops, has_loop, is_loop_through, legs_of, lifted_ends, true_flag,
 }
 
-// Inside, a node is known by its number, which is its position in `ids`. An edge is known by its
-// position too, and `edge_numbers` has what the caller knows it by.
+// The caller knows a node by its id, and an edge by its number. Inside, each is known by its
+// position, in `ids` or in `edge_numbers`. Ids and numbers last, but a batch can change positions.
 pub type Graph<Id: Key + Copy + Owned> {
   ids: List<Id>,
-  numbers: Map<Id, Size>,
+  positions: Map<Id, Size>,
   edge_numbers: List<Size>,
   next_edge_number: Size,
   lifting: Lifting,
@@ -40,8 +40,8 @@ pub type Graph<Id: Key + Copy + Owned> {
 }
   claim identical(@reporter.seen, @lifting)
   claim @ids.size == @lifting.folding.kinds.size
-  claim every number, id in @ids { @numbers.get(id) == number }
-  claim every id, number in @numbers { number < @ids.size and @ids[number] == id }
+  claim every position, id in @ids { @positions.get(id) == position }
+  claim every id, position in @positions { position < @ids.size and @ids[position] == id }
   claim every parent in @lifting.folding.forest.parents {
     parent is not some(group) or @lifting.folding.kinds[group] is not :leaf
   }
@@ -101,7 +101,7 @@ pub fn Graph.restore(
   }
 
   edge_numbers = edges.map(each => each.number)
-  check_numbers(edge_numbers, next_edge_number)
+  check_edge_numbers(edge_numbers, next_edge_number)
   outline = Outline.of(nodes)
   ends = edges.map(each => outline.ends_of(each.edge))
   outline.with_edges(ends, edge_numbers, next_edge_number)
@@ -152,19 +152,19 @@ pub fn Graph.view(self) -> View<Id> {
   )
   claim @lists_bundles(result.bundles)
 
-  numbers = @listed_nodes()
+  positions = @listed_nodes()
   pairs = @listed_bundles()
   proof @ledger_is_right()
   prove every (from, to) in pairs { from < @ids.size and to < @ids.size } by {
     count_of_positive(pairs, (from, to))
   }
 
-  nodes = numbers.map(node => @visible_node(node))
+  nodes = positions.map(node => @visible_node(node))
   bundles = pairs.map(((from, to)) => @bundle(from, to))
-  proof @nodes_are_right(numbers, nodes)
+  proof @nodes_are_right(positions, nodes)
   proof @bundles_are_right(pairs, bundles)
   proof @pairs_are_listed(pairs, bundles)
-  proof @listed_is_shown(nodes, numbers, bundles)
+  proof @listed_is_shown(nodes, positions, bundles)
   View { nodes, bundles }
 }
 
@@ -232,7 +232,7 @@ pub fn Graph.open_only(edit self, groups: [Id]) -> ignorable List<Change<Id>> fa
         }
     }
 
-    kinds[group_number(@numbers, @lifting.folding.kinds, group)] = :open
+    kinds[group_position(@positions, @lifting.folding.kinds, group)] = :open
   }
 
   touched = @lifting.set_kinds(kinds)
@@ -247,11 +247,11 @@ pub fn Graph.move(edit self, node: read Id, into: Id?) -> ignorable List<Change<
   claim never panics
   claim terminates
   claim succeeds
-    == (old @numbers.has(node)
+    == (old @positions.has(node)
       and (into is not some(group)
         or ((old self).is_group(group) and not (old self).is_within(group, node))))
   claim if fails problem {
-    if not @numbers.has(node) {
+    if not @positions.has(node) {
       problem == :unknown(node)
     } else if into is some(group) and not @is_group(group) {
       @is_group_problem(group, problem)
@@ -267,9 +267,9 @@ pub fn Graph.move(edit self, node: read Id, into: Id?) -> ignorable List<Change<
       .map(each => if each.id == node { Node { ..each, parent: into } } else { each })
   }
 
-  number = number_of(@numbers, node)
-  parent = parent_number(@numbers, @lifting.folding.kinds, into)
-  touched = @lifting.move(number, parent) catch _ { fail :inside_itself(node) }
+  position = position_of(@positions, node)
+  parent = parent_position(@positions, @lifting.folding.kinds, into)
+  touched = @lifting.move(position, parent) catch _ { fail :inside_itself(node) }
   report = @reporter.report(@lifting, touched)
   proof @report_is_due(report, old self)
   @action_changes(report)
@@ -350,9 +350,9 @@ pub fn Graph.apply(edit self, batch: [Edit<Id>]) -> ignorable Outcome<Id> fails 
 pub fn Graph.trace(self, from: read Id, to: read Id) -> List<Size> fails Problem<Id> {
   claim never panics
   claim terminates
-  claim succeeds == (@numbers.has(from) and @numbers.has(to))
+  claim succeeds == (@positions.has(from) and @positions.has(to))
   claim if fails problem {
-    problem is :unknown(id) and (id == from or id == to) and not @numbers.has(id)
+    problem is :unknown(id) and (id == from or id == to) and not @positions.has(id)
   }
 
   claim if succeeds {
@@ -360,8 +360,8 @@ pub fn Graph.trace(self, from: read Id, to: read Id) -> List<Size> fails Problem
       and every number: Size { result.has(number) == @is_behind_bundle(number, from, to) }
   }
 
-  proof @numbers_are_filed()
-  @edges_in(:bundle(number_of(@numbers, from), number_of(@numbers, to)))
+  proof @edge_numbers_are_filed()
+  @edges_in(:bundle(position_of(@positions, from), position_of(@positions, to)))
 }
 
 // The numbers of a visible closed group's inner edges, in rising order. It's empty for any other
@@ -369,15 +369,15 @@ pub fn Graph.trace(self, from: read Id, to: read Id) -> List<Size> fails Problem
 pub fn Graph.trace_inside(self, group: read Id) -> List<Size> fails Problem<Id> {
   claim never panics
   claim terminates
-  claim succeeds == @numbers.has(group)
+  claim succeeds == @positions.has(group)
   claim if fails problem { problem == :unknown(group) }
   claim if succeeds {
     is_rising(result)
       and every number: Size { result.has(number) == @is_behind_group(number, group) }
   }
 
-  proof @numbers_are_filed()
-  @edges_in(:inside(number_of(@numbers, group)))
+  proof @edge_numbers_are_filed()
+  @edges_in(:inside(position_of(@positions, group)))
 }
 
 // Says whether the loop through these visible nodes, and back to the first, is `:real` or
@@ -385,9 +385,9 @@ pub fn Graph.trace_inside(self, group: read Id) -> List<Size> fails Problem<Id> 
 pub fn Graph.judge_loop(self, stops: [Id]) -> LoopFlag fails Problem<Id> {
   claim never panics
   claim terminates
-  claim succeeds == every stop in stops { @numbers.has(stop) }
+  claim succeeds == every stop in stops { @positions.has(stop) }
   claim if fails problem {
-    problem is :unknown(id) and stops.has(id) and not @numbers.has(id)
+    problem is :unknown(id) and stops.has(id) and not @positions.has(id)
   }
 
   claim if succeeds {
@@ -401,31 +401,31 @@ pub fn Graph.judge_loop(self, stops: [Id]) -> LoopFlag fails Problem<Id> {
       }
   }
 
-  numbers = stops.map(stop => number_of(@numbers, stop))
-  proof @loops_match(stops, numbers)
-  @reporter.loops.judge(numbers)
+  positions = stops.map(stop => position_of(@positions, stop))
+  proof @loops_match(stops, positions)
+  @reporter.loops.judge(positions)
 }
 
 // The visible node that stands for this one: the outermost closed group around it, or else itself.
 pub fn Graph.shown_as(self, node: read Id) -> Id fails Problem<Id> {
   claim never panics
   claim terminates
-  claim succeeds == @numbers.has(node)
+  claim succeeds == @positions.has(node)
   claim if fails problem { problem == :unknown(node) }
   claim if succeeds { @is_shown_as(node, result) }
 
-  @ids[@lifting.folding.shown_as(number_of(@numbers, node))]
+  @ids[@lifting.folding.shown_as(position_of(@positions, node))]
 }
 
 // A node as it is now, whether or not it's visible.
 pub fn Graph.node(self, id: read Id) -> Node<Id> fails Problem<Id> {
   claim never panics
   claim terminates
-  claim succeeds == @numbers.has(id)
+  claim succeeds == @positions.has(id)
   claim if fails problem { problem == :unknown(id) }
   claim if succeeds { result.id == id and @nodes().has(result) }
 
-  @node_at(number_of(@numbers, id))
+  @node_at(position_of(@positions, id))
 }
 
 // All the nodes as they are now.
@@ -467,7 +467,7 @@ fn Graph.set_kind(edit self, group: read Id, kind: Kind) -> List<Change<Id>> fai
   proved require kind is not :leaf
   claim if succeeds { @are_changes_since(result, old self) }
 
-  touched = @lifting.set_kind(group_number(@numbers, @lifting.folding.kinds, group), kind)
+  touched = @lifting.set_kind(group_position(@positions, @lifting.folding.kinds, group), kind)
   report = @reporter.report(@lifting, touched)
   proof @report_is_due(report, old self)
   @action_changes(report)

@@ -1,13 +1,13 @@
-// A graph is put together in two steps: its nodes are checked and numbered, and then it gets its
-// edges in terms of those numbers. So no way of making one has to copy an id for each edge.
+// A graph is put together in two steps: its nodes are checked and given positions, and then it gets
+// its edges in terms of those. So no way of making one has to copy an id for each edge.
 
 part of foldgraph
 
 // A graph's nodes, before it has edges.
-type Outline<Id: Key + Copy + Owned> { ids: List<Id>, numbers: Map<Id, Size>, folding: Folding }
+type Outline<Id: Key + Copy + Owned> { ids: List<Id>, positions: Map<Id, Size>, folding: Folding }
   claim @ids.size == @folding.kinds.size
-  claim every number, id in @ids { @numbers.get(id) == number }
-  claim every id, number in @numbers { number < @ids.size and @ids[number] == id }
+  claim every position, id in @ids { @positions.get(id) == position }
+  claim every id, position in @positions { position < @ids.size and @ids[position] == id }
   claim every parent in @folding.forest.parents {
     parent is not some(group) or @folding.kinds[group] is not :leaf
   }
@@ -21,29 +21,29 @@ fn Outline.of(nodes: [Node<Id>]) -> Outline<Id> fails Problem<Id> {
     every problem: Problem<Id> { not has_problem(nodes, [], problem) }
   }
 
-  var numbers = Map<Id, Size>()
-  for number, node in nodes {
-    invariant every earlier in 0..number { numbers.get(nodes[earlier].id) == earlier }
-    invariant every id, earlier in numbers { earlier < number and nodes[earlier].id == id }
+  var positions = Map<Id, Size>()
+  for position, node in nodes {
+    invariant every earlier in 0..position { positions.get(nodes[earlier].id) == earlier }
+    invariant every id, earlier in positions { earlier < position and nodes[earlier].id == id }
 
-    if numbers.put(node.id, number) is not none { fail :duplicate(node.id) }
+    if positions.put(node.id, position) is not none { fail :duplicate(node.id) }
   }
 
   kinds = nodes.map(node => node.kind)
-  parents = nodes.map(node => parent_number(numbers, kinds, node.parent))
+  parents = nodes.map(node => parent_position(positions, kinds, node.parent))
   spec given = parents
-  prove numbers_the_parents(nodes, given)
+  prove locates_the_parents(nodes, given)
   grouping = Forest.new(parents) catch e {
     proof circles_match(nodes, given, e.group)
     fail :inside_itself(nodes[e.group].id)
   }
 
   proof has_no_circle(nodes, grouping)
-  Outline { ids: nodes.map(node => node.id), numbers, folding: Folding.new(grouping, kinds) }
+  Outline { ids: nodes.map(node => node.id), positions, folding: Folding.new(grouping, kinds) }
 }
 
 fn Outline.ends_of(self, edge: Edge<Id>) -> Ends fails Problem<Id> {
-  Ends { from: number_of(@numbers, edge.from), to: number_of(@numbers, edge.to) }
+  Ends { from: position_of(@positions, edge.from), to: position_of(@positions, edge.to) }
 }
 
 fn Outline.with_edges(
@@ -61,11 +61,11 @@ fn Outline.with_edges(
   claim never panics
   claim terminates
 
-  Outline { ids, numbers, folding } = take self
+  Outline { ids, positions, folding } = take self
   lifted = Lifting.new(folding, edges)
   Graph {
     ids,
-    numbers,
+    positions,
     edge_numbers,
     next_edge_number,
     reporter: Reporter.new(lifted),
@@ -73,7 +73,7 @@ fn Outline.with_edges(
   }
 }
 
-fn check_numbers(numbers: [Size], next: Size) fails NumberProblem {
+fn check_edge_numbers(numbers: [Size], next: Size) fails NumberProblem {
   claim succeeds == are_good_numbers(numbers, next)
   claim if fails problem { is_first_bad_number(numbers, next, problem) }
   claim never panics
@@ -92,27 +92,30 @@ spec fn Outline.nodes(self) -> [Node<Id>] {
   })
 }
 
-fn number_of<Id: Key + Copy + Owned>(numbers: Map<Id, Size>, id: read Id) -> Size
+fn position_of<Id: Key + Copy + Owned>(positions: Map<Id, Size>, id: read Id) -> Size
     fails Problem<Id> {
-  numbers.get(id) else fail :unknown(id)
+  positions.get(id) else fail :unknown(id)
 }
 
-fn group_number<Id: Key + Copy + Owned>(numbers: Map<Id, Size>, kinds: [Kind], id: read Id) -> Size
-    fails Problem<Id> {
-  proved require every _, number in numbers { number < kinds.size }
+fn group_position<Id: Key + Copy + Owned>(
+  positions: Map<Id, Size>,
+  kinds: [Kind],
+  id: read Id,
+) -> Size fails Problem<Id> {
+  proved require every _, position in positions { position < kinds.size }
   claim never panics
 
-  number = number_of(numbers, id)
-  if kinds[number] is :leaf { fail :not_a_group(id) }
-  number
+  position = position_of(positions, id)
+  if kinds[position] is :leaf { fail :not_a_group(id) }
+  position
 }
 
-fn parent_number<Id: Key + Copy + Owned>(
-  numbers: Map<Id, Size>,
+fn parent_position<Id: Key + Copy + Owned>(
+  positions: Map<Id, Size>,
   kinds: [Kind],
   parent: Id?,
 ) -> Size? fails Problem<Id> {
-  proved require every _, number in numbers { number < kinds.size }
+  proved require every _, position in positions { position < kinds.size }
 
-  group_number(numbers, kinds, try parent)
+  group_position(positions, kinds, try parent)
 }

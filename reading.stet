@@ -2,18 +2,18 @@
 
 part of foldgraph
 
-// The numbers of the view's nodes, in its order.
+// The positions of the view's nodes, in its order.
 fn Graph.listed_nodes(self) -> List<Size> {
   parents_first(@lifting.folding.forest.parents, @lifting.folding.visible())
 }
 
-// The numbers of the ends of the view's bundles, in its order.
+// The positions of the ends of the view's bundles, in its order.
 fn Graph.listed_bundles(self) -> List<(Size, Size)> { @lifting.ledger.bundles().sorted() }
 
 fn Graph.node_at(self, node: Size) -> Node<Id> {
   // Most claims read the graph through this function, so it can't be taken on trust.
-  claim @numbers.get(result.id) == node and result.kind == @lifting.folding.kinds[node]
-  claim result.parent.map(group => @numbers[group]) == @lifting.folding.forest.parents[node]
+  claim @positions.get(result.id) == node and result.kind == @lifting.folding.kinds[node]
+  claim result.parent.map(group => @positions[group]) == @lifting.folding.forest.parents[node]
 
   Node {
     id: @ids[node],

@@ -9,11 +9,11 @@ fn Graph.visible_ids(self) -> List<Id> {
   claim never panics
   claim terminates
 
-  numbers = @listed_nodes()
-  prove every node in numbers { node < @ids.size } by { count_of_positive(numbers, node) }
-  ids = numbers.map(node => @ids[node])
+  positions = @listed_nodes()
+  prove every node in positions { node < @ids.size } by { count_of_positive(positions, node) }
+  ids = positions.map(node => @ids[node])
   prove every id: Id { ids.count_of(id) == Int(@is_visible(id)) } by {
-    counts_match(ids, each => each == id, numbers, @numbers.get(id))
+    counts_match(ids, each => each == id, positions, @positions.get(id))
   }
 
   ids
@@ -115,7 +115,7 @@ fn Graph.node_change(self, before: Graph<Id>, id: read Id) -> Change<Id>? {
 
   proof @lookup_is_complete(id)
   proof before.lookup_is_complete(id)
-  match (before.visible_number(id), @visible_number(id)) {
+  match (before.visible_position(id), @visible_position(id)) {
     (none, none) => none
     (some(_), none) => :node_removed(id)
     (none, some(now)) => :node_added(@visible_node(now))
@@ -140,12 +140,12 @@ fn Graph.bundle_change(self, before: Graph<Id>, bundle: Bundle<Id>) -> Change<Id
   proof {
     @shown_bundle_is_stored(bundle)
     before.shown_bundle_is_stored(bundle)
-    @numbers_are_filed()
-    before.numbers_are_filed()
+    @edge_numbers_are_filed()
+    before.edge_numbers_are_filed()
   }
 
   Ends { from, to } = before.bundle_ends(bundle.from, bundle.to) else return :bundle_added(bundle)
-  place = ledger.Place.bundle(@numbers[bundle.from], @numbers[bundle.to])
+  place = ledger.Place.bundle(@positions[bundle.from], @positions[bundle.to])
   is_same =
     before.bundle(from, to) == bundle and @has_the_same_edges(place, before, :bundle(from, to))
   if is_same { none } else { :bundle_updated(bundle) }
@@ -172,22 +172,22 @@ fn Graph.has_the_same_edges(
   now == was
 }
 
-fn Graph.visible_number(self, id: read Id) -> Size? {
-  claim result == if @is_visible(id) { @numbers.get(id) } else { none }
+fn Graph.visible_position(self, id: read Id) -> Size? {
+  claim result == if @is_visible(id) { @positions.get(id) } else { none }
 
-  number = try @numbers.get(id)
-  if @lifting.folding.is_visible(number) { number } else { none }
+  position = try @positions.get(id)
+  if @lifting.folding.is_visible(position) { position } else { none }
 }
 
-// The numbers of two nodes, if this graph has a bundle between them.
+// The positions of two nodes, if this graph has a bundle between them.
 fn Graph.bundle_ends(self, from: read Id, to: read Id) -> Ends? {
   claim (result is not none) == @has_bundle(from, to)
   claim if result is some(ends) {
-    @numbers.get(from) == ends.from and @numbers.get(to) == ends.to
+    @positions.get(from) == ends.from and @positions.get(to) == ends.to
   }
 
   proof @bundle_is_filed(from, to)
-  ends = Ends { from: try @numbers.get(from), to: try @numbers.get(to) }
+  ends = Ends { from: try @positions.get(from), to: try @positions.get(to) }
   if @lifting.ledger.count(:bundle(ends.from, ends.to)) > 0 { ends } else { none }
 }
 

@@ -7,7 +7,7 @@ part of foldgraph
 type Draft<Id: Key + Copy + Owned> {
   ids: List<Id>,
   // This has only the nodes that are still there.
-  numbers: Map<Id, Size>,
+  positions: Map<Id, Size>,
   kinds: List<Kind>,
   grouping: LinkCut,
   is_removed: List<Bool>,
@@ -23,9 +23,9 @@ type Draft<Id: Key + Copy + Owned> {
   claim @kinds.size == @ids.size
     and @is_removed.size == @ids.size
     and @grouping.forest.parents.size == @ids.size
-  claim every number, id in @ids { @is_removed[number] or @numbers.get(id) == number }
-  claim every id, number in @numbers {
-    number < @ids.size and @ids[number] == id and not @is_removed[number]
+  claim every position, id in @ids { @is_removed[position] or @positions.get(id) == position }
+  claim every id, position in @positions {
+    position < @ids.size and @ids[position] == id and not @is_removed[position]
   }
   claim every node, parent in @grouping.forest.parents {
     if parent is some(group) {
@@ -55,7 +55,7 @@ fn Draft.of(graph: Graph<Id>) -> Draft<Id> {
 
   draft = Draft {
     ids: graph.ids,
-    numbers: graph.numbers,
+    positions: graph.positions,
     kinds: graph.lifting.folding.kinds,
     grouping: LinkCut.new(graph.lifting.folding.forest),
     is_removed: List.filled(graph.ids.size, false),
@@ -108,9 +108,9 @@ fn Draft.add_node(edit self, node: Node<Id>) fails Problem<Id> {
 
   proof @id_is_found(node.id)
   proof if node.parent is some(group) { @id_is_found(group) }
-  if @numbers.has(node.id) { fail :duplicate(node.id) }
-  @grouping.push(parent_number(@numbers, @kinds, node.parent))
-  @numbers[node.id] = @ids.size
+  if @positions.has(node.id) { fail :duplicate(node.id) }
+  @grouping.push(parent_position(@positions, @kinds, node.parent))
+  @positions[node.id] = @ids.size
   @ids.push(node.id)
   @kinds.push(node.kind)
   @is_removed.push(false)
@@ -129,16 +129,19 @@ fn Draft.remove_node(edit self, id: read Id) fails Problem<Id> {
   claim terminates
 
   proof @id_is_found(id)
-  number = number_of(@numbers, id)
+  position = position_of(@positions, id)
 
   // Once it's out of its group, removing that won't visit these nodes again.
-  @grouping.cut(number)
-  gone = @grouping.forest.all_within(number)
-  prove every node in gone { not @is_removed[node] } by { @is_removed_with_its_group(node, number) }
+  @grouping.cut(position)
+  gone = @grouping.forest.all_within(position)
+  prove every node in gone { not @is_removed[node] } by {
+    @is_removed_with_its_group(node, position)
+  }
+
   prove every node: Size {
-    gone.has(node) == (old @grouping.forest).is_within(node, number)
+    gone.has(node) == (old @grouping.forest).is_within(node, position)
   } by {
-    cutting_keeps_what_is_within(old @grouping.forest, @grouping.forest, node, number)
+    cutting_keeps_what_is_within(old @grouping.forest, @grouping.forest, node, position)
   }
 
   for node in gone {
@@ -148,15 +151,15 @@ fn Draft.remove_node(edit self, id: read Id) fails Problem<Id> {
     }
 
     invariant every each: Id {
-      @numbers.get(each)
-        == if (old @numbers).get(each) is some(own) and not @is_removed[own] { own } else { none }
+      @positions.get(each)
+        == if (old @positions).get(each) is some(own) and not @is_removed[own] { own } else { none }
     }
 
     @is_removed[node] = true
-    @numbers.swap_remove(@ids[node])
+    @positions.swap_remove(@ids[node])
   }
 
-  proof @node_is_removed(old self, number)
+  proof @node_is_removed(old self, position)
 }
 
 fn Draft.add_edge(edit self, edge: Edge<Id>) fails Problem<Id> {
@@ -169,7 +172,11 @@ fn Draft.add_edge(edit self, edge: Edge<Id>) fails Problem<Id> {
 
   proof @id_is_found(edge.from)
   proof @id_is_found(edge.to)
-  @edges.push(Ends { from: number_of(@numbers, edge.from), to: number_of(@numbers, edge.to) })
+  @edges.push(Ends {
+    from: position_of(@positions, edge.from),
+    to: position_of(@positions, edge.to),
+  })
+
   @edge_numbers.push(@next_edge_number)
   @next_edge_number = Size.of(@next_edge_number + 1) else edge_numbers_ran_out()
   prove @edge_numbered(old @next_edge_number) == edge
@@ -203,8 +210,8 @@ fn Draft.set_kind(edit self, group: read Id, kind: Kind) fails Problem<Id> {
   claim never panics
 
   proof @id_is_found(group)
-  number = group_number(@numbers, @kinds, group)
-  @kinds[number] = kind
+  position = group_position(@positions, @kinds, group)
+  @kinds[position] = kind
 }
 
 fn Draft.move(edit self, node: read Id, into: Id?) fails Problem<Id> {
@@ -218,10 +225,10 @@ fn Draft.move(edit self, node: read Id, into: Id?) fails Problem<Id> {
 
   proof @id_is_found(node)
   proof if into is some(group) { @id_is_found(group) }
-  number = number_of(@numbers, node)
-  parent = parent_number(@numbers, @kinds, into)
-  proof if parent is some(group) { @within_matches(group, number) }
-  @grouping.move(number, parent) catch _ { fail :inside_itself(node) }
+  position = position_of(@positions, node)
+  parent = parent_position(@positions, @kinds, into)
+  proof if parent is some(group) { @within_matches(group, position) }
+  @grouping.move(position, parent) catch _ { fail :inside_itself(node) }
 }
 
 fn Draft.ungroup(edit self, group: read Id) fails EditProblem<Id> {
@@ -234,15 +241,15 @@ fn Draft.ungroup(edit self, group: read Id) fails EditProblem<Id> {
   claim terminates
 
   proof @id_is_found(group)
-  number = group_number(@numbers, @kinds, group) catch problem { fail :node(problem) }
+  position = group_position(@positions, @kinds, group) catch problem { fail :node(problem) }
   @index_added_edges()
-  own_edges = @edges_at(number)
-  proof @own_edges_are_found(own_edges, number)
+  own_edges = @edges_at(position)
+  proof @own_edges_are_found(own_edges, position)
   if not own_edges.is_empty() { fail :has_edges(group, own_edges) }
-  @grouping.ungroup(number)
-  @is_removed[number] = true
-  @numbers.swap_remove(group)
-  proof @group_is_dropped(old self, number)
+  @grouping.ungroup(position)
+  @is_removed[position] = true
+  @positions.swap_remove(group)
+  proof @group_is_dropped(old self, position)
 }
 
 fn Draft.index_added_edges(edit self) {
@@ -338,24 +345,24 @@ fn Draft.finish(self) -> Graph<Id> {
     never
   }
 
-  // The edges go straight from the nodes' old numbers to their new ones, so that no id is copied.
-  var renumbered = List<Size>.filled(@ids.size, 0)
-  for number, node in kept_nodes {
-    invariant renumbered.size == @ids.size
-    invariant every done in 0..number { renumbered[kept_nodes[done]] == done }
+  // The edges go straight from the nodes' old positions to their new ones, so that no id is copied.
+  var new_positions = List<Size>.filled(@ids.size, 0)
+  for position, node in kept_nodes {
+    invariant new_positions.size == @ids.size
+    invariant every done in 0..position { new_positions[kept_nodes[done]] == done }
 
-    renumbered[node] = number
+    new_positions[node] = position
   }
 
   prove every node, is_removed in @is_removed {
     is_removed
-      or (renumbered[node] < outline.ids.size and outline.ids[renumbered[node]] == @ids[node])
+      or (new_positions[node] < outline.ids.size and outline.ids[new_positions[node]] == @ids[node])
   }
 
   kept_edges = positions_where(@edges.size, at => @ends_at(at) is not none)
   edges = kept_edges.map(at => {
     Ends { from, to } = @ends_at(at) else never
-    Ends { from: renumbered[from], to: renumbered[to] }
+    Ends { from: new_positions[from], to: new_positions[to] }
   })
 
   graph = outline.with_edges(edges, kept_edges.map(at => @edge_numbers[at]), @next_edge_number)

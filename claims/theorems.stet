@@ -97,8 +97,8 @@ pub proof fn Graph.traces_ignore_history(self, other: Graph<Id>) {
   prove @real_edges() == other.real_edges() and @edge_numbers == other.edge_numbers
 
   @stores_the_same(other)
-  @numbers_are_filed()
-  other.numbers_are_filed()
+  @edge_numbers_are_filed()
+  other.edge_numbers_are_filed()
 }
 
 // A graph can always be restored, and is then the same graph: it has the same view and edge

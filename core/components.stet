@@ -3,7 +3,7 @@
 
 import ./lifting { Ends }
 import ./paths {
-  edge_reaches, is_renumbering, renumbering_keeps_paths, reaches, reaches_by_way_of, reaches_itself,
+  edge_reaches, is_packing, packing_keeps_paths, reaches, reaches_by_way_of, reaches_itself,
   share_a_trip, spreads,
 }
 import ./successors { Successors }
@@ -31,7 +31,7 @@ pub fn components_of(node_count: Size, edges: [Ends]) -> List<Size?> {
 }
 
 // The same, in a time that depends only on the edges. If most nodes have none, the ends are
-// numbered afresh.
+// packed into the first positions.
 pub fn sparse_components_of(edges: [Ends]) -> List<Size?> {
   claim are_components(result, edges)
   claim never panics
@@ -41,29 +41,23 @@ pub fn sparse_components_of(edges: [Ends]) -> List<Size?> {
   for edge in edges { highest = max(highest, max(edge.from, edge.to)) }
   if highest < min(4 * edges.size, 1 << 48) { return components_of(highest + 1, edges) }
 
-  var numbering = Map<Size, ()>(), renumbered = List<Ends>()
+  var seen = Map<Size, ()>(), packed = List<Ends>()
   for at, edge in edges {
-    invariant is_renumbering(
-      renumbered,
-      edges[..at],
-      numbering.entry_list().map(entry => entry.key),
-    )
+    invariant is_packing(packed, edges[..at], seen.entry_list().map(entry => entry.key))
 
-    from = numbering.position_or_insert(edge.from, ())
-    to = numbering.position_or_insert(edge.to, ())
-    renumbered.push(Ends { from, to })
+    from = seen.position_or_insert(edge.from, ())
+    to = seen.position_or_insert(edge.to, ())
+    packed.push(Ends { from, to })
   }
 
-  spec nodes = numbering.entry_list().map(entry => entry.key)
+  spec nodes = seen.entry_list().map(entry => entry.key)
   prove every a in 0..nodes.size {
-    every b in 0..nodes.size {
-      reaches(renumbered, a, b) == reaches(edges, nodes[a], nodes[b])
-    }
+    every b in 0..nodes.size { reaches(packed, a, b) == reaches(edges, nodes[a], nodes[b]) }
   } by {
-    renumbering_keeps_paths(renumbered, edges, nodes, a, b)
+    packing_keeps_paths(packed, edges, nodes, a, b)
   }
 
-  components_of(numbering.size, renumbered)
+  components_of(seen.size, packed)
 }
 
 // Two edges have the same component just if a round trip can take in both.
@@ -75,7 +69,7 @@ pub spec fn are_components(components: [Size?], edges: [Ends]) -> Bool {
   }
 }
 
-// Numbers each node's component, so that no path leads to a higher one.
+// Labels each node's component, so that no path leads to a higher label.
 fn labels_of(node_count: Size, edges: [Ends]) -> List<Size> {
   proved require node_count <= 1 << 48
   proved require every edge in edges { edge.from < node_count and edge.to < node_count }

@@ -1,4 +1,5 @@
-// Which group holds which node. Nodes are numbered from 0, and no group is ever inside itself.
+// Which group holds which node. A node is known by its position, and no group is ever inside
+// itself.
 
 part proofs/forest
 
@@ -71,7 +72,7 @@ pub spec fn Forest.is_inside(self, node: Int, group: Int) -> Bool {
   @parents.get(node) is some(some(parent)) and @is_within(parent, group)
 }
 
-// A number that's larger for a node than for its parent, for proofs by induction.
+// A value that's larger for a node than for its parent, for proofs by induction.
 pub spec fn Forest.rank(self, node: Int) -> Int {
   claim result >= 0
   claim if @parents.get(node) is some(some(parent)) { @rank(parent) < result }

@@ -1,4 +1,4 @@
-// Files each edge in exactly one place. Edges are numbered from 0.
+// Files each edge in exactly one place. An edge is known by its position, and not by its number.
 
 import ./lean { LeanSet }
 

@@ -236,7 +236,7 @@ fn flags_of(
     flags.push(match tangle {
       none => :no_loop
       some(_) if marks.value_at(at).real_components.counts.is_empty() => :folding_only
-      some(number) => if in_common[number].is_empty() { :mixed } else { :real }
+      some(label) => if in_common[label].is_empty() { :mixed } else { :real }
     })
   }
 
@@ -253,9 +253,9 @@ fn common_components(marks: Map<Ends, Mark>, tangles: [Size?]) -> Map<Size, List
   for at, tangle in tangles {
     invariant are_in_common(in_common, marks, tangles[..at])
 
-    if tangle is some(number) {
+    if tangle is some(label) {
       own = marks.value_at(at).real_components.counts
-      in_common.get_or_insert_by(number, () => own.keys()).retain(component => own.has(component))
+      in_common.get_or_insert_by(label, () => own.keys()).retain(component => own.has(component))
     }
   }
 

@@ -89,8 +89,8 @@ pub proof fn more_edges_reach(few: [Ends], all: [Ends], from: Size, to: Size) {
 }
 
 // Whether these are the same edges, with each end replaced by its position in `nodes`.
-pub spec fn is_renumbering(renumbered: [Ends], edges: [Ends], nodes: [Size]) -> Bool {
-  renumbered.size == edges.size and every at, edge in renumbered {
+pub spec fn is_packing(packed: [Ends], edges: [Ends], nodes: [Size]) -> Bool {
+  packed.size == edges.size and every at, edge in packed {
     edge.from < nodes.size
       and nodes[edge.from] == edges[at].from
       and edge.to < nodes.size
@@ -98,37 +98,29 @@ pub spec fn is_renumbering(renumbered: [Ends], edges: [Ends], nodes: [Size]) -> 
   }
 }
 
-pub proof fn renumbering_keeps_paths(
-  renumbered: [Ends],
-  edges: [Ends],
-  nodes: [Size],
-  a: Size,
-  b: Size,
-) {
-  require is_renumbering(renumbered, edges, nodes), a < nodes.size, b < nodes.size
+pub proof fn packing_keeps_paths(packed: [Ends], edges: [Ends], nodes: [Size], a: Size, b: Size) {
+  require is_packing(packed, edges, nodes), a < nodes.size, b < nodes.size
   require every j in 0..nodes.size {
     every i in 0..j { nodes[i] != nodes[j] }
   }
 
-  claim reaches(renumbered, a, b) == reaches(edges, nodes[a], nodes[b])
+  claim reaches(packed, a, b) == reaches(edges, nodes[a], nodes[b])
 
   start = nodes[a]
-  reaches_itself(renumbered, a)
+  reaches_itself(packed, a)
   prove every at, edge in edges {
     (if reaches(edges, start, edge.from) { reaches(edges, start, edge.to) })
-      and if reaches(renumbered, a, renumbered[at].from) {
-        reaches(renumbered, a, renumbered[at].to)
-      }
+      and if reaches(packed, a, packed[at].from) { reaches(packed, a, packed[at].to) }
   } by {
     if reaches(edges, start, edge.from) { reaches_further(edges, start, edge) }
   }
 
-  spreads(renumbered, at => nodes.get(at) is some(node) and reaches(edges, start, node), a, b)
+  spreads(packed, at => nodes.get(at) is some(node) and reaches(edges, start, node), a, b)
   spreads(
     edges,
     node => nodes.find(node) is some(at)
-      and Size.of(at) is some(number)
-      and reaches(renumbered, a, number),
+      and Size.of(at) is some(position)
+      and reaches(packed, a, position),
     start,
     nodes[b],
   )

@@ -1,16 +1,16 @@
-// Lemmas that tie a report, which has the nodes' numbers, to the changes that the caller gets.
+// Lemmas that tie a report, which has the nodes' positions, to the changes that the caller gets.
 
 part of foldgraph
 
 spec type Fate = removed | updated | added
 
-// The number of the node that a change tells this fate of, if it tells of the node as it is now.
+// The position of the node that a change tells this fate of, if it tells of the node as it is now.
 spec fn Graph.node_told(self, change: Change<Id>, fate: Fate) -> Size? {
   match (change, fate) {
-    (:node_removed(id), :removed) => @numbers.get(id)
+    (:node_removed(id), :removed) => @positions.get(id)
     (:node_updated(node), :updated) | (:node_added(node), :added) => {
-      if @numbers.get(node.id) is some(number) and @is_stored_node(node, number) {
-        number
+      if @positions.get(node.id) is some(position) and @is_stored_node(node, position) {
+        position
       } else {
         none
       }
@@ -21,10 +21,10 @@ spec fn Graph.node_told(self, change: Change<Id>, fate: Fate) -> Size? {
 
 spec fn Graph.bundle_told(self, change: Change<Id>, fate: Fate) -> (Size, Size)? {
   match (change, fate) {
-    (:bundle_removed(from, to), :removed) => (try @numbers.get(from), try @numbers.get(to))
+    (:bundle_removed(from, to), :removed) => (try @positions.get(from), try @positions.get(to))
     (:bundle_updated(bundle), :updated) | (:bundle_added(bundle), :added) => {
-      from = try @numbers.get(bundle.from)
-      to = try @numbers.get(bundle.to)
+      from = try @positions.get(bundle.from)
+      to = try @positions.get(bundle.to)
       if @is_stored_bundle(bundle, from, to) { (from, to) } else { none }
     }
     else => none
@@ -91,7 +91,7 @@ proof fn Graph.bundle_changes_count(
 
 spec fn Graph.follows(self, before: Graph<Id>) -> Bool {
   @ids == before.ids
-    and identical(@numbers, before.numbers)
+    and identical(@positions, before.positions)
     and @lifting.edges == before.lifting.edges
     and @edge_numbers == before.edge_numbers
 }
@@ -121,8 +121,8 @@ proof fn Graph.change_is_due(self, report: Report, before: Graph<Id>, change: Ch
   require @follows(before), report.is_between(before.lifting, @lifting)
   claim @times_reported(report, change) == Int(@is_change_since(change, before))
 
-  @numbers_are_filed()
-  before.numbers_are_filed()
+  @edge_numbers_are_filed()
+  before.edge_numbers_are_filed()
   if change is :bundle_removed(from, to) {
     @bundle_is_filed(from, to)
     before.bundle_is_filed(from, to)
@@ -130,13 +130,13 @@ proof fn Graph.change_is_due(self, report: Report, before: Graph<Id>, change: Ch
   } else if change is :node_updated(node) | :node_added(node) {
     @shown_node_is_stored(node)
     before.shown_node_is_stored(node)
-    if @numbers.get(node.id) is some(number) { @other_edges_match(before, :inside(number)) }
+    if @positions.get(node.id) is some(position) { @other_edges_match(before, :inside(position)) }
     prove @times_reported(report, change) == Int(@is_change_since(change, before))
   } else if change is :bundle_updated(bundle) | :bundle_added(bundle) {
     @shown_bundle_is_stored(bundle)
     before.shown_bundle_is_stored(bundle)
     before.bundle_is_filed(bundle.from, bundle.to)
-    if @numbers.get(bundle.from) is some(from) and @numbers.get(bundle.to) is some(to) {
+    if @positions.get(bundle.from) is some(from) and @positions.get(bundle.to) is some(to) {
       @other_edges_match(before, :bundle(from, to))
     }
 

@@ -40,15 +40,15 @@ spec fn Draft.contents(self) -> Contents<Id> {
 // Looking an id up in the list of nodes finds what's stored for it.
 proof fn Draft.id_is_found(self, id: Id) {
   claim if @nodes().find_where(node => node.id == id) is some(at) {
-    @numbers.get(id) is some(number) and @nodes()[at] == @stored_node(number)
+    @positions.get(id) is some(position) and @nodes()[at] == @stored_node(position)
   } else {
-    not @numbers.has(id)
+    not @positions.has(id)
   }
 
   claim @contents().kind_of(id)
-    == if @numbers.get(id) is some(number) { @kinds[number] } else { none }
+    == if @positions.get(id) is some(position) { @kinds[position] } else { none }
 
-  if @numbers.get(id) is some(number) and unmarked(@is_removed).find(number) is some(at) {
+  if @positions.get(id) is some(position) and unmarked(@is_removed).find(position) is some(at) {
     prove @nodes()[at].id == id
   }
 }
@@ -224,7 +224,7 @@ spec fn Draft.are_kept(self, kept: [Size]) -> Bool {
 
 // What's left is valid input for a new graph.
 proof fn Draft.has_no_problem(self, edges: [Edge<Id>], problem: Problem<Id>) {
-  require every edge in edges { @numbers.has(edge.from) and @numbers.has(edge.to) }
+  require every edge in edges { @positions.has(edge.from) and @positions.has(edge.to) }
   claim not has_problem(@nodes(), edges, problem)
 
   match problem {
@@ -234,7 +234,7 @@ proof fn Draft.has_no_problem(self, edges: [Edge<Id>], problem: Problem<Id>) {
       group_above(@nodes(), id, steps) != id
     } by {
       @id_is_found(id)
-      if @numbers.get(id) is some(node) {
+      if @positions.get(id) is some(node) {
         @walks_match(node, steps)
         ranks_fall_with_each_step(@grouping.forest, node, steps)
       } else {

@@ -1,22 +1,22 @@
-// Lemmas that tie the loops among the caller's ids to those among the nodes' numbers.
+// Lemmas that tie the loops among the caller's ids to those among the nodes' positions.
 
 part of foldgraph
 
 spec fn Graph.lifted(self) -> [Ends?] { lifted_ends(@lifting.ledger.places) }
 
-spec fn Graph.are_numbers_of(self, numbers: [Size], ids: [Id]) -> Bool {
-  numbers.size == ids.size
-    and every at, number in numbers { number < @ids.size and @ids[number] == ids[at] }
+spec fn Graph.are_positions_of(self, positions: [Size], ids: [Id]) -> Bool {
+  positions.size == ids.size
+    and every at, position in positions { position < @ids.size and @ids[position] == ids[at] }
 }
 
-proof fn Graph.loops_match(self, stops: [Id], numbers: [Size]) {
-  require @are_numbers_of(numbers, stops)
-  claim @is_loop(stops) == round_trips.is_loop(@lifted(), numbers)
-  claim @is_real(stops) == round_trips.is_real(@lifting.edges, @lifted(), numbers)
+proof fn Graph.loops_match(self, stops: [Id], positions: [Size]) {
+  require @are_positions_of(positions, stops)
+  claim @is_loop(stops) == round_trips.is_loop(@lifted(), positions)
+  claim @is_real(stops) == round_trips.is_real(@lifting.edges, @lifted(), positions)
 
   @ledger_is_right()
   steps = steps_of(stops)
-  legs = legs_of(numbers)
+  legs = legs_of(positions)
   prove every i, leg in legs {
     leg.from < @ids.size
       and leg.to < @ids.size
@@ -43,27 +43,27 @@ proof fn Graph.loops_match(self, stops: [Id], numbers: [Size]) {
   }
 }
 
-proof fn Graph.loop_has_ids(self, numbers: [Size], bundle: Ends, is_wanted_real: Bool) {
+proof fn Graph.loop_has_ids(self, positions: [Size], bundle: Ends, is_wanted_real: Bool) {
   require bundle.from < @ids.size, bundle.to < @ids.size
-  require is_loop_through(@lifting.edges, @lifted(), numbers, bundle, is_wanted_real)
+  require is_loop_through(@lifting.edges, @lifted(), positions, bundle, is_wanted_real)
   claim @has_loop(@ids[bundle.from], @ids[bundle.to], is_wanted_real)
 
   @ledger_is_right()
 
-  stops = numbers.map(number => @ids[number])
-  @loops_match(stops, numbers)
-  prove every i, leg in legs_of(numbers) {
+  stops = positions.map(position => @ids[position])
+  @loops_match(stops, positions)
+  prove every i, leg in legs_of(positions) {
     steps_of(stops)[i] == Edge { from: @ids[leg.from], to: @ids[leg.to] }
   }
 }
 
-proof fn Graph.loop_has_numbers(self, stops: [Id], bundle: Ends) {
+proof fn Graph.loop_has_positions(self, stops: [Id], bundle: Ends) {
   require bundle.from < @ids.size, bundle.to < @ids.size
   require @is_loop(stops),
     steps_of(stops).has(Edge { from: @ids[bundle.from], to: @ids[bundle.to] })
   claim has_loop(@lifting.edges, @lifted(), bundle, @is_real(stops))
 
-  route = round_trips.Route { stops: stops.map(stop => @numbers[stop]) }
+  route = round_trips.Route { stops: stops.map(stop => @positions[stop]) }
   @loops_match(stops, route.stops)
 }
 
@@ -87,7 +87,7 @@ proof fn Graph.kinds_of_loop_match(self, bundle: Ends, is_wanted_real: Bool) {
       has_loop(@lifting.edges, @lifted(), bundle, @is_real(route.stops))
     }
   } by {
-    @loop_has_numbers(route.stops, bundle)
+    @loop_has_positions(route.stops, bundle)
   }
 }
 
@@ -101,7 +101,7 @@ proof fn Graph.flag_is_right(self, from: Size, to: Size) {
   shown_as = range_list(0, covers.size).map(node => covers[node] else Size(node))
   flag_tells_the_loops(@lifting.edges, @lifted(), shown_as, Ends { from, to })
 
-  // The real loops are the same in ids as in numbers, and so are the others.
+  // The real loops are the same in ids as in positions, and so are the others.
   @kinds_of_loop_match(Ends { from, to }, true)
   @kinds_of_loop_match(Ends { from, to }, false)
 }

@@ -4,7 +4,9 @@ part of foldgraph
 
 proof fn Graph.stores_the_same(self, other: Graph<Id>) {
   require @nodes() == other.nodes(), @real_edges() == other.real_edges()
-  claim @ids == other.ids and @numbers == other.numbers and @lifting.edges == other.lifting.edges
+  claim @ids == other.ids
+    and @positions == other.positions
+    and @lifting.edges == other.lifting.edges
   claim @lifting.folding.kinds == other.lifting.folding.kinds
   claim @lifting.folding.forest.parents == other.lifting.folding.forest.parents
   claim @lifting.folding.covers == other.lifting.folding.covers

@@ -1,14 +1,14 @@
-// Lemmas that tie a circle among the caller's ids to one among the nodes' numbers.
+// Lemmas that tie a circle among the caller's ids to one among the nodes' positions.
 
 part of foldgraph
 
-spec fn numbers_the_parents<Id: Equal>(nodes: [Node<Id>], parents: [Size?]) -> Bool {
+spec fn locates_the_parents<Id: Equal>(nodes: [Node<Id>], parents: [Size?]) -> Bool {
   parents.size == nodes.size
     and (every j in 0..nodes.size {
       every i in 0..j { nodes[i].id != nodes[j].id }
     })
-    and every number, node in nodes {
-      if parents[number] is some(group) {
+    and every position, node in nodes {
+      if parents[position] is some(group) {
         group < nodes.size and node.parent == nodes[group].id
       } else {
         node.parent is none
@@ -17,7 +17,7 @@ spec fn numbers_the_parents<Id: Equal>(nodes: [Node<Id>], parents: [Size?]) -> B
 }
 
 proof fn walks_match<Id: Equal>(nodes: [Node<Id>], parents: [Size?], node: Size, steps: Int) {
-  require numbers_the_parents(nodes, parents), node < nodes.size, steps >= 0
+  require locates_the_parents(nodes, parents), node < nodes.size, steps >= 0
   decreases steps
   claim if above(parents, node, steps) is some(group) {
     group < nodes.size and group_above(nodes, nodes[node].id, steps) == nodes[group].id
@@ -29,7 +29,7 @@ proof fn walks_match<Id: Equal>(nodes: [Node<Id>], parents: [Size?], node: Size,
 }
 
 proof fn circles_match<Id: Equal>(nodes: [Node<Id>], parents: [Size?], node: Size) {
-  require numbers_the_parents(nodes, parents), node < nodes.size
+  require locates_the_parents(nodes, parents), node < nodes.size
   claim is_on_circle(parents, node) == any steps in 1..nodes.size + 1 {
     group_above(nodes, nodes[node].id, steps) == nodes[node].id
   }
@@ -43,7 +43,7 @@ proof fn circles_match<Id: Equal>(nodes: [Node<Id>], parents: [Size?], node: Siz
 }
 
 proof fn has_no_circle<Id: Equal>(nodes: [Node<Id>], grouping: Forest) {
-  require numbers_the_parents(nodes, grouping.parents)
+  require locates_the_parents(nodes, grouping.parents)
   claim every id: Id {
     every steps in 1..nodes.size + 1 { group_above(nodes, id, steps) != id }
   }
@@ -51,9 +51,9 @@ proof fn has_no_circle<Id: Equal>(nodes: [Node<Id>], grouping: Forest) {
   prove every id: Id {
     every steps in 1..nodes.size + 1 { group_above(nodes, id, steps) != id }
   } by {
-    if nodes.find_where(node => node.id == id) is some(number) {
-      nothing_is_on_a_circle(grouping, number)
-      circles_match(nodes, grouping.parents, number)
+    if nodes.find_where(node => node.id == id) is some(position) {
+      nothing_is_on_a_circle(grouping, position)
+      circles_match(nodes, grouping.parents, position)
     }
   }
 }

@@ -22,12 +22,12 @@ proof fn counts_match<T: Exact, K: Exact + Equal>(
   }
 }
 
-proof fn rises_by_at_least_one(numbers: [Size], first: Int, last: Int) {
-  require is_rising(numbers), 0 <= first <= last < numbers.size
+proof fn rises_by_at_least_one(values: [Size], first: Int, last: Int) {
+  require is_rising(values), 0 <= first <= last < values.size
   decreases last
-  claim numbers[last] - numbers[first] >= last - first
+  claim values[last] - values[first] >= last - first
 
-  if first < last { rises_by_at_least_one(numbers, first, last - 1) }
+  if first < last { rises_by_at_least_one(values, first, last - 1) }
 }
 
 // The positions that aren't marked.

@@ -70,7 +70,7 @@ spec fn Graph.is_filed_in(self, number: Size, place: ledger.Place) -> Bool {
 }
 
 // The ledger has the right place for each edge when that is known by its number, too.
-proof fn Graph.numbers_are_filed(self) {
+proof fn Graph.edge_numbers_are_filed(self) {
   claim every number: Size {
     every group in 0..@ids.size {
       @is_behind_group(number, @ids[group]) == @is_filed_in(number, :inside(group))
@@ -88,19 +88,19 @@ proof fn Graph.numbers_are_filed(self) {
   @ledger_is_right()
 }
 
-spec fn Graph.is_stored_node(self, node: VisibleNode<Id>, number: Size) -> Bool {
-  number < @ids.size
-    and node.id == @ids[number]
-    and node.kind == @lifting.folding.kinds[number]
-    and node.parent == @lifting.folding.forest.parents[number].map(group => @ids[group])
-    and node.inner_edge_count == @lifting.ledger.places.count_of(:inside(number))
+spec fn Graph.is_stored_node(self, node: VisibleNode<Id>, position: Size) -> Bool {
+  position < @ids.size
+    and node.id == @ids[position]
+    and node.kind == @lifting.folding.kinds[position]
+    and node.parent == @lifting.folding.forest.parents[position].map(group => @ids[group])
+    and node.inner_edge_count == @lifting.ledger.places.count_of(:inside(position))
 }
 
 proof fn Graph.shown_node_is_stored(self, node: VisibleNode<Id>) {
   claim @shows_node(node)
-    == (@numbers.get(node.id) is some(number)
-      and shows(@lifting, number)
-      and @is_stored_node(node, number))
+    == (@positions.get(node.id) is some(position)
+      and shows(@lifting, position)
+      and @is_stored_node(node, position))
 
   @ledger_is_right()
 }
@@ -109,20 +109,20 @@ proof fn Graph.shown_node_is_stored(self, node: VisibleNode<Id>) {
 proof fn Graph.lookup_is_complete(self, id: Id) {
   claim every node: VisibleNode<Id> {
     if node.id == id {
-      @shows_node(node) == (@is_visible(id) and @is_stored_node(node, @numbers[id]))
+      @shows_node(node) == (@is_visible(id) and @is_stored_node(node, @positions[id]))
     }
   }
 
-  claim if @numbers.get(id) is some(group) {
+  claim if @positions.get(id) is some(group) {
     every number: Size {
       @is_behind_group(number, id) == @is_filed_in(number, :inside(group))
     }
   }
 
-  @numbers_are_filed()
+  @edge_numbers_are_filed()
   prove every node: VisibleNode<Id> {
     if node.id == id {
-      @shows_node(node) == (@is_visible(id) and @is_stored_node(node, @numbers[id]))
+      @shows_node(node) == (@is_visible(id) and @is_stored_node(node, @positions[id]))
     }
   } by {
     @shown_node_is_stored(node)
@@ -145,8 +145,8 @@ spec fn Graph.is_stored_bundle(self, bundle: Bundle<Id>, from: Size, to: Size) -
 
 proof fn Graph.bundle_is_filed(self, from: Id, to: Id) {
   claim @has_bundle(from, to)
-    == (@numbers.get(from) is some(start)
-      and @numbers.get(to) is some(end)
+    == (@positions.get(from) is some(start)
+      and @positions.get(to) is some(end)
       and @lifting.ledger.places.has(:bundle(start, end)))
 
   @ledger_is_right()
@@ -154,14 +154,14 @@ proof fn Graph.bundle_is_filed(self, from: Id, to: Id) {
 
 proof fn Graph.shown_bundle_is_stored(self, bundle: Bundle<Id>) {
   claim @shows_bundle(bundle)
-    == (@numbers.get(bundle.from) is some(from)
-      and @numbers.get(bundle.to) is some(to)
+    == (@positions.get(bundle.from) is some(from)
+      and @positions.get(bundle.to) is some(to)
       and @lifting.ledger.places.has(:bundle(from, to))
       and @is_stored_bundle(bundle, from, to))
 
   @bundle_is_filed(bundle.from, bundle.to)
-  if @numbers.get(bundle.from) is some(from)
-      and @numbers.get(bundle.to) is some(to)
+  if @positions.get(bundle.from) is some(from)
+      and @positions.get(bundle.to) is some(to)
       and @lifting.ledger.places.has(:bundle(from, to)) {
     @ledger_is_right()
     @flag_is_right(from, to)
@@ -175,7 +175,7 @@ proof fn Graph.shown_bundle_is_stored(self, bundle: Bundle<Id>) {
 }
 
 spec fn Graph.pair_of(self, from: Id, to: Id) -> (Size, Size)? {
-  (try @numbers.get(from), try @numbers.get(to))
+  (try @positions.get(from), try @positions.get(to))
 }
 
 proof fn Graph.pairs_are_the_bundles(self, pairs: [(Size, Size)]) {

@@ -2,13 +2,13 @@
 
 part of foldgraph
 
-proof fn Graph.nodes_are_right(self, numbers: [Size], nodes: [VisibleNode<Id>]) {
+proof fn Graph.nodes_are_right(self, positions: [Size], nodes: [VisibleNode<Id>]) {
   require every node: Size {
-    numbers.count_of(node) == Int(node < @ids.size and not @lifting.folding.is_hidden(node))
+    positions.count_of(node) == Int(node < @ids.size and not @lifting.folding.is_hidden(node))
   }
 
-  require nodes.size == numbers.size
-  require every i, node in numbers {
+  require nodes.size == positions.size
+  require every i, node in positions {
     node < @ids.size
       and nodes[i].id == @ids[node]
       and nodes[i].inner_edge_count == @lifting.ledger.places.count_of(:inside(node))
@@ -24,8 +24,10 @@ proof fn Graph.nodes_are_right(self, numbers: [Size], nodes: [VisibleNode<Id>]) 
   }
 
   @ledger_is_right()
-  prove every number, id in @ids { nodes.count(node => node.id == id) == Int(@is_visible(id)) } by {
-    counts_match(nodes, node => node.id == id, numbers, number)
+  prove every position, id in @ids {
+    nodes.count(node => node.id == id) == Int(@is_visible(id))
+  } by {
+    counts_match(nodes, node => node.id == id, positions, position)
   }
 
   prove every i, node in nodes {
@@ -35,7 +37,7 @@ proof fn Graph.nodes_are_right(self, numbers: [Size], nodes: [VisibleNode<Id>]) 
       @real_edges(),
       edge => @is_inside(edge, node.id),
       @lifting.ledger.places,
-      :inside(numbers[i]),
+      :inside(positions[i]),
     )
   }
 
@@ -96,12 +98,12 @@ proof fn Graph.bundles_are_right(self, pairs: [(Size, Size)], bundles: [Bundle<I
   }
 }
 
-spec fn Graph.lists_nodes(self, nodes: [VisibleNode<Id>], numbers: [Size]) -> Bool {
-  nodes.size == numbers.size and every at, node in nodes { @is_stored_node(node, numbers[at]) }
+spec fn Graph.lists_nodes(self, nodes: [VisibleNode<Id>], positions: [Size]) -> Bool {
+  nodes.size == positions.size and every at, node in nodes { @is_stored_node(node, positions[at]) }
 }
 
 spec fn Graph.pairs_of(self, bundles: [Bundle<Id>]) -> [(Size, Size)] {
-  bundles.map(bundle => (@numbers.get(bundle.from) else 0, @numbers.get(bundle.to) else 0))
+  bundles.map(bundle => (@positions.get(bundle.from) else 0, @positions.get(bundle.to) else 0))
 }
 
 spec fn Graph.lists_bundles(self, bundles: [Bundle<Id>]) -> Bool {
@@ -157,17 +159,17 @@ spec fn Graph.has_the_shown_bundles(self, bundles: [Bundle<Id>]) -> Bool {
 proof fn Graph.listed_is_shown(
   self,
   nodes: [VisibleNode<Id>],
-  numbers: [Size],
+  positions: [Size],
   bundles: [Bundle<Id>],
 ) {
-  require every node: Size { numbers.has(node) == shows(@lifting, node) }
-  require @lists_nodes(nodes, numbers), @lists_bundles(bundles)
+  require every node: Size { positions.has(node) == shows(@lifting, node) }
+  require @lists_nodes(nodes, positions), @lists_bundles(bundles)
   claim @has_the_shown_nodes(nodes) and @has_the_shown_bundles(bundles)
 
   prove every node: VisibleNode<Id> { nodes.has(node) == @shows_node(node) } by {
     @shown_node_is_stored(node)
-    if @numbers.get(node.id) is some(number) and numbers.find(number) is some(at) {
-      prove @is_stored_node(nodes[at], number)
+    if @positions.get(node.id) is some(position) and positions.find(position) is some(at) {
+      prove @is_stored_node(nodes[at], position)
     }
   }
 
@@ -179,7 +181,7 @@ proof fn Graph.listed_is_shown(
     }
   } by {
     @bundle_is_filed(from, to)
-    prove @pairs_of(bundles).has((@numbers[from], @numbers[to]))
+    prove @pairs_of(bundles).has((@positions[from], @positions[to]))
   }
 
   prove every bundle: Bundle<Id> { bundles.has(bundle) == @shows_bundle(bundle) } by {

@@ -145,7 +145,7 @@ data Plan { group_count: Size, edge_count: Size, id_size: Size, is_open: Bool }
 
 fn Plan.node_count(self) -> Size { 11 * @group_count }
 
-fn Plan.id(self, number: Int) -> Text { number.zero_pad(@id_size) }
+fn Plan.id(self, position: Int) -> Text { position.zero_pad(@id_size) }
 
 fn Plan.folding(self) -> Str {
   if @is_open { "all open" } else { "all closed" }

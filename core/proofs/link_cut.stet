@@ -42,7 +42,7 @@ spec fn has_splay_parent(links: [Link], node: Size) -> Bool {
   links[node].up is some(up) and (links[up].left == node or links[up].right == node)
 }
 
-// Numbers that fall with each step up, which show that the links don't go round in a circle.
+// Values that fall with each step up, which show that the links don't go round in a circle.
 spec data Depths { of: List<Int>, limit: Int }
 
 spec fn Depths.fall_along(self, links: [Link]) -> Bool {

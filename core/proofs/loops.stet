@@ -103,11 +103,11 @@ spec fn are_in_common(
   tangles: [Size?],
 ) -> Bool {
   tangles.size <= marks.size
-    and (every tangle in tangles { tangle is not some(number) or in_common.has(number) })
-    and every number, components in in_common {
+    and (every tangle in tangles { tangle is not some(label) or in_common.has(label) })
+    and every label, components in in_common {
       every component: Size {
         components.has(component) == every at, tangle in tangles {
-          if tangle == number {
+          if tangle == label {
             marks.entry_list()[at].value.real_components.counts.has(component)
           }
         }
@@ -188,19 +188,19 @@ proof fn flag_is_true(
     none => LoopFlag.no_loop
     some(_) if marks.entry_list()[at].value.real_components.counts.is_empty() =>
       LoopFlag.folding_only
-    some(number) => if in_common[number].is_empty() { LoopFlag.mixed } else { LoopFlag.real }
+    some(label) => if in_common[label].is_empty() { LoopFlag.mixed } else { LoopFlag.real }
   }
 
   bundle = bundles[at]
   tangles_are_the_views(marks, lifted, real_components, bundles, tangles)
-  if tangles[at] is some(number) {
+  if tangles[at] is some(label) {
     own = marks.entry_list()[at].value.real_components.counts.keys()
     common_component_is_a_trip(marks, edges, lifted, real_components, [bundle], own)
 
     tangle = bundles_in(lifted).filter(other => share_a_trip(bundles_in(lifted), bundle, other))
-    prove every i, other in bundles { tangle.has(other) == (tangles[i] == number) }
+    prove every i, other in bundles { tangle.has(other) == (tangles[i] == label) }
     prove every other in tangle { bundles.has(other) }
     prove tangle.has(bundle)
-    common_component_is_a_trip(marks, edges, lifted, real_components, tangle, in_common[number])
+    common_component_is_a_trip(marks, edges, lifted, real_components, tangle, in_common[label])
   }
 }
