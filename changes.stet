@@ -16,24 +16,25 @@ fn Graph.action_changes(self, report: Report) -> List<Change<Id>> {
   claim every change: Change<Id> { result.count_of(change) == @times_reported(report, change) }
 
   Report { nodes, bundles } = report
-  prove every (from, to) in bundles.removed { from < @ids.size and to < @ids.size } by {
+  prove every (from, to) in bundles.removed { from < @ids.list.size and to < @ids.list.size } by {
     count_of_positive(bundles.removed, (from, to))
   }
 
-  prove every (from, to) in bundles.updated { from < @ids.size and to < @ids.size } by {
+  prove every (from, to) in bundles.updated { from < @ids.list.size and to < @ids.list.size } by {
     count_of_positive(bundles.updated, (from, to))
   }
 
-  prove every (from, to) in bundles.added { from < @ids.size and to < @ids.size } by {
+  prove every (from, to) in bundles.added { from < @ids.list.size and to < @ids.list.size } by {
     count_of_positive(bundles.added, (from, to))
   }
 
   gone = parents_first(@lifting.folding.forest.parents, nodes.removed).reversed()
   come = parents_first(@lifting.folding.forest.parents, nodes.added)
-  prove every node in gone { node < @ids.size } by { count_of_positive(gone, node) }
-  prove every node in come { node < @ids.size } by { count_of_positive(come, node) }
-  bundles_removed = bundles.removed.map(((from, to)) => Change.bundle_removed(@ids[from], @ids[to]))
-  nodes_removed = gone.map(node => Change.node_removed(@ids[node]))
+  prove every node in gone { node < @ids.list.size } by { count_of_positive(gone, node) }
+  prove every node in come { node < @ids.list.size } by { count_of_positive(come, node) }
+  bundles_removed =
+    bundles.removed.map(((from, to)) => Change.bundle_removed(@ids.list[from], @ids.list[to]))
+  nodes_removed = gone.map(node => Change.node_removed(@ids.list[node]))
   nodes_updated = nodes.updated.map(node => Change.node_updated(@visible_node(node)))
   nodes_added = come.map(node => Change.node_added(@visible_node(node)))
   bundles_updated = bundles.updated.map(((from, to)) => Change.bundle_updated(@bundle(from, to)))

@@ -7,7 +7,7 @@
 
 pub module
 
-part types, outline, reading, changes
+part types, id_table, outline, reading, changes
 part batch/draft, batch/differences
 part claims/definitions, claims/contents, claims/theorems
 part proofs/lists, proofs/input, proofs/stored, proofs/flags, proofs/view, proofs/history
@@ -31,25 +31,19 @@ import ./core/round_trips {
 // The caller knows a node by its id, and an edge by its number. Inside, each is known by its
 // position, in `ids` or in `edge_numbers`. Ids and numbers last, but a batch can change positions.
 pub type Graph<Id: Key + Copy + Owned> {
-  ids: List<Id>,
-  positions: Map<Id, Size>,
+  ids: IdTable<Id>,
   edge_numbers: List<Size>,
   next_edge_number: Size,
   lifting: Lifting,
   reporter: Reporter,
 }
   claim identical(@reporter.seen, @lifting)
-  claim @ids.size == @lifting.folding.kinds.size
-  claim every position, id in @ids { @positions.get(id) == position }
-  claim every id, position in @positions { position < @ids.size and @ids[position] == id }
-  claim every parent in @lifting.folding.forest.parents {
-    parent is not some(group) or @lifting.folding.kinds[group] is not :leaf
-  }
+  claim @ids.fits(@lifting.folding)
   claim @edge_numbers.size == @lifting.edges.size and is_rising(@edge_numbers)
   claim every number in @edge_numbers { number < @next_edge_number }
   // Only a batch changes which nodes and real edges there are.
   claim every method except [apply] {
-    @ids == old @ids
+    @ids.list == old @ids.list
       and @lifting.edges == old @lifting.edges
       and @edge_numbers == old @edge_numbers
       and @next_edge_number == old @next_edge_number
@@ -131,7 +125,7 @@ pub fn Graph.view(self) -> View<Id> {
   }
 
   // The nodes are just the visible ones, as they are now.
-  claim every id in @ids {
+  claim every id in @ids.list {
     result.nodes.count(node => node.id == id) == Int(@is_visible(id))
   }
 
@@ -155,7 +149,7 @@ pub fn Graph.view(self) -> View<Id> {
   positions = @listed_nodes()
   pairs = @listed_bundles()
   proof @ledger_is_right()
-  prove every (from, to) in pairs { from < @ids.size and to < @ids.size } by {
+  prove every (from, to) in pairs { from < @ids.list.size and to < @ids.list.size } by {
     count_of_positive(pairs, (from, to))
   }
 
@@ -220,10 +214,10 @@ pub fn Graph.open_only(edit self, groups: [Id]) -> ignorable List<Change<Id>> fa
 
   var kinds = @lifting.folding.kinds.map(kind => if kind is :open { Kind.closed } else { kind })
   for at, group in groups {
-    invariant kinds.size == @ids.size and every done in groups[..at] { @is_group(done) }
+    invariant kinds.size == @ids.list.size and every done in groups[..at] { @is_group(done) }
     invariant every node, kind in @lifting.folding.kinds {
       kinds[node]
-        == if groups[..at].has(@ids[node]) {
+        == if groups[..at].has(@ids.list[node]) {
           Kind.open
         } else if kind is :leaf {
           Kind.leaf
@@ -232,7 +226,7 @@ pub fn Graph.open_only(edit self, groups: [Id]) -> ignorable List<Change<Id>> fa
         }
     }
 
-    kinds[group_position(@positions, @lifting.folding.kinds, group)] = :open
+    kinds[@group_position(group)] = :open
   }
 
   touched = @lifting.set_kinds(kinds)
@@ -247,11 +241,11 @@ pub fn Graph.move(edit self, node: read Id, into: Id?) -> ignorable List<Change<
   claim never panics
   claim terminates
   claim succeeds
-    == (old @positions.has(node)
+    == (old @ids.positions.has(node)
       and (into is not some(group)
         or ((old self).is_group(group) and not (old self).is_within(group, node))))
   claim if fails problem {
-    if not @positions.has(node) {
+    if not @ids.positions.has(node) {
       problem == :unknown(node)
     } else if into is some(group) and not @is_group(group) {
       @is_group_problem(group, problem)
@@ -267,8 +261,8 @@ pub fn Graph.move(edit self, node: read Id, into: Id?) -> ignorable List<Change<
       .map(each => if each.id == node { Node { ..each, parent: into } } else { each })
   }
 
-  position = position_of(@positions, node)
-  parent = parent_position(@positions, @lifting.folding.kinds, into)
+  position = @ids.position_of(node)
+  parent = into.map(group => @group_position(group))
   touched = @lifting.move(position, parent) catch _ { fail :inside_itself(node) }
   report = @reporter.report(@lifting, touched)
   proof @report_is_due(report, old self)
@@ -350,9 +344,9 @@ pub fn Graph.apply(edit self, batch: [Edit<Id>]) -> ignorable Outcome<Id> fails 
 pub fn Graph.trace(self, from: read Id, to: read Id) -> List<Size> fails Problem<Id> {
   claim never panics
   claim terminates
-  claim succeeds == (@positions.has(from) and @positions.has(to))
+  claim succeeds == (@ids.positions.has(from) and @ids.positions.has(to))
   claim if fails problem {
-    problem is :unknown(id) and (id == from or id == to) and not @positions.has(id)
+    problem is :unknown(id) and (id == from or id == to) and not @ids.positions.has(id)
   }
 
   claim if succeeds {
@@ -361,7 +355,7 @@ pub fn Graph.trace(self, from: read Id, to: read Id) -> List<Size> fails Problem
   }
 
   proof @edge_numbers_are_filed()
-  @edges_in(:bundle(position_of(@positions, from), position_of(@positions, to)))
+  @edges_in(:bundle(@ids.position_of(from), @ids.position_of(to)))
 }
 
 // The numbers of a visible closed group's inner edges, in rising order. It's empty for any other
@@ -369,7 +363,7 @@ pub fn Graph.trace(self, from: read Id, to: read Id) -> List<Size> fails Problem
 pub fn Graph.trace_inside(self, group: read Id) -> List<Size> fails Problem<Id> {
   claim never panics
   claim terminates
-  claim succeeds == @positions.has(group)
+  claim succeeds == @ids.positions.has(group)
   claim if fails problem { problem == :unknown(group) }
   claim if succeeds {
     is_rising(result)
@@ -377,7 +371,7 @@ pub fn Graph.trace_inside(self, group: read Id) -> List<Size> fails Problem<Id> 
   }
 
   proof @edge_numbers_are_filed()
-  @edges_in(:inside(position_of(@positions, group)))
+  @edges_in(:inside(@ids.position_of(group)))
 }
 
 // Says whether the loop through these visible nodes, and back to the first, is `:real` or
@@ -385,9 +379,9 @@ pub fn Graph.trace_inside(self, group: read Id) -> List<Size> fails Problem<Id> 
 pub fn Graph.judge_loop(self, stops: [Id]) -> LoopFlag fails Problem<Id> {
   claim never panics
   claim terminates
-  claim succeeds == every stop in stops { @positions.has(stop) }
+  claim succeeds == every stop in stops { @ids.positions.has(stop) }
   claim if fails problem {
-    problem is :unknown(id) and stops.has(id) and not @positions.has(id)
+    problem is :unknown(id) and stops.has(id) and not @ids.positions.has(id)
   }
 
   claim if succeeds {
@@ -401,7 +395,7 @@ pub fn Graph.judge_loop(self, stops: [Id]) -> LoopFlag fails Problem<Id> {
       }
   }
 
-  positions = stops.map(stop => position_of(@positions, stop))
+  positions = stops.map(stop => @ids.position_of(stop))
   proof @loops_match(stops, positions)
   @reporter.loops.judge(positions)
 }
@@ -410,22 +404,22 @@ pub fn Graph.judge_loop(self, stops: [Id]) -> LoopFlag fails Problem<Id> {
 pub fn Graph.shown_as(self, node: read Id) -> Id fails Problem<Id> {
   claim never panics
   claim terminates
-  claim succeeds == @positions.has(node)
+  claim succeeds == @ids.positions.has(node)
   claim if fails problem { problem == :unknown(node) }
   claim if succeeds { @is_shown_as(node, result) }
 
-  @ids[@lifting.folding.shown_as(position_of(@positions, node))]
+  @ids.list[@lifting.folding.shown_as(@ids.position_of(node))]
 }
 
 // A node as it is now, whether or not it's visible.
 pub fn Graph.node(self, id: read Id) -> Node<Id> fails Problem<Id> {
   claim never panics
   claim terminates
-  claim succeeds == @positions.has(id)
+  claim succeeds == @ids.positions.has(id)
   claim if fails problem { problem == :unknown(id) }
   claim if succeeds { result.id == id and @nodes().has(result) }
 
-  @node_at(position_of(@positions, id))
+  @node_at(@ids.position_of(id))
 }
 
 // All the nodes as they are now.
@@ -433,7 +427,7 @@ pub fn Graph.nodes(self) -> List<Node<Id>> {
   claim never panics
   claim terminates
 
-  List.filled_by(@ids.size, node => @node_at(node))
+  List.filled_by(@ids.list.size, node => @node_at(node))
 }
 
 // All the real edges, by rising number.
@@ -450,7 +444,10 @@ pub fn Graph.edges(self) -> List<NumberedEdge<Id>> {
 
   List.filled_by(@edge_numbers.size, at => {
     Ends { from, to } = @lifting.edges[at]
-    NumberedEdge { number: @edge_numbers[at], edge: Edge { from: @ids[from], to: @ids[to] } }
+    NumberedEdge {
+      number: @edge_numbers[at],
+      edge: Edge { from: @ids.list[from], to: @ids.list[to] },
+    }
   })
 }
 
@@ -467,8 +464,12 @@ fn Graph.set_kind(edit self, group: read Id, kind: Kind) -> List<Change<Id>> fai
   proved require kind is not :leaf
   claim if succeeds { @are_changes_since(result, old self) }
 
-  touched = @lifting.set_kind(group_position(@positions, @lifting.folding.kinds, group), kind)
+  touched = @lifting.set_kind(@group_position(group), kind)
   report = @reporter.report(@lifting, touched)
   proof @report_is_due(report, old self)
   @action_changes(report)
+}
+
+fn Graph.group_position(self, id: read Id) -> Size fails Problem<Id> {
+  @ids.group_position(id, @lifting.folding.kinds)
 }

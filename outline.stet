@@ -4,13 +4,8 @@
 part of foldgraph
 
 // A graph's nodes, before it has edges.
-type Outline<Id: Key + Copy + Owned> { ids: List<Id>, positions: Map<Id, Size>, folding: Folding }
-  claim @ids.size == @folding.kinds.size
-  claim every position, id in @ids { @positions.get(id) == position }
-  claim every id, position in @positions { position < @ids.size and @ids[position] == id }
-  claim every parent in @folding.forest.parents {
-    parent is not some(group) or @folding.kinds[group] is not :leaf
-  }
+type Outline<Id: Key + Copy + Owned> { ids: IdTable<Id>, folding: Folding }
+  claim @ids.fits(@folding)
 
 fn Outline.of(nodes: [Node<Id>]) -> Outline<Id> fails Problem<Id> {
   claim never panics
@@ -21,16 +16,9 @@ fn Outline.of(nodes: [Node<Id>]) -> Outline<Id> fails Problem<Id> {
     every problem: Problem<Id> { not has_problem(nodes, [], problem) }
   }
 
-  var positions = Map<Id, Size>()
-  for position, node in nodes {
-    invariant every earlier in 0..position { positions.get(nodes[earlier].id) == earlier }
-    invariant every id, earlier in positions { earlier < position and nodes[earlier].id == id }
-
-    if positions.put(node.id, position) is not none { fail :duplicate(node.id) }
-  }
-
+  ids = IdTable.of(nodes)
   kinds = nodes.map(node => node.kind)
-  parents = nodes.map(node => parent_position(positions, kinds, node.parent))
+  parents = nodes.map(node => node.parent.map(group => ids.group_position(group, kinds)))
   spec given = parents
   prove locates_the_parents(nodes, given)
   grouping = Forest.new(parents) catch e {
@@ -39,11 +27,11 @@ fn Outline.of(nodes: [Node<Id>]) -> Outline<Id> fails Problem<Id> {
   }
 
   proof has_no_circle(nodes, grouping)
-  Outline { ids: nodes.map(node => node.id), positions, folding: Folding.new(grouping, kinds) }
+  Outline { ids, folding: Folding.new(grouping, kinds) }
 }
 
 fn Outline.ends_of(self, edge: Edge<Id>) -> Ends fails Problem<Id> {
-  Ends { from: position_of(@positions, edge.from), to: position_of(@positions, edge.to) }
+  Ends { from: @ids.position_of(edge.from), to: @ids.position_of(edge.to) }
 }
 
 fn Outline.with_edges(
@@ -52,25 +40,18 @@ fn Outline.with_edges(
   take edge_numbers: List<Size>,
   next_edge_number: Size,
 ) -> Graph<Id> {
-  proved require every ends in edges { ends.from < @ids.size and ends.to < @ids.size }
+  proved require every ends in edges { ends.from < @ids.list.size and ends.to < @ids.list.size }
   proved require edge_numbers.size == edges.size
   proved require are_good_numbers(edge_numbers, next_edge_number)
-  claim result.nodes() == (old self).nodes() and result.ids == old @ids
+  claim result.nodes() == (old self).nodes() and result.ids.list == old @ids.list
   claim result.lifting.edges == old edges
   claim result.edge_numbers == old edge_numbers and result.next_edge_number == next_edge_number
   claim never panics
   claim terminates
 
-  Outline { ids, positions, folding } = take self
+  Outline { ids, folding } = take self
   lifted = Lifting.new(folding, edges)
-  Graph {
-    ids,
-    positions,
-    edge_numbers,
-    next_edge_number,
-    reporter: Reporter.new(lifted),
-    lifting: lifted,
-  }
+  Graph { ids, edge_numbers, next_edge_number, reporter: Reporter.new(lifted), lifting: lifted }
 }
 
 fn check_edge_numbers(numbers: [Size], next: Size) fails NumberProblem {
@@ -85,37 +66,9 @@ fn check_edge_numbers(numbers: [Size], next: Size) fails NumberProblem {
 }
 
 spec fn Outline.nodes(self) -> [Node<Id>] {
-  range_list(0, @ids.size).map(node => Node {
-    id: @ids[node],
-    parent: if @folding.forest.parents[node] is some(group) { @ids[group] } else { none },
+  range_list(0, @ids.list.size).map(node => Node {
+    id: @ids.list[node],
+    parent: if @folding.forest.parents[node] is some(group) { @ids.list[group] } else { none },
     kind: @folding.kinds[node],
   })
-}
-
-fn position_of<Id: Key + Copy + Owned>(positions: Map<Id, Size>, id: read Id) -> Size
-    fails Problem<Id> {
-  positions.get(id) else fail :unknown(id)
-}
-
-fn group_position<Id: Key + Copy + Owned>(
-  positions: Map<Id, Size>,
-  kinds: [Kind],
-  id: read Id,
-) -> Size fails Problem<Id> {
-  proved require every _, position in positions { position < kinds.size }
-  claim never panics
-
-  position = position_of(positions, id)
-  if kinds[position] is :leaf { fail :not_a_group(id) }
-  position
-}
-
-fn parent_position<Id: Key + Copy + Owned>(
-  positions: Map<Id, Size>,
-  kinds: [Kind],
-  parent: Id?,
-) -> Size? fails Problem<Id> {
-  proved require every _, position in positions { position < kinds.size }
-
-  group_position(positions, kinds, try parent)
 }

@@ -12,18 +12,18 @@ fn Graph.listed_bundles(self) -> List<(Size, Size)> { @lifting.ledger.bundles().
 
 fn Graph.node_at(self, node: Size) -> Node<Id> {
   // Most claims read the graph through this function, so it can't be taken on trust.
-  claim @positions.get(result.id) == node and result.kind == @lifting.folding.kinds[node]
-  claim result.parent.map(group => @positions[group]) == @lifting.folding.forest.parents[node]
+  claim @ids.positions.get(result.id) == node and result.kind == @lifting.folding.kinds[node]
+  claim result.parent.map(group => @ids.positions[group]) == @lifting.folding.forest.parents[node]
 
   Node {
-    id: @ids[node],
-    parent: @lifting.folding.forest.parents[node].map(group => @ids[group]),
+    id: @ids.list[node],
+    parent: @lifting.folding.forest.parents[node].map(group => @ids.list[group]),
     kind: @lifting.folding.kinds[node],
   }
 }
 
 fn Graph.visible_node(self, node: Size) -> VisibleNode<Id> {
-  require node < @ids.size
+  require node < @ids.list.size
   claim @is_stored_node(result, node)
 
   Node { id, parent, kind } = take @node_at(node)
@@ -31,7 +31,7 @@ fn Graph.visible_node(self, node: Size) -> VisibleNode<Id> {
 }
 
 fn Graph.bundle(self, from: Size, to: Size) -> Bundle<Id> {
-  require from < @ids.size, to < @ids.size
+  require from < @ids.list.size, to < @ids.list.size
   claim @is_stored_bundle(result, from, to)
   claim if @lifting.ledger.places.has(:bundle(from, to)) {
     result.loops == @loops_through(result.from, result.to)
@@ -39,8 +39,8 @@ fn Graph.bundle(self, from: Size, to: Size) -> Bundle<Id> {
 
   proof if @lifting.ledger.places.has(:bundle(from, to)) { @flag_is_right(from, to) }
   Bundle {
-    from: @ids[from],
-    to: @ids[to],
+    from: @ids.list[from],
+    to: @ids.list[to],
     edge_count: @lifting.ledger.count(:bundle(from, to)),
     loops: @reporter.loops.flag(from, to),
   }

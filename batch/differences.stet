@@ -10,10 +10,10 @@ fn Graph.visible_ids(self) -> List<Id> {
   claim terminates
 
   positions = @listed_nodes()
-  prove every node in positions { node < @ids.size } by { count_of_positive(positions, node) }
-  ids = positions.map(node => @ids[node])
+  prove every node in positions { node < @ids.list.size } by { count_of_positive(positions, node) }
+  ids = positions.map(node => @ids.list[node])
   prove every id: Id { ids.count_of(id) == Int(@is_visible(id)) } by {
-    counts_match(ids, each => each == id, positions, @positions.get(id))
+    counts_match(ids, each => each == id, positions, @ids.positions.get(id))
   }
 
   ids
@@ -68,8 +68,8 @@ fn Graph.bundles_removed(self, before: Graph<Id>) -> List<Change<Id>> {
         }
     }
 
-    if @bundle_ends(before.ids[from], before.ids[to]) is none {
-      changes.push(:bundle_removed(before.ids[from], before.ids[to]))
+    if @bundle_ends(before.ids.list[from], before.ids.list[to]) is none {
+      changes.push(:bundle_removed(before.ids.list[from], before.ids.list[to]))
     }
   }
 
@@ -145,7 +145,7 @@ fn Graph.bundle_change(self, before: Graph<Id>, bundle: Bundle<Id>) -> Change<Id
   }
 
   Ends { from, to } = before.bundle_ends(bundle.from, bundle.to) else return :bundle_added(bundle)
-  place = ledger.Place.bundle(@positions[bundle.from], @positions[bundle.to])
+  place = ledger.Place.bundle(@ids.positions[bundle.from], @ids.positions[bundle.to])
   is_same =
     before.bundle(from, to) == bundle and @has_the_same_edges(place, before, :bundle(from, to))
   if is_same { none } else { :bundle_updated(bundle) }
@@ -173,9 +173,9 @@ fn Graph.has_the_same_edges(
 }
 
 fn Graph.visible_position(self, id: read Id) -> Size? {
-  claim result == if @is_visible(id) { @positions.get(id) } else { none }
+  claim result == if @is_visible(id) { @ids.positions.get(id) } else { none }
 
-  position = try @positions.get(id)
+  position = try @ids.positions.get(id)
   if @lifting.folding.is_visible(position) { position } else { none }
 }
 
@@ -183,11 +183,11 @@ fn Graph.visible_position(self, id: read Id) -> Size? {
 fn Graph.bundle_ends(self, from: read Id, to: read Id) -> Ends? {
   claim (result is not none) == @has_bundle(from, to)
   claim if result is some(ends) {
-    @positions.get(from) == ends.from and @positions.get(to) == ends.to
+    @ids.positions.get(from) == ends.from and @ids.positions.get(to) == ends.to
   }
 
   proof @bundle_is_filed(from, to)
-  ends = Ends { from: try @positions.get(from), to: try @positions.get(to) }
+  ends = Ends { from: try @ids.positions.get(from), to: try @ids.positions.get(to) }
   if @lifting.ledger.count(:bundle(ends.from, ends.to)) > 0 { ends } else { none }
 }
 

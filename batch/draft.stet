@@ -5,9 +5,7 @@ part of foldgraph
 
 // Whatever is removed keeps its position until the batch ends, so that nothing else has to move.
 type Draft<Id: Key + Copy + Owned> {
-  ids: List<Id>,
-  // This has only the nodes that are still there.
-  positions: Map<Id, Size>,
+  ids: IdTable<Id>,
   kinds: List<Kind>,
   grouping: LinkCut,
   is_removed: List<Bool>,
@@ -20,20 +18,17 @@ type Draft<Id: Key + Copy + Owned> {
   added_incident: Map<Size, List<Size>>,
   indexed_count: Size,
 }
-  claim @kinds.size == @ids.size
-    and @is_removed.size == @ids.size
-    and @grouping.forest.parents.size == @ids.size
-  claim every position, id in @ids { @is_removed[position] or @positions.get(id) == position }
-  claim every id, position in @positions {
-    position < @ids.size and @ids[position] == id and not @is_removed[position]
-  }
+  claim @kinds.size == @ids.list.size
+    and @is_removed.size == @ids.list.size
+    and @grouping.forest.parents.size == @ids.list.size
+  claim every node, id in @ids.list { @is_removed[node] == (@ids.positions.get(id) != node) }
   claim every node, parent in @grouping.forest.parents {
     if parent is some(group) {
       @kinds[group] is not :leaf and @is_removed[group] == @is_removed[node]
     }
   }
   claim every edge in @edges {
-    edge is not some(ends) or (ends.from < @ids.size and ends.to < @ids.size)
+    edge is not some(ends) or (ends.from < @ids.list.size and ends.to < @ids.list.size)
   }
   claim @edge_numbers.size == @edges.size and is_rising(@edge_numbers)
   claim every number in @edge_numbers { number < @next_edge_number }
@@ -55,10 +50,9 @@ fn Draft.of(graph: Graph<Id>) -> Draft<Id> {
 
   draft = Draft {
     ids: graph.ids,
-    positions: graph.positions,
     kinds: graph.lifting.folding.kinds,
     grouping: LinkCut.new(graph.lifting.folding.forest),
-    is_removed: List.filled(graph.ids.size, false),
+    is_removed: List.filled(graph.ids.list.size, false),
     edges: graph.lifting.edges.map(ends => ends),
     edge_numbers: graph.edge_numbers,
     next_edge_number: graph.next_edge_number,
@@ -108,13 +102,12 @@ fn Draft.add_node(edit self, node: Node<Id>) fails Problem<Id> {
 
   proof @id_is_found(node.id)
   proof if node.parent is some(group) { @id_is_found(group) }
-  if @positions.has(node.id) { fail :duplicate(node.id) }
-  @grouping.push(parent_position(@positions, @kinds, node.parent))
-  @positions[node.id] = @ids.size
+  if @ids.positions.has(node.id) { fail :duplicate(node.id) }
+  @grouping.push(node.parent.map(group => @group_position(group)))
   @ids.push(node.id)
   @kinds.push(node.kind)
   @is_removed.push(false)
-  prove unmarked(@is_removed) == unmarked(old @is_removed) + [old @ids.size]
+  prove unmarked(@is_removed) == unmarked(old @is_removed) + [old @ids.list.size]
   prove @nodes() == (old self).nodes() + [node]
   prove every number: Int { @edge_numbered(number) == (old self).edge_numbered(number) }
 }
@@ -129,7 +122,7 @@ fn Draft.remove_node(edit self, id: read Id) fails Problem<Id> {
   claim terminates
 
   proof @id_is_found(id)
-  position = position_of(@positions, id)
+  position = @ids.position_of(id)
 
   // Once it's out of its group, removing that won't visit these nodes again.
   @grouping.cut(position)
@@ -145,18 +138,22 @@ fn Draft.remove_node(edit self, id: read Id) fails Problem<Id> {
   }
 
   for node in gone {
-    invariant @is_removed.size == @ids.size
+    invariant @ids.list == old @ids.list and @is_removed.size == @ids.list.size
     invariant every each, is_removed in @is_removed {
       is_removed == ((old @is_removed)[each] or (gone.has(each) and not _rest.has(each)))
     }
 
     invariant every each: Id {
-      @positions.get(each)
-        == if (old @positions).get(each) is some(own) and not @is_removed[own] { own } else { none }
+      @ids.positions.get(each)
+        == if (old @ids.positions).get(each) is some(own) and not @is_removed[own] {
+          own
+        } else {
+          none
+        }
     }
 
     @is_removed[node] = true
-    @positions.swap_remove(@ids[node])
+    @ids.forget(node)
   }
 
   proof @node_is_removed(old self, position)
@@ -172,10 +169,7 @@ fn Draft.add_edge(edit self, edge: Edge<Id>) fails Problem<Id> {
 
   proof @id_is_found(edge.from)
   proof @id_is_found(edge.to)
-  @edges.push(Ends {
-    from: position_of(@positions, edge.from),
-    to: position_of(@positions, edge.to),
-  })
+  @edges.push(Ends { from: @ids.position_of(edge.from), to: @ids.position_of(edge.to) })
 
   @edge_numbers.push(@next_edge_number)
   @next_edge_number = Size.of(@next_edge_number + 1) else edge_numbers_ran_out()
@@ -210,7 +204,7 @@ fn Draft.set_kind(edit self, group: read Id, kind: Kind) fails Problem<Id> {
   claim never panics
 
   proof @id_is_found(group)
-  position = group_position(@positions, @kinds, group)
+  position = @group_position(group)
   @kinds[position] = kind
 }
 
@@ -225,8 +219,8 @@ fn Draft.move(edit self, node: read Id, into: Id?) fails Problem<Id> {
 
   proof @id_is_found(node)
   proof if into is some(group) { @id_is_found(group) }
-  position = position_of(@positions, node)
-  parent = parent_position(@positions, @kinds, into)
+  position = @ids.position_of(node)
+  parent = into.map(group => @group_position(group))
   proof if parent is some(group) { @within_matches(group, position) }
   @grouping.move(position, parent) catch _ { fail :inside_itself(node) }
 }
@@ -241,14 +235,14 @@ fn Draft.ungroup(edit self, group: read Id) fails EditProblem<Id> {
   claim terminates
 
   proof @id_is_found(group)
-  position = group_position(@positions, @kinds, group) catch problem { fail :node(problem) }
+  position = @group_position(group) catch problem { fail :node(problem) }
   @index_added_edges()
   own_edges = @edges_at(position)
   proof @own_edges_are_found(own_edges, position)
   if not own_edges.is_empty() { fail :has_edges(group, own_edges) }
   @grouping.ungroup(position)
   @is_removed[position] = true
-  @positions.swap_remove(group)
+  @ids.forget(position)
   proof @group_is_dropped(old self, position)
 }
 
@@ -313,6 +307,10 @@ fn Draft.touches(self, at: Size, node: Size) -> Bool {
   @ends_at(at) is some(ends) and (ends.from == node or ends.to == node)
 }
 
+fn Draft.group_position(self, id: read Id) -> Size fails Problem<Id> {
+  @ids.group_position(id, @kinds)
+}
+
 // An edge's ends, unless it has been removed, by itself or with a node.
 fn Draft.ends_at(self, at: Size) -> Ends? {
   ends = try @edges[at]
@@ -320,12 +318,12 @@ fn Draft.ends_at(self, at: Size) -> Ends? {
 }
 
 fn Draft.node_at(self, node: Size) -> Node<Id> {
-  require node < @ids.size
+  require node < @ids.list.size
   claim result == @stored_node(node)
 
   Node {
-    id: @ids[node],
-    parent: @grouping.forest.parents[node].map(group => @ids[group]),
+    id: @ids.list[node],
+    parent: @grouping.forest.parents[node].map(group => @ids.list[group]),
     kind: @kinds[node],
   }
 }
@@ -336,7 +334,7 @@ fn Draft.finish(self) -> Graph<Id> {
   claim never panics
   claim terminates
 
-  kept_nodes = positions_where(@ids.size, node => not @is_removed[node])
+  kept_nodes = positions_where(@ids.list.size, node => not @is_removed[node])
   proof same_members_sorted(kept_nodes, unmarked(@is_removed), (a, b) => a < b)
   nodes = kept_nodes.map(node => @node_at(node))
   prove nodes == @nodes()
@@ -346,9 +344,9 @@ fn Draft.finish(self) -> Graph<Id> {
   }
 
   // The edges go straight from the nodes' old positions to their new ones, so that no id is copied.
-  var new_positions = List<Size>.filled(@ids.size, 0)
+  var new_positions = List<Size>.filled(@ids.list.size, 0)
   for position, node in kept_nodes {
-    invariant new_positions.size == @ids.size
+    invariant new_positions.size == @ids.list.size
     invariant every done in 0..position { new_positions[kept_nodes[done]] == done }
 
     new_positions[node] = position
@@ -356,7 +354,8 @@ fn Draft.finish(self) -> Graph<Id> {
 
   prove every node, is_removed in @is_removed {
     is_removed
-      or (new_positions[node] < outline.ids.size and outline.ids[new_positions[node]] == @ids[node])
+      or (new_positions[node] < outline.ids.list.size
+        and outline.ids.list[new_positions[node]] == @ids.list[node])
   }
 
   kept_edges = positions_where(@edges.size, at => @ends_at(at) is not none)

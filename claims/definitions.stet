@@ -44,32 +44,33 @@ pub spec fn group_above<Id: Equal>(nodes: [Node<Id>], id: Id, steps: Int) -> Id?
 }
 
 pub spec fn Graph.real_edges(self) -> [Edge<Id>] {
-  @lifting.edges.map(ends => Edge { from: @ids[ends.from], to: @ids[ends.to] })
+  @lifting.edges.map(ends => Edge { from: @ids.list[ends.from], to: @ids.list[ends.to] })
 }
 
 pub spec fn Graph.is_group(self, id: Id) -> Bool {
-  @positions.get(id) is some(node) and @lifting.folding.kinds[node] is not :leaf
+  @ids.positions.get(id) is some(node) and @lifting.folding.kinds[node] is not :leaf
 }
 
 // Whether this is why an id can't be used as a group.
 pub spec fn Graph.is_group_problem(self, id: Id, problem: Problem<Id>) -> Bool {
   not @is_group(id)
-    and problem == if @positions.has(id) { Problem.not_a_group(id) } else { Problem.unknown(id) }
+    and problem
+      == if @ids.positions.has(id) { Problem.not_a_group(id) } else { Problem.unknown(id) }
 }
 
 pub spec fn Graph.is_closed(self, id: Id) -> Bool {
-  @positions.get(id) is some(node) and @lifting.folding.kinds[node] is :closed
+  @ids.positions.get(id) is some(node) and @lifting.folding.kinds[node] is :closed
 }
 
 // Whether a node is the group, or is inside it at any depth.
 pub spec fn Graph.is_within(self, id: Id, group: Id) -> Bool {
-  @positions.get(id) is some(inner)
-    and @positions.get(group) is some(outer)
+  @ids.positions.get(id) is some(inner)
+    and @ids.positions.get(group) is some(outer)
     and @lifting.folding.forest.is_within(inner, outer)
 }
 
 pub spec fn Graph.is_visible(self, id: Id) -> Bool {
-  @positions.get(id) is some(node) and not @lifting.folding.is_hidden(node)
+  @ids.positions.get(id) is some(node) and not @lifting.folding.is_hidden(node)
 }
 
 pub spec fn Graph.is_shown_as(self, id: Id, shown: Id) -> Bool {
@@ -101,8 +102,8 @@ pub spec fn Graph.has_bundle(self, from: Id, to: Id) -> Bool {
 
 // Whether real edges lead from one node to another. A node reaches itself.
 pub spec fn Graph.reaches(self, from: Id, to: Id) -> Bool {
-  @positions.get(from) is some(start)
-    and @positions.get(to) is some(end)
+  @ids.positions.get(from) is some(start)
+    and @ids.positions.get(to) is some(end)
     and paths.reaches(@lifting.edges, start, end)
 }
 
@@ -153,9 +154,9 @@ pub spec fn Graph.loops_through(self, from: Id, to: Id) -> LoopFlag {
 
 pub spec fn Graph.shows_node(self, node: VisibleNode<Id>) -> Bool {
   @is_visible(node.id)
-    and @positions.get(node.id) is some(position)
+    and @ids.positions.get(node.id) is some(position)
     and node.kind == @lifting.folding.kinds[position]
-    and node.parent == @lifting.folding.forest.parents[position].map(group => @ids[group])
+    and node.parent == @lifting.folding.forest.parents[position].map(group => @ids.list[group])
     and node.inner_edge_count == @real_edges().count(edge => @is_inside(edge, node.id))
 }
 

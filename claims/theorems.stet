@@ -79,15 +79,15 @@ pub proof fn Graph.view_ignores_history(self, other: Graph<Id>) {
 // If their edges have the same numbers, the same nodes and real edges are behind those, too.
 pub proof fn Graph.traces_ignore_history(self, other: Graph<Id>) {
   require @nodes() == other.nodes(), @edges() == other.edges()
-  claim every id in @ids { @shown_as(id) == other.shown_as(id) }
-  claim every id in @ids {
+  claim every id in @ids.list { @shown_as(id) == other.shown_as(id) }
+  claim every id in @ids.list {
     every edge: Size {
       @trace_inside(id).has(edge) == other.trace_inside(id).has(edge)
     }
   }
 
-  claim every from in @ids {
-    every to in @ids {
+  claim every from in @ids.list {
+    every to in @ids.list {
       every edge: Size {
         @trace(from, to).has(edge) == other.trace(from, to).has(edge)
       }

@@ -7,9 +7,9 @@ spec type Fate = removed | updated | added
 // The position of the node that a change tells this fate of, if it tells of the node as it is now.
 spec fn Graph.node_told(self, change: Change<Id>, fate: Fate) -> Size? {
   match (change, fate) {
-    (:node_removed(id), :removed) => @positions.get(id)
+    (:node_removed(id), :removed) => @ids.positions.get(id)
     (:node_updated(node), :updated) | (:node_added(node), :added) => {
-      if @positions.get(node.id) is some(position) and @is_stored_node(node, position) {
+      if @ids.positions.get(node.id) is some(position) and @is_stored_node(node, position) {
         position
       } else {
         none
@@ -21,10 +21,11 @@ spec fn Graph.node_told(self, change: Change<Id>, fate: Fate) -> Size? {
 
 spec fn Graph.bundle_told(self, change: Change<Id>, fate: Fate) -> (Size, Size)? {
   match (change, fate) {
-    (:bundle_removed(from, to), :removed) => (try @positions.get(from), try @positions.get(to))
+    (:bundle_removed(from, to), :removed) =>
+      (try @ids.positions.get(from), try @ids.positions.get(to))
     (:bundle_updated(bundle), :updated) | (:bundle_added(bundle), :added) => {
-      from = try @positions.get(bundle.from)
-      to = try @positions.get(bundle.to)
+      from = try @ids.positions.get(bundle.from)
+      to = try @ids.positions.get(bundle.to)
       if @is_stored_bundle(bundle, from, to) { (from, to) } else { none }
     }
     else => none
@@ -46,12 +47,13 @@ spec fn Graph.is_in_range(self, report: Report) -> Bool {
   (every node: Size {
     nodes.removed.count_of(node) <= 1 and nodes.added.count_of(node) <= 1
   })
-    and (every node in nodes.removed { node < @ids.size })
-    and (every node in nodes.updated { node < @ids.size })
-    and (every node in nodes.added { node < @ids.size })
+    and (every node in nodes.removed { node < @ids.list.size })
+    and (every node in nodes.updated { node < @ids.list.size })
+    and (every node in nodes.added { node < @ids.list.size })
     and every from: Size {
       every to: Size {
-        (from < @ids.size and to < @ids.size) or bundles.sorts((from, to), false, false, false)
+        (from < @ids.list.size and to < @ids.list.size)
+          or bundles.sorts((from, to), false, false, false)
       }
     }
 }
@@ -90,8 +92,8 @@ proof fn Graph.bundle_changes_count(
 }
 
 spec fn Graph.follows(self, before: Graph<Id>) -> Bool {
-  @ids == before.ids
-    and identical(@positions, before.positions)
+  @ids.list == before.ids.list
+    and identical(@ids.positions, before.ids.positions)
     and @lifting.edges == before.lifting.edges
     and @edge_numbers == before.edge_numbers
 }
@@ -130,13 +132,16 @@ proof fn Graph.change_is_due(self, report: Report, before: Graph<Id>, change: Ch
   } else if change is :node_updated(node) | :node_added(node) {
     @shown_node_is_stored(node)
     before.shown_node_is_stored(node)
-    if @positions.get(node.id) is some(position) { @other_edges_match(before, :inside(position)) }
+    if @ids.positions.get(node.id) is some(position) {
+      @other_edges_match(before, :inside(position))
+    }
+
     prove @times_reported(report, change) == Int(@is_change_since(change, before))
   } else if change is :bundle_updated(bundle) | :bundle_added(bundle) {
     @shown_bundle_is_stored(bundle)
     before.shown_bundle_is_stored(bundle)
     before.bundle_is_filed(bundle.from, bundle.to)
-    if @positions.get(bundle.from) is some(from) and @positions.get(bundle.to) is some(to) {
+    if @ids.positions.get(bundle.from) is some(from) and @ids.positions.get(bundle.to) is some(to) {
       @other_edges_match(before, :bundle(from, to))
     }
 

@@ -3,7 +3,7 @@
 part of foldgraph
 
 proof fn Draft.is_removed_with_its_group(self, node: Size, group: Size) {
-  require node < @ids.size, group < @ids.size
+  require node < @ids.list.size, group < @ids.list.size
   decreases @grouping.forest.rank(node)
   claim if @grouping.forest.is_within(node, group) { @is_removed[node] == @is_removed[group] }
 
@@ -12,8 +12,8 @@ proof fn Draft.is_removed_with_its_group(self, node: Size, group: Size) {
 
 spec fn Draft.stored_node(self, node: Size) -> Node<Id> {
   Node {
-    id: @ids[node],
-    parent: if @grouping.forest.parents[node] is some(group) { @ids[group] } else { none },
+    id: @ids.list[node],
+    parent: if @grouping.forest.parents[node] is some(group) { @ids.list[group] } else { none },
     kind: @kinds[node],
   }
 }
@@ -23,7 +23,7 @@ spec fn Draft.nodes(self) -> [Node<Id>] { unmarked(@is_removed).map(node => @sto
 spec fn Draft.stored_edge(self, at: Int) -> Edge<Id>? {
   some(some(ends)) = @edges.get(at) else return none
   if @is_removed[ends.from] or @is_removed[ends.to] { return none }
-  Edge { from: @ids[ends.from], to: @ids[ends.to] }
+  Edge { from: @ids.list[ends.from], to: @ids.list[ends.to] }
 }
 
 spec fn Draft.edge_numbered(self, number: Int) -> Edge<Id>? {
@@ -40,39 +40,45 @@ spec fn Draft.contents(self) -> Contents<Id> {
 // Looking an id up in the list of nodes finds what's stored for it.
 proof fn Draft.id_is_found(self, id: Id) {
   claim if @nodes().find_where(node => node.id == id) is some(at) {
-    @positions.get(id) is some(position) and @nodes()[at] == @stored_node(position)
+    @ids.positions.get(id) is some(position) and @nodes()[at] == @stored_node(position)
   } else {
-    not @positions.has(id)
+    not @ids.positions.has(id)
   }
 
   claim @contents().kind_of(id)
-    == if @positions.get(id) is some(position) { @kinds[position] } else { none }
+    == if @ids.positions.get(id) is some(position) { @kinds[position] } else { none }
 
-  if @positions.get(id) is some(position) and unmarked(@is_removed).find(position) is some(at) {
+  if @ids.positions.get(id) is some(position) and unmarked(@is_removed).find(position) is some(at) {
     prove @nodes()[at].id == id
   }
 }
 
 proof fn Draft.walks_match(self, node: Size, steps: Int) {
-  require node < @ids.size, not @is_removed[node]
+  require node < @ids.list.size, not @is_removed[node]
   decreases steps
   claim if above(@grouping.forest.parents, node, steps) is some(group) {
-    group < @ids.size
+    group < @ids.list.size
       and not @is_removed[group]
-      and group_above(@nodes(), @ids[node], steps) == @ids[group]
+      and group_above(@nodes(), @ids.list[node], steps) == @ids.list[group]
   } else {
-    group_above(@nodes(), @ids[node], steps) is none
+    group_above(@nodes(), @ids.list[node], steps) is none
   }
 
   if steps > 0 {
     @walks_match(node, steps - 1)
-    if above(@grouping.forest.parents, node, steps - 1) is some(below) { @id_is_found(@ids[below]) }
+    if above(@grouping.forest.parents, node, steps - 1) is some(below) {
+      @id_is_found(@ids.list[below])
+    }
   }
 }
 
 proof fn Draft.within_matches(self, node: Size, group: Size) {
-  require node < @ids.size, not @is_removed[node], group < @ids.size, not @is_removed[group]
-  claim @contents().is_within(@ids[node], @ids[group]) == @grouping.forest.is_within(node, group)
+  require node < @ids.list.size,
+    not @is_removed[node],
+    group < @ids.list.size,
+    not @is_removed[group]
+  claim @contents().is_within(@ids.list[node], @ids.list[group])
+    == @grouping.forest.is_within(node, group)
 
   if @grouping.forest.is_within(node, group) {
     steps = paths.Steps { count: @grouping.forest.steps_between(node, group) }
@@ -80,7 +86,7 @@ proof fn Draft.within_matches(self, node: Size, group: Size) {
     @walks_match(node, steps.count)
   } else {
     prove every steps: paths.Steps {
-      group_above(@nodes(), @ids[node], steps.count) != @ids[group]
+      group_above(@nodes(), @ids.list[node], steps.count) != @ids.list[group]
     } by {
       walk_stays_within(@grouping.forest, node, steps.count)
     }
@@ -89,12 +95,12 @@ proof fn Draft.within_matches(self, node: Size, group: Size) {
 
 // Whether this is an earlier draft, without a node and all that's within it.
 spec fn Draft.is_without(self, before: Draft<Id>, group: Size) -> Bool {
-  @ids == before.ids
+  @ids.list == before.ids.list
     and @kinds == before.kinds
     and @edges == before.edges
     and @edge_numbers == before.edge_numbers
     and @next_edge_number == before.next_edge_number
-    and group < @ids.size
+    and group < @ids.list.size
     and not before.is_removed[group]
     and @grouping.forest.parents == before.grouping.forest.parents.with_item_at(group, none)
     and every node, is_removed in @is_removed {
@@ -103,12 +109,12 @@ spec fn Draft.is_without(self, before: Draft<Id>, group: Size) -> Bool {
 }
 
 proof fn Draft.first_nodes_are_filtered(self, before: Draft<Id>, group: Size, count: Size) {
-  require @is_without(before, group), count <= @ids.size
+  require @is_without(before, group), count <= @ids.list.size
   decreases count
   claim unmarked(@is_removed[..count]).map(node => @stored_node(node))
     == unmarked(before.is_removed[..count])
       .map(node => before.stored_node(node))
-      .filter(node => not before.contents().is_within(node.id, @ids[group]))
+      .filter(node => not before.contents().is_within(node.id, @ids.list[group]))
 
   if count > 0 {
     @first_nodes_are_filtered(before, group, count - 1)
@@ -118,12 +124,12 @@ proof fn Draft.first_nodes_are_filtered(self, before: Draft<Id>, group: Size, co
 
 proof fn Draft.node_is_removed(self, before: Draft<Id>, group: Size) {
   require @is_without(before, group)
-  claim @contents() == before.contents().after(:remove_node(@ids[group]))
+  claim @contents() == before.contents().after(:remove_node(@ids.list[group]))
 
-  @first_nodes_are_filtered(before, group, @ids.size)
-  prove @contents().nodes == before.contents().after(:remove_node(@ids[group])).nodes
+  @first_nodes_are_filtered(before, group, @ids.list.size)
+  prove @contents().nodes == before.contents().after(:remove_node(@ids.list[group])).nodes
   prove every number in 0..@next_edge_number {
-    @edge_numbered(number) == before.contents().after(:remove_node(@ids[group])).edges[number]
+    @edge_numbered(number) == before.contents().after(:remove_node(@ids.list[group])).edges[number]
   } by {
     if @edge_numbers.find_where(each => each == number) is some(at)
         and @edges[at] is some(ends)
@@ -159,19 +165,19 @@ spec fn Draft.are_edges_at(self, numbers: [Size], node: Size) -> Bool {
 }
 
 proof fn Draft.own_edges_are_found(self, numbers: [Size], node: Size) {
-  require node < @ids.size, not @is_removed[node], @are_edges_at(numbers, node)
-  claim @contents().edges_at(@ids[node]) == numbers.map(number => Int(number))
+  require node < @ids.list.size, not @is_removed[node], @are_edges_at(numbers, node)
+  claim @contents().edges_at(@ids.list[node]) == numbers.map(number => Int(number))
   claim numbers.is_empty() == not @is_an_end(node)
 
   prove every at, number in @edge_numbers { @contents().edges[number] == @stored_edge(at) }
   prove every number: Size {
-    numbers.has(number) == @contents().is_edge_at(number, @ids[node])
+    numbers.has(number) == @contents().is_edge_at(number, @ids.list[node])
   }
 
   prove if numbers.first() is some(number) { numbers.has(number) }
 
   same_members_sorted(
-    @contents().edges_at(@ids[node]),
+    @contents().edges_at(@ids.list[node]),
     numbers.map(number => Int(number)),
     (a, b) => a < b,
   )
@@ -179,12 +185,12 @@ proof fn Draft.own_edges_are_found(self, numbers: [Size], node: Size) {
 
 // Whether this is an earlier draft, without a group that had no edges of its own.
 spec fn Draft.is_ungrouped(self, before: Draft<Id>, group: Size) -> Bool {
-  @ids == before.ids
+  @ids.list == before.ids.list
     and @kinds == before.kinds
     and @edges == before.edges
     and @edge_numbers == before.edge_numbers
     and @next_edge_number == before.next_edge_number
-    and group < @ids.size
+    and group < @ids.list.size
     and not before.is_removed[group]
     and not before.is_an_end(group)
     and @grouping.forest.parents == ungrouped(before.grouping.forest.parents, group)
@@ -192,13 +198,13 @@ spec fn Draft.is_ungrouped(self, before: Draft<Id>, group: Size) -> Bool {
 }
 
 proof fn Draft.first_nodes_are_ungrouped(self, before: Draft<Id>, group: Size, count: Size) {
-  require @is_ungrouped(before, group), count <= @ids.size
+  require @is_ungrouped(before, group), count <= @ids.list.size
   decreases count
   claim unmarked(@is_removed[..count]).map(node => @stored_node(node))
     == unmarked(before.is_removed[..count])
       .map(node => before.stored_node(node))
-      .filter(node => node.id != @ids[group])
-      .map(node => if node.parent == @ids[group] {
+      .filter(node => node.id != @ids.list[group])
+      .map(node => if node.parent == @ids.list[group] {
         Node { ..node, parent: before.stored_node(group).parent }
       } else {
         node
@@ -209,11 +215,11 @@ proof fn Draft.first_nodes_are_ungrouped(self, before: Draft<Id>, group: Size, c
 
 proof fn Draft.group_is_dropped(self, before: Draft<Id>, group: Size) {
   require @is_ungrouped(before, group)
-  claim @contents() == before.contents().after(:ungroup(@ids[group]))
+  claim @contents() == before.contents().after(:ungroup(@ids.list[group]))
 
-  before.id_is_found(@ids[group])
-  @first_nodes_are_ungrouped(before, group, @ids.size)
-  prove @contents().nodes == before.contents().after(:ungroup(@ids[group])).nodes
+  before.id_is_found(@ids.list[group])
+  @first_nodes_are_ungrouped(before, group, @ids.list.size)
+  prove @contents().nodes == before.contents().after(:ungroup(@ids.list[group])).nodes
   prove every number: Int { @edge_numbered(number) == before.edge_numbered(number) }
 }
 
@@ -224,7 +230,10 @@ spec fn Draft.are_kept(self, kept: [Size]) -> Bool {
 
 // What's left is valid input for a new graph.
 proof fn Draft.has_no_problem(self, edges: [Edge<Id>], problem: Problem<Id>) {
-  require every edge in edges { @positions.has(edge.from) and @positions.has(edge.to) }
+  require every edge in edges {
+    @ids.positions.has(edge.from) and @ids.positions.has(edge.to)
+  }
+
   claim not has_problem(@nodes(), edges, problem)
 
   match problem {
@@ -234,7 +243,7 @@ proof fn Draft.has_no_problem(self, edges: [Edge<Id>], problem: Problem<Id>) {
       group_above(@nodes(), id, steps) != id
     } by {
       @id_is_found(id)
-      if @positions.get(id) is some(node) {
+      if @ids.positions.get(id) is some(node) {
         @walks_match(node, steps)
         ranks_fall_with_each_step(@grouping.forest, node, steps)
       } else {

@@ -5,8 +5,9 @@ part of foldgraph
 spec fn Graph.lifted(self) -> [Ends?] { lifted_ends(@lifting.ledger.places) }
 
 spec fn Graph.are_positions_of(self, positions: [Size], ids: [Id]) -> Bool {
-  positions.size == ids.size
-    and every at, position in positions { position < @ids.size and @ids[position] == ids[at] }
+  positions.size == ids.size and every at, position in positions {
+    position < @ids.list.size and @ids.list[position] == ids[at]
+  }
 }
 
 proof fn Graph.loops_match(self, stops: [Id], positions: [Size]) {
@@ -18,10 +19,10 @@ proof fn Graph.loops_match(self, stops: [Id], positions: [Size]) {
   steps = steps_of(stops)
   legs = legs_of(positions)
   prove every i, leg in legs {
-    leg.from < @ids.size
-      and leg.to < @ids.size
-      and steps[i].from == @ids[leg.from]
-      and steps[i].to == @ids[leg.to]
+    leg.from < @ids.list.size
+      and leg.to < @ids.list.size
+      and steps[i].from == @ids.list[leg.from]
+      and steps[i].to == @ids.list[leg.to]
   }
 
   prove every i, step in steps {
@@ -44,33 +45,33 @@ proof fn Graph.loops_match(self, stops: [Id], positions: [Size]) {
 }
 
 proof fn Graph.loop_has_ids(self, positions: [Size], bundle: Ends, is_wanted_real: Bool) {
-  require bundle.from < @ids.size, bundle.to < @ids.size
+  require bundle.from < @ids.list.size, bundle.to < @ids.list.size
   require is_loop_through(@lifting.edges, @lifted(), positions, bundle, is_wanted_real)
-  claim @has_loop(@ids[bundle.from], @ids[bundle.to], is_wanted_real)
+  claim @has_loop(@ids.list[bundle.from], @ids.list[bundle.to], is_wanted_real)
 
   @ledger_is_right()
 
-  stops = positions.map(position => @ids[position])
+  stops = positions.map(position => @ids.list[position])
   @loops_match(stops, positions)
   prove every i, leg in legs_of(positions) {
-    steps_of(stops)[i] == Edge { from: @ids[leg.from], to: @ids[leg.to] }
+    steps_of(stops)[i] == Edge { from: @ids.list[leg.from], to: @ids.list[leg.to] }
   }
 }
 
 proof fn Graph.loop_has_positions(self, stops: [Id], bundle: Ends) {
-  require bundle.from < @ids.size, bundle.to < @ids.size
+  require bundle.from < @ids.list.size, bundle.to < @ids.list.size
   require @is_loop(stops),
-    steps_of(stops).has(Edge { from: @ids[bundle.from], to: @ids[bundle.to] })
+    steps_of(stops).has(Edge { from: @ids.list[bundle.from], to: @ids.list[bundle.to] })
   claim has_loop(@lifting.edges, @lifted(), bundle, @is_real(stops))
 
-  route = round_trips.Route { stops: stops.map(stop => @positions[stop]) }
+  route = round_trips.Route { stops: stops.map(stop => @ids.positions[stop]) }
   @loops_match(stops, route.stops)
 }
 
 proof fn Graph.kinds_of_loop_match(self, bundle: Ends, is_wanted_real: Bool) {
-  require bundle.from < @ids.size, bundle.to < @ids.size
+  require bundle.from < @ids.list.size, bundle.to < @ids.list.size
 
-  spec step = Edge { from: @ids[bundle.from], to: @ids[bundle.to] }
+  spec step = Edge { from: @ids.list[bundle.from], to: @ids.list[bundle.to] }
   claim @has_loop(step.from, step.to, is_wanted_real)
     == has_loop(@lifting.edges, @lifted(), bundle, is_wanted_real)
 
@@ -92,9 +93,9 @@ proof fn Graph.kinds_of_loop_match(self, bundle: Ends, is_wanted_real: Bool) {
 }
 
 proof fn Graph.flag_is_right(self, from: Size, to: Size) {
-  require from < @ids.size, to < @ids.size, @lifting.ledger.places.has(:bundle(from, to))
+  require from < @ids.list.size, to < @ids.list.size, @lifting.ledger.places.has(:bundle(from, to))
   claim @lifted().has(Ends { from, to })
-  claim @loops_through(@ids[from], @ids[to])
+  claim @loops_through(@ids.list[from], @ids.list[to])
     == true_flag(@lifting.edges, @lifted(), Ends { from, to })
 
   covers = @lifting.folding.covers

@@ -4,16 +4,16 @@ part of foldgraph
 
 proof fn Graph.stores_the_same(self, other: Graph<Id>) {
   require @nodes() == other.nodes(), @real_edges() == other.real_edges()
-  claim @ids == other.ids
-    and @positions == other.positions
+  claim @ids.list == other.ids.list
+    and @ids.positions == other.ids.positions
     and @lifting.edges == other.lifting.edges
   claim @lifting.folding.kinds == other.lifting.folding.kinds
   claim @lifting.folding.forest.parents == other.lifting.folding.forest.parents
   claim @lifting.folding.covers == other.lifting.folding.covers
   claim @lifting.ledger.places == other.lifting.ledger.places
 
-  prove every node in 0..@ids.size {
-    @nodes()[node] == other.nodes()[node] and @ids[node] == other.ids[node]
+  prove every node in 0..@ids.list.size {
+    @nodes()[node] == other.nodes()[node] and @ids.list[node] == other.ids.list[node]
   }
 
   places_ignore_history(@lifting, other.lifting)
@@ -28,7 +28,7 @@ proof fn Graph.has_the_same_visible_nodes(self, other: Graph<Id>, mine: [Size], 
 
   claim mine == theirs
 
-  prove every node in 0..@ids.size { shows(@lifting, node) == shows(other.lifting, node) } by {
+  prove every node in 0..@ids.list.size { shows(@lifting, node) == shows(other.lifting, node) } by {
     cover_is_outermost(@lifting.folding, node)
     cover_is_outermost(other.lifting.folding, node)
   }
@@ -42,7 +42,7 @@ proof fn Graph.shows_the_same_bundles(
   mine: [Bundle<Id>],
   theirs: [Bundle<Id>],
 ) {
-  require @ids == other.ids,
+  require @ids.list == other.ids.list,
     @lifting.edges == other.lifting.edges,
     @lifting.ledger.places == other.lifting.ledger.places
   require @lists_bundles(mine), other.lists_bundles(theirs)

@@ -4,23 +4,25 @@ part of foldgraph
 
 // The covers agree with the definitions.
 proof fn Graph.covers_are_right(self) {
-  claim every node in 0..@ids.size {
-    every shown in 0..@ids.size {
-      @is_shown_as(@ids[node], @ids[shown]) == ((@lifting.folding.covers[node] else node) == shown)
+  claim every node in 0..@ids.list.size {
+    every shown in 0..@ids.list.size {
+      @is_shown_as(@ids.list[node], @ids.list[shown])
+        == ((@lifting.folding.covers[node] else node) == shown)
     }
   }
 
   claim every node, cover in @lifting.folding.covers {
     if cover is some(group) {
-      group < @ids.size and @lifting.folding.kinds[group] is :closed
+      group < @ids.list.size and @lifting.folding.kinds[group] is :closed
     } else {
       @lifting.folding.kinds[node] is not :closed
     }
   }
 
-  prove every node in 0..@ids.size {
-    every shown in 0..@ids.size {
-      @is_shown_as(@ids[node], @ids[shown]) == ((@lifting.folding.covers[node] else node) == shown)
+  prove every node in 0..@ids.list.size {
+    every shown in 0..@ids.list.size {
+      @is_shown_as(@ids.list[node], @ids.list[shown])
+        == ((@lifting.folding.covers[node] else node) == shown)
     }
   } by {
     cover_is_outermost(@lifting.folding, node)
@@ -29,7 +31,7 @@ proof fn Graph.covers_are_right(self) {
 
   prove every node, cover in @lifting.folding.covers {
     if cover is some(group) {
-      group < @ids.size and @lifting.folding.kinds[group] is :closed
+      group < @ids.list.size and @lifting.folding.kinds[group] is :closed
     } else {
       @lifting.folding.kinds[node] is not :closed
     }
@@ -41,15 +43,15 @@ proof fn Graph.covers_are_right(self) {
 // The ledger files each edge where the definitions say that it belongs.
 proof fn Graph.ledger_is_right(self) {
   claim every at, edge in @real_edges() {
-    every group in 0..@ids.size {
-      @is_inside(edge, @ids[group]) == (@lifting.ledger.places[at] == :inside(group))
+    every group in 0..@ids.list.size {
+      @is_inside(edge, @ids.list[group]) == (@lifting.ledger.places[at] == :inside(group))
     }
   }
 
   claim every at, edge in @real_edges() {
-    every from in 0..@ids.size {
-      every to in 0..@ids.size {
-        @is_in_bundle(edge, @ids[from], @ids[to])
+    every from in 0..@ids.list.size {
+      every to in 0..@ids.list.size {
+        @is_in_bundle(edge, @ids.list[from], @ids.list[to])
           == (@lifting.ledger.places[at] == :bundle(from, to))
       }
     }
@@ -57,8 +59,8 @@ proof fn Graph.ledger_is_right(self) {
 
   claim every place in @lifting.ledger.places {
     match place {
-      :inside(group) => group < @ids.size and not @lifting.folding.is_hidden(group)
-      :bundle(from, to) => from < @ids.size and to < @ids.size
+      :inside(group) => group < @ids.list.size and not @lifting.folding.is_hidden(group)
+      :bundle(from, to) => from < @ids.list.size and to < @ids.list.size
     }
   }
 
@@ -72,15 +74,16 @@ spec fn Graph.is_filed_in(self, number: Size, place: ledger.Place) -> Bool {
 // The ledger has the right place for each edge when that is known by its number, too.
 proof fn Graph.edge_numbers_are_filed(self) {
   claim every number: Size {
-    every group in 0..@ids.size {
-      @is_behind_group(number, @ids[group]) == @is_filed_in(number, :inside(group))
+    every group in 0..@ids.list.size {
+      @is_behind_group(number, @ids.list[group]) == @is_filed_in(number, :inside(group))
     }
   }
 
   claim every number: Size {
-    every from in 0..@ids.size {
-      every to in 0..@ids.size {
-        @is_behind_bundle(number, @ids[from], @ids[to]) == @is_filed_in(number, :bundle(from, to))
+    every from in 0..@ids.list.size {
+      every to in 0..@ids.list.size {
+        @is_behind_bundle(number, @ids.list[from], @ids.list[to])
+          == @is_filed_in(number, :bundle(from, to))
       }
     }
   }
@@ -89,16 +92,16 @@ proof fn Graph.edge_numbers_are_filed(self) {
 }
 
 spec fn Graph.is_stored_node(self, node: VisibleNode<Id>, position: Size) -> Bool {
-  position < @ids.size
-    and node.id == @ids[position]
+  position < @ids.list.size
+    and node.id == @ids.list[position]
     and node.kind == @lifting.folding.kinds[position]
-    and node.parent == @lifting.folding.forest.parents[position].map(group => @ids[group])
+    and node.parent == @lifting.folding.forest.parents[position].map(group => @ids.list[group])
     and node.inner_edge_count == @lifting.ledger.places.count_of(:inside(position))
 }
 
 proof fn Graph.shown_node_is_stored(self, node: VisibleNode<Id>) {
   claim @shows_node(node)
-    == (@positions.get(node.id) is some(position)
+    == (@ids.positions.get(node.id) is some(position)
       and shows(@lifting, position)
       and @is_stored_node(node, position))
 
@@ -109,11 +112,11 @@ proof fn Graph.shown_node_is_stored(self, node: VisibleNode<Id>) {
 proof fn Graph.lookup_is_complete(self, id: Id) {
   claim every node: VisibleNode<Id> {
     if node.id == id {
-      @shows_node(node) == (@is_visible(id) and @is_stored_node(node, @positions[id]))
+      @shows_node(node) == (@is_visible(id) and @is_stored_node(node, @ids.positions[id]))
     }
   }
 
-  claim if @positions.get(id) is some(group) {
+  claim if @ids.positions.get(id) is some(group) {
     every number: Size {
       @is_behind_group(number, id) == @is_filed_in(number, :inside(group))
     }
@@ -122,7 +125,7 @@ proof fn Graph.lookup_is_complete(self, id: Id) {
   @edge_numbers_are_filed()
   prove every node: VisibleNode<Id> {
     if node.id == id {
-      @shows_node(node) == (@is_visible(id) and @is_stored_node(node, @positions[id]))
+      @shows_node(node) == (@is_visible(id) and @is_stored_node(node, @ids.positions[id]))
     }
   } by {
     @shown_node_is_stored(node)
@@ -130,10 +133,10 @@ proof fn Graph.lookup_is_complete(self, id: Id) {
 }
 
 spec fn Graph.is_stored_bundle(self, bundle: Bundle<Id>, from: Size, to: Size) -> Bool {
-  from < @ids.size
-    and to < @ids.size
-    and bundle.from == @ids[from]
-    and bundle.to == @ids[to]
+  from < @ids.list.size
+    and to < @ids.list.size
+    and bundle.from == @ids.list[from]
+    and bundle.to == @ids.list[to]
     and bundle.edge_count == @lifting.ledger.places.count_of(:bundle(from, to))
     and bundle.loops
       == if @lifting.ledger.places.has(:bundle(from, to)) {
@@ -145,8 +148,8 @@ spec fn Graph.is_stored_bundle(self, bundle: Bundle<Id>, from: Size, to: Size) -
 
 proof fn Graph.bundle_is_filed(self, from: Id, to: Id) {
   claim @has_bundle(from, to)
-    == (@positions.get(from) is some(start)
-      and @positions.get(to) is some(end)
+    == (@ids.positions.get(from) is some(start)
+      and @ids.positions.get(to) is some(end)
       and @lifting.ledger.places.has(:bundle(start, end)))
 
   @ledger_is_right()
@@ -154,14 +157,14 @@ proof fn Graph.bundle_is_filed(self, from: Id, to: Id) {
 
 proof fn Graph.shown_bundle_is_stored(self, bundle: Bundle<Id>) {
   claim @shows_bundle(bundle)
-    == (@positions.get(bundle.from) is some(from)
-      and @positions.get(bundle.to) is some(to)
+    == (@ids.positions.get(bundle.from) is some(from)
+      and @ids.positions.get(bundle.to) is some(to)
       and @lifting.ledger.places.has(:bundle(from, to))
       and @is_stored_bundle(bundle, from, to))
 
   @bundle_is_filed(bundle.from, bundle.to)
-  if @positions.get(bundle.from) is some(from)
-      and @positions.get(bundle.to) is some(to)
+  if @ids.positions.get(bundle.from) is some(from)
+      and @ids.positions.get(bundle.to) is some(to)
       and @lifting.ledger.places.has(:bundle(from, to)) {
     @ledger_is_right()
     @flag_is_right(from, to)
@@ -175,7 +178,7 @@ proof fn Graph.shown_bundle_is_stored(self, bundle: Bundle<Id>) {
 }
 
 spec fn Graph.pair_of(self, from: Id, to: Id) -> (Size, Size)? {
-  (try @positions.get(from), try @positions.get(to))
+  (try @ids.positions.get(from), try @ids.positions.get(to))
 }
 
 proof fn Graph.pairs_are_the_bundles(self, pairs: [(Size, Size)]) {
@@ -186,7 +189,7 @@ proof fn Graph.pairs_are_the_bundles(self, pairs: [(Size, Size)]) {
   }
 
   claim every (from, to) in pairs {
-    from < @ids.size and to < @ids.size and @lifting.ledger.places.has(:bundle(from, to))
+    from < @ids.list.size and to < @ids.list.size and @lifting.ledger.places.has(:bundle(from, to))
   }
 
   claim every from: Id {

@@ -4,17 +4,17 @@ part of foldgraph
 
 proof fn Graph.nodes_are_right(self, positions: [Size], nodes: [VisibleNode<Id>]) {
   require every node: Size {
-    positions.count_of(node) == Int(node < @ids.size and not @lifting.folding.is_hidden(node))
+    positions.count_of(node) == Int(node < @ids.list.size and not @lifting.folding.is_hidden(node))
   }
 
   require nodes.size == positions.size
   require every i, node in positions {
-    node < @ids.size
-      and nodes[i].id == @ids[node]
+    node < @ids.list.size
+      and nodes[i].id == @ids.list[node]
       and nodes[i].inner_edge_count == @lifting.ledger.places.count_of(:inside(node))
   }
 
-  claim every id in @ids { nodes.count(node => node.id == id) == Int(@is_visible(id)) }
+  claim every id in @ids.list { nodes.count(node => node.id == id) == Int(@is_visible(id)) }
   claim every node in nodes {
     node.inner_edge_count == @real_edges().count(edge => @is_inside(edge, node.id))
   }
@@ -24,7 +24,7 @@ proof fn Graph.nodes_are_right(self, positions: [Size], nodes: [VisibleNode<Id>]
   }
 
   @ledger_is_right()
-  prove every position, id in @ids {
+  prove every position, id in @ids.list {
     nodes.count(node => node.id == id) == Int(@is_visible(id))
   } by {
     counts_match(nodes, node => node.id == id, positions, position)
@@ -55,10 +55,10 @@ proof fn Graph.bundles_are_right(self, pairs: [(Size, Size)], bundles: [Bundle<I
 
   require bundles.size == pairs.size
   require every i, pair in pairs {
-    pair.0 < @ids.size
-      and pair.1 < @ids.size
-      and bundles[i].from == @ids[pair.0]
-      and bundles[i].to == @ids[pair.1]
+    pair.0 < @ids.list.size
+      and pair.1 < @ids.list.size
+      and bundles[i].from == @ids.list[pair.0]
+      and bundles[i].to == @ids.list[pair.1]
       and bundles[i].edge_count == @lifting.ledger.places.count_of(:bundle(pair.0, pair.1))
   }
 
@@ -103,7 +103,9 @@ spec fn Graph.lists_nodes(self, nodes: [VisibleNode<Id>], positions: [Size]) -> 
 }
 
 spec fn Graph.pairs_of(self, bundles: [Bundle<Id>]) -> [(Size, Size)] {
-  bundles.map(bundle => (@positions.get(bundle.from) else 0, @positions.get(bundle.to) else 0))
+  bundles.map(
+    bundle => (@ids.positions.get(bundle.from) else 0, @ids.positions.get(bundle.to) else 0)
+  )
 }
 
 spec fn Graph.lists_bundles(self, bundles: [Bundle<Id>]) -> Bool {
@@ -168,7 +170,7 @@ proof fn Graph.listed_is_shown(
 
   prove every node: VisibleNode<Id> { nodes.has(node) == @shows_node(node) } by {
     @shown_node_is_stored(node)
-    if @positions.get(node.id) is some(position) and positions.find(position) is some(at) {
+    if @ids.positions.get(node.id) is some(position) and positions.find(position) is some(at) {
       prove @is_stored_node(nodes[at], position)
     }
   }
@@ -181,7 +183,7 @@ proof fn Graph.listed_is_shown(
     }
   } by {
     @bundle_is_filed(from, to)
-    prove @pairs_of(bundles).has((@positions[from], @positions[to]))
+    prove @pairs_of(bundles).has((@ids.positions[from], @ids.positions[to]))
   }
 
   prove every bundle: Bundle<Id> { bundles.has(bundle) == @shows_bundle(bundle) } by {
