@@ -8,11 +8,12 @@
 pub module
 
 part types, id_table, outline, reading, changes
-part batch/draft, batch/differences
+part batch/draft, batch/ungrouping, batch/differences
 part claims/definitions, claims/contents, claims/theorems
 part proofs/lists, proofs/input, proofs/stored, proofs/flags, proofs/view, proofs/history
 part proofs/changes, proofs/pictures, proofs/contents, proofs/draft
 
+import ./core/edge_index { EdgeIndex }
 import ./core/folding { Folding, cover_is_outermost, visible_group_covers }
 import ./core/forest {
   Forest, above, is_on_circle, nothing_is_on_a_circle, parents_first, ranks_fall_outward,

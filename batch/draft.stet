@@ -12,11 +12,7 @@ type Draft<Id: Key + Copy + Owned> {
   edges: List<Ends?>,
   edge_numbers: List<Size>,
   next_edge_number: Size,
-  // The positions of the edges that start or end at each node, for the graph's own edges and for
-  // added ones before `indexed_count`. Only an ungroup indexes those, so other edits don't pay.
-  incident: [List<Size>],
-  added_incident: Map<Size, List<Size>>,
-  indexed_count: Size,
+  edge_index: EdgeIndex,
 }
   claim @kinds.size == @ids.list.size
     and @is_removed.size == @ids.list.size
@@ -32,16 +28,7 @@ type Draft<Id: Key + Copy + Owned> {
   }
   claim @edge_numbers.size == @edges.size and is_rising(@edge_numbers)
   claim every number in @edge_numbers { number < @next_edge_number }
-  claim @indexed_count <= @edges.size
-  claim every at in 0..@indexed_count {
-    @edges[at] is not some(ends) or (@is_indexed(at, ends.from) and @is_indexed(at, ends.to))
-  }
-  claim every own in @incident {
-    every at in own { at < @edges.size }
-  }
-  claim every _, added in @added_incident {
-    every at in added { at < @edges.size }
-  }
+  claim @edge_index.is_right_for(@edges)
   claim every method { @numbers_on_from(old @edge_numbers, old @next_edge_number) }
 
 fn Draft.of(graph: Graph<Id>) -> Draft<Id> {
@@ -56,9 +43,7 @@ fn Draft.of(graph: Graph<Id>) -> Draft<Id> {
     edges: graph.lifting.edges.map(ends => ends),
     edge_numbers: graph.edge_numbers,
     next_edge_number: graph.next_edge_number,
-    incident: graph.lifting.incident,
-    added_incident: Map(),
-    indexed_count: graph.lifting.edges.size,
+    edge_index: EdgeIndex.of(graph.lifting),
   }
 
   proof nothing_is_marked(draft.is_removed)
@@ -225,88 +210,6 @@ fn Draft.move(edit self, node: read Id, into: Id?) fails Problem<Id> {
   @grouping.move(position, parent) catch _ { fail :inside_itself(node) }
 }
 
-fn Draft.ungroup(edit self, group: read Id) fails EditProblem<Id> {
-  claim if succeeds { @has_done(old self, :ungroup(group)) }
-  claim if fails problem {
-    (old self).contents().problem_with(:ungroup(group)) == problem.obstacle()
-  }
-
-  claim never panics
-  claim terminates
-
-  proof @id_is_found(group)
-  position = @group_position(group) catch problem { fail :node(problem) }
-  @index_added_edges()
-  own_edges = @edges_at(position)
-  proof @own_edges_are_found(own_edges, position)
-  if not own_edges.is_empty() { fail :has_edges(group, own_edges) }
-  @grouping.ungroup(position)
-  @is_removed[position] = true
-  @ids.forget(position)
-  proof @group_is_dropped(old self, position)
-}
-
-fn Draft.index_added_edges(edit self) {
-  claim identical(self, Draft {
-    ..old self,
-    added_incident: @added_incident,
-    indexed_count: @edges.size,
-  })
-
-  claim never panics
-
-  for at in @indexed_count..@edges.size {
-    Ends { from, to } = @edges[at] else continue
-    @added_incident.get_or_insert(from, []).push(at)
-    @added_incident.get_or_insert(to, []).push(at)
-  }
-
-  @indexed_count = @edges.size
-}
-
-// The numbers of the edges that start or end at a group, rising. A batch looks through a group's
-// edges at most once, since it then goes or the batch is refused.
-fn Draft.edges_at(self, group: Size) -> List<Size> {
-  proved require @indexed_count == @edges.size
-  claim @are_edges_at(result, group)
-  claim never panics
-
-  indexed = @indexed_at(group)
-  var numbers = List<Size>()
-  for done, at in indexed {
-    invariant every number: Size {
-      numbers.has(number) == any i in 0..done {
-        @edge_numbers[indexed[i]] == number and @is_edge_at(indexed[i], group)
-      }
-    }
-
-    if @touches(at, group) { numbers.push(@edge_numbers[at]) }
-  }
-
-  // An edge from the group to itself is indexed twice.
-  sorted_once_each(numbers)
-}
-
-// The positions that are indexed for a node, whose edges may have been removed since.
-fn Draft.indexed_at(self, node: Size) -> List<Size> {
-  claim every at: Size { result.has(at) == @is_indexed(at, node) }
-  claim every at in result { at < @edges.size }
-  claim never panics
-
-  var positions = List<Size>()
-  if @incident.get(node) is some(own) { positions.extend(own) }
-  if @added_incident.get(node) is some(added) { positions.extend(added) }
-  positions
-}
-
-fn Draft.touches(self, at: Size, node: Size) -> Bool {
-  proved require at < @edges.size
-  claim result == @is_edge_at(at, node)
-  claim never panics
-
-  @ends_at(at) is some(ends) and (ends.from == node or ends.to == node)
-}
-
 fn Draft.group_position(self, id: read Id) -> Size fails Problem<Id> {
   @ids.group_position(id, @kinds)
 }
@@ -383,14 +286,6 @@ fn Draft.removed_edges(self) -> List<Size> {
 
 fn positions_where(count: Size, is_wanted: fn(Size) -> Bool) -> List<Size> {
   List<Size>.filled_by(count, at => at).filter(is_wanted)
-}
-
-fn sorted_once_each(take numbers: List<Size>) -> List<Size> {
-  claim is_rising(result) and every number: Size { result.has(number) == (old numbers).has(number) }
-
-  numbers.sort()
-  numbers.dedup()
-  numbers
 }
 
 // A number can't be used again, and there are 2^56 of them.

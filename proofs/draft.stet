@@ -141,11 +141,6 @@ proof fn Draft.node_is_removed(self, before: Draft<Id>, group: Size) {
   }
 }
 
-spec fn Draft.is_indexed(self, at: Size, node: Size) -> Bool {
-  (@incident.get(node) is some(own) and own.has(at))
-    or (@added_incident.get(node) is some(added) and added.has(at))
-}
-
 // Whether the edge at a position is still there, and starts or ends at a node.
 spec fn Draft.is_edge_at(self, at: Int, node: Size) -> Bool {
   @edges.get(at) is some(some(ends))
