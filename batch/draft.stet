@@ -9,6 +9,7 @@ type Draft<Id: Key + Copy + Owned> {
   kinds: List<Kind>,
   grouping: LinkCut,
   is_removed: List<Bool>,
+  // An edge is none once `remove_edge` has removed it. `ends_at` also knows if it went with a node.
   edges: List<Ends?>,
   edge_numbers: List<Size>,
   next_edge_number: Size,
@@ -40,7 +41,7 @@ fn Draft.of(graph: Graph<Id>) -> Draft<Id> {
     kinds: graph.lifting.folding.kinds,
     grouping: LinkCut.new(graph.lifting.folding.forest),
     is_removed: List.filled(graph.ids.list.size, false),
-    edges: graph.lifting.edges.map(ends => ends),
+    edges: graph.lifting.edges.map(ends => some(ends)),
     edge_numbers: graph.edge_numbers,
     next_edge_number: graph.next_edge_number,
     edge_index: EdgeIndex.of(graph.lifting),
@@ -65,9 +66,7 @@ fn Draft.apply(edit self, step: Edit<Id>) fails EditProblem<Id> {
     :add_node(node) => @add_node(node)
     :remove_node(id) => @remove_node(id)
     :add_edge(edge) => @add_edge(edge)
-    :remove_edge(number) => if not @remove_edge(number) {
-      fail EditProblem<Id>.unknown_edge(number)
-    }
+    :remove_edge(number) => @remove_edge(number)
     :open(group) => @set_kind(group, :open)
     :close(group) => @set_kind(group, :closed)
     :move(node, into) => @move(node, into)
@@ -164,18 +163,19 @@ fn Draft.add_edge(edit self, edge: Edge<Id>) fails Problem<Id> {
   }
 }
 
-// Returns false if there's no such edge.
-fn Draft.remove_edge(edit self, number: Int) -> Bool {
-  claim result == ((old self).contents().problem_with(:remove_edge(number)) is none)
-  claim if result { @has_done(old self, :remove_edge(number)) }
+fn Draft.remove_edge(edit self, number: Int) fails EditProblem<Id> {
+  claim if succeeds { @has_done(old self, :remove_edge(number)) }
+  claim if fails problem {
+    (old self).contents().problem_with(:remove_edge(number)) == problem.obstacle()
+  }
+
   claim never panics
 
   at = @edge_numbers.partition_point(each => each < number)
   prove @edge_numbers.find_where(each => each == number)
     == if @edge_numbers.get(at) == number { at } else { none }
-  if @edge_numbers.get(at) != number or @ends_at(at) is none { return false }
+  if @edge_numbers.get(at) != number or @ends_at(at) is none { fail :unknown_edge(number) }
   @edges[at] = none
-  true
 }
 
 fn Draft.set_kind(edit self, group: read Id, kind: Kind) fails Problem<Id> {
