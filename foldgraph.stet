@@ -8,7 +8,7 @@
 pub module
 
 part types, id_table, outline, reading, changes
-part batch/draft, batch/ungrouping, batch/differences
+part batch/draft, batch/ungrouping, batch/finishing, batch/differences
 part claims/definitions, claims/contents, claims/theorems
 part proofs/lists, proofs/input, proofs/stored, proofs/flags, proofs/view, proofs/history
 part proofs/changes, proofs/pictures, proofs/contents, proofs/draft

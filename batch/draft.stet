@@ -220,73 +220,5 @@ fn Draft.ends_at(self, at: Size) -> Ends? {
   if @is_removed[ends.from] or @is_removed[ends.to] { none } else { ends }
 }
 
-fn Draft.node_at(self, node: Size) -> Node<Id> {
-  require node < @ids.list.size
-  claim result == @stored_node(node)
-
-  Node {
-    id: @ids.list[node],
-    parent: @grouping.forest.parents[node].map(group => @ids.list[group]),
-    kind: @kinds[node],
-  }
-}
-
-// Makes a graph afresh from what's left.
-fn Draft.finish(self) -> Graph<Id> {
-  claim result.contents() == @contents()
-  claim never panics
-  claim terminates
-
-  kept_nodes = positions_where(@ids.list.size, node => not @is_removed[node])
-  proof same_members_sorted(kept_nodes, unmarked(@is_removed), (a, b) => a < b)
-  nodes = kept_nodes.map(node => @node_at(node))
-  prove nodes == @nodes()
-  outline = Outline.of(nodes) catch problem {
-    proof @has_no_problem([], problem)
-    never
-  }
-
-  // The edges go straight from the nodes' old positions to their new ones, so that no id is copied.
-  var new_positions = List<Size>.filled(@ids.list.size, 0)
-  for position, node in kept_nodes {
-    invariant new_positions.size == @ids.list.size
-    invariant every done in 0..position { new_positions[kept_nodes[done]] == done }
-
-    new_positions[node] = position
-  }
-
-  prove every node, is_removed in @is_removed {
-    is_removed
-      or (new_positions[node] < outline.ids.list.size
-        and outline.ids.list[new_positions[node]] == @ids.list[node])
-  }
-
-  kept_edges = positions_where(@edges.size, at => @ends_at(at) is not none)
-  edges = kept_edges.map(at => {
-    Ends { from, to } = @ends_at(at) else never
-    Ends { from: new_positions[from], to: new_positions[to] }
-  })
-
-  graph = outline.with_edges(edges, kept_edges.map(at => @edge_numbers[at]), @next_edge_number)
-  proof @edges_are_kept(graph, kept_edges)
-  prove graph.nodes() == nodes
-  graph
-}
-
-fn Draft.removed_edges(self) -> List<Size> {
-  claim is_rising(result)
-  claim every number: Size {
-    result.has(number) == (@edge_numbers.has(number) and @edge_numbered(number) is none)
-  }
-
-  claim never panics
-
-  positions_where(@edges.size, at => @ends_at(at) is none).map(at => @edge_numbers[at])
-}
-
-fn positions_where(count: Size, is_wanted: fn(Size) -> Bool) -> List<Size> {
-  List<Size>.filled_by(count, at => at).filter(is_wanted)
-}
-
 // A number can't be used again, and there are 2^56 of them.
 fn edge_numbers_ran_out() -> never { panic("this graph has used every edge number") }
