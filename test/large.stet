@@ -45,7 +45,7 @@ fn exercise(title: Str, node_count: Size, fan_out: Size, edges: [Edge<Int>]) {
   real_components = components(node_count, edges.map(edge => (edge.from, edge.to)))
 
   var graph = timed("new", () => Graph.new(nodes, edges))
-  var picture = Picture.of(graph)
+  var picture = TracedPicture.of(graph)
   act("open the top", edit graph, edit picture, (edit it) => it.open(0))
   picture.check_flags(node_count, real_components)
   act("move a leaf out", edit graph, edit picture, (edit it) => it.move(node_count - 1, none))
@@ -108,7 +108,7 @@ fn restore_with_large_numbers(graph: Graph<Int>) {
 fn edit_at_random(
   label: Str,
   edit graph: Graph<Int>,
-  edit picture: Picture,
+  edit picture: TracedPicture,
   edit rng: random.Rng,
   node_count: Size,
 ) {
@@ -133,7 +133,7 @@ fn edit_at_random(
 
   outcome = timed(label, () => graph.apply(batch))
   for change in outcome.changes { picture.apply(change, graph) }
-  check(picture == Picture.of(graph), "the changes lead to the new view")
+  check(picture == TracedPicture.of(graph), "the changes lead to the new view")
   after = graph.edges()
   check(
     graph.view() == Graph.new(graph.nodes(), after.map(each => each.edge)).view(),
@@ -153,7 +153,7 @@ fn edit_at_random(
 }
 
 // Goes from the outside in, so that each node moves once. The groups' own edges have to go first.
-fn ungroup_all(edit graph: Graph<Int>, edit picture: Picture) {
+fn ungroup_all(edit graph: Graph<Int>, edit picture: TracedPicture) {
   leaves = ids_where(graph, kind => kind == :leaf)
   groups = Set.of(ids_where(graph, kind => kind != :leaf).sorted())
   own = graph.edges().filter(each => groups.has(each.edge.from) or groups.has(each.edge.to))
@@ -196,28 +196,29 @@ fn ids_where(graph: Graph<Int>, is_wanted: fn(Kind) -> Bool) -> List<Int> {
 fn act<E>(
   label: Str,
   edit graph: Graph<Int>,
-  edit picture: Picture,
+  edit picture: TracedPicture,
   action: fn(edit Graph<Int>) -> List<Change<Int>> fails E,
 ) {
   for change in timed(label, () => action(edit graph)) { picture.apply(change, graph) }
-  check(picture == Picture.of(graph), "the changes lead to the new view")
+  check(picture == TracedPicture.of(graph), "the changes lead to the new view")
 }
 
-// A caller's picture, with the real edges behind each thing in it.
-data Picture {
+// A caller's picture, with the real edges behind each thing in it. Unlike tests/picture.tests, it
+// checks only what each change touches, since looking at all of it each time would take too long.
+data TracedPicture {
   nodes: Map<Int, (VisibleNode<Int>, List<Size>)>,
   bundles: Map<(Int, Int), (Bundle<Int>, List<Size>)>,
 }
 
-fn Picture.of(graph: Graph<Int>) -> Picture {
+fn TracedPicture.of(graph: Graph<Int>) -> TracedPicture {
   view = graph.view()
-  var picture = Picture { nodes: Map(), bundles: Map() }
+  var picture = TracedPicture { nodes: Map(), bundles: Map() }
   for node in view.nodes { picture.apply(:node_added(node), graph) }
   for bundle in view.bundles { picture.apply(:bundle_added(bundle), graph) }
   picture
 }
 
-fn Picture.apply(edit self, change: Change<Int>, graph: Graph<Int>) {
+fn TracedPicture.apply(edit self, change: Change<Int>, graph: Graph<Int>) {
   match change {
     :bundle_removed(from, to) => check(@bundles.swap_remove((from, to)) is not none, "it was there")
     :node_removed(id) => check(@nodes.swap_remove(id) is not none, "it was there")
@@ -238,7 +239,7 @@ fn Picture.apply(edit self, change: Change<Int>, graph: Graph<Int>) {
 
 // Works the flags out again, by counting how many of each tangle's bundles have each real
 // component.
-fn Picture.check_flags(self, node_count: Size, real_components: [u32?]) {
+fn TracedPicture.check_flags(self, node_count: Size, real_components: [u32?]) {
   tangles = components(node_count, @bundles.keys())
   owned = @bundles.map((_, (_, edges)) => Set.of(edges.filter_map(edge => real_components[edge])))
   var sizes = Map<u32, Int>(), shares = Map<(u32, u32), Int>()

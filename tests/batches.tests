@@ -1,5 +1,5 @@
 import foldgraph { Edit, EditProblem, Graph, Kind, Node, Refusal }
-import ./sample { edge_list, link, picture, shop, told }
+import ./sample { edge_list, link, shop, told, view_text }
 
 fn add(id: Str, kind: Kind, parent: Text? = none) -> Edit<Text> {
   :add_node(Node { id, parent, kind })
@@ -39,7 +39,7 @@ test "a group's edges to itself and to its member are inside it, until it opens"
   graph.open("web")
   expect graph.trace_inside("web") == []
   expect graph.trace("web", "cart") == [2] and graph.trace("web", "web") == [3]
-  expect picture(graph)
+  expect view_text(graph)
     == "web cart receipt orders web>web:1(real) web>cart:1 cart>orders:1 orders>receipt:1"
 }
 
@@ -54,7 +54,7 @@ test "a node that's removed and added again is updated, and goes last" {
   var graph = shop()
   expect told(graph.apply([:remove_node("web"), add("web", :leaf), link("web", "orders")]))
     == "-orders>web ~web ~web>orders:1 [2] [0, 1]"
-  expect picture(graph) == "orders web web>orders:1"
+  expect view_text(graph) == "orders web web>orders:1"
 }
 
 test "a node that comes back as it was isn't reported, and outlasts its first group" {
@@ -62,7 +62,7 @@ test "a node that comes back as it was isn't reported, and outlasts its first gr
   graph.apply([add("pay", :leaf)])
   expect told(graph.apply([:remove_node("pay"), add("pay", :leaf)])) == "[] []"
   graph.apply([:remove_node("cart"), add("cart", :leaf), :remove_node("web")])
-  expect picture(graph) == "orders pay cart"
+  expect view_text(graph) == "orders pay cart"
 }
 
 test "a graph can be emptied, and built up from nothing" {
@@ -268,7 +268,7 @@ test "an edge that went with its other end doesn't stop an ungroup" {
   var graph = shop()
   graph.apply([link("web", "orders")])
   graph.apply([:remove_node("orders"), add("orders", :leaf), :ungroup("web")])
-  expect picture(graph) == "cart receipt orders"
+  expect view_text(graph) == "cart receipt orders"
 }
 
 test "an edge that's added between two ungroups stops the second" {
@@ -305,7 +305,7 @@ test "it lists them as the batch's earlier edits left them" {
 
   outcome = graph.apply(earlier + [:remove_edge(3), :remove_edge(4), :ungroup("web")])
   expect outcome.added_edges == [4] and outcome.removed_edges == [0, 1, 2, 3, 4]
-  expect picture(graph) == "cart receipt"
+  expect view_text(graph) == "cart receipt"
 }
 
 test "a refusal has a message" {

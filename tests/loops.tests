@@ -1,5 +1,5 @@
 import foldgraph { Graph, Node }
-import ./sample { edges, picture, summary }
+import ./sample { edges, summary, view_text }
 
 // The closed groups A, B and C, which hold a1 and a2, b1 and b2, and c1 and c2.
 fn three_groups(pairs: [(Str, Str)]) -> Graph<Text> {
@@ -16,21 +16,21 @@ fn three_groups(pairs: [(Str, Str)]) -> Graph<Text> {
 
 test "a loop that only folding made is flagged, and goes when a group on it opens" {
   var graph = three_groups([("a1", "b1"), ("b2", "a2"), ("b1", "c1")])
-  expect picture(graph) == "A[0] B[0] C[0] A>B:1(folding_only) B>A:1(folding_only) B>C:1"
+  expect view_text(graph) == "A[0] B[0] C[0] A>B:1(folding_only) B>A:1(folding_only) B>C:1"
   graph.open("B")
   expect graph.view().bundles.all(bundle => bundle.loops == :no_loop)
 }
 
 test "a real loop is real however it's folded" {
   var graph = three_groups([("a1", "b1"), ("b1", "b2"), ("b2", "a1")])
-  expect picture(graph) == "A[0] B[1] C[0] A>B:1(real) B>A:1(real)"
+  expect view_text(graph) == "A[0] B[1] C[0] A>B:1(real) B>A:1(real)"
   graph.open(each("A", "B"))
   expect graph.view().bundles.all(bundle => bundle.loops == :real)
 }
 
 test "a real loop inside a group doesn't make a loop through the group real" {
   graph = three_groups([("a1", "a2"), ("a2", "a1"), ("a1", "b1"), ("b2", "a2")])
-  expect picture(graph) == "A[2] B[0] C[0] A>B:1(folding_only) B>A:1(folding_only)"
+  expect view_text(graph) == "A[2] B[0] C[0] A>B:1(folding_only) B>A:1(folding_only)"
 }
 
 test "real loops that folding joins into a false one are mixed" {
@@ -76,10 +76,10 @@ test "a loop doesn't pass from a group to its member, so edges that end at group
   ]
 
   var graph = Graph.new(nodes, edges([("a1", "B"), ("b1", "A")]))
-  expect picture(graph) == "A[0] B[0] A>B:1(folding_only) B>A:1(folding_only)"
+  expect view_text(graph) == "A[0] B[0] A>B:1(folding_only) B>A:1(folding_only)"
   expect graph.judge_loop(["A", "B"]) == :folding_only
   graph.open("A")
-  expect picture(graph) == "A B[0] a1 B>A:1 a1>B:1"
+  expect view_text(graph) == "A B[0] a1 B>A:1 a1>B:1"
 }
 
 test "a loop is real even if its real edges go by way of another visible node" {
@@ -92,6 +92,6 @@ test "a loop is real even if its real edges go by way of another visible node" {
   ]
 
   graph = Graph.new(nodes, edges([("x", "a1"), ("a1", "y"), ("y", "a2"), ("a2", "x")]))
-  expect picture(graph) == "x y A[0] x>A:1(real) y>A:1(real) A>x:1(real) A>y:1(real)"
+  expect view_text(graph) == "x y A[0] x>A:1(real) y>A:1(real) A>x:1(real) A>y:1(real)"
   expect graph.judge_loop(["x", "A"]) == :real
 }

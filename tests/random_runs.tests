@@ -4,8 +4,8 @@ import foldgraph {
   Bundle, Change, Edge, Edit, Graph, Kind, Node, NumberedEdge, Problem, Refusal, VisibleNode,
 }
 import random
-import ./canvas { Canvas }
 import ./model { Model }
+import ./picture { Picture }
 import ./sample { restored }
 
 type Action<Id> = open(Id) | close(Id) | open_only(List<Id>) | move(Id, Id?)
@@ -179,9 +179,9 @@ fn expect_exact_changes<Id: Key + Copy + Owned>(
   before: Model<Id>,
   after: Model<Id>,
 ) {
-  var canvas = Canvas { nodes: before.visible_nodes(), bundles: before.bundles() }
-  for change in changes { canvas.apply(change) }
-  expect canvas.nodes == after.visible_nodes() and canvas.bundles == after.bundles()
+  var picture = Picture { nodes: before.visible_nodes(), bundles: before.bundles() }
+  for change in changes { picture.apply(change) }
+  expect picture.nodes == after.visible_nodes() and picture.bundles == after.bundles()
 
   // There's one change for each node or bundle that differs in looks or in its real edges.
   var nodes = Set<Id>(), bundles = Set<(Id, Id)>()
@@ -469,9 +469,9 @@ test "a batch's changes are safe to apply, from any grouping of three nodes to a
           + after.nodes.map(node => Edit.move(node.id, node.parent))
       )
 
-      var canvas = Canvas { nodes: before.visible_nodes(), bundles: Map() }
-      for change in outcome.changes { canvas.apply(change) }
-      expect canvas.nodes == after.visible_nodes()
+      var picture = Picture { nodes: before.visible_nodes(), bundles: Map() }
+      for change in outcome.changes { picture.apply(change) }
+      expect picture.nodes == after.visible_nodes()
     }
   }
 }

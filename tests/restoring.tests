@@ -3,7 +3,7 @@ import json { Json }
 import runtime
 import sim
 import tasks
-import ./sample { edge_list, link, picture, restored, shop, summary, told }
+import ./sample { edge_list, link, restored, shop, summary, told, view_text }
 
 test "a restored graph's edges keep their numbers" {
   var graph = shop()
@@ -42,7 +42,7 @@ test "a hidden group that was added before saving appears when its own group ope
 
 test "an empty graph can be restored, and goes on from its next unused number" {
   var graph = Graph<Text>.restore([], [], 7)
-  expect picture(graph) == ""
+  expect view_text(graph) == ""
   expect told(graph.apply([:add_node(Node { id: "a" }), link("a", "a")]))
     == "+a +a>a:1(real) [7] []"
 }

@@ -53,7 +53,7 @@ pub fn bundle_text(bundle: Bundle<Text>) -> Text {
   "{bundle.from}>{bundle.to}:{bundle.edge_count}{flag}"
 }
 
-pub fn picture(graph: Graph<Text>) -> Text {
+pub fn view_text(graph: Graph<Text>) -> Text {
   view = graph.view()
   (view.nodes.map(node_text) + view.bundles.map(bundle_text)).join(" ")
 }

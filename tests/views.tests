@@ -1,9 +1,9 @@
 import foldgraph { Graph, Node, Problem }
-import ./sample { edge_list, edges, picture, sample }
+import ./sample { edge_list, edges, sample, view_text }
 
 test "edges are bundled between closed groups, and counted inside them" {
   graph = sample()
-  expect picture(graph) == "ui[1] core[1] ui>core:2"
+  expect view_text(graph) == "ui[1] core[1] ui>core:2"
   expect graph.trace("ui", "core") == [0, 1] and graph.trace("core", "ui") == []
   expect graph.trace_inside("core") == [2] and graph.trace_inside("store") == []
   expect graph.shown_as("disk") == "core"
@@ -18,7 +18,7 @@ test "a graph's edges are listed with their positions as numbers, however it's f
 test "opening a group splits its bundles, and closing it joins them again" {
   var graph = sample()
   graph.open("core")
-  expect picture(graph) == "ui[1] core logic store[0] ui>logic:1 ui>store:1 logic>store:1"
+  expect view_text(graph) == "ui[1] core logic store[0] ui>logic:1 ui>store:1 logic>store:1"
   graph.close("core")
   expect graph.view() == sample().view()
 }
@@ -34,9 +34,9 @@ test "a hidden group remembers that it was opened" {
 test "a group takes its edges with it when it moves" {
   var graph = sample()
   graph.move("store", "ui")
-  expect picture(graph) == "ui[2] core[0] ui>core:1(folding_only) core>ui:1(folding_only)"
+  expect view_text(graph) == "ui[2] core[0] ui>core:1(folding_only) core>ui:1(folding_only)"
   graph.move("store", none)
-  expect picture(graph) == "ui[1] core[0] store[0] ui>core:1 ui>store:1 core>store:1"
+  expect view_text(graph) == "ui[1] core[0] store[0] ui>core:1 ui>store:1 core>store:1"
 }
 
 test "a refused call says why, and changes nothing" {
@@ -70,10 +70,10 @@ test "a group is listed before its members, even if it was given after them" {
     Node { id: "outer", kind: :open },
   ]
 
-  expect picture(Graph.new(nodes, [])) == "outer inner leaf other"
+  expect view_text(Graph.new(nodes, [])) == "outer inner leaf other"
 }
 
-expect picture(Graph<Text>.new([], [])) == ""
+expect view_text(Graph<Text>.new([], [])) == ""
 
 test "each problem has a message" {
   problems: List<Problem<Int>> = [:unknown(1), :duplicate(2), :not_a_group(3), :inside_itself(4)]

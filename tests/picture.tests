@@ -4,12 +4,12 @@
 
 import foldgraph { Bundle, Change, VisibleNode }
 
-pub data Canvas<Id: Key + Copy + Owned> {
+pub data Picture<Id: Key + Copy + Owned> {
   nodes: Map<Id, VisibleNode<Id>>,
   bundles: Map<(Id, Id), Bundle<Id>>,
 }
 
-pub fn Canvas.apply(edit self, change: Change<Id>) {
+pub fn Picture.apply(edit self, change: Change<Id>) {
   match change {
     :bundle_removed(from, to) => expect @bundles.swap_remove((from, to)) is not none
     :node_removed(id) => expect @nodes.swap_remove(id) is not none
