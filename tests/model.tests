@@ -3,6 +3,9 @@
 
 import foldgraph { Bundle, Edge, Edit, EditProblem, LoopFlag, Node, Problem, VisibleNode }
 
+// A call that changes the view by itself, outside a batch.
+pub type Action<Id> = open(Id) | close(Id) | open_only(List<Id>) | move(Id, Id?)
+
 pub data Model<Id: Key + Copy + Owned> {
   nodes: List<Node<Id>>,
   edges: Map<Size, Edge<Id>> = Map(),
@@ -69,6 +72,17 @@ pub fn Model.apply(edit self, step: Edit<Id>) {
   }
 }
 
+// The edits that do the same as an action. None of them affects whether another is refused.
+pub fn Model.edits_for(self, action: Action<Id>) -> List<Edit<Id>> {
+  match action {
+    :open(id) => [:open(id)]
+    :close(id) => [:close(id)]
+    :move(id, into) => [:move(id, into)]
+    :open_only(ids) => @nodes.filter(node => node.kind != :leaf).map(node => Edit.close(node.id))
+      + ids.map(id => Edit.open(id))
+  }
+}
+
 pub fn Model.node(self, id: Id) -> edit Node<Id> {
   @nodes.first_where(node => node.id == id) else panic("no node {id}")
 }
@@ -76,7 +90,7 @@ pub fn Model.node(self, id: Id) -> edit Node<Id> {
 pub fn Model.has(self, id: Id) -> Bool { @nodes.any(node => node.id == id) }
 
 // Why an id can't be used as a group, if it can't.
-pub fn Model.group_problem(self, id: Id) -> Problem<Id>? {
+fn Model.group_problem(self, id: Id) -> Problem<Id>? {
   if not @has(id) { return :unknown(id) }
   if @node(id).kind == :leaf { :not_a_group(id) } else { none }
 }

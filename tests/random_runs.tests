@@ -4,11 +4,9 @@ import foldgraph {
   Bundle, Change, Edge, Edit, Graph, Kind, Node, NumberedEdge, Problem, Refusal, VisibleNode,
 }
 import random
-import ./model { Model }
+import ./model { Action, Model }
 import ./picture { Picture }
 import ./sample { restored }
-
-type Action<Id> = open(Id) | close(Id) | open_only(List<Id>) | move(Id, Id?)
 
 // Ids that aren't positions.
 fn int_ids(count: Size) -> List<Int> { List.filled_by(count, n => 100 + n) }
@@ -94,32 +92,6 @@ fn random_action<Id: Key + Copy + Owned>(
       :open_only(groups)
     }
     else => :move(id, choices[rng.below(choices.size)])
-  }
-}
-
-fn refusal<Id: Key + Copy + Owned>(model: Model<Id>, action: Action<Id>) -> Problem<Id>? {
-  match action {
-    :open(id) | :close(id) => model.group_problem(id)
-    :open_only(ids) => ids.filter_map(id => model.group_problem(id)).first()
-    :move(id, _) if not model.has(id) => :unknown(id)
-    :move(_, none) => none
-    :move(id, some(into)) => {
-      if model.group_problem(into) is some(problem) { return problem }
-      if model.lineage(into).has(id) { :inside_itself(id) } else { none }
-    }
-  }
-}
-
-fn act_on_model<Id: Key + Copy + Owned>(edit model: Model<Id>, action: Action<Id>) {
-  match action {
-    :open(id) => model.node(id).kind = :open
-    :close(id) => model.node(id).kind = :closed
-    :open_only(ids) => for edit node in model.nodes {
-      if node.kind != :leaf {
-        node.kind = if ids.has(node.id) { :open } else { :closed }
-      }
-    }
-    :move(id, into) => model.node(id).parent = into
   }
 }
 
@@ -248,13 +220,14 @@ fn expect_action_to_agree<Id: Key + Copy + Owned>(
   ids: [Id],
 ) {
   action = random_action(edit rng, model, ids)
-  if refusal(model, action) is some(expected) {
-    expect act(edit graph, action) fails problem and problem == expected
+  edits = model.edits_for(action)
+  if edits.filter_map(step => model.refusal(step)).first() is some(expected) {
+    expect act(edit graph, action) fails problem and expected == :node(problem)
   } else {
     before = copy model
     var fresh = afresh(model)
     changes = act(edit graph, action)
-    act_on_model(edit model, action)
+    for step in edits { model.apply(step) }
     expect changes == act(edit fresh, action)
     expect_exact_changes(changes, before, model)
   }
