@@ -187,29 +187,53 @@ fn differing_keys<K: Key + Copy + Owned, V: Equal>(a: Map<K, V>, b: Map<K, V>) -
   Set.of((a.keys() + b.keys()).filter(key => a.get(key) != b.get(key)))
 }
 
-fn expect_reads_to_refuse<Id: Key + Copy + Owned>(graph: Graph<Id>, stranger: Id, known: Id) {
-  expect graph.node(stranger) fails :unknown(id) and id == stranger
-  expect graph.shown_as(stranger) fails :unknown(id) and id == stranger
-  expect graph.trace(stranger, known) fails :unknown(id) and id == stranger
-  expect graph.trace(known, stranger) fails :unknown(id) and id == stranger
-  expect graph.trace_inside(stranger) fails :unknown(id) and id == stranger
-  expect graph.judge_loop([known, known, stranger]) fails :unknown(id) and id == stranger
+// No call that reads the graph knows an id that the model doesn't have.
+fn expect_strangers_to_be_refused<Id: Key + Copy + Owned>(
+  edit rng: random.Rng,
+  graph: Graph<Id>,
+  model: Model<Id>,
+  ids: [Id],
+) {
+  known = rng.choice(model.nodes)?.id else return
+  for stranger in ids.filter(id => not model.has(id)) {
+    expect graph.node(stranger) fails :unknown(id) and id == stranger
+    expect graph.shown_as(stranger) fails :unknown(id) and id == stranger
+    expect graph.trace(stranger, known) fails :unknown(id) and id == stranger
+    expect graph.trace(known, stranger) fails :unknown(id) and id == stranger
+    expect graph.trace_inside(stranger) fails :unknown(id) and id == stranger
+    expect graph.judge_loop([known, known, stranger]) fails :unknown(id) and id == stranger
+  }
 }
 
+// `:either` is a batch or an action, at random.
+type Turn = action | batch | either | restore
+
+// The model is never restored, so it goes on as the saved graph would have.
 fn expect_run_to_agree<Id: Key + Copy + Owned>(
   edit rng: random.Rng,
   take model: Model<Id>,
   ids: [Id],
-  action_count: Size,
+  turns: [Turn],
+  rounds: Size,
 ) {
   var graph = afresh(model)
   expect_agreement(graph, model)
-  for stranger in ids.filter(id => not model.has(id)) {
-    expect_reads_to_refuse(graph, stranger, random_id(edit rng, model.nodes))
-  }
+  expect_strangers_to_be_refused(edit rng, graph, model, ids)
+  for _ in 0..rounds {
+    for turn in turns {
+      // An action needs a node to name.
+      is_batch = turn is :batch or (turn is :either and rng.chance(0.7)) or model.nodes.is_empty()
+      if turn is :restore {
+        graph = restored(graph)
+      } else if is_batch {
+        expect_batch_to_agree(edit rng, edit graph, edit model, ids)
+      } else {
+        expect_action_to_agree(edit rng, edit graph, edit model, ids)
+      }
 
-  for _ in 0..action_count {
-    expect_action_to_agree(edit rng, edit graph, edit model, ids)
+      expect_agreement(graph, model)
+      expect_strangers_to_be_refused(edit rng, graph, model, ids)
+    }
   }
 }
 
@@ -231,31 +255,36 @@ fn expect_action_to_agree<Id: Key + Copy + Owned>(
     expect changes == act(edit fresh, action)
     expect_exact_changes(changes, before, model)
   }
-
-  expect_agreement(graph, model)
 }
 
-fn expect_small_run_to_agree<Id: Key + Copy + Owned>(seed: Int, ids: [Id]) {
+fn expect_small_run_to_agree<Id: Key + Copy + Owned>(
+  seed: Int,
+  ids: [Id],
+  turns: [Turn],
+  rounds: Size,
+) {
   var rng = random.new(seed)
   model = random_model(edit rng, ids)
-  expect_run_to_agree(edit rng, model, ids, action_count: 20)
+  expect_run_to_agree(edit rng, model, ids, turns, rounds)
 }
 
 test "the package agrees with the model after every action" (seed: Int) {
-  expect_small_run_to_agree(seed, int_ids(12))
+  expect_small_run_to_agree(seed, int_ids(12), [:action], rounds: 20)
 }
 
 test "it agrees on larger graphs with many separate loops" (seed: Int) {
   set_time_limit(120s)
   var rng = random.new(seed)
   model = larger_model(edit rng)
-  expect_run_to_agree(edit rng, model, int_ids(81), action_count: 6)
+  expect_run_to_agree(edit rng, model, int_ids(81), [:action], rounds: 6)
 }
 
-test "it agrees when the ids are texts" (seed: Int) { expect_small_run_to_agree(seed, text_ids) }
+test "it agrees when the ids are texts" (seed: Int) {
+  expect_small_run_to_agree(seed, text_ids, [:action], rounds: 20)
+}
 
 test "it agrees when the ids are records" (seed: Int) {
-  expect_small_run_to_agree(seed, record_ids())
+  expect_small_run_to_agree(seed, record_ids(), [:action], rounds: 20)
 }
 
 // An edit that mostly names what the model has. Ids are few, so removed ones soon come back.
@@ -343,72 +372,31 @@ fn expect_batch_to_agree<Id: Key + Copy + Owned>(
   expect outcome.removed_edges
     == (before.edges.keys() + added).filter(number => not model.edges.has(number))
   expect_exact_changes(outcome.changes, before, model)
-  expect_agreement(graph, model)
 
   var fresh = afresh(before)
   expect outcome.changes == fresh.apply(batch.map(step => renumbered(step, before))).changes
 }
 
-fn expect_edited_run_to_agree<Id: Key + Copy + Owned>(
-  edit rng: random.Rng,
-  take model: Model<Id>,
-  ids: [Id],
-  batch_count: Size,
-) {
-  var graph = afresh(model)
-  for _ in 0..batch_count {
-    expect_batch_to_agree(edit rng, edit graph, edit model, ids)
-    known = model.nodes.first()?.id else continue
-    for stranger in ids.filter(id => not model.has(id)) {
-      expect_reads_to_refuse(graph, stranger, known)
-    }
-
-    expect_action_to_agree(edit rng, edit graph, edit model, ids)
-  }
-}
-
-fn expect_small_edited_run_to_agree<Id: Key + Copy + Owned>(seed: Int, ids: [Id]) {
-  var rng = random.new(seed)
-  model = random_model(edit rng, ids)
-  expect_edited_run_to_agree(edit rng, model, ids, batch_count: 8)
-}
-
 test "it agrees after every batch, and after the actions between them" (seed: Int) {
-  expect_small_edited_run_to_agree(seed, int_ids(each(5, 12)))
+  expect_small_run_to_agree(seed, int_ids(each(5, 12)), [:batch, :action], rounds: 8)
 }
 
 test "batches agree on larger graphs with many separate loops" (seed: Int) {
   set_time_limit(120s)
   var rng = random.new(seed)
   model = larger_model(edit rng)
-  expect_edited_run_to_agree(edit rng, model, int_ids(90), batch_count: 2)
+  expect_run_to_agree(edit rng, model, int_ids(90), [:batch, :action], rounds: 2)
 }
 
 test "batches agree when the ids are texts or records" (seed: Int) {
-  expect_small_edited_run_to_agree(seed, text_ids)
-  expect_small_edited_run_to_agree(seed, record_ids())
-}
-
-// The model is never restored, so it goes on as the saved graph would have.
-fn expect_restored_run_to_agree<Id: Key + Copy + Owned>(seed: Int, ids: [Id]) {
-  var rng = random.new(seed)
-  var model = random_model(edit rng, ids)
-  var graph = afresh(model)
-  for _ in 0..6 {
-    graph = restored(graph)
-    expect_agreement(graph, model)
-    if model.nodes.is_empty() or rng.chance(0.7) {
-      expect_batch_to_agree(edit rng, edit graph, edit model, ids)
-    } else {
-      expect_action_to_agree(edit rng, edit graph, edit model, ids)
-    }
-  }
+  expect_small_run_to_agree(seed, text_ids, [:batch, :action], rounds: 8)
+  expect_small_run_to_agree(seed, record_ids(), [:batch, :action], rounds: 8)
 }
 
 test "a graph that's saved and restored at any point goes on as it would have" (seed: Int) {
-  expect_restored_run_to_agree(seed, int_ids(12))
-  expect_restored_run_to_agree(seed, text_ids)
-  expect_restored_run_to_agree(seed, record_ids())
+  expect_small_run_to_agree(seed, int_ids(12), [:restore, :either], rounds: 6)
+  expect_small_run_to_agree(seed, text_ids, [:restore, :either], rounds: 6)
+  expect_small_run_to_agree(seed, record_ids(), [:restore, :either], rounds: 6)
 }
 
 // Every way to have some of these nodes, with any kinds, in any grouping.
