@@ -2,7 +2,8 @@
 
 import foldgraph { Edge, Edit, Graph, Node, NumberedEdge }
 import random
-import tasks
+import ./support/limits { fits }
+import ./support/verdicts { Verdicts }
 
 const megabyte = 1 << 20
 
@@ -26,32 +27,30 @@ type Work =
   | refused_ungroup
 
 fn main() -> u8 {
-  var all_fit = true
+  var verdicts = Verdicts.new()
   for is_open in [false, true] {
-    if not long_ids_add_little(is_open) { all_fit = false }
+    check_long_ids_add_little(edit verdicts, is_open)
     for (group_count, edge_count) in [(300, 66_000), (3_000, 33_000), (6_000, 0)] {
       for id_size in [8, 200] {
-        if not peak_is_as_documented(Plan { group_count, edge_count, id_size, is_open }) {
-          all_fit = false
-        }
+        check_documented_peak(edit verdicts, Plan { group_count, edge_count, id_size, is_open })
       }
     }
 
     for work in Work.all {
-      if not ids_cost_nothing_per_edge(work, is_open) { all_fit = false }
+      check_ids_cost_nothing_per_edge(edit verdicts, work, is_open)
     }
   }
 
-  if all_fit { 0 } else { 1 }
+  verdicts.exit_code()
 }
 
 // Long ids add about 4 MB to this graph.
-fn long_ids_add_little(is_open: Bool) -> Bool {
+fn check_long_ids_add_little(edit verdicts: Verdicts, is_open: Bool) {
   short = Plan { group_count: 500, edge_count: 500_000, id_size: 8, is_open }
   (graph, long_graph) = (short.graph(), Plan { ..short, id_size: 200 }.graph())
   usual = room_for(() => edit_a_copy(graph, [:remove_edge(0)]))
   budget = if is_open { 524 } else { 312 }
-  verdict(
+  verdicts.add(
     "{short.folding()}: short ids need {usual / megabyte} of {budget} MB, long ones at most 40 more",
     usual <= budget * megabyte
       and fits(usual + 40 * megabyte, () => edit_a_copy(long_graph, [:remove_edge(0)])),
@@ -60,14 +59,14 @@ fn long_ids_add_little(is_open: Bool) -> Bool {
 
 // A second batch needs more than the first, since a graph that has been built has spare room in its
 // lists and maps, and a copy doesn't. That's worst just above a power of two, as these plans are.
-fn peak_is_as_documented(plan: Plan) -> Bool {
+fn check_documented_peak(edit verdicts: Verdicts, plan: Plan) {
   graph = plan.graph()
   size = room_for(() => {
     var other = copy graph
     other.move(plan.id(0), none)
   })
 
-  verdict(
+  verdicts.add(
     "{plan}: batches fit in {peak_multiple} times its {size / megabyte} MB",
     fits(peak_multiple * size, () => {
       var edited = copy graph
@@ -80,12 +79,12 @@ fn peak_is_as_documented(plan: Plan) -> Bool {
 
 // This graph has over 200 edges for each node, and with all open, most are bundles by themselves.
 // So one id for each edge or bundle is over ten times what its nodes are allowed.
-fn ids_cost_nothing_per_edge(work: Work, is_open: Bool) -> Bool {
+fn check_ids_cost_nothing_per_edge(edit verdicts: Verdicts, work: Work, is_open: Bool) {
   plan = Plan { group_count: 20, edge_count: 50_000, id_size: 8, is_open }
   (short, long) = (Sample.of(plan), Sample.of(Plan { ..plan, id_size: 1_000 }))
   usual = room_for(() => { _ = short.run(work) })
   allowance = ids_apiece * long.plan.id_size * (plan.node_count() + long.run(work))
-  verdict(
+  verdicts.add(
     "{work}, {plan.folding()}: long ids add at most {allowance / megabyte} MB",
     fits(usual + allowance, () => { _ = long.run(work) }),
   )
@@ -181,21 +180,4 @@ fn room_for<E: Copy>(work: concurrent fn() fails E) -> Int {
   }
 
   too_small
-}
-
-fn fits<E: Copy>(limit: Int, work: concurrent fn() fails E) -> Bool {
-  tasks.isolated(
-    limits: tasks.Limits { memory: limit },
-    () => work(),
-  ) catch tasks.StopReport(stop) {
-    if stop.reason is :memory { return false }
-    fail stop
-  }
-
-  true
-}
-
-fn verdict(expectation: Str, holds: Bool) -> Bool {
-  Console.print("{if holds { "ok" } else { "FAILED" }}: {expectation}")
-  holds
 }

@@ -3,6 +3,7 @@
 
 import foldgraph { Edge, Edit, Graph, Node }
 import random
+import ./support/verdicts { Verdicts }
 
 const node_count = 100_000
 const edge_count = 500_000
@@ -30,7 +31,7 @@ type Work =
   | ungroup
 
 fn main() -> u8 {
-  var all_are_quick = true
+  var verdicts = Verdicts.new()
   for shape in Shape.all {
     graph = graph_of(shape)
     usual = time_of(graph, [:close(0)])
@@ -43,14 +44,11 @@ fn main() -> u8 {
         if time > usual * max_slowdown { time = time_of(graph, batch) }
       }
 
-      is_quick = time <= usual * max_slowdown
-      verdict = if is_quick { "ok" } else { "FAILED" }
-      Console.print("{verdict}: {work}, {shape}: {time}, and one edit {usual}")
-      if not is_quick { all_are_quick = false }
+      verdicts.add("{work}, {shape}: {time}, and one edit {usual}", time <= usual * max_slowdown)
     }
   }
 
-  if all_are_quick { 0 } else { 1 }
+  verdicts.exit_code()
 }
 
 fn group_count(shape: Shape) -> Int { (node_count - 1).ceil_div(shape.fan_out) }

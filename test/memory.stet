@@ -1,9 +1,10 @@
 // Checks that a graph's memory depends on its size, and not on how many actions it has been
 // through.
 
-import foldgraph { Edge, Edit, Graph, Node, Problem, Refusal }
+import foldgraph { Edge, Edit, Graph, Node }
 import random
-import tasks
+import ./support/limits { fits }
+import ./support/verdicts { Verdicts }
 
 // The largest graph here needs about two thirds of this.
 const memory_limit = 8 << 20
@@ -15,24 +16,29 @@ const crowd_size = 2_000
 type Travel = in_a_group | one_by_one | by_opening | by_closing
 
 fn main() -> u8 {
-  var all_fit = fits("a large group passes through many closed ones", () => pass_a_group_along())
+  var verdicts = Verdicts.new()
+  verdicts.add(
+    "a large group passes through many closed ones",
+    fits(memory_limit, () => pass_a_group_along()),
+  )
   for travel in Travel.all {
     for seed in 0..3 {
-      if not fits("a crowd travels {travel}, with seed {seed}", () => wander(travel, seed)) {
-        all_fit = false
-      }
+      verdicts.add(
+        "a crowd travels {travel}, with seed {seed}",
+        fits(memory_limit, () => wander(travel, seed)),
+      )
     }
   }
 
-  if not fits("batches keep replacing all that a graph holds", () => replace_everything()) {
-    all_fit = false
-  }
-
-  if not fits("many graphs grow large, and shrink again", () => grow_and_shrink()) {
-    all_fit = false
-  }
-
-  if all_fit { 0 } else { 1 }
+  verdicts.add(
+    "batches keep replacing all that a graph holds",
+    fits(memory_limit, () => replace_everything()),
+  )
+  verdicts.add(
+    "many graphs grow large, and shrink again",
+    fits(memory_limit, () => grow_and_shrink()),
+  )
+  verdicts.exit_code()
 }
 
 fn pass_a_group_along() {
@@ -120,14 +126,4 @@ fn grow_and_shrink() {
     graph.apply(ring_in(0))
     graph.apply([:remove_node(0)])
   }
-}
-
-fn fits(title: Str, session: concurrent fn() fails Problem<Int> | Refusal<Int>) -> Bool {
-  tasks.isolated(limits: tasks.Limits { memory: memory_limit }, () => session()) catch e {
-    Console.print("FAILED: {title}: {e}")
-    return false
-  }
-
-  Console.print("ok: {title}")
-  true
 }

@@ -3,6 +3,7 @@
 
 import foldgraph { Edge, Graph, Node }
 import random
+import ./support/verdicts { Verdicts }
 
 const few_hidden = 100
 const many_hidden = 100_000
@@ -22,20 +23,20 @@ type Wiring = no_loops | one_ring | inner_rings | at_random
 type Call = move_a_leaf | move_to_the_top | move_a_group | open_and_close | look_up | judge_a_loop
 
 fn main() -> u8 {
-  var all_are_quick = true
+  var verdicts = Verdicts.new()
   for wiring in Wiring.all {
     var small = two_groups(few_hidden, wiring), large = two_groups(many_hidden, wiring)
     for call in Call.all {
       usual = best_time(edit small, call)
       time = best_time(edit large, call)
-      is_quick = time <= usual * max_slowdown
-      verdict = if is_quick { "ok" } else { "FAILED" }
-      Console.print("{verdict}: {call}, {wiring}: {usual}, and with more hidden {time}")
-      if not is_quick { all_are_quick = false }
+      verdicts.add(
+        "{call}, {wiring}: {usual}, and with more hidden {time}",
+        time <= usual * max_slowdown,
+      )
     }
   }
 
-  if all_are_quick { 0 } else { 1 }
+  verdicts.exit_code()
 }
 
 // Two closed groups, which hide the even and the odd ids, and a small one beside them.
