@@ -3,6 +3,7 @@
 
 import foldgraph { Edge, Edit, Graph, Node }
 import random
+import ./support/tree { Tree }
 import ./support/verdicts { Verdicts }
 
 const node_count = 100_000
@@ -12,8 +13,7 @@ const edit_count = 10_000
 // How much longer the edits may take than just one. A walk up the chain for each takes nine times.
 const max_slowdown = 3
 
-// Node 0 is closed, and holds everything.
-table Shape | fan_out: Int {
+table Shape | fan_out: Size {
   bushy     | 10
   one_chain | 1
   one_group | 100_000
@@ -33,10 +33,11 @@ type Work =
 fn main() -> u8 {
   var verdicts = Verdicts.new()
   for shape in Shape.all {
-    graph = graph_of(shape)
+    tree = Tree { node_count, fan_out: shape.fan_out }
+    graph = graph_of(tree)
     usual = time_of(graph, [:close(0)])
     for work in Work.all {
-      batch = batch_of(work, shape)
+      batch = batch_of(work, tree)
 
       // Other programs may take the processor during a try.
       var time = forever
@@ -51,29 +52,21 @@ fn main() -> u8 {
   verdicts.exit_code()
 }
 
-fn group_count(shape: Shape) -> Int { (node_count - 1).ceil_div(shape.fan_out) }
-
 // A fifth of the edges start at the last node.
-fn graph_of(shape: Shape) -> Graph<Int> {
-  nodes = List.filled_by(node_count, id => Node<Int> {
-    id,
-    parent: if id == 0 { none } else { (id - 1) / shape.fan_out },
-    kind: if id < group_count(shape) { :closed } else { :leaf },
-  })
-
+fn graph_of(tree: Tree) -> Graph<Int> {
   var rng = random.new(1)
   edges = List.filled_by(edge_count, at => Edge<Int> {
     from: if at % 5 == 0 { node_count - 1 } else { rng.below(node_count) },
     to: rng.below(node_count),
   })
 
-  Graph.new(nodes, edges)
+  Graph.new(tree.nodes(), edges)
 }
 
-fn batch_of(work: Work, shape: Shape) -> List<Edit<Int>> {
+fn batch_of(work: Work, tree: Tree) -> List<Edit<Int>> {
   var rng = random.new(2)
   last = node_count - 1
-  last_group = group_count(shape) - 1
+  last_group = tree.group_count() - 1
   List.filled_by(edit_count, n => match work {
     :add_nodes => :add_node(Node { id: node_count + n, parent: last_group })
     :remove_nodes => :remove_node(last - n)
@@ -90,7 +83,7 @@ fn batch_of(work: Work, shape: Shape) -> List<Edit<Int>> {
     // Each of these takes up to half of the chain along, and leaves it as deep as it was.
     :move_groups => {
       node = last - n / 2 * 10
-      :move(node, if n % 2 == 0 { 0 } else { (node - 1) / shape.fan_out })
+      :move(node, if n % 2 == 0 { 0 } else { tree.parent_of(node) })
     }
 
     // Each new group has had an edge of its own, and its one member may hold most of the graph.
@@ -98,7 +91,7 @@ fn batch_of(work: Work, shape: Shape) -> List<Edit<Int>> {
       (turn, group) = (n / 5, node_count)
       member = 1 + turn * 50
       match n % 5 {
-        0 => :add_node(Node { id: group, parent: (member - 1) / shape.fan_out, kind: :open })
+        0 => :add_node(Node { id: group, parent: tree.parent_of(member), kind: :open })
         1 => :move(member, group)
         2 => :add_edge(Edge { from: group, to: last })
         3 => :remove_edge(edge_count + turn)

@@ -6,6 +6,7 @@ import foldgraph {
 }
 import graph as reference
 import random
+import ./support/tree { Tree }
 
 fn main() {
   exercise("bushy", node_count: 5_000, fan_out: 10, edges: random_edges(5_000, 25_000))
@@ -31,17 +32,12 @@ fn rings(node_count: Size, length: Size) -> List<Edge<Int>> {
   List.filled_by(node_count, id => Edge { from: id, to: id - id % length + (id + 1) % length })
 }
 
-// Node 0 holds everything, and each group has `fan_out` members. Members are given before groups.
+// Members are given before groups.
 fn exercise(title: Str, node_count: Size, fan_out: Size, edges: [Edge<Int>]) {
   Console.print("{title}: {node_count} nodes and {edges.size} edges")
-  group_count = (node_count - 1).ceil_div(fan_out)
-  nodes = List
-    .filled_by(node_count, id => Node<Int> {
-      id,
-      parent: if id == 0 { none } else { (id - 1) / fan_out },
-      kind: if id < group_count { :closed } else { :leaf },
-    })
-    .reversed()
+  tree = Tree { node_count, fan_out }
+  group_count = tree.group_count()
+  nodes = tree.nodes().reversed()
   real_components = components(node_count, edges.map(edge => (edge.from, edge.to)))
 
   var graph = timed("new", () => Graph.new(nodes, edges))
