@@ -1,11 +1,31 @@
 # foldgraph
-A Stet package that maintains the visible graph as nested groups of nodes are folded and unfolded.
-You supply the nodes, groups and edges, and then open, close or move groups, or edit the graph in
-batches. It lifts each edge to its visible ends, bundles those that coincide, flags loops that only
-folding made, and returns just what changed. Layout and drawing are left to you.
+This Stet package is for programs that show a graph too large to draw whole, such as a browser of a
+system's modules. Such a program puts the nodes in groups, and lets its user open and close them. You
+give the package your nodes, groups and edges. It tells you what should be on the screen, and after
+each step, just what changed there. Layout and drawing are left to you.
+
+A **node** is either a leaf or a **group**, which holds other nodes, its members. An open group is
+shown with its members. A closed group is shown as one node, and hides all that's inside it.
+
+The edges that you give are the **real edges**. If an edge's end is hidden, the edge is shown as
+ending at the visible group that hides it. All the edges that then run from one visible node to
+another make one **bundle**, which you can draw as one arrow. An edge with both ends in the same
+closed group is counted inside that group instead. The visible nodes and their bundles are the **view**.
+
+Closing groups, or **folding**, can make a loop appear where the real edges have none. The package
+flags those loops, so that your user isn't shown a circular dependency that doesn't exist.
 
 ## Getting started
-Add it to your program with `stet add PATH/TO/foldgraph local/foldgraph`, and then:
+Make a program, and add the package to it:
+
+```sh
+stet new shop tool empty
+cd shop
+stet add PATH/TO/foldgraph local/foldgraph
+```
+
+The program below has a closed group, web, which holds cart and receipt. It prints the view's bundles,
+opens the group, and prints what to erase and draw. Put it in src/main.stet, and run it with `stet run`.
 
 ```stet
 import local/foldgraph { Edge, Graph, Node }
@@ -41,6 +61,9 @@ fn main() {
   }
 }
 ```
+
+It prints this:
+
 ```text
 web -> orders is folding_only, with edges [0]
 orders -> web is folding_only, with edges [1]
@@ -52,35 +75,43 @@ draw receipt
 draw cart -> orders
 draw orders -> receipt
 ```
-demo/main.stet is a longer example. Build it with `stet build demo/main.stet -o tmp/demo`, and run
-`tmp/demo`.
+
+While web is closed, it and orders seem to depend on each other. The real edges only run from cart to
+orders to receipt, so both bundles are flagged as `folding_only`.
+
+demo/main.stet is a longer example. Run it from this folder with `stet run demo/main.stet`.
 
 ## Calls
-Ids are your own, of any type that can be a Map's key and borrows nothing, so Text and not Str. A real
-edge is known by its number, so keep its label or weight under that. `Graph.new` numbers its edges by
-position, and each that's added gets the next number that the graph has never used.
+A node is known by its **id**, which you choose. An id can be of any type that can be a Map's key and
+borrows nothing, so use Text and not Str. A real edge is known by its **number**, so keep its label or
+weight under that. `Graph.new` numbers its edges from 0 in the order given, and each edge that's added
+later gets the next number that the graph has never used.
 
 | Call | What it does |
 |-|-|
 | `Graph.new(nodes, edges)` | Makes a graph. Each node is a `:leaf`, or an `:open` or `:closed` group |
 | `view()` | Returns the visible nodes, groups before their members, and the bundles between them |
-| `open(group)`, `close(group)` | Return the changes to the view |
+| `open(group)`, `close(group)` | Open or close a group, and return the changes to the view |
 | `open_only(groups)` | Opens these groups, closes all the others, and returns the net changes |
 | `move(node, into)` | Moves a group or a leaf into a group, or to the top for `none`, and returns the changes |
-| `apply(batch)` | Does a list of edits as one action, as "Editing in batches" says |
-| `trace(from, to)` | Returns the numbers of a bundle's real edges, rising |
-| `trace_inside(group)` | The same, for the real edges that have both ends in a visible closed group |
-| `judge_loop(stops)` | Says whether one particular loop is `:real` or `:folding_only` |
+| `apply(batch)` | Does a list of edits all at once, as "Editing in batches" says |
+| `trace(from, to)` | Returns the numbers of a bundle's real edges, in rising order |
+| `trace_inside(group)` | Does the same for the real edges that have both ends in a visible closed group |
+| `judge_loop(stops)` | Says whether the loop through these visible nodes is `:real` or `:folding_only` |
 | `shown_as(node)` | Returns the visible node that stands for a node |
-| `node(id)`, `nodes()` | Return nodes as they are now. |
-| `edges()` | Returns the real edges with their numbers, rising |
+| `node(id)`, `nodes()` | Return nodes as they are now, whether or not they're visible |
+| `edges()` | Returns the real edges with their numbers, in rising order |
 | `next_edge_number()` | Returns the number that the next added edge will get |
 | `Graph.restore(nodes, edges, next_edge_number)` | Makes a saved graph again from those three, with the same edge numbers |
 
-A call that's refused, other than `apply`, fails with a `Problem`: `:unknown`, `:duplicate`,
-`:not_a_group` or `:inside_itself`, with the id at fault. Apply an action's changes in order, and
-nothing in your picture will ever refer to a node that isn't there, or be inside itself.
+`open`, `close`, `open_only` and `move` are the **actions**. Apply an action's changes in order, and
+nothing in your picture will ever refer to a node that isn't there, or be inside itself. A bundle or a
+closed group is also reported as updated when other real edges are behind it, even if there are as many.
 
+A call that's refused, other than `apply`, fails with a `Problem`. That's `:unknown`, `:duplicate`,
+`:not_a_group` or `:inside_itself`, with the id at fault.
+
+## Loops
 A loop is a round trip along bundles, and may pass a node more than once. It's real if a round trip
 along real edges uses an edge of each of its bundles, even by way of other visible nodes. A bundle's
 `loops` field describes the loops through it:
@@ -93,7 +124,8 @@ along real edges uses an edge of each of its bundles, even by way of other visib
 | `:folding_only` | All exist only because of folding |
 
 ## Editing in batches
-This goes on from the first example:
+To add or remove nodes and edges, give `apply` a **batch**, which is a list of edits. Add these lines to
+the end of the example's `main`, and it also prints the two lines below them:
 
 ```stet
 outcome = graph.apply([
@@ -116,12 +148,12 @@ edit 1: there's no edge 0
 | `:remove_node(id)` | Removes a node, all that's inside it, and every edge at any of them |
 | `:add_edge(edge)` | Adds an edge, with the next unused number |
 | `:remove_edge(number)` | Removes an edge |
-| `:open(group)`, `:close(group)`, `:move(node, into)` | The same as those calls |
+| `:open(group)`, `:close(group)`, `:move(node, into)` | Do the same as those actions |
 | `:ungroup(group)` | Removes just the group. Its members go to where it was, and all the edges stay |
 
 Edits are done in order, and each sees the ones before it. The `Outcome` has the net `changes` to the
 view, and the numbers of the `added_edges` and `removed_edges`, rising. An edge that the batch added
-and removed is in both lists. A batch's changes aren't sorted by kind, as other actions' are: a group
+and removed is in both lists. A batch's changes aren't sorted by kind, as an action's are, because a group
 may have to be added before a member moves in, or removed after one has moved out.
 
 If an edit can't be done, nothing changes, and `apply` fails with a `Refusal`. That has the edit's
@@ -132,9 +164,12 @@ The list has all the edges that are in the way at that point in the batch, risin
 batch added has the number that it would have got. Send the batch again with a `:remove_edge` for each,
 just before the ungroup, and that goes through.
 
+A graph has 2^56 edge numbers, and adding an edge after the last one has been used panics. No session
+gets that far, but a restore can start there if the stored number is damaged or made up.
+
 ## Saving and restoring
 A graph's nodes, its numbered edges and its next unused number are plain data, which you can store as
-JSON or in any other way. This goes on from the last example:
+JSON or in any other way. These lines go on from the last ones:
 
 ```stet
 (saved_nodes, saved_edges, next) = (graph.nodes(), graph.edges(), graph.next_edge_number())
@@ -152,7 +187,7 @@ The edges' numbers have to be rising, and below the next unused one, or it fails
 `NumberProblem`: `:not_rising` or `:too_high`, with the first number at fault.
 
 ## Speed
-An action other than a batch visits only the nodes that it hides or shows differently, and their edges, though
+An action visits only the nodes that it hides or shows differently, and their edges, though
 `open_only` looks at every node, and `move` at each group around its target. If any bundle changed,
 the loop flags are then worked out again from all the visible bundles, so to open many groups, use one
 `open_only`. The flags and `judge_loop` also take longer if thousands of separate real loops share a
@@ -193,61 +228,71 @@ and then edited. Later batches need more than the first, since a copy has no spa
 | 100,000 and 500,000 | Open | 200 bytes | 246 MB | 664 MB, or 2.7 times | 744 MB, or 3.0 times |
 | 100,000 and none | Closed | 200 bytes | 65 MB | 246 MB, or 3.8 times | 268 MB, or 4.1 times |
 
-## What's proved, and what's tested
-These are proved, for graphs of any size, whether or not they have been edited:
+## What's proved
+The compiler proves these rules for graphs of any size, whether or not they have been edited.
+
+### The view
 - Every real edge is counted exactly once in the view, in the bundle between its visible ends or
   inside the closed group that holds both. No bundle is empty.
 - The view lists each node that no closed group hides, once, and no others.
-- A trace returns just the numbers of the real edges of its bundle or group, rising.
+- A trace returns just the numbers of the real edges of its bundle or group, in rising order.
 - The view doesn't depend on how you got there. If two graphs list the same nodes and edges in the
   same order, with the same grouping and open groups, their views are equal. If their edges have the
   same numbers, so are their traces.
+- Each bundle's flag means just what the table of flags says, and `judge_loop` is right about any list
+  of stops. So a loop that only folding made is never shown as real, and a real one is never blamed
+  on folding.
+
+### Actions and their changes
 - An action or a batch returns one change for each node or bundle that came, went or changed in the
   view, and nothing else. A bundle or closed group has changed if other real edges are behind it.
 - If you apply those changes to the old view, you get the new one's nodes and bundles, though maybe in
   another order. A change of order alone isn't reported.
-- Each bundle's flag means just what the table above says, and `judge_loop` is right about any list
-  of stops. So a loop that only folding made is never shown as real, and a real one is never blamed
-  on folding.
 - No group is ever inside itself. A move of a known node is refused just when its target isn't a
   group, or is that node or inside it.
-- `Graph.new` accepts all valid input and no other, and the graph has the nodes and edges that it was
-  given. When it or any other call refuses, it names a problem that's really there.
-- A refused action changes nothing, and a refused batch uses up no numbers. Any other open, close or
-  move changes just the grouping or open groups that it was asked to.
-- A batch leaves just the nodes and edges that its edits would, done one by one. It's refused just
-  when one of them can't be done, with the position and problem of the first. Its lists of added and
-  removed edges are exact.
+- A refused action changes nothing. Any other changes just the grouping or open groups that it was
+  asked to.
+
+### Batches
+- A batch leaves just the nodes and edges that its edits would, done one by one. Its lists of added
+  and removed edges are exact.
+- A batch is refused just when one of its edits can't be done, with the position and problem of the
+  first. It then changes nothing, and uses up no numbers.
 - After an ungroup, just that group is gone. Its members are where it was, and the other nodes, the
   order of nodes and all the edges are as before. It's refused just when the id is unknown, is a leaf,
   or is an end of an edge.
 - An ungroup that's refused over edges lists just those at the group itself at that point in the
-  batch, rising, each once. With those removed just before it, it can be done.
+  batch, in rising order, each once. With those removed just before it, it can be done.
 - An edge keeps its number and ends until it's removed, and that graph never gives the number to
   another edge.
+
+### Making and restoring a graph
+- `Graph.new` and `Graph.restore` accept all valid input and no other, and the graph has the nodes and
+  edges that it was given. When a restore refuses a number, that's the first one at fault.
 - Any graph can be restored from its nodes, edges and next unused number. It then has the same three,
   and the same view. So its traces are the same, a batch leaves the same nodes and edges or gets the
   same refusal, and no number that was used before goes to another edge.
-- `Graph.restore` accepts all valid input and no other. When it refuses a number, that's the first
-  one at fault.
-- Every call in the table of calls ends, and doesn't panic, unless memory runs out, or a batch adds an
-  edge after the last of a graph's 2^56 edge numbers has been used. A restore can start that high.
 
-The proofs stop here:
+### Every call
+- When a call is refused, it names a problem that's really there.
+- Every call in the table of calls ends. None panics, unless memory runs out, or a batch adds an edge
+  after the graph's last edge number has been used.
+
+### Where the proofs stop
 - They're checked for Int ids, Text ids and one record type, in proved.stet. The code is the same for
   other types, but isn't proved for them.
-- They take std's lists, maps, sets and sorts to do what those claim.
-- The proof that equal graphs list their views in the same order assumes that two helpers return:
-  std's `Optional.map`, and `parents_first`, which is separately proved to.
-- They use the definitions in claims/definitions.stet, and those in claims/contents.stet of what each
-  edit means.
+- They take the standard library's lists, maps, sets and sorts to do what those claim.
+- The proof that equal graphs list their views in the same order assumes that two helpers return. They
+  are the standard library's `Optional.map`, and `parents_first`, which is separately proved to.
+- They rest on the definitions in claims/definitions.stet of words such as "visible", and on those in
+  claims/contents.stet of what each edit means.
 
-These are only tested:
+## What's only tested
 - The order of an action's or a batch's changes is safe to apply, and doesn't depend on history,
   such as whether the graph was restored.
 - What's saved can go through JSON, and restoring doesn't pay for the size of the numbers.
 - The view lists groups before their members, and otherwise keeps the nodes in the order given.
-- Each problem and refusal has the right message.
+- Each problem and refusal has the right message, and so does the panic after the last edge number.
 - Memory doesn't build up over a long session (test/memory.stet), and a small action isn't slowed by
   what's hidden around it (test/speed.stet).
 - Small batches fit in five times the graph's size, and long ids cost no room for each edge or bundle,
@@ -257,11 +302,15 @@ These are only tested:
 
 The tests also compare every call with a plain model, on random graphs of up to 80 nodes, and on
 smaller ones with text and record ids or invalid input. test/large.stet checks the changes and flags
-on graphs of up to 100,000 nodes. It prints the table's times, but nothing fails if those get worse.
+on graphs of up to 100,000 nodes. It prints the times under "Speed", but nothing fails if those get worse.
 
-`stet add` still says that the package has 74 unproved guards, and 6 loops that may not terminate,
-since that count leaves out most claims. Those guards are checked at run time, but the claims above
-show that they never fail, and that the loops end.
+To check all this yourself, run `stet prove --thorough` and then `stet test --thorough --scripts` in this
+folder. AGENTS.md says where things are in the code.
+
+## Proving that your program doesn't panic
+`stet add` says that the package has 75 unproved guards, which are checks that panic if they fail, and 6
+loops that may not terminate. That count leaves out most of the proofs above, which show that the
+guards never fail, and that the loops end.
 
 Stet won't release a program that calls this package under `must not panic`. Write `claim never panics`
 in your own function instead, which it can prove, or use `must only panic explicitly`. If the function
