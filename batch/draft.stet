@@ -48,8 +48,6 @@ fn Draft.of(graph: Graph<Id>) -> Draft<Id> {
   }
 
   proof nothing_is_marked(draft.is_removed)
-  prove draft.nodes() == graph.nodes()
-  prove every number: Int { draft.edge_numbered(number) == graph.edge_numbered(number) }
   draft
 }
 

@@ -39,13 +39,6 @@ proof fn Graph.named_nodes_are_drawn(
     }
 
     if last is :node_updated(node) {
-      prove every each: VisibleNode<Id> {
-        if names_node(last, each) {
-          earlier.any(change => names_node(change, each))
-            == earlier.any(change => names_node(change, node))
-        }
-      }
-
       prove any each in nodes_after(was, earlier) { names_node(last, each) } by {
         if earlier.any(change => names_node(change, node)) {
           prove nodes_after(was, earlier).has(node)
@@ -154,8 +147,6 @@ proof fn Graph.all_bundles_are_drawn(
     before.has_the_shown_bundles(was),
     @has_the_shown_bundles(now)
   claim every bundle: Bundle<Id> { bundles_after(was, changes).has(bundle) == now.has(bundle) }
-
-  prove every change: Change<Id> { changes.has(change) == @is_change_since(change, before) }
 
   @named_bundles_are_drawn(changes, before, was)
   prove every bundle: Bundle<Id> {

@@ -269,7 +269,5 @@ proof fn loops_are_flagged(edges: [Ends], lifted: [Ends?], bundle: Ends, is_want
     if is_loop_through(edges, lifted, route.stops, bundle, is_wanted_real) { is_flagged }
   } by {
     stops_reach_each_other(lifted, route.stops)
-
-    prove every leg in legs_of(route.stops) { share_a_trip(bundles_in(lifted), bundle, leg) }
   }
 }
